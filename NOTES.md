@@ -1,0 +1,29 @@
+# Notes
+
+## Open questions
+The brief leaves these open. Each says what the app does today.
+- **Is a case stalled if the whole team agrees that it's the court's move?** Yes, since nobody claims the move. The director sees it with the other stalled cases, marked "Waiting outside".
+- **When does someone know that they're being waited on?** When their own current answer claims the move. Having seen the warning isn't enough, and nor is saying that the move is someone else's.
+- **May people see their teammates' answers before they give their own?** Yes. Hiding those would also hide that someone is waiting on them.
+- **Is a team always three people?** Yes. A student who leaves a case is replaced by another.
+
+## Rules that always hold
+Who sees and does what:
+- A **student** or a **supervising lawyer** sees the cases that they're on now, and can't tell that any other exists. On those cases they answer for themselves, and keep the deadlines.
+- A **director** sees every case, and may keep any case's deadlines. Only a director opens, edits, closes or reopens a case, chooses its team, invites people and gives out roles. A director answers only on a case that they're on.
+- A **visitor** sees only the forms for signing in. Nobody joins without an invitation.
+
+Answers:
+- Nobody answers for someone else, not even the director.
+- An answer says that the next move is mine, a teammate's on that case, or an outsider's.
+- An answer is dated when it's given, and is never edited or removed. A newer one takes its place.
+- An answer expires after a week.
+
+Cases:
+- A case has two students and a supervising lawyer, who are three different people.
+- A case is moving only when the current answer of someone on it claims the next move. Every other open case is stalled.
+- People who are waiting on each other in a circle are flagged, and so is anyone who is being waited on without knowing it.
+- The director sees every stalled case, in the order of their next deadlines.
+- A case is never deleted. A closed one takes no answers, and its deadlines don't change.
+
+## Other rules
