@@ -1,0 +1,44 @@
+// A case, and the team that works on it. A form shows the message that follows each `where`.
+import /share/seats { Seat }
+
+pub type Title = Text
+  where not it.is_blank() and it.char_count() <= 100, "Enter a name of up to 100 characters."
+
+pub type Matter = Text where it.char_count() <= 200, "Keep this to 200 characters."
+
+// `matter` says in a line what the case is about.
+pub data Details { title: Title, matter: Matter = "" }
+
+// Each field is the id of an account.
+pub data Team { first_student: Text, second_student: Text, supervisor: Text }
+
+pub data Case { details: Details, team: Team, is_open: Bool = true } where team.is_three_people()
+
+pub fn Team.at(self, seat: Seat) -> Str {
+  match seat {
+    :first_student => @first_student
+    :second_student => @second_student
+    :supervisor => @supervisor
+  }
+}
+
+pub fn Team.seat_of(self, person_id: Str) -> Seat? {
+  claim if result is some(seat) { @at(seat) == person_id }
+
+  Seat.all.first_where(seat => @at(seat) == person_id)
+}
+
+pub fn Team.has(self, person_id: Str) -> Bool {
+  claim result
+    == (person_id == @first_student or person_id == @second_student or person_id == @supervisor)
+
+  @seat_of(person_id) is not none
+}
+
+pub fn Team.is_three_people(self) -> Bool {
+  claim result == every seat: Seat { @seat_of(@at(seat)) == seat }
+
+  @first_student != @second_student
+    and @first_student != @supervisor
+    and @second_student != @supervisor
+}
