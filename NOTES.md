@@ -27,3 +27,4 @@ Cases:
 - A case is never deleted. A closed one takes no answers, and its deadlines don't change.
 
 ## Other rules
+- A student's seat goes only to a student, and the supervisor's to a lawyer or a director. Someone whose role changes later keeps their seat until the director replaces them.

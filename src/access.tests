@@ -2,7 +2,10 @@ import server/access_test { Customer }
 import server/scenarios { anonymous }
 import server/two_worlds
 import ./account { signed_in }
+import ./fixtures { colleague, team_of }
 import ./main { play }
+import ./manage { Setup }
+import ./model/case { Details }
 import ./people { invited }
 
 // This fails if a user can see or change what's another's, or use what's only for a director. It
@@ -27,15 +30,18 @@ test "only a director can tell what a member's email address is" with scenarios 
   })
 }
 
-// This is called for each of two users, on one server.
+// This is called for each of two teams, on one server.
 fn set_up_users(name: Str) -> Customer {
-  ((user, _), (signed_out, _)) = (invited(name), invited("old-{name}"))
+  (first, second) = (colleague(name), colleague("with-{name}"))
+  (lawyer, signed_out) = (colleague("over-{name}", :lawyer), invited("old-{name}").0)
   expect signed_out.post("/_calls/sign_out", "").status() == 204
   (director, (leaver, leaver_id)) = (signed_in("director"), invited("left-{name}", :director))
+  setup = Setup { details: Details { title: "In re {name}" }, team: team_of(first, second, lawyer) }
+  _ = director.send(Server.manage.open(setup))
   Customer {
-    people: [user],
+    people: [first.client, lawyer.client],
     staff: [copy director],  // They may see every user's data.
-    staff_only: ["/_calls/people/*"],
+    staff_only: ["/_calls/people/*", "/_calls/manage/*"],
     refused: [(signed_out, "/_calls/account/me")],
     leavers: [(leaver, director.new_call(Server.people.set_disabled(leaver_id, true)))],
   }

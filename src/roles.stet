@@ -1,5 +1,9 @@
 // Each account has one role, which is saved as its rank (`user.role`). An export that takes `Staff`
 // in place of `User` refuses anyone but a director.
+import server/members { Member, Members }
+import ../share/seats { Seat }
+import ./model/case { Team }
+
 pub type Role = student | lawyer | director
 
 // The gap is for roles that are added later, since a saved rank can't change its meaning.
@@ -16,3 +20,18 @@ pub fn with_rank(rank: Int) -> Role {
 pub fn is_director(rank: Int) -> Bool { rank >= Role.director.rank() }
 
 claim every role: Role { is_director(role.rank()) == (role is :director) }
+
+// Whether an account may be given a seat on a case. A director is a lawyer too, and may supervise.
+fn may_sit(account: Member?, seat: Seat) -> Bool {
+  member = account else return false
+  not member.disabled and (member.role >= Role.lawyer.rank()) == (seat is :supervisor)
+}
+
+// The first seat that `team` gives to someone who may not have it. Whoever keeps their seat isn't
+// checked again, so a case can still be edited after their role has changed.
+pub fn misfilled_seat(accounts: Members, team: Team, previous: Team?) -> Seat? {
+  Seat.all.first_where(seat => {
+    is_kept = previous is some(it) and it.at(seat) == team.at(seat)
+    not is_kept and not may_sit(accounts.get(team.at(seat)), seat)
+  })
+}

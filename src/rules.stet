@@ -26,6 +26,14 @@ pub State is saved_state.Stored {
       cases.all_changes(before.cases, (id, _, row) => contents(row, id) is not none),
     )
     proved require kept_cases
+
+    seats_fit = cases.all_changes(before.cases, (id, old_row, row) => {
+      team = contents(row, id)?.team else return true
+      roles.misfilled_seat(tx.members, team, contents(old_row, id)?.team) is none
+    })
+
+    kept_seats = tx.keeps_rule("a case is given two students and a lawyer", seats_fit)
+    proved require kept_seats
   }
 }
 

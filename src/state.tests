@@ -7,9 +7,9 @@ fn case_row(id: Str, is_open: Bool = true) -> Private<Case> {
   Private(id, Case { details: Details { title: "Ortiz" }, team, is_open })
 }
 
-// Returns whether the rules let `user_id` make this edit. Dee is the director, and Ana, Ben and Sam
+// Returns the first rule that this edit would break. Dee is the director, and Ana, Ben and Sam
 // are on two cases, whose ids are "open" and "closed".
-fn is_allowed(user_id: Str, make_edit: fn(edit State)) -> Bool {
+fn broken_rule(user_id: Str, make_edit: fn(edit State)) -> Text? {
   var before = State {}
   before.cases.insert("open", case_row("open"))
   before.cases.insert("closed", case_row("closed", is_open: false))
@@ -22,7 +22,11 @@ fn is_allowed(user_id: Str, make_edit: fn(edit State)) -> Bool {
   var after = copy before, tx = saved_state.fake_tx(user_id, Moment.epoch(), role.rank())
   make_edit(edit after)
   saved_state.run_rules(before, after, edit tx)
-  tx.broken_rule is none
+  tx.broken_rule.map(rule => "{rule.text()}")
+}
+
+fn is_allowed(user_id: Str, make_edit: fn(edit State)) -> Bool {
+  broken_rule(user_id, make_edit) is none
 }
 
 test "only a director sets someone else's name" {
@@ -31,9 +35,16 @@ test "only a director sets someone else's name" {
 }
 
 test "only a director opens or changes a case" {
+  expect is_allowed("dee", db => db.cases.put("closed", case_row("closed")))
   id = each("new", "closed")
-  expect is_allowed("dee", db => db.cases.put(id, case_row(id)))
-  expect not is_allowed(each("ana", "sam", ""), db => db.cases.put(id, case_row(id)))
+  expect broken_rule(each("ana", "sam", ""), db => db.cases.put(id, case_row(id)))
+    == "only a director opens or changes a case"
+}
+
+// These tests have no accounts, so nobody here is a student or a lawyer.
+test "a case is given two students and a lawyer" {
+  expect broken_rule("dee", db => db.cases.put("new", case_row("new")))
+    == "a case is given two students and a lawyer"
 }
 
 test "a case is never deleted" {

@@ -1,0 +1,47 @@
+// A small clinic for scenes to start from.
+import server/scenarios { TestClient }
+import ./account { signed_in }
+import ./manage { Setup }
+import ./model/case { Details, Team, Title }
+import ./people { invited }
+import ./roles { Role }
+
+pub data Colleague { id: Text, client: TestClient }
+
+// Ana, Ben and Cy are students, and Sam is a lawyer.
+pub data Clinic {
+  director: TestClient,
+  ana: Colleague,
+  ben: Colleague,
+  cy: Colleague,
+  sam: Colleague,
+}
+
+pub fn colleague(name: Str, role: Role = :student) -> Colleague {
+  (client, id) = invited(name, role)
+  Colleague { id, client }
+}
+
+pub fn staffed_clinic() -> Clinic {
+  Clinic {
+    director: signed_in("director"),
+    ana: colleague("Ana"),
+    ben: colleague("Ben"),
+    cy: colleague("Cy"),
+    sam: colleague("Sam", :lawyer),
+  }
+}
+
+pub fn team_of(first: Colleague, second: Colleague, supervisor: Colleague) -> Team {
+  Team { first_student: first.id, second_student: second.id, supervisor: supervisor.id }
+}
+
+// The team is Ana, Ben and Sam, unless another is given.
+pub fn Clinic.setup(self, title: Title, team: Team? = none) -> Setup {
+  Setup { details: Details { title }, team: team else team_of(@ana, @ben, @sam) }
+}
+
+// Returns the case's id.
+pub fn Clinic.open(self, title: Title, team: Team? = none) -> Text {
+  @director.send(Server.manage.open(@setup(title, team)))
+}
