@@ -28,3 +28,5 @@ Cases:
 
 ## Other rules
 - A student's seat goes only to a student, and the supervisor's to a lawyer or a director. Someone whose role changes later keeps their seat until the director replaces them.
+- A week is 168 hours from the moment that an answer is given.
+- When someone leaves a case, their answer stops counting, and so does any answer that names them.

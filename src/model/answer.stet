@@ -1,0 +1,64 @@
+// What people say at a check-in, and which of their answers count.
+import /share/outsiders { Outsider }
+import /share/seats { Seat }
+import /share/waiting { Stance, Stances }
+import ./case { Team }
+
+// Whose the next move is. A teammate is named by their account's id.
+pub type Move = mine | teammate(Text) | outsider(Outsider)
+
+pub type Note = Text where it.char_count() <= 300, "Keep the note to 300 characters."
+
+pub data Answer { author_id: Text, move: Move, note: Note = "", given_at: Moment }
+
+const week = 7 * 24h
+
+pub fn Answer.expires_at(self) -> Moment { @given_at + week }
+
+// An answer stops counting when it expires, or when the teammate that it names leaves the case.
+fn Answer.stance(self, team: Team, now: Moment) -> Stance {
+  if now >= @expires_at() { return :silent }
+  match @move {
+    :mine => :mine
+    :teammate(id) => :waits_on(team.seat_of(id) else return :silent)
+    :outsider(_) => :outside
+  }
+}
+
+// Here and below, `answers` has the oldest first.
+pub fn latest_by(answers: [Answer], person_id: Str) -> Answer? {
+  answers.last_where(answer => answer.author_id == person_id)
+}
+
+// Whether this is what someone said in their latest answer, less than a week ago.
+spec fn currently_says(answers: [Answer], person_id: Str, move: Move, now: Moment) -> Bool {
+  answers.last_where(answer => answer.author_id == person_id) is some(latest)
+    and latest.move == move
+    and now < latest.given_at + 168h
+}
+
+pub fn stances(team: Team, answers: [Answer], now: Moment) -> Stances {
+  require team.is_three_people()
+
+  // A case is moving exactly when the current answer of someone on it claims the next move.
+  claim (result.status() is :moving)
+    == any seat: Seat { currently_says(answers, team.at(seat), :mine, now) }
+
+  // Nobody is taken to claim the move, or to wait on a teammate, unless they say so.
+  claim every seat: Seat {
+    (result.at(seat) == :mine) == currently_says(answers, team.at(seat), :mine, now)
+  }
+
+  claim every seat: Seat {
+    every other: Seat {
+      (result.at(seat) == :waits_on(other))
+        == currently_says(answers, team.at(seat), :teammate(team.at(other)), now)
+    }
+  }
+
+  Stances {
+    first_student: latest_by(answers, team.first_student)?.stance(team, now) else :silent,
+    second_student: latest_by(answers, team.second_student)?.stance(team, now) else :silent,
+    supervisor: latest_by(answers, team.supervisor)?.stance(team, now) else :silent,
+  }
+}
