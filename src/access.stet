@@ -1,7 +1,10 @@
 // Who may see and do what. Queries and mutations get their rows from here, and don't test the user
 // themselves.
+import calls
 import server/backend { User }
-import server/private_rows { Reader }
+import server/private_rows { Private, Reader }
+import ../share/seats { Seat }
+import ./model/answer { Answer }
 import ./model/case { Case }
 import ./roles
 import ./state { State }
@@ -15,15 +18,33 @@ pub fn find_file(db: State, user: User, id: Str) -> CaseFile? {
   spec saved = db.cases.get(id)?.read(private_rows.read_as(id))
   claim (result is not none)
     == (saved is some(it) and (roles.is_director(user.role) or it.team.has(user.id)))
-  claim if result is some(file) {
-    file.id == id and file.reader.owner == id and saved == file.case
-  }
+  claim if result is some(it) { it.id == id and it.reader.owner == id and saved == it.case }
 
   reader = private_rows.read_as(id)
   stored = try db.cases.get(id)
   found = copy try stored.read(reader)
   if not roles.is_director(user.role) and not found.team.has(user.id) { return none }
   CaseFile { id, case: found, reader }
+}
+
+// A stranger gets the same refusal whether or not the case exists.
+pub fn file(db: State, user: User, id: Str) -> CaseFile {
+  find_file(db, user, id) else fail calls.not_found("There's no such case, or you aren't on it.")
+}
+
+pub fn file_to_work_on(db: State, user: User, id: Str) -> CaseFile {
+  found = file(db, user, id)
+  if not found.case.is_open { fail calls.invalid("The director has closed this case.") }
+  found
+}
+
+pub fn file_to_answer(db: State, user: User, id: Str) -> CaseFile {
+  found = file_to_work_on(db, user, id)
+  if not found.case.team.has(user.id) {
+    fail calls.forbidden("Only the people on a case can say whose move it is.")
+  }
+
+  found
 }
 
 // Every case that the user may see, oldest first.
@@ -35,4 +56,22 @@ pub fn visible_files(db: State, user: User) -> List<CaseFile> {
 // The cases that the user is on, oldest first.
 pub fn own_files(db: State, user: User) -> List<CaseFile> {
   db.cases.all_with_key(it => it.member, user.id).keys().filter_map(id => find_file(db, user, id))
+}
+
+// ## What's in a file
+
+fn CaseFile.read<T: Copy + Owned>(self, stored: Private<T>) -> T {
+  stored.read(@reader) else panic("the rules keep each row under its own case")
+}
+
+// The latest answer of each person who is on the case now.
+pub fn CaseFile.latest_answers(self, db: State) -> List<Answer> {
+  Seat.all.flat_map(seat => {
+    key: (Text, Text) = (@id, @case.team.at(seat))
+    db.answers
+      .all_with_key(it => it.case_and_author, key)
+      .reversed()
+      .limit(1)
+      .map(row => @read(row.value()))
+  })
 }

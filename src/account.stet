@@ -5,7 +5,8 @@ import ./state { database, State }
 
 pub type UserName = state.UserName
 
-pub fn name_of(db: State, user_id: Str) -> Text { db.names.get(user_id) else "" }
+// An old answer may name someone whose invitation has since been withdrawn.
+pub fn name_of(db: State, user_id: Str) -> Text { db.names.get(user_id) else "a former teammate" }
 
 pub data Me { name: UserName, is_director: Bool }
 

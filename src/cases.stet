@@ -1,11 +1,13 @@
-// The clinic's cases.
-import server/backend { User }
+// Reading the clinic's cases.
+import server/backend { Now, User }
 import ./access
-import ./model/case { Details }
 import ./state { State }
+import ./summary { Summary, summarize }
 
-pub data Summary { key id: Text, details: Details }
+export query list(user: User, db: State, now: Now) -> List<Summary> {
+  access.visible_files(db, user).map(file => summarize(db, file, user.id, now))
+}
 
-export query list(user: User, db: State) -> List<Summary> {
-  access.visible_files(db, user).map(file => Summary { id: file.id, details: file.case.details })
+export query one(user: User, db: State, now: Now, id: Text) -> Summary {
+  summarize(db, access.file(db, user, id), user.id, now)
 }

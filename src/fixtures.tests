@@ -1,10 +1,15 @@
 // A small clinic for scenes to start from.
 import server/scenarios { TestClient }
+import ../share/waiting { Status }
 import ./account { signed_in }
+import ./answers
+import ./cases
 import ./manage { Setup }
+import ./model/answer { Move, Note }
 import ./model/case { Details, Team, Title }
 import ./people { invited }
 import ./roles { Role }
+import ./summary { Summary }
 
 pub data Colleague { id: Text, client: TestClient }
 
@@ -44,4 +49,12 @@ pub fn Clinic.setup(self, title: Title, team: Team? = none) -> Setup {
 // Returns the case's id.
 pub fn Clinic.open(self, title: Title, team: Team? = none) -> Text {
   @director.send(Server.manage.open(@setup(title, team)))
+}
+
+pub fn Clinic.summary(self, case_id: Str) -> Summary { @director.send(Server.cases.one(case_id)) }
+
+pub fn Clinic.status(self, case_id: Str) -> Status { @summary(case_id).stances.status() }
+
+pub fn Colleague.says(self, case_id: Str, move: Move, note: Note = "") {
+  @client.send(Server.answers.give(case_id, move, note))
 }

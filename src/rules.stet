@@ -9,7 +9,7 @@ pub State is saved_state.Stored {
 
   fn rules(before: State, after: State, edit tx: saved_state.Tx) {
     // A new table won't compile until it's listed here.
-    State { names, cases } = after
+    State { names, cases, answers } = after
     is_director = roles.is_director(tx.role)
 
     only_own_name = names.all_changes(before.names, (id, _, _) => id == tx.user_id)
@@ -34,8 +34,46 @@ pub State is saved_state.Stored {
 
     kept_seats = tx.keeps_rule("a case is given two students and a lawyer", seats_fit)
     proved require kept_seats
+
+    kept_answers = tx.keeps_rule(
+      "an answer is never edited or removed",
+      answers.all_old_rows(before.answers, _ => false),
+    )
+    proved require kept_answers
+
+    is_own = all_new_answers(before, after, (given, _) => given.author_id == tx.user_id)
+    kept_authors = tx.keeps_rule("nobody answers for someone else", is_own)
+    proved require kept_authors
+
+    is_dated_now = all_new_answers(before, after, (given, _) => given.given_at == tx.now)
+    kept_dates = tx.keeps_rule("an answer is dated when it's given", is_dated_now)
+    proved require kept_dates
+
+    is_by_team =
+      all_new_answers(before, after, (given, on) => on.is_open and on.team.has(given.author_id))
+    kept_teams = tx.keeps_rule("only the people on an open case answer on it", is_by_team)
+    proved require kept_teams
+
+    names_teammate = all_new_answers(before, after, (given, on) => {
+      :teammate(id) = given.move else return true
+      on.team.are_teammates(given.author_id, id)
+    })
+
+    kept_teammates = tx.keeps_rule("an answer names only a teammate", names_teammate)
+    proved require kept_teammates
   }
 }
+
+// Tests each answer that's being given, along with the case that it's on.
+fn all_new_answers(before: State, after: State, holds: fn(Answer, Case) -> Bool) -> Bool {
+  after.answers.all_changes(before.answers, (key, _, row) => {
+    contents(row, key.0) is some(given)
+      and saved_case(before, key.0) is some(on)
+      and holds(given, on)
+  })
+}
+
+fn saved_case(db: State, id: Str) -> Case? { contents(db.cases.get(id), id) }
 
 // Returns none if there's no row, or if it belongs to another case. This tests nobody's access, so
 // it has to stay private to the rules.

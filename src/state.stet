@@ -7,17 +7,22 @@ import server/private_rows { Private }
 import server/saved_state
 import server/store
 import ../share/seats { Seat }
+import ./model/answer { Answer }
 import ./model/case { Case }
 import ./roles { Role }
 
 pub type UserName = Text
   where not it.is_blank() and it.char_count() <= 100, "Enter a name of up to 100 characters."
 
+// A case's id and then the row's own, so each case's rows are together, with the oldest first.
+pub type RowKey = (Text, Text)
+
 // The owner of each private row is the id of its case. access.stet says who may look inside.
 pub type State {
   // By user id. Others are shown these, and not email addresses.
   pub names: store.Table<Text, UserName> = store.Table(),
   pub cases: store.Table<Text, Private<Case>, store.InMemory, CaseIndexes> = store.Table(),
+  pub answers: store.Table<RowKey, Private<Answer>, store.InMemory, AnswerIndexes> = store.Table(),
 }
 
 pub State is store.Tables
@@ -28,6 +33,15 @@ pub CaseIndexes is store.Indexes<Text, Private<Case>> {
   fn add_keys(edit self, _id: Text, stored: Private<Case>) {
     team = copy stored.read_for_index(@member).team
     for seat in Seat.all { @member.add(team.at(seat)) }
+  }
+}
+
+pub data AnswerIndexes { case_and_author: store.Index<(Text, Text)> }
+
+pub AnswerIndexes is store.Indexes<RowKey, Private<Answer>> {
+  fn add_keys(edit self, key: RowKey, stored: Private<Answer>) {
+    author_id = copy stored.read_for_index(@case_and_author).author_id
+    @case_and_author.add((key.0, author_id))
   }
 }
 

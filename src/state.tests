@@ -1,5 +1,6 @@
 // These tests break each rule in rules.stet on purpose. The mutations never do, so nothing else
 // would notice if a rule were weakened or removed.
+import ./model/answer { Move }
 import ./model/case { Details, Team }
 
 fn case_row(id: Str, is_open: Bool = true) -> Private<Case> {
@@ -8,11 +9,12 @@ fn case_row(id: Str, is_open: Bool = true) -> Private<Case> {
 }
 
 // Returns the first rule that this edit would break. Dee is the director, and Ana, Ben and Sam
-// are on two cases, whose ids are "open" and "closed".
+// are on two cases, whose ids are "open" and "closed". Ana has answered once.
 fn broken_rule(user_id: Str, make_edit: fn(edit State)) -> Text? {
   var before = State {}
   before.cases.insert("open", case_row("open"))
   before.cases.insert("closed", case_row("closed", is_open: false))
+  give(edit before, "ana", id: "first")
   role: Role = match user_id {
     "dee" => :director
     "sam" => :lawyer
@@ -50,4 +52,41 @@ test "a case is given two students and a lawyer" {
 test "a case is never deleted" {
   expect not is_allowed("dee", db => db.cases.remove("closed"))
   expect not is_allowed("dee", db => db.cases.put("closed", case_row("open")))
+}
+
+fn give(
+  edit db: State,
+  author_id: Str,
+  case_id: Str = "open",
+  id: Str = "new",
+  move: Move = :mine,
+  after: Duration = 0s,
+) {
+  given = Answer { author_id, move, given_at: Moment.epoch() + after }
+  db.answers.put((case_id, id), Private(case_id, given))
+}
+
+test "nobody answers for someone else" {
+  expect is_allowed("ana", db => give(edit db, "ana"))
+  expect not is_allowed(each("ben", "sam", "dee", ""), db => give(edit db, "ana"))
+}
+
+test "an answer is never edited or removed" {
+  expect not is_allowed("ana", db => give(edit db, "ana", id: "first", move: :teammate("ben")))
+  expect not is_allowed(each("ana", "dee"), db => db.answers.remove(("open", "first")))
+}
+
+test "an answer is dated when it's given" {
+  expect not is_allowed("ana", db => give(edit db, "ana", after: 1h))
+}
+
+test "only the people on an open case answer on it" {
+  outsider = each("cy", "dee")
+  expect not is_allowed(outsider, db => give(edit db, outsider))
+  expect not is_allowed("ana", db => give(edit db, "ana", case_id: each("closed", "missing")))
+}
+
+test "an answer names only a teammate" {
+  expect is_allowed("ana", db => give(edit db, "ana", move: :teammate("sam")))
+  expect not is_allowed("ana", db => give(edit db, "ana", move: :teammate(each("ana", "cy"))))
 }

@@ -42,3 +42,7 @@ pub fn Team.is_three_people(self) -> Bool {
     and @first_student != @supervisor
     and @second_student != @supervisor
 }
+
+pub fn Team.are_teammates(self, one_id: Str, other_id: Str) -> Bool {
+  one_id != other_id and @has(one_id) and @has(other_id)
+}

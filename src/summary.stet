@@ -1,0 +1,60 @@
+// How a case stands, as it's sent to the page.
+import ../share/seats { Seat }
+import ../share/waiting { Stances }
+import ./access { CaseFile }
+import ./account { name_of }
+import ./model/answer { Answer, Move, Note }
+import ./model/case { Details }
+import ./state { State }
+
+// `teammate` is the name of whoever `move` names, if anyone.
+pub data ShownAnswer {
+  author: Text,
+  move: Move,
+  teammate: Text,
+  note: Note,
+  given_at: Moment,
+  expires_at: Moment,
+}
+
+// `latest` may no longer count. The case's stances say whether it does.
+pub data Member { key seat: Seat, id: Text, name: Text, latest: ShownAnswer? }
+
+// `members` is in the order of their seats, and `my_seat` is none for a director who isn't on the
+// case.
+pub data Summary {
+  key id: Text,
+  details: Details,
+  is_open: Bool,
+  members: List<Member>,
+  my_seat: Seat?,
+  stances: Stances,
+}
+
+pub fn summarize(db: State, file: CaseFile, user_id: Str, now: Moment) -> Summary {
+  (team, answers) = (file.case.team, file.latest_answers(db))
+  Summary {
+    id: file.id,
+    details: file.case.details,
+    is_open: file.case.is_open,
+    members: Seat.all.map(seat => Member {
+      seat,
+      id: team.at(seat),
+      name: name_of(db, team.at(seat)),
+      latest: answer.latest_by(answers, team.at(seat)).map(latest => show_answer(db, latest)),
+    }),
+    my_seat: team.seat_of(user_id),
+    stances: answer.stances(team, answers, now),
+  }
+}
+
+pub fn show_answer(db: State, saved: Answer) -> ShownAnswer {
+  ShownAnswer {
+    author: name_of(db, saved.author_id),
+    move: saved.move,
+    teammate: if saved.move is :teammate(id) { name_of(db, id) } else { "" },
+    note: saved.note,
+    given_at: saved.given_at,
+    expires_at: saved.expires_at(),
+  }
+}
