@@ -4,6 +4,27 @@
 
 :root { --font-heading: "Iowan Old Style", Charter, Georgia, serif }
 
+main { overflow-wrap: anywhere }
+
+/* Each status has one color, in badges, sentences and drawings alike. */
+.tone-moving { --status-color: light-dark(#1b7046, #6fd3a0) }
+.tone-circle { --status-color: light-dark(#b3261e, #ff958b) }
+.tone-unaware { --status-color: light-dark(#9a5600, #f2b75c) }
+.tone-outside { --status-color: light-dark(#35599c, #9dbbf5) }
+.tone-silent { --status-color: var(--muted-foreground) }
+
+.toned {
+  color: var(--status-color);
+  background: color-mix(in srgb, var(--status-color) 11%, var(--card));
+}
+
+.with-aside { display: grid; gap: 1.25rem; align-items: start; grid-template-columns: minmax(0, 1fr) }
+.with-aside > .stack { gap: 1.25rem }
+
+@media (min-width: 60rem) {
+  .with-aside { grid-template-columns: minmax(0, 1fr) var(--aside-width, 24rem) }
+}
+
 .sign-in { width: 100%; max-width: 24rem; margin-inline: auto }
 .signed-out { visibility: hidden }
 .sign-in-again { width: 26rem; border: 0; background: none; box-shadow: none }

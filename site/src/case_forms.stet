@@ -1,6 +1,7 @@
 // The director's forms for a case's name and its team.
 import editing { Draft }
 import icons { Icon }
+import router
 import widgets/dialog
 import ../../src/manage
 import ../../src/manage { Setup }
@@ -22,8 +23,8 @@ view NewCaseDialog(on.close) {
       edits={edit @draft}
       key={1}
       on.submit={
-        _ = await Server.manage.open(form)
-        on.close()
+        id = await Server.manage.open(form)
+        router.push("/cases/{id}")
       }
     >
       <h2>"Open a case"</h2>

@@ -15,6 +15,8 @@ view CasesScreen() at "/" in Shell {
   </header>
   if @summaries.is_empty() { <p class="empty">"There are no cases yet."</p> }
   <ul class="list">
-    for summary in @summaries { <li>{summary.details.title}</li> }
+    for summary in @summaries {
+      <li><a href="/cases/{summary.id}">{summary.details.title}</a></li>
+    }
   </ul>
 }

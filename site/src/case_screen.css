@@ -1,0 +1,1 @@
+.team li { align-items: start; flex-wrap: nowrap }

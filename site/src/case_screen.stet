@@ -1,0 +1,53 @@
+// One case: what its team's answers add up to, and what each of them said.
+import avatar { Avatar }
+import locale
+import /share/waiting { Stances }
+import ../../src/cases
+import ../../src/summary { Member }
+import ./answer_text { AnswerText }
+import ./findings { Findings, StatusBadge }
+import ./layout { Shell }
+
+view CaseScreen(id: Text) at "/cases/{id}" in Shell {
+  live case = await Server.cases.one(id)
+
+  // A client's name is kept out of the title, which stays in the browser's history.
+  <title>"Case"</title>
+  <header>
+    <hgroup>
+      <h1>{@case.details.title}</h1>
+      <p class="row"><StatusBadge case={@case}/>{@case.details.matter}</p>
+    </hgroup>
+  </header>
+  <div class="with-aside">
+    <div class="stack">
+      <section class="card stack">
+        <h2>"Who is waiting on whom"</h2>
+        <Findings case={@case}/>
+      </section>
+    </div>
+    <div class="stack">
+      <section class="card stack">
+        <h2>"Team"</h2>
+        <ul class="list team">
+          for member in @case.members { <MemberRow member={member} stances={@case.stances}/> }
+        </ul>
+      </section>
+    </div>
+  </div>
+}
+
+view MemberRow(member: Member, stances: Stances) {
+  <li>
+    <Avatar name={member.name}/>
+    <div>
+      <p><strong>{member.name}</strong><span class="muted">" · {member.seat.label}"</span></p>
+      if stances.at(member.seat) is not :silent and member.latest is some(latest) {
+        <p class="said"><AnswerText answer={latest}/></p>
+        <small>"Counts until {locale.date_time(latest.expires_at, :month_and_day)}"</small>
+      } else {
+        <p class="said muted">"No current answer"</p>
+      }
+    </div>
+  </li>
+}

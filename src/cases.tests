@@ -1,0 +1,83 @@
+import test_tabs { css }
+import server/scenarios { becomes_true, wait }
+import ./fixtures { Clinic, staffed_clinic }
+import ./main { play }
+
+with scenarios, test_tabs
+
+// The case's status and findings, as its screen words them.
+fn findings(clinic: Clinic, id: Str) -> List<Text> {
+  tab = clinic.director.open_tab("/cases/{id}")
+  shown = tab.texts(css("hgroup .badge")) + tab.texts(css(".findings li"))
+  tab.close()
+  shown
+}
+
+test "a case's screen says who is waiting on whom" {
+  play(() => {
+    clinic = staffed_clinic()
+    (id, ana, ben, sam) = (clinic.open("Ortiz"), clinic.ana, clinic.ben, clinic.sam)
+    expect findings(clinic, id)
+      == ["Stalled · No current answers", "Ana, Ben, and Sam haven't checked in."]
+
+    ana.says(id, :teammate(sam.id))
+    expect findings(clinic, id) == [
+      "Stalled · Missed handoff",
+      "Ana is waiting on Sam, who hasn't checked in.",
+      "Ben hasn't checked in.",
+    ]
+
+    sam.says(id, :teammate(ben.id))
+    ben.says(id, :teammate(ana.id))
+    expect findings(clinic, id) == [
+      "Stalled · Circle of waiting",
+      "Ana is waiting on Sam, who is waiting on Ben, who is waiting on Ana.",
+    ]
+
+    ana.says(id, :teammate(ben.id))
+    expect findings(clinic, id) == [
+      "Stalled · Circle of waiting",
+      "Ana and Ben are waiting on each other.",
+      "Sam is waiting on Ben, who thinks it's someone else's move.",
+    ]
+
+    sam.says(id, :mine)
+    expect findings(clinic, id)
+      == ["Moving", "Sam has the next move.", "Ana and Ben are waiting on each other."]
+
+    ana.says(id, :outsider(:court))
+    ben.says(id, :outsider(:client))
+    sam.says(id, :outsider(:court))
+    expect findings(clinic, id) == [
+      "Stalled · Waiting outside",
+      "Ana and Sam are waiting on the court.",
+      "Ben is waiting on the client.",
+    ]
+  })
+}
+
+test "a screen that's left open shows a claim expire" {
+  play(() => {
+    clinic = staffed_clinic()
+    id = clinic.open("Ortiz")
+    clinic.ben.says(id, :mine, "Drafting the motion")
+    wait(168h - 30s)
+    tab = clinic.ana.client.open_tab("/cases/{id}")
+    expect tab.is_visible("Moving") and tab.has_text(css(".team"), "Counts until Mar 8")
+    expect tab.texts(css(".team .said"))
+      == ["No current answer", "My move — Drafting the motion", "No current answer"]
+    expect becomes_true(40s, () => tab.is_visible("Stalled · No current answers"))
+    expect not tab.has_text(css(".team"), "My move")
+  })
+}
+
+test "to someone who isn't on it, a case's address looks like one that doesn't exist" {
+  play(() => {
+    clinic = staffed_clinic()
+    for id in [clinic.open("Ortiz"), "missing"] {
+      tab = clinic.cy.client.open_tab("/cases/{id}")
+      expect tab.is_visible("There's no such case, or you aren't on it.")
+      expect not tab.received_text().contains("Ortiz")
+    }
+  })
+}
