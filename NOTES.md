@@ -30,3 +30,6 @@ Cases:
 - A student's seat goes only to a student, and the supervisor's to a lawyer or a director. Someone whose role changes later keeps their seat until the director replaces them.
 - A week is 168 hours from the moment that an answer is given.
 - When someone leaves a case, their answer stops counting, and so does any answer that names them.
+- An answer is due again in its last 24 hours, while it still counts. "Still true" gives the same answer afresh.
+- An outsider is the court, the client, the other side, an agency, or someone else, whom the note has to name.
+- What's typed isn't stored on the device, so a reload loses an unsaved form.

@@ -8,6 +8,12 @@ export query list(user: User, db: State, now: Now) -> List<Summary> {
   access.visible_files(db, user).map(file => summarize(db, file, user.id, now))
 }
 
+// The open cases that the user is on.
+export query mine(user: User, db: State, now: Now) -> List<Summary> {
+  open_files = access.own_files(db, user).filter(file => file.case.is_open)
+  open_files.map(file => summarize(db, file, user.id, now))
+}
+
 export query one(user: User, db: State, now: Now, id: Text) -> Summary {
   summarize(db, access.file(db, user, id), user.id, now)
 }

@@ -10,7 +10,7 @@ with scenarios
 test "the director opens a case, and only its team sees it" with test_tabs {
   play(() => {
     clinic = staffed_clinic()
-    tab = clinic.director.open_tab("/")
+    tab = clinic.director.open_tab("/cases")
     tab.click("New case")
     tab.type("Case name", "Ortiz")
     tab.type("First student", "Ana (ana@example.com)")
@@ -50,7 +50,7 @@ test "nobody but a director can open a case" with test_tabs {
   play(() => {
     clinic = staffed_clinic()
     for member in [clinic.ana, clinic.sam] {
-      expect not member.client.open_tab("/").is_visible("New case")
+      expect not member.client.open_tab("/cases").is_visible("New case")
       expect member.client.send(Server.manage.open(clinic.setup("Ortiz"))) fails e
         and e.kind is :forbidden
     }

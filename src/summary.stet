@@ -29,6 +29,7 @@ pub data Summary {
   members: List<Member>,
   my_seat: Seat?,
   stances: Stances,
+  due: List<Seat>,
 }
 
 pub fn summarize(db: State, file: CaseFile, user_id: Str, now: Moment) -> Summary {
@@ -45,6 +46,7 @@ pub fn summarize(db: State, file: CaseFile, user_id: Str, now: Moment) -> Summar
     }),
     my_seat: team.seat_of(user_id),
     stances: answer.stances(team, answers, now),
+    due: answer.due(team, answers, now),
   }
 }
 

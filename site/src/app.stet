@@ -1,17 +1,31 @@
 // The page. Each screen is a view with an address. To add one, write it in a file of its own and
 // import that file here.
 import calls { CallError }
+import router
 import site
-import ./layout { Layout }
+import ../../src/account
+import ./layout { Layout, Shell }
 import ./account_screen
 import ./case_screen
 import ./cases_screen
+import ./check_in_screen
 import ./people_screen
 import ./reset_screens
 import ./sign_in { SignInForm }
 
 // The page's settings, which an ordinary app leaves as they are.
 const config = site.Config {}
+
+// Each person starts at the screen that they use most.
+view Home() at "/" in Shell {
+  live me = await Server.account.me()
+
+  task go_to_first_screen {
+    router.replace(if @me.is_director { "/cases" } else { "/check-in" })
+  }
+
+  <title>"Whose Move Is It"</title>
+}
 
 // This takes a screen's place if there's no such address, or if a query that the screen awaits is
 // refused.

@@ -4,6 +4,7 @@ import locale
 import /share/waiting { Stances }
 import ../../src/cases
 import ../../src/summary { Member }
+import ./answer_panel { AnswerPanel }
 import ./answer_text { AnswerText }
 import ./findings { Findings, StatusBadge }
 import ./layout { Shell }
@@ -25,6 +26,12 @@ view CaseScreen(id: Text) at "/cases/{id}" in Shell {
         <h2>"Who is waiting on whom"</h2>
         <Findings case={@case}/>
       </section>
+      if @case.my_seat is some(seat) {
+        <section class="card stack">
+          <h2>"Your check-in"</h2>
+          <AnswerPanel case={@case} seat={seat}/>
+        </section>
+      }
     </div>
     <div class="stack">
       <section class="card stack">

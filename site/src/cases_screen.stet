@@ -4,7 +4,7 @@ import ../../src/cases
 import ./case_forms { NewCaseButton }
 import ./layout { Shell }
 
-view CasesScreen() at "/" in Shell {
+view CasesScreen() at "/cases" in Shell {
   live me = await Server.account.me()
   live summaries = await Server.cases.list()
 

@@ -3,6 +3,7 @@ import avatar { Avatar }
 import icons { Icon }
 import router
 import widgets/menus
+import widgets/toasts
 import ../../src/account
 import ./sign_in { SignInAgain }
 
@@ -32,7 +33,10 @@ pub view Shell(children: view()) in Layout {
     <header>
       <a class="brand" href="/"><Icon name={icons.scale}/>"Whose Move Is It"</a>
       <nav>
-        <a href="/" aria-current={current("")}><Icon name={icons.folder_open}/>"Cases"</a>
+        <a href="/check-in" aria-current={current("check-in")}>
+          <Icon name={icons.clipboard_check}/>"Check-in"
+        </a>
+        <a href="/cases" aria-current={current("cases")}><Icon name={icons.folder_open}/>"Cases"</a>
         if @me.is_director {
           <a href="/people" aria-current={current("people")}><Icon name={icons.users}/>"People"</a>
         }
@@ -41,6 +45,7 @@ pub view Shell(children: view()) in Layout {
     </header>
     <main class="flow">children()</main>
   </div>
+  <toasts.ToastList/>
 }
 
 fn current(section: Str) -> Literal? {

@@ -62,3 +62,11 @@ pub fn stances(team: Team, answers: [Answer], now: Moment) -> Stances {
     supervisor: latest_by(answers, team.supervisor)?.stance(team, now) else :silent,
   }
 }
+
+// Who should answer now. That includes anyone whose answer has less than a day left, or else a
+// check-in that began a little earlier than last week's would find nothing to ask.
+pub fn due(team: Team, answers: [Answer], now: Moment) -> List<Seat> {
+  require team.is_three_people()
+
+  stances(team, answers, now + 24h).who_says(:silent)
+}
