@@ -81,3 +81,28 @@ test "to someone who isn't on it, a case's address looks like one that doesn't e
     }
   })
 }
+
+// Ana is at the bottom left, Ben at the bottom right, and Sam at the top.
+test "the drawing has an arrow from each person to whoever they're waiting on" {
+  play(() => {
+    clinic = staffed_clinic()
+    id = clinic.open("Ortiz")
+    clinic.ana.says(id, :teammate(clinic.ben.id))
+    clinic.ben.says(id, :teammate(clinic.ana.id))
+    clinic.sam.says(id, :teammate(clinic.ben.id))
+    tab = clinic.director.open_tab("/cases/{id}")
+    expect tab.attribute(css(".diagram"), "aria-label")
+      == "Ana waits on Ben. Ben waits on Ana. Sam waits on Ben."
+    expect tab.texts(css(".diagram .name")) == ["Ana", "Ben", "Sam"]
+    expect tab.texts(css(".diagram .caption")) == ["in a circle", "in a circle", "waiting"]
+    expect tab.count(css(".arrow.tone-circle")) == 2
+    expect tab.attribute(css(".arrow.tone-unaware"), "transform") == "translate(200 75) rotate(56)"
+
+    clinic.ben.says(id, :outsider(:agency))
+    clinic.sam.says(id, :mine)
+    tab.reload()
+    expect tab.texts(css(".diagram .caption")) == ["waiting", "doesn't know", "has the move"]
+    expect tab.texts(css(".diagram .outsider")) == ["Agency"] and tab.count(css(".arrow")) == 2
+    expect tab.attribute(css(".arrow.tone-unaware"), "transform") == "translate(115 200) rotate(0)"
+  })
+}

@@ -6,6 +6,7 @@ import ../../src/cases
 import ../../src/summary { Member }
 import ./answer_panel { AnswerPanel }
 import ./answer_text { AnswerText }
+import ./diagram { Diagram }
 import ./findings { Findings, StatusBadge }
 import ./layout { Shell }
 
@@ -24,6 +25,7 @@ view CaseScreen(id: Text) at "/cases/{id}" in Shell {
     <div class="stack">
       <section class="card stack">
         <h2>"Who is waiting on whom"</h2>
+        <Diagram case={@case}/>
         <Findings case={@case}/>
       </section>
       if @case.my_seat is some(seat) {

@@ -3,6 +3,7 @@ import icons { Icon }
 import ../../src/cases
 import ../../src/summary { Summary }
 import ./answer_panel { AnswerPanel }
+import ./diagram { Diagram }
 import ./findings { StatusBadge }
 import ./layout { Shell }
 
@@ -42,7 +43,7 @@ view CheckInCard(case: Summary) {
       if case.my_seat is some(seat) { <AnswerPanel case={case} seat={seat}/> }
     </div>
     <aside>
-      <StatusBadge case={case}/>
+      <StatusBadge case={case}/> <Diagram case={case}/>
     </aside>
   </article>
 }
