@@ -33,3 +33,5 @@ Cases:
 - An answer is due again in its last 24 hours, while it still counts. "Still true" gives the same answer afresh.
 - An outsider is the court, the client, the other side, an agency, or someone else, whom the note has to name.
 - What's typed isn't stored on the device, so a reload loses an unsaved form.
+- A case's next deadline is the earliest one that hasn't been marked as met, even if it has passed. A past date may be entered.
+- Days are counted in the server's time zone.

@@ -6,6 +6,7 @@ import server/private_rows { Private, Reader }
 import ../share/seats { Seat }
 import ./model/answer { Answer }
 import ./model/case { Case }
+import ./model/deadline { Deadline }
 import ./roles
 import ./state { State }
 
@@ -74,4 +75,15 @@ pub fn CaseFile.latest_answers(self, db: State) -> List<Answer> {
       .limit(1)
       .map(row => @read(row.value()))
   })
+}
+
+// These are by id.
+pub fn CaseFile.deadlines(self, db: State) -> Map<Text, Deadline> {
+  var found = Map<Text, Deadline>()
+  for row in db.deadlines.all().under(@id) { found[row.key().1] = @read(row.value()) }
+  found
+}
+
+pub fn CaseFile.deadline(self, db: State, id: Str) -> Deadline? {
+  @read(try db.deadlines.get((@id, id)))
 }

@@ -1,19 +1,19 @@
 // Reading the clinic's cases.
-import server/backend { Now, User }
+import server/backend { Now, ServerZone, User }
 import ./access
 import ./state { State }
 import ./summary { Summary, summarize }
 
-export query list(user: User, db: State, now: Now) -> List<Summary> {
-  access.visible_files(db, user).map(file => summarize(db, file, user.id, now))
+export query list(user: User, db: State, now: Now, zone: ServerZone) -> List<Summary> {
+  access.visible_files(db, user).map(file => summarize(db, file, user.id, now, zone))
 }
 
 // The open cases that the user is on.
-export query mine(user: User, db: State, now: Now) -> List<Summary> {
+export query mine(user: User, db: State, now: Now, zone: ServerZone) -> List<Summary> {
   open_files = access.own_files(db, user).filter(file => file.case.is_open)
-  open_files.map(file => summarize(db, file, user.id, now))
+  open_files.map(file => summarize(db, file, user.id, now, zone))
 }
 
-export query one(user: User, db: State, now: Now, id: Text) -> Summary {
-  summarize(db, access.file(db, user, id), user.id, now)
+export query one(user: User, db: State, now: Now, zone: ServerZone, id: Text) -> Summary {
+  summarize(db, access.file(db, user, id), user.id, now, zone)
 }

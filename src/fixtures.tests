@@ -1,12 +1,15 @@
 // A small clinic for scenes to start from.
+import time
 import server/scenarios { TestClient }
 import ../share/waiting { Status }
 import ./account { signed_in }
 import ./answers
 import ./cases
+import ./deadlines
 import ./manage { Setup }
 import ./model/answer { Move, Note }
 import ./model/case { Details, Team, Title }
+import ./model/deadline { Entry }
 import ./people { invited }
 import ./roles { Role }
 import ./summary { Summary }
@@ -57,4 +60,9 @@ pub fn Clinic.status(self, case_id: Str) -> Status { @summary(case_id).stances.s
 
 pub fn Colleague.says(self, case_id: Str, move: Move, note: Note = "") {
   @client.send(Server.answers.give(case_id, move, note))
+}
+
+pub fn Clinic.add_deadline(self, case_id: Str, title: Title, date: Str) {
+  due = time.Date.parse(date) else panic("that isn't a date")
+  @director.send(Server.deadlines.add(case_id, Entry { title, due }))
 }

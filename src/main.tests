@@ -7,6 +7,7 @@ pub fn play(scene: fn()) {
     "ADMIN_EMAIL=director@example.com",
     "ADMIN_PASSWORD=a-password",
     "SMTP={scenarios.mail_relay_address("smtp")}",
+    "TZ=EST5",
     "MAIL_FROM=app@example.com",
     "SITE_URL=https://app.example",
   ]

@@ -5,6 +5,7 @@ import ./account
 import ./account_mail
 import ./answers
 import ./cases
+import ./deadlines
 import ./manage
 import ./people
 import ./reset
@@ -22,6 +23,7 @@ pub fn add(edit router: backend.Router) {
   account.add_routes(edit router)
   answers.add_routes(edit router)
   cases.add_routes(edit router)
+  deadlines.add_routes(edit router)
   manage.add_routes(edit router)
   people.add_routes(edit router)
   reset.add_routes(edit router)

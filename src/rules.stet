@@ -9,7 +9,7 @@ pub State is saved_state.Stored {
 
   fn rules(before: State, after: State, edit tx: saved_state.Tx) {
     // A new table won't compile until it's listed here.
-    State { names, cases, answers } = after
+    State { names, cases, answers, deadlines } = after
     is_director = roles.is_director(tx.role)
 
     only_own_name = names.all_changes(before.names, (id, _, _) => id == tx.user_id)
@@ -61,6 +61,18 @@ pub State is saved_state.Stored {
 
     kept_teammates = tx.keeps_rule("an answer names only a teammate", names_teammate)
     proved require kept_teammates
+
+    may_keep_deadlines = deadlines.all_changes(before.deadlines, (key, _, row) => {
+      on = saved_case(before, key.0) else return false
+      is_under_own_case = row is none or contents(row, key.0) is not none
+      is_under_own_case and on.is_open and (is_director or on.team.has(tx.user_id))
+    })
+
+    kept_deadlines = tx.keeps_rule(
+      "only its team and the director change a case's deadlines, and only while it's open",
+      may_keep_deadlines,
+    )
+    proved require kept_deadlines
   }
 }
 

@@ -9,6 +9,7 @@ import server/store
 import ../share/seats { Seat }
 import ./model/answer { Answer }
 import ./model/case { Case }
+import ./model/deadline { Deadline }
 import ./roles { Role }
 
 pub type UserName = Text
@@ -23,6 +24,7 @@ pub type State {
   pub names: store.Table<Text, UserName> = store.Table(),
   pub cases: store.Table<Text, Private<Case>, store.InMemory, CaseIndexes> = store.Table(),
   pub answers: store.Table<RowKey, Private<Answer>, store.InMemory, AnswerIndexes> = store.Table(),
+  pub deadlines: store.Table<RowKey, Private<Deadline>> = store.Table(),
 }
 
 pub State is store.Tables

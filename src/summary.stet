@@ -1,10 +1,13 @@
 // How a case stands, as it's sent to the page.
+import time
+import server/backend { ServerZone }
 import ../share/seats { Seat }
 import ../share/waiting { Stances }
 import ./access { CaseFile }
 import ./account { name_of }
 import ./model/answer { Answer, Move, Note }
 import ./model/case { Details }
+import ./model/deadline { Entry }
 import ./state { State }
 
 // `teammate` is the name of whoever `move` names, if anyone.
@@ -20,6 +23,9 @@ pub data ShownAnswer {
 // `latest` may no longer count. The case's stances say whether it does.
 pub data Member { key seat: Seat, id: Text, name: Text, latest: ShownAnswer? }
 
+// `days_left` is below 0 if it's overdue.
+pub data NextDeadline { entry: Entry, days_left: Int }
+
 // `members` is in the order of their seats, and `my_seat` is none for a director who isn't on the
 // case.
 pub data Summary {
@@ -30,9 +36,16 @@ pub data Summary {
   my_seat: Seat?,
   stances: Stances,
   due: List<Seat>,
+  next_deadline: NextDeadline?,
 }
 
-pub fn summarize(db: State, file: CaseFile, user_id: Str, now: Moment) -> Summary {
+pub fn summarize(
+  db: State,
+  file: CaseFile,
+  user_id: Str,
+  now: Moment,
+  zone: ServerZone,
+) -> Summary {
   (team, answers) = (file.case.team, file.latest_answers(db))
   Summary {
     id: file.id,
@@ -47,6 +60,10 @@ pub fn summarize(db: State, file: CaseFile, user_id: Str, now: Moment) -> Summar
     my_seat: team.seat_of(user_id),
     stances: answer.stances(team, answers, now),
     due: answer.due(team, answers, now),
+    next_deadline: deadline.next(file.deadlines(db).values()).map(next => NextDeadline {
+      entry: next.entry,
+      days_left: days_until(next.entry.due, now, zone),
+    }),
   }
 }
 
@@ -59,4 +76,9 @@ pub fn show_answer(db: State, saved: Answer) -> ShownAnswer {
     given_at: saved.given_at,
     expires_at: saved.expires_at(),
   }
+}
+
+// A deadline goes by the clinic's calendar, wherever its reader is.
+pub fn days_until(day: time.Date, now: Moment, zone: ServerZone) -> Int {
+  time.days_between(zone.to_local(now).date, day)
 }

@@ -1,0 +1,83 @@
+// Keeping a case's deadlines, which its team and the director may all do.
+import calls { Edit, Seen }
+import server/backend { Now, ServerZone, Tx, User }
+import server/private_rows { Private }
+import ./access
+import ./model/deadline { Deadline, Entry }
+import ./state { State }
+import ./summary { days_until }
+
+// A deadline as someone saw it when they chose to tick it off or remove it.
+pub data SeenDeadline { id: Text, revision: Int }
+
+pub data ListedDeadline { seen: SeenDeadline, entry: Entry, is_met: Bool, days_left: Int }
+
+// Those that haven't been met come first, with the earliest at the top.
+export query list(
+  user: User,
+  db: State,
+  now: Now,
+  zone: ServerZone,
+  case_id: Text,
+) -> List<ListedDeadline> {
+  listed = access.file(db, user, case_id).deadlines(db).map((id, saved) => ListedDeadline {
+    seen: SeenDeadline { id, revision: saved.revision },
+    entry: saved.entry,
+    is_met: saved.is_met,
+    days_left: days_until(saved.entry.due, now, zone),
+  })
+
+  listed.sorted_by(it => (it.is_met, it.days_left))
+}
+
+export mutation add(user: User, edit db: State, edit tx: Tx, case_id: Text, entry: Entry) {
+  file = access.file_to_work_on(db, user, case_id)
+  save(edit db, file.id, tx.new_id(), Deadline { entry })
+}
+
+export mutation update(
+  user: User,
+  edit db: State,
+  case_id: Text,
+  id: Text,
+  change: Edit<Entry>,
+) -> Entry {
+  saved = deadline_to_change(db, user, case_id, id)
+  entry = change.over(saved.entry)
+  save(edit db, case_id, id, Deadline { ..saved, entry })
+  entry
+}
+
+export mutation set_met(
+  user: User,
+  edit db: State,
+  case_id: Text,
+  seen: Seen<SeenDeadline>,
+  is_met: Bool,
+) {
+  saved = unchanged_deadline(db, user, case_id, seen)
+  save(edit db, case_id, seen.value.id, Deadline { ..saved, is_met })
+}
+
+export mutation remove(user: User, edit db: State, case_id: Text, seen: Seen<SeenDeadline>) {
+  _ = unchanged_deadline(db, user, case_id, seen)
+  db.deadlines.remove((case_id, seen.value.id))
+}
+
+fn deadline_to_change(db: State, user: User, case_id: Str, id: Str) -> Deadline {
+  access.file_to_work_on(db, user, case_id).deadline(db, id)
+    else fail calls.not_found("That deadline has been removed.")
+}
+
+fn unchanged_deadline(db: State, user: User, case_id: Str, seen: Seen<SeenDeadline>) -> Deadline {
+  saved = deadline_to_change(db, user, case_id, seen.value.id)
+  seen.check_unchanged(SeenDeadline { id: seen.value.id, revision: saved.revision })
+  saved
+}
+
+fn save(edit db: State, case_id: Str, id: Str, changed: Deadline) {
+  db.deadlines.put((case_id, id), Private(case_id, Deadline {
+    ..changed,
+    revision: changed.revision + 1,
+  }))
+}

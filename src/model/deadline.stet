@@ -1,0 +1,21 @@
+// A case's deadlines, and which of them is next.
+import time
+import ./case { Title }
+
+// What's due, and when.
+pub data Entry { title: Title, due: time.Date }
+
+// `revision` goes up with each change, so that a late "met" can't undo a newer "not met".
+pub data Deadline { entry: Entry, is_met: Bool = false, revision: Int = 0 }
+
+// The earliest deadline that hasn't been met. One that has passed stays next until it's met, so a
+// case never looks less urgent for having missed it.
+pub fn next(deadlines: [Deadline]) -> Deadline? {
+  claim if result is some(first) { deadlines.has(first) and not first.is_met }
+  claim every other in deadlines {
+    other.is_met
+      or (result is some(first) and first.entry.due.day_number() <= other.entry.due.day_number())
+  }
+
+  deadlines.filter(it => not it.is_met).min_by(it => it.entry.due.day_number())
+}
