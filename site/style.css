@@ -18,6 +18,9 @@ main { overflow-wrap: anywhere }
   background: color-mix(in srgb, var(--status-color) 11%, var(--card));
 }
 
+.with-icon { display: flex; gap: 0.55rem }
+.with-icon > svg { flex: none; margin-top: 0.2em; color: var(--status-color, var(--muted-foreground)) }
+
 .with-aside { display: grid; gap: 1.25rem; align-items: start; grid-template-columns: minmax(0, 1fr) }
 .with-aside > .stack { gap: 1.25rem }
 

@@ -1,12 +1,16 @@
+import calls { Edit }
+import time
 import server/access_test { Customer }
-import server/scenarios { anonymous }
+import server/scenarios { TestClient, anonymous }
 import server/two_worlds
 import ./account { signed_in }
 import ./fixtures { colleague, team_of }
 import ./main { play }
 import ./manage { Setup }
 import ./model/case { Details }
+import ./model/deadline { Entry }
 import ./people { invited }
+import ./deadlines
 
 // This fails if a user can see or change what's another's, or use what's only for a director. It
 // finds each export by itself.
@@ -37,7 +41,9 @@ fn set_up_users(name: Str) -> Customer {
   expect signed_out.post("/_calls/sign_out", "").status() == 204
   (director, (leaver, leaver_id)) = (signed_in("director"), invited("left-{name}", :director))
   setup = Setup { details: Details { title: "In re {name}" }, team: team_of(first, second, lawyer) }
-  _ = director.send(Server.manage.open(setup))
+  case_id = director.send(Server.manage.open(setup))
+  first.says(case_id, :teammate(second.id), "Ask {name}")
+  add_and_edit_deadline(first.client, case_id, name)
   Customer {
     people: [first.client, lawyer.client],
     staff: [copy director],  // They may see every user's data.
@@ -45,4 +51,11 @@ fn set_up_users(name: Str) -> Customer {
     refused: [(signed_out, "/_calls/account/me")],
     leavers: [(leaver, director.new_call(Server.people.set_disabled(leaver_id, true)))],
   }
+}
+
+fn add_and_edit_deadline(client: TestClient, case_id: Str, name: Str) {
+  entry = Entry { title: "Hearing for {name}", due: time.date(Moment.epoch()) }
+  client.send(Server.deadlines.add(case_id, entry))
+  id = copy client.send(Server.deadlines.list(case_id))[0].seen.id
+  _ = client.send(Server.deadlines.update(case_id, id, Edit.of(entry, entry)))
 }

@@ -1,3 +1,4 @@
+import test_tabs { css }
 import server/scenarios { wait }
 import ./fixtures { Clinic, staffed_clinic }
 import ./main { play }
@@ -69,5 +70,40 @@ test "someone who isn't on a case can't read or change its deadlines" {
     expect cy.send(Server.deadlines.set_met(id, Seen.of(seen), true)) fails e
       and e.kind is :not_found
     expect cy.send(Server.deadlines.remove(id, Seen.of(seen))) fails e and e.kind is :not_found
+  })
+}
+
+test "a student adds, moves, ticks off and removes a deadline" with test_tabs {
+  play(() => {
+    clinic = staffed_clinic()
+    id = clinic.open("Ortiz")
+    clinic.add_deadline(id, "Hearing", "2027-03-11")
+    tab = clinic.ana.client.open_tab("/cases/{id}")
+    tab.click("Add a deadline")
+    tab.type("What's due", "Brief")
+    tab.type("Date", "2027-03-20")
+    tab.set_network(:lost_reply(1))
+    tab.click("Save deadline")
+    wait(10s)
+    (dates, hearing) = (css(".deadline small"), "Mar 11, 2027 · in 10 days")
+    expect tab.texts(dates) == [hearing, "Mar 20, 2027 · in 19 days"]
+
+    tab.click("More for Brief")
+    tab.click("Edit")
+    tab.type("Date", "2027-02-27")
+    tab.click("Save deadline")
+    expect tab.texts(dates) == ["Feb 27, 2027 · 2 days overdue", hearing]
+    expect clinic.ben.client.open_tab("/check-in")
+      .is_visible("Brief · Feb 27, 2027 · 2 days overdue")
+
+    tab.click("Mark met: Brief")
+    expect tab.texts(dates) == [hearing, "Feb 27, 2027 · met"]
+    tab.click("Not met: Brief")
+    expect next_of(clinic, id) == "Brief in -2"
+
+    tab.click("More for Brief")
+    tab.click("Remove")
+    tab.click("Remove it")
+    expect tab.texts(dates) == [hearing]
   })
 }

@@ -1,7 +1,9 @@
 // These tests break each rule in rules.stet on purpose. The mutations never do, so nothing else
 // would notice if a rule were weakened or removed.
+import time
 import ./model/answer { Move }
 import ./model/case { Details, Team }
+import ./model/deadline { Entry }
 
 fn case_row(id: Str, is_open: Bool = true) -> Private<Case> {
   team = Team { first_student: "ana", second_student: "ben", supervisor: "sam" }
@@ -89,4 +91,13 @@ test "only the people on an open case answer on it" {
 test "an answer names only a teammate" {
   expect is_allowed("ana", db => give(edit db, "ana", move: :teammate("sam")))
   expect not is_allowed("ana", db => give(edit db, "ana", move: :teammate(each("ana", "cy"))))
+}
+
+test "only its team and the director change a case's deadlines, and only while it's open" {
+  hearing = Deadline { entry: Entry { title: "Hearing", due: time.date(Moment.epoch()) } }
+  (on_open, on_closed) = (Private("open", hearing), Private("closed", hearing))
+  expect is_allowed(each("ana", "sam", "dee"), db => db.deadlines.put(("open", "1"), on_open))
+  expect not is_allowed(each("cy", ""), db => db.deadlines.put(("open", "1"), on_open))
+  expect not is_allowed(each("ana", "dee"), db => db.deadlines.put(("closed", "1"), on_closed))
+  expect not is_allowed("ana", db => db.deadlines.put(("open", "1"), on_closed))
 }

@@ -3,15 +3,18 @@ import avatar { Avatar }
 import locale
 import /share/waiting { Stances }
 import ../../src/cases
+import ../../src/deadlines
 import ../../src/summary { Member }
 import ./answer_panel { AnswerPanel }
 import ./answer_text { AnswerText }
+import ./deadline_list { DeadlineList }
 import ./diagram { Diagram }
 import ./findings { Findings, StatusBadge }
 import ./layout { Shell }
 
 view CaseScreen(id: Text) at "/cases/{id}" in Shell {
   live case = await Server.cases.one(id)
+  live listed = await Server.deadlines.list(id)
 
   // A client's name is kept out of the title, which stays in the browser's history.
   <title>"Case"</title>
@@ -42,6 +45,7 @@ view CaseScreen(id: Text) at "/cases/{id}" in Shell {
           for member in @case.members { <MemberRow member={member} stances={@case.stances}/> }
         </ul>
       </section>
+      <DeadlineList case_id={id} listed={@listed} is_open={@case.is_open}/>
     </div>
   </div>
 }

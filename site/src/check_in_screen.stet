@@ -4,6 +4,7 @@ import ../../src/cases
 import ../../src/summary { Summary }
 import ./answer_panel { AnswerPanel }
 import ./diagram { Diagram }
+import ./due { NextDeadlineLine }
 import ./findings { StatusBadge }
 import ./layout { Shell }
 
@@ -40,6 +41,7 @@ view CheckInCard(case: Summary) {
         <h2><a class="case-link" href="/cases/{case.id}">{case.details.title}</a></h2>
         <p>{case.details.matter}</p>
       </hgroup>
+      if case.next_deadline is some(next) { <NextDeadlineLine next={next}/> }
       if case.my_seat is some(seat) { <AnswerPanel case={case} seat={seat}/> }
     </div>
     <aside>

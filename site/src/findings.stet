@@ -12,7 +12,7 @@ data Finding { kind: Status, text: Text }
 pub view Findings(case: Summary) {
   <ul class="findings">
     for i, finding in findings(case) key i {
-      <li class="tone-{finding.kind.name}">
+      <li class="with-icon tone-{finding.kind.name}">
         <StatusIcon status={finding.kind}/><span>{finding.text}</span>
       </li>
     }

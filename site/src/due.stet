@@ -1,0 +1,31 @@
+// When a deadline falls, and how soon that is.
+import icons { Icon }
+import locale
+import time
+import ../../src/summary { NextDeadline }
+
+table how_soon(days_left: Int) -> Text {
+  ..=-1 => "{(-days_left).with_noun("day", "days")} overdue"
+  0     => "today"
+  1     => "tomorrow"
+  else  => "in {days_left} days"
+}
+
+expect [-1, 0, 1, 2].map(how_soon) == ["1 day overdue", "today", "tomorrow", "in 2 days"]
+
+pub view HowSoon(days_left: Int) {
+  <span class.danger={days_left <= 2} class.warning={2 < days_left <= 7}>
+    {how_soon(days_left)}
+  </span>
+}
+
+pub view DueDate(due: time.Date, days_left: Int) {
+  "{locale.date(due)} · " <HowSoon days_left={days_left}/>
+}
+
+pub view NextDeadlineLine(next: NextDeadline) {
+  <p class="with-icon">
+    <Icon name={icons.calendar}/>
+    <span>"{next.entry.title} · " <DueDate due={next.entry.due} days_left={next.days_left}/></span>
+  </p>
+}
