@@ -35,3 +35,5 @@ Cases:
 - What's typed isn't stored on the device, so a reload loses an unsaved form.
 - A case's next deadline is the earliest one that hasn't been marked as met, even if it has passed. A past date may be entered.
 - Days are counted in the server's time zone.
+- On the board, cases with no deadline come last, and of two that are due on the same day the older case comes first.
+- A circle or a missed handoff is flagged even on a case that's moving. The board lists those below the stalled cases.

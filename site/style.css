@@ -18,6 +18,11 @@ main { overflow-wrap: anywhere }
   background: color-mix(in srgb, var(--status-color) 11%, var(--card));
 }
 
+.case-link { color: inherit; text-decoration: none }
+.case-link:hover { text-decoration: underline }
+
+.people > li { align-items: start; flex-wrap: nowrap }
+
 .with-icon { display: flex; gap: 0.55rem }
 .with-icon > svg { flex: none; margin-top: 0.2em; color: var(--status-color, var(--muted-foreground)) }
 

@@ -77,6 +77,16 @@ pub fn CaseFile.latest_answers(self, db: State) -> List<Answer> {
   })
 }
 
+// The latest answer that claimed the move, whether or not it still counts.
+pub fn CaseFile.last_claim(self, db: State) -> Answer? {
+  for row in db.answers.all().under(@id).reversed() {
+    given = @read(row.value())
+    if given.move is :mine { return given }
+  }
+
+  none
+}
+
 // These are by id.
 pub fn CaseFile.deadlines(self, db: State) -> Map<Text, Deadline> {
   var found = Map<Text, Deadline>()

@@ -47,7 +47,7 @@ fn set_up_users(name: Str) -> Customer {
   Customer {
     people: [first.client, lawyer.client],
     staff: [copy director],  // They may see every user's data.
-    staff_only: ["/_calls/people/*", "/_calls/manage/*"],
+    staff_only: ["/_calls/people/*", "/_calls/manage/*", "/_calls/board/*"],
     refused: [(signed_out, "/_calls/account/me")],
     leavers: [(leaver, director.new_call(Server.people.set_disabled(leaver_id, true)))],
   }

@@ -63,11 +63,11 @@ test "a screen that's left open shows a claim expire" {
     clinic.ben.says(id, :mine, "Drafting the motion")
     wait(168h - 30s)
     tab = clinic.ana.client.open_tab("/cases/{id}")
-    expect tab.is_visible("Moving") and tab.has_text(css(".team"), "Counts until Mar 8")
-    expect tab.texts(css(".team .said"))
+    expect tab.is_visible("Moving") and tab.has_text(css(".people"), "Counts until Mar 8")
+    expect tab.texts(css(".people .said"))
       == ["No current answer", "My move — Drafting the motion", "No current answer"]
     expect becomes_true(40s, () => tab.is_visible("Stalled · No current answers"))
-    expect not tab.has_text(css(".team"), "My move")
+    expect not tab.has_text(css(".people"), "My move")
   })
 }
 

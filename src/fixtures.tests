@@ -66,3 +66,9 @@ pub fn Clinic.add_deadline(self, case_id: Str, title: Title, date: Str) {
   due = time.Date.parse(date) else panic("that isn't a date")
   @director.send(Server.deadlines.add(case_id, Entry { title, due }))
 }
+
+pub fn Clinic.open_due(self, title: Title, date: Str) -> Text {
+  id = @open(title)
+  @add_deadline(id, "Hearing", date)
+  id
+}

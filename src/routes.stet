@@ -4,6 +4,7 @@ import server/http
 import ./account
 import ./account_mail
 import ./answers
+import ./board
 import ./cases
 import ./deadlines
 import ./manage
@@ -22,6 +23,7 @@ pub fn config() -> http.Config {
 pub fn add(edit router: backend.Router) {
   account.add_routes(edit router)
   answers.add_routes(edit router)
+  board.add_routes(edit router)
   cases.add_routes(edit router)
   deadlines.add_routes(edit router)
   manage.add_routes(edit router)

@@ -36,6 +36,7 @@ pub data Summary {
   my_seat: Seat?,
   stances: Stances,
   due: List<Seat>,
+  last_claimed_at: Moment?,
   next_deadline: NextDeadline?,
 }
 
@@ -60,6 +61,7 @@ pub fn summarize(
     my_seat: team.seat_of(user_id),
     stances: answer.stances(team, answers, now),
     due: answer.due(team, answers, now),
+    last_claimed_at: file.last_claim(db)?.given_at,
     next_deadline: deadline.next(file.deadlines(db).values()).map(next => NextDeadline {
       entry: next.entry,
       days_left: days_until(next.entry.due, now, zone),
@@ -81,4 +83,24 @@ pub fn show_answer(db: State, saved: Answer) -> ShownAnswer {
 // A deadline goes by the clinic's calendar, wherever its reader is.
 pub fn days_until(day: time.Date, now: Moment, zone: ServerZone) -> Int {
   time.days_between(zone.to_local(now).date, day)
+}
+
+// Whether the nearest deadline comes first, and the cases that have none come last.
+pub spec fn is_by_deadline(cases: [Summary]) -> Bool {
+  every i in 1..cases.size {
+    if cases[i].next_deadline is some(later) {
+      cases[i - 1].next_deadline is some(earlier)
+        and earlier.entry.due.day_number() <= later.entry.due.day_number()
+    }
+  }
+}
+
+pub fn by_deadline(cases: [Summary]) -> List<Summary> {
+  claim is_permutation(result, cases) and is_by_deadline(result)
+
+  cases.sorted_by(deadline_order)
+}
+
+fn deadline_order(case: Summary) -> Int {
+  if case.next_deadline is some(next) { next.entry.due.day_number() } else { Int.max_value() }
 }

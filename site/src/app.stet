@@ -6,6 +6,7 @@ import site
 import ../../src/account
 import ./layout { Layout, Shell }
 import ./account_screen
+import ./board_screen
 import ./case_screen
 import ./cases_screen
 import ./check_in_screen
@@ -21,7 +22,7 @@ view Home() at "/" in Shell {
   live me = await Server.account.me()
 
   task go_to_first_screen {
-    router.replace(if @me.is_director { "/cases" } else { "/check-in" })
+    router.replace(if @me.is_director { "/board" } else { "/check-in" })
   }
 
   <title>"Whose Move Is It"</title>

@@ -41,7 +41,7 @@ view CaseScreen(id: Text) at "/cases/{id}" in Shell {
     <div class="stack">
       <section class="card stack">
         <h2>"Team"</h2>
-        <ul class="list team">
+        <ul class="list people">
           for member in @case.members { <MemberRow member={member} stances={@case.stances}/> }
         </ul>
       </section>

@@ -34,6 +34,9 @@ pub view Shell(children: view()) in Layout {
     <header>
       <a class="brand" href="/"><Icon name={icons.scale}/>"Whose Move Is It"</a>
       <nav>
+        if @me.is_director {
+          <a href="/board" aria-current={current("board")}><Icon name={icons.hourglass}/>"Board"</a>
+        }
         <a href="/check-in" aria-current={current("check-in")}>
           <Icon name={icons.clipboard_check}/>"Check-in"
         </a>

@@ -1,0 +1,122 @@
+// The director's board, which has the stalled cases in the order of their next deadlines.
+import icons { Icon }
+import locale
+import widgets/relative_time { RelativeTime }
+import /share/seats { Seat }
+import ../../src/board
+import ../../src/summary { NextDeadline, Summary }
+import ./board_people { PeopleList, people_who }
+import ./case_forms { NewCaseButton }
+import ./diagram { Diagram }
+import ./due { HowSoon }
+import ./findings { Findings, StatusBadge }
+import ./layout { Shell }
+
+view BoardScreen() at "/board" in Shell {
+  live overview = await Server.board.overview()
+  live all = @overview.stalled + @overview.moving
+  live flagged =
+    @overview.moving.filter(case => Seat.all.any(seat => case.stances.is_unaware(seat)))
+  live unaware = people_who(@all, (stances, seat) => stances.is_unaware(seat))
+  live silent = people_who(@all, (stances, seat) => stances.at(seat) is :silent)
+
+  <title>"Board"</title>
+  <header>
+    <hgroup>
+      <h1>"Stalled cases"</h1>
+      <p>"Nobody claims the next move on these. The nearest deadline comes first."</p>
+    </hgroup>
+    <NewCaseButton/>
+  </header>
+  if @all.is_empty() {
+    <div class="empty">
+      <Icon name={icons.scale}/>
+      <p>
+        "There are no open cases. "
+        <a href="/people">"Invite your students and lawyers"</a>
+        ", and then open one."
+      </p>
+    </div>
+    return
+  }
+  <Figures all={@all} stalled_count={@overview.stalled.size} unaware_count={@unaware.size}/>
+  <div class="with-aside">
+    <div class="stack">
+      if @overview.stalled.is_empty() {
+        <div class="empty">
+          <Icon name={icons.circle_check}/><p>"Every open case is moving."</p>
+        </div>
+      } else {
+        <ol class="card docket stalled">
+          for case in @overview.stalled { <CaseRow case={case}/> }
+        </ol>
+      }
+      if not @flagged.is_empty() {
+        <h2>"Moving, but someone is stuck"</h2>
+        <ol class="card docket flagged">
+          for case in @flagged { <CaseRow case={case}/> }
+        </ol>
+      }
+    </div>
+    <aside class="stack">
+      <PeopleList
+        id="unaware"
+        title="Waited on without knowing"
+        people={@unaware}
+        if_empty="Nobody is."
+      />
+      <PeopleList
+        id="silent"
+        title="Yet to check in"
+        people={@silent}
+        if_empty="Everyone has checked in."
+      />
+    </aside>
+  </div>
+}
+
+view Figures(all: [Summary], stalled_count: Int, unaware_count: Int) {
+  circles = all.count(case => Seat.all.any(seat => case.stances.is_in_circle(seat)))
+  seats = all.size * Seat.all.size
+  missing = all.sum(case => case.stances.who_says(:silent).size)
+
+  <dl class="stats">
+    <div><dt>"Cases stalled"</dt><dd>"{stalled_count} of {all.size}"</dd></div>
+    <div><dt>"Circles of waiting"</dt><dd>{circles}</dd></div>
+    <div><dt>"People who don't know"</dt><dd>{unaware_count}</dd></div>
+    <div><dt>"Current answers"</dt><dd>"{seats - missing} of {seats}"</dd></div>
+  </dl>
+}
+
+view CaseRow(case: Summary) {
+  <li class="entry">
+    <DeadlineColumn next={case.next_deadline}/>
+    <div class="story">
+      <div class="row">
+        <h3><a class="case-link" href="/cases/{case.id}">{case.details.title}</a></h3>
+        <StatusBadge case={case}/>
+      </div>
+      <Findings case={case}/>
+      <small class="muted last-claim">
+        if case.last_claimed_at is some(at) {
+          "The move was last claimed " <RelativeTime at={at} is_past={true}/> "."
+        } else {
+          "Nobody has claimed the move yet."
+        }
+      </small>
+    </div>
+    <div class="wide-only"><Diagram case={case} is_small={true}/></div>
+  </li>
+}
+
+view DeadlineColumn(next: NextDeadline?) {
+  <div class="when">
+    if next is some(deadline) {
+      <strong>{locale.date(deadline.entry.due, :month_and_day)}</strong>
+      <small class="how-soon"><HowSoon days_left={deadline.days_left}/></small>
+      <small class="muted">{deadline.entry.title}</small>
+    } else {
+      <small class="muted how-soon">"No deadline"</small>
+    }
+  </div>
+}

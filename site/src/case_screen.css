@@ -1,1 +1,0 @@
-.team li { align-items: start; flex-wrap: nowrap }

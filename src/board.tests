@@ -1,0 +1,78 @@
+import calls { Seen }
+import test_tabs { css }
+import server/scenarios { wait }
+import ./deadlines
+import ./fixtures { Clinic, staffed_clinic, team_of }
+import ./main { play }
+
+with scenarios, test_tabs
+
+// Six cases, whose order by deadline is neither their order by name nor by age.
+fn busy_clinic() -> Clinic {
+  clinic = staffed_clinic()
+  (ana, ben, cy, sam) = (clinic.ana, clinic.ben, clinic.cy, clinic.sam)
+  _ = clinic.open("Undated", team_of(cy, ben, sam))
+  lapsed = clinic.open_due("Lapsed", "2028-01-05")
+  ana.says(lapsed, :mine)
+  wait(8 * 24h)  // It's now March 9.
+
+  circle = clinic.open_due("Circle", "2027-01-01")
+  met = copy clinic.director.send(Server.deadlines.list(circle))[0].seen
+  clinic.director.send(Server.deadlines.set_met(circle, Seen.of(met), true))
+  clinic.add_deadline(circle, "Trial", "2027-03-20")
+  ana.says(circle, :teammate(ben.id))
+  ben.says(circle, :teammate(ana.id))
+
+  court = clinic.open_due("Court", "2027-03-05")
+  for member in [ana, ben, sam] { member.says(court, :outsider(:court)) }
+
+  tangled = clinic.open_due("Tangled", "2027-03-10")
+  sam.says(tangled, :mine)
+  ana.says(tangled, :teammate(ben.id))
+  ben.says(tangled, :teammate(ana.id))
+  ben.says(clinic.open_due("Healthy", "2027-03-09"), :mine)
+  clinic
+}
+
+test "the director sees the stalled cases in the order of their next deadlines" {
+  play(() => {
+    tab = busy_clinic().director.open_tab("/")
+    expect tab.address() == "/board"
+    expect tab.texts(css(".stalled h3")) == ["Court", "Circle", "Lapsed", "Undated"]
+    expect tab.texts(css(".stalled .when strong")) == ["Mar 5", "Mar 20", "Jan 5"]
+    expect tab.texts(css(".stalled .how-soon"))
+      == ["4 days overdue", "in 11 days", "in 302 days", "No deadline"]
+    expect tab.texts(css(".stalled .last-claim")).map(it => it.contains("last claimed"))
+      == [false, false, true, false]
+    expect tab.texts(css(".flagged h3")) == ["Tangled"]
+  })
+}
+
+test "the board's figures and its lists of people cover moving cases too" {
+  play(() => {
+    tab = busy_clinic().director.open_tab("/board")
+    expect tab.texts(css(".stats dd")) == ["4 of 6", "2", "2", "9 of 18"]
+    expect tab.texts(css("#unaware strong, #unaware a")).join(" ")
+      == "Ana Circle Tangled Ben Circle Tangled"
+    expect tab.texts(css("#silent strong, #silent a")).join(" ")
+      == "Sam Circle Lapsed Undated Healthy Ana Lapsed Healthy Ben Lapsed Undated Cy Undated"
+  })
+}
+
+test "a check-in has the nearest deadline first too" {
+  play(() => {
+    tab = busy_clinic().ana.client.open_tab("/")
+    expect tab.texts(css("article h2")) == ["Court", "Healthy", "Tangled", "Circle", "Lapsed"]
+  })
+}
+
+test "the board says when there's nothing to worry about, and is only for the director" {
+  play(() => {
+    clinic = staffed_clinic()
+    expect clinic.director.open_tab("/board").has_text(css(".empty"), "There are no open cases.")
+    clinic.sam.says(clinic.open("Ortiz"), :mine)
+    expect clinic.director.open_tab("/board").is_visible("Every open case is moving.")
+    expect not clinic.sam.client.open_tab("/").is_visible("Board")
+    expect clinic.sam.client.send(Server.board.overview()) fails e and e.kind is :forbidden
+  })
+}
