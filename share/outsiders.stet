@@ -4,5 +4,5 @@ pub table Outsider | label: Str     | phrase: Str {
   client           | "Client"       | "the client"
   other_side       | "Other side"   | "the other side"
   agency           | "Agency"       | "an agency"
-  other            | "Someone else" | "someone else"
+  other            | "Someone else" | "someone outside the team"
 }

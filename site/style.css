@@ -19,6 +19,7 @@ main { overflow-wrap: anywhere }
 }
 
 .case-link { color: inherit; text-decoration: none }
+:is(h2, h3) > .case-link { font: 600 1.25rem/1.25 var(--font-heading) }
 .case-link:hover { text-decoration: underline }
 
 .people > li { align-items: start; flex-wrap: nowrap }

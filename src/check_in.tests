@@ -20,8 +20,8 @@ test "a student checks in, and their teammate is told at once who is waiting on 
 
     expect becomes_true(5s, () => ben.is_visible("Ana is waiting on you."))
     wait(1s)
-    ben.click("Mine")
-    ben.click("Save answer")
+    expect ben.texts(css(".waiting-on-you q")) == ["His draft"]
+    ben.click("Claim the move")
     expect not ben.is_visible("Ana is waiting on you.") and clinic.status(id) is :moving
 
     ben.click("Change")

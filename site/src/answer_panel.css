@@ -1,7 +1,11 @@
 .answer-panel { outline: none }
 
 .own-answer { display: flex; flex-wrap: wrap; align-items: center; gap: 0.5rem }
-.own-answer p { display: grid; flex: 1 1 14rem }
+.own-answer p { display: grid; flex: 1 1 14rem; max-width: none }
+
+.waiting-on-you { flex-wrap: wrap }
+.waiting-on-you > div { display: grid; flex: 1 1 12rem }
+.waiting-on-you > button { align-self: center }
 
 fieldset { padding: 0; border: 0 }
 legend { font-weight: 600 }

@@ -51,13 +51,18 @@ view WaitingOnYou(case: Summary, seat: Seat) {
   waiters = case.stances.who_says(:waits_on(seat))
   verb = if waiters.size == 1 { "is" } else { "are" }
 
-  <p class="alert warning">
+  <div class="alert warning waiting-on-you">
     <Icon name={icons.bell_ring}/>
-    <span>
+    <div>
       <strong>"{names_at(case, waiters)} {verb} waiting on you."</strong>
-      " Claim the move, or tell them that it isn't yours."
-    </span>
-  </p>
+      for member in case.members if waiters.has(member.seat) {
+        if member.latest is some(latest) and not latest.note.is_blank() { <q>{latest.note}</q> }
+      }
+    </div>
+    <button class="small primary" on.click={await give(case.id, :mine, "")}>
+      "Claim the move"
+    </button>
+  </div>
 }
 
 view OwnAnswer(answer: ShownAnswer, is_current: Bool) {
@@ -81,6 +86,7 @@ view AnswerForm(case: Summary, seat: Seat, can_cancel: Bool, on.close) {
     await give(case.id, move, note)
   }
 
+  // allow(unchecked-edit): The form starts blank, and only adds an answer.
   <form
     key={case.id}
     on.submit={

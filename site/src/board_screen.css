@@ -1,16 +1,15 @@
-.with-aside { --aside-width: 19rem }
+.with-aside { --aside-width: 19rem; margin-top: 1.75rem }
 
 .docket { margin: 0; padding: 0; list-style: none }
 .entry { display: grid; gap: 0.5rem 1.25rem; margin: 0; padding: 1.1rem 1.25rem }
 .entry + .entry { border-top: 1px solid var(--border) }
 .story { display: grid; gap: 0.5rem; align-content: start }
-.story h3 { font-size: 1.125rem }
 
 .when { display: flex; flex-wrap: wrap; align-items: baseline; gap: 0 0.6rem }
 .when strong { font: 600 1.4rem/1.2 var(--font-heading) }
 .how-soon { font-weight: 600 }
 
 @media (min-width: 48rem) {
-  .entry { grid-template-columns: 7rem minmax(0, 1fr) 7rem }
+  .entry { grid-template-columns: 7rem minmax(0, 1fr) 8rem }
   .when { flex-direction: column }
 }

@@ -97,13 +97,7 @@ view CaseRow(case: Summary) {
         <StatusBadge case={case}/>
       </div>
       <Findings case={case}/>
-      <small class="muted last-claim">
-        if case.last_claimed_at is some(at) {
-          "The move was last claimed " <RelativeTime at={at} is_past={true}/> "."
-        } else {
-          "Nobody has claimed the move yet."
-        }
-      </small>
+      if case.stances.status() is not :moving { <LastClaim claimed_at={case.last_claimed_at}/> }
     </div>
     <div class="wide-only"><Diagram case={case} is_small={true}/></div>
   </li>
@@ -119,4 +113,14 @@ view DeadlineColumn(next: NextDeadline?) {
       <small class="muted how-soon">"No deadline"</small>
     }
   </div>
+}
+
+view LastClaim(claimed_at: Moment?) {
+  <small class="muted last-claim">
+    if claimed_at is some(at) {
+      "The move was last claimed " <RelativeTime at={at} is_past={true}/> "."
+    } else {
+      "Nobody has claimed the move yet."
+    }
+  </small>
 }

@@ -16,7 +16,7 @@ table center(seat: Seat) -> Point {
 table outsider_center(seat: Seat) -> Point {
   :first_student  => Point { x: 58.0, y: 112.0 }
   :second_student => Point { x: 342.0, y: 112.0 }
-  :supervisor     => Point { x: 342.0, y: 60.0 }
+  :supervisor     => Point { x: 342.0, y: 75.0 }
 }
 
 // A small one is for a list, and leaves out the names and the outsiders.
@@ -24,7 +24,7 @@ pub view Diagram(case: Summary, is_small: Bool = false) {
   <svg
     class="diagram"
     class.thumbnail={is_small}
-    viewBox={if is_small { "80 40 240 195" } else { "0 0 400 275" }}
+    viewBox={if is_small { "65 40 270 195" } else { "0 0 400 275" }}
     role="img"
     aria-label={Seat.all.map(seat => describe(case, seat)).join(" ")}
   >
@@ -37,8 +37,11 @@ pub view Diagram(case: Summary, is_small: Bool = false) {
           is_curved={case.stances.at(other) == :waits_on(seat)}
         />
       }
-      if not is_small and outsider_at(case, seat) is some(outsider) {
-        <OutsiderTag seat={seat} outsider={outsider}/>
+      if outsider_at(case, seat) is some(outsider) {
+        <OutwardArrow seat={seat}/>
+        if not is_small {
+          <OutsiderTag at={outsider_center(seat)} outsider={outsider}/>
+        }
       }
       <Person case={case} seat={seat} has_caption={not is_small}/>
     }
@@ -92,16 +95,14 @@ view Person(case: Summary, seat: Seat, has_caption: Bool) {
   </g>
 }
 
-view OutsiderTag(seat: Seat, outsider: Outsider) {
-  at = outsider_center(seat)
-
+view OutwardArrow(seat: Seat) {
   // The supervisor's arrow meets the end of its tag, and a student's meets the side.
-  <Arrow
-    from={center(seat)}
-    to={at}
-    kind={:outside}
-    end_gap={if seat is :supervisor { 61.0 } else { 24.0 }}
-  />
+  end_gap = if seat is :supervisor { 61.0 } else { 24.0 }
+
+  <Arrow from={center(seat)} to={outsider_center(seat)} kind={:outside} end_gap={end_gap}/>
+}
+
+view OutsiderTag(at: Point, outsider: Outsider) {
   <g class="outsider tone-outside">
     <rect x={at.x - 55.0} y={at.y - 15.0} width="110" height="30" rx="6"/>
     <text x={at.x} y={at.y}>{outsider.label}</text>
