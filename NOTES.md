@@ -37,3 +37,4 @@ Cases:
 - Days are counted in the server's time zone.
 - On the board, cases with no deadline come last, and of two that are due on the same day the older case comes first.
 - A circle or a missed handoff is flagged even on a case that's moving. The board lists those below the stalled cases.
+- A closed case's team can still read it. The director can still edit it, so as to take someone off.

@@ -6,7 +6,7 @@ import server/private_rows { Private, Reader }
 import ../share/seats { Seat }
 import ./model/answer { Answer }
 import ./model/case { Case }
-import ./model/deadline { Deadline }
+import ./model/deadline { Deadline, Entry }
 import ./roles
 import ./state { State }
 
@@ -96,4 +96,8 @@ pub fn CaseFile.deadlines(self, db: State) -> Map<Text, Deadline> {
 
 pub fn CaseFile.deadline(self, db: State, id: Str) -> Deadline? {
   @read(try db.deadlines.get((@id, id)))
+}
+
+pub fn CaseFile.next_deadline(self, db: State) -> Entry? {
+  deadline.next(@deadlines(db).values())?.entry
 }

@@ -1,4 +1,5 @@
 // A small clinic for scenes to start from.
+import calls { Edit, Seen }
 import time
 import server/scenarios { TestClient }
 import ../share/waiting { Status }
@@ -6,7 +7,7 @@ import ./account { signed_in }
 import ./answers
 import ./cases
 import ./deadlines
-import ./manage { Setup }
+import ./manage { SeenCase, Setup }
 import ./model/answer { Move, Note }
 import ./model/case { Details, Team, Title }
 import ./model/deadline { Entry }
@@ -72,3 +73,16 @@ pub fn Clinic.open_due(self, title: Title, date: Str) -> Text {
   @add_deadline(id, "Hearing", date)
   id
 }
+
+pub fn Clinic.change_team(self, case_id: Str, team: Team) {
+  case = @summary(case_id)
+  setup = Setup { details: case.details, team: case.team }
+  _ = @director.send(Server.manage.update(case_id, Edit.of(setup, Setup { ..setup, team })))
+}
+
+pub fn Clinic.seen(self, id: Str) -> Seen<SeenCase> {
+  case = @summary(id)
+  Seen.of(SeenCase { id, revision: case.revision, next_deadline: case.next_deadline?.entry })
+}
+
+pub fn Clinic.close(self, id: Str) { @director.send(Server.manage.set_open(@seen(id), false)) }

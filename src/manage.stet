@@ -1,20 +1,56 @@
 // What only a director does to a case.
-import calls
-import server/backend { Staff, Tx }
+import calls { Edit, Seen }
+import server/backend { Staff, Tx, User }
 import server/private_rows { Private }
+import ./access
 import ./model/case { Case, Details, Team }
+import ./model/deadline { Entry }
 import ./roles
 import ./state { State }
 
 pub data Setup { details: Details, team: Team }
+
+// A case as the director saw it when they chose to close or reopen it. This has the next deadline
+// so that they can't close a case without having been warned of that.
+pub data SeenCase { id: Text, revision: Int, next_deadline: Entry? }
 
 // Returns the new case's id.
 export mutation open(_: Staff, edit db: State, edit tx: Tx, setup: Setup) -> Text {
   Setup { details, team } = setup
   check_team(tx, team, none)
   id = tx.new_id()
-  db.cases.insert(id, Private(id, Case { details, team }))
+  save(edit db, id, Case { details, team })
   id
+}
+
+// This works on a closed case too, so that someone can be taken off one.
+export mutation update(
+  director: Staff,
+  edit db: State,
+  edit tx: Tx,
+  id: Text,
+  change: Edit<Setup>,
+) -> Setup {
+  saved = copy access.file(db, User.of_staff(director), id).case
+  setup = change.over(Setup { details: saved.details, team: saved.team })
+  check_team(tx, setup.team, saved.team)
+  save(edit db, id, Case { ..saved, details: setup.details, team: setup.team })
+  setup
+}
+
+export mutation set_open(director: Staff, edit db: State, seen: Seen<SeenCase>, is_open: Bool) {
+  file = access.file(db, User.of_staff(director), seen.value.id)
+  seen.check_unchanged(SeenCase {
+    id: file.id,
+    revision: file.case.revision,
+    next_deadline: file.next_deadline(db),
+  })
+
+  save(edit db, file.id, Case { ..file.case, is_open })
+}
+
+fn save(edit db: State, id: Str, changed: Case) {
+  db.cases.put(id, Private(id, Case { ..changed, revision: changed.revision + 1 }))
 }
 
 fn check_team(tx: Tx, team: Team, previous: Team?) {

@@ -6,7 +6,7 @@ import ../share/waiting { Stances }
 import ./access { CaseFile }
 import ./account { name_of }
 import ./model/answer { Answer, Move, Note }
-import ./model/case { Details }
+import ./model/case { Details, Team }
 import ./model/deadline { Entry }
 import ./state { State }
 
@@ -31,7 +31,9 @@ pub data NextDeadline { entry: Entry, days_left: Int }
 pub data Summary {
   key id: Text,
   details: Details,
+  team: Team,
   is_open: Bool,
+  revision: Int,
   members: List<Member>,
   my_seat: Seat?,
   stances: Stances,
@@ -51,7 +53,9 @@ pub fn summarize(
   Summary {
     id: file.id,
     details: file.case.details,
+    team,
     is_open: file.case.is_open,
+    revision: file.case.revision,
     members: Seat.all.map(seat => Member {
       seat,
       id: team.at(seat),
@@ -62,10 +66,8 @@ pub fn summarize(
     stances: answer.stances(team, answers, now),
     due: answer.due(team, answers, now),
     last_claimed_at: file.last_claim(db)?.given_at,
-    next_deadline: deadline.next(file.deadlines(db).values()).map(next => NextDeadline {
-      entry: next.entry,
-      days_left: days_until(next.entry.due, now, zone),
-    }),
+    next_deadline: file.next_deadline(db)
+      .map(entry => NextDeadline { entry, days_left: days_until(entry.due, now, zone) }),
   }
 }
 

@@ -3,9 +3,9 @@ import editing { Draft }
 import icons { Icon }
 import router
 import widgets/dialog
-import ../../src/manage
 import ../../src/manage { Setup }
 import ../../src/people { Person }
+import ../../src/summary { Summary }
 import ./layout { Field }
 
 pub view NewCaseButton() {
@@ -32,6 +32,29 @@ view NewCaseDialog(on.close) {
       <footer>
         <button type="button" on.click={on.close()}>"Cancel"</button>
         <button class="primary">"Open the case"</button>
+      </footer>
+    </form>
+  </dialog.Dialog>
+}
+
+pub view EditCaseDialog(case: Summary, on.close) {
+  var draft = Draft.of(Setup { details: case.details, team: case.team })
+
+  <dialog.Dialog aria-label="Edit this case" on.close={on.close()}>
+    <form
+      edits={edit @draft}
+      key={case.id}
+      on.submit={
+        await Server.manage.update(case.id, form)
+        on.close()
+      }
+    >
+      <h2>"Edit this case"</h2>
+      <SetupFields setup={edit @draft}/>
+      <p class="muted">"Someone you take off the case can no longer see it."</p>
+      <footer>
+        <button type="button" on.click={on.close()}>"Cancel"</button>
+        <button class="primary">"Save changes"</button>
       </footer>
     </form>
   </dialog.Dialog>

@@ -1,18 +1,20 @@
 // One case: what its team's answers add up to, and what each of them said.
 import avatar { Avatar }
 import locale
-import /share/waiting { Stances }
+import ../../src/account
 import ../../src/cases
 import ../../src/deadlines
-import ../../src/summary { Member }
+import ../../src/summary { Member, Summary }
 import ./answer_panel { AnswerPanel }
 import ./answer_text { AnswerText }
+import ./case_actions { CaseActions }
 import ./deadline_list { DeadlineList }
 import ./diagram { Diagram }
 import ./findings { Findings, StatusBadge }
 import ./layout { Shell }
 
 view CaseScreen(id: Text) at "/cases/{id}" in Shell {
+  live me = await Server.account.me()
   live case = await Server.cases.one(id)
   live listed = await Server.deadlines.list(id)
 
@@ -23,26 +25,21 @@ view CaseScreen(id: Text) at "/cases/{id}" in Shell {
       <h1>{@case.details.title}</h1>
       <p class="row"><StatusBadge case={@case}/>{@case.details.matter}</p>
     </hgroup>
+    if @me.is_director { <CaseActions case={@case}/> }
   </header>
   <div class="with-aside">
     <div class="stack">
-      <section class="card stack">
-        <h2>"Who is waiting on whom"</h2>
-        <Diagram case={@case}/>
-        <Findings case={@case}/>
-      </section>
-      if @case.my_seat is some(seat) {
-        <section class="card stack">
-          <h2>"Your check-in"</h2>
-          <AnswerPanel case={@case} seat={seat}/>
-        </section>
+      if @case.is_open {
+        <Standing case={@case}/>
+      } else {
+        <p class="alert">"This case is closed, so nobody checks in on it."</p>
       }
     </div>
     <div class="stack">
       <section class="card stack">
         <h2>"Team"</h2>
         <ul class="list people">
-          for member in @case.members { <MemberRow member={member} stances={@case.stances}/> }
+          for member in @case.members { <MemberRow member={member} case={@case}/> }
         </ul>
       </section>
       <DeadlineList case_id={id} listed={@listed} is_open={@case.is_open}/>
@@ -50,15 +47,31 @@ view CaseScreen(id: Text) at "/cases/{id}" in Shell {
   </div>
 }
 
-view MemberRow(member: Member, stances: Stances) {
+view Standing(case: Summary) {
+  <section class="card stack">
+    <h2>"Who is waiting on whom"</h2>
+    <Diagram case={case}/>
+    <Findings case={case}/>
+  </section>
+  if case.my_seat is some(seat) {
+    <section class="card stack">
+      <h2>"Your check-in"</h2>
+      <AnswerPanel case={case} seat={seat}/>
+    </section>
+  }
+}
+
+view MemberRow(member: Member, case: Summary) {
   <li>
     <Avatar name={member.name}/>
     <div>
       <p><strong>{member.name}</strong><span class="muted">" · {member.seat.label}"</span></p>
-      if stances.at(member.seat) is not :silent and member.latest is some(latest) {
+      if case.is_open
+          and case.stances.at(member.seat) is not :silent
+          and member.latest is some(latest) {
         <p class="said"><AnswerText answer={latest}/></p>
         <small>"Counts until {locale.date_time(latest.expires_at, :month_and_day)}"</small>
-      } else {
+      } else if case.is_open {
         <p class="said muted">"No current answer"</p>
       }
     </div>

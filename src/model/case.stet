@@ -12,7 +12,9 @@ pub data Details { title: Title, matter: Matter = "" }
 // Each field is the id of an account.
 pub data Team { first_student: Text, second_student: Text, supervisor: Text }
 
-pub data Case { details: Details, team: Team, is_open: Bool = true } where team.is_three_people()
+// `revision` goes up with each change, so that a late Close can't undo a newer Reopen.
+pub data Case { details: Details, team: Team, is_open: Bool = true, revision: Int = 0 }
+  where team.is_three_people()
 
 pub fn Team.at(self, seat: Seat) -> Str {
   match seat {
