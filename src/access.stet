@@ -77,6 +77,10 @@ pub fn CaseFile.latest_answers(self, db: State) -> List<Answer> {
   })
 }
 
+pub fn CaseFile.newest_answers(self, db: State, count: Int) -> List<Answer> {
+  db.answers.all().under(@id).reversed().limit(count).map(row => @read(row.value()))
+}
+
 // The latest answer that claimed the move, whether or not it still counts.
 pub fn CaseFile.last_claim(self, db: State) -> Answer? {
   for row in db.answers.all().under(@id).reversed() {

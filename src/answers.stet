@@ -7,6 +7,7 @@ import server/private_rows { Private }
 import ./access
 import ./model/answer { Answer, Move, Note }
 import ./state { State }
+import ./summary { ShownAnswer, show_answer }
 
 export mutation give(
   user: User,
@@ -27,4 +28,13 @@ export mutation give(
 
   given = Answer { author_id: user.id, move, note, given_at: tx.now }
   db.answers.insert((case_id, tx.new_id()), Private(case_id, given))
+}
+
+pub data History { answers: List<ShownAnswer>, has_more: Bool }
+
+export query history(user: User, db: State, case_id: Text, count: Size) -> History {
+  var newest = access.file(db, user, case_id).newest_answers(db, count + 1)
+  has_more = newest.size > count
+  newest.truncate(count)
+  History { answers: newest.map(given => show_answer(db, given)), has_more }
 }

@@ -62,3 +62,14 @@ test "three people who answer at once are all heard" {
     expect clinic.status(id) is :circle
   })
 }
+
+test "an answer that's sent again is saved once, even if the server crashes or its disk fails" {
+  play(() => {
+    clinic = staffed_clinic()
+    id = clinic.open("Ortiz")
+    same_call = clinic.ana.client.with_header("idempotency-key", "first-answer")
+    _ = simulate(() => same_call.post_call(Server.answers.give(id, :mine, "")))
+    same_call.send(Server.answers.give(id, :mine, ""))
+    expect clinic.director.send(Server.answers.history(id, 10)).answers.size == 1
+  })
+}

@@ -106,3 +106,18 @@ test "the drawing has an arrow from each person to whoever they're waiting on" {
     expect tab.attribute(css(".arrow.tone-unaware"), "transform") == "translate(115 200) rotate(0)"
   })
 }
+
+test "the history keeps every answer on the case, with the newest first" {
+  play(() => {
+    clinic = staffed_clinic()
+    id = clinic.open("Ortiz")
+    clinic.ben.says(id, :teammate(clinic.sam.id))
+    for draft in 1..=6 { clinic.ana.says(id, :mine, "Draft {draft}") }
+    clinic.sam.says(clinic.open("Wu"), :mine)
+    tab = clinic.sam.client.open_tab("/cases/{id}")
+    expect tab.texts(css(".history div")) == [6, 5, 4, 3, 2, 1].map(n => "Ana: My move — Draft {n}")
+    tab.click("Show earlier answers")
+    expect tab.texts(css(".history div"))[6..] == ["Ben: Waiting on Sam"]
+    expect not tab.is_visible("Show earlier answers")
+  })
+}

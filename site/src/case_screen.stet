@@ -11,6 +11,7 @@ import ./case_actions { CaseActions }
 import ./deadline_list { DeadlineList }
 import ./diagram { Diagram }
 import ./findings { Findings, StatusBadge }
+import ./history { History }
 import ./layout { Shell }
 
 view CaseScreen(id: Text) at "/cases/{id}" in Shell {
@@ -34,6 +35,7 @@ view CaseScreen(id: Text) at "/cases/{id}" in Shell {
       } else {
         <p class="alert">"This case is closed, so nobody checks in on it."</p>
       }
+      <History case_id={id}/>
     </div>
     <div class="stack">
       <section class="card stack">
