@@ -1,6 +1,6 @@
 import test_tabs { css }
 import server/scenarios { becomes_true, wait }
-import ./fixtures { Clinic, staffed_clinic }
+import ./fixtures { Clinic, staffed_clinic, team_of }
 import ./main { play }
 
 with scenarios, test_tabs
@@ -119,5 +119,26 @@ test "the history keeps every answer on the case, with the newest first" {
     tab.click("Show earlier answers")
     expect tab.texts(css(".history div"))[6..] == ["Ben: Waiting on Sam"]
     expect not tab.is_visible("Show earlier answers")
+  })
+}
+
+test "the table has the stalled cases first and the closed ones last, and can be searched" {
+  play(() => {
+    clinic = staffed_clinic()
+    clinic.close(clinic.open_due("Abbott", "2027-03-02"))
+    clinic.ana.says(clinic.open_due("Wu", "2027-03-03"), :mine)
+    _ = clinic.open("Diaz", team_of(clinic.cy, clinic.ben, clinic.sam))
+    _ = clinic.open_due("Ortiz", "2027-03-11")
+    tab = clinic.director.open_tab("/cases")
+    expect tab.texts(css("tbody td, tbody th")).chunks(5).map(cells => cells.join(" | ")) == [
+      "Ortiz | Stalled · No current answers | Ana and Ben | Sam | Mar 11, 2027 · in 10 days",
+      "Diaz | Stalled · No current answers | Cy and Ben | Sam | None",
+      "Wu | Moving | Ana and Ben | Sam | Mar 3, 2027 · in 2 days",
+      "Abbott | Closed | Ana and Ben | Sam | None",
+    ]
+
+    tab.type(css("input[type=search]"), "cy")
+    expect becomes_true(2s, () => tab.texts(css(".row-link")) == ["Diaz"])
+    expect clinic.ana.client.open_tab("/cases").texts(css(".row-link")) == ["Ortiz", "Wu", "Abbott"]
   })
 }
