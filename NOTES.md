@@ -38,3 +38,6 @@ Cases:
 - On the board, cases with no deadline come last, and of two that are due on the same day the older case comes first.
 - A circle or a missed handoff is flagged even on a case that's moving. The board lists those below the stalled cases.
 - A closed case's team can still read it. The director can still edit it, so as to take someone off.
+- Only a director changes a name, so nobody can pose as a teammate.
+- Someone who has been invited can be put on a case at once. Their invitation can't be withdrawn while they're on one.
+- Someone whose account is disabled keeps their seats until they're replaced, and their last answer counts until it expires.

@@ -6,13 +6,14 @@ import ./state { database, State }
 pub type UserName = state.UserName
 
 // An old answer may name someone whose invitation has since been withdrawn.
-pub fn name_of(db: State, user_id: Str) -> Text { db.names.get(user_id) else "a former teammate" }
+pub fn name_of(db: State, user_id: Str) -> UserName {
+  db.names.get(user_id) else "a former teammate"
+}
 
 pub data Me { name: UserName, is_director: Bool }
 
 export query me(user: User, db: State) -> Me {
-  name = db.names.get(user.id) else panic("every account is given a name")
-  Me { name, is_director: roles.is_director(user.role) }
+  Me { name: name_of(db, user.id), is_director: roles.is_director(user.role) }
 }
 
 export mutation sign_in(edit session: Session, email: Text, password: Password) by anyone {

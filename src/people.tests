@@ -1,7 +1,9 @@
-import test_tabs { open_tab }
+import test_tabs { css, open_tab }
 import server/scenarios { TestClient, anonymous, checkpoint }
 import ./account { email_of, mailed_code, signed_in }
+import ./fixtures { staffed_clinic, team_of }
 import ./main { play }
+import ./model/case { Team }
 import ./people
 import ./reset
 import ./roles { Role }
@@ -23,17 +25,20 @@ test "a director invites another, demotes them, and disables them" with scenario
   play(() => {
     (office, since) = (signed_in("director").open_tab("/account"), checkpoint())
     office.click("People")
+    office.click("Invite someone")
     office.type("Their name", "ann")
     office.type("Their email", "ann@example.com")
-    office.type("Their role", "director")
+    office.type("Their role", "Director")
     office.click("Invite")
     anonymous().send(Server.reset.set_password(mailed_code("ann", since), "a-password"))
 
     ann = signed_in("ann")
     expect ann.send(Server.people.list()).size == 2
-    office.click("Make ann@example.com student")
+    office.click("Change ann@example.com")
+    office.click("Make student")
     expect ann.send(Server.people.list()) fails e and e.kind is :forbidden
-    office.click("Disable ann@example.com")
+    office.click("Change ann@example.com")
+    office.click("Disable")
     expect ann.send(Server.people.list()) fails e and e.kind is :signed_out
   })
 }
@@ -54,5 +59,42 @@ test "a director can disable another, even the first, but not themselves" with s
     ann.send(Server.people.set_disabled(id_of(ann, "director"), true))
     expect first.send(Server.people.list()) fails e and e.kind is :signed_out
     expect ann.send(Server.people.set_disabled(ann_id, true)) fails e and e.kind is :forbidden
+  })
+}
+
+test "the list counts each person's open cases, and only the director can rename them"
+    with scenarios, test_tabs {
+  play(() => {
+    clinic = staffed_clinic()
+    clinic.close(clinic.open("Abbott"))
+    _ = (clinic.open("Ortiz"), clinic.open("Diaz", team_of(clinic.cy, clinic.ben, clinic.sam)))
+    office = clinic.director.open_tab("/people")
+
+    // The rows are Ana, Ben, Cy, the director and Sam.
+    expect office.texts(css("tbody td, tbody th")).chunks(6).map(cells => cells[3])
+      == ["1", "2", "1", "0", "2"]
+    office.click("Change ana@example.com")
+    office.click("Rename")
+    office.type("Their name", "Ana Reyes")
+    office.click("Save name")
+    expect clinic.ana.client.send(Server.account.me()).name == "Ana Reyes"
+    posing = Server.people.rename(clinic.ana.id, Edit.of("Ana Reyes", "Ben"))
+    expect clinic.ana.client.send(posing) fails e and e.kind is :forbidden
+  })
+}
+
+test "someone can be put on a case before they accept, and aren't withdrawn until they're off it"
+    with scenarios {
+  play(() => {
+    clinic = staffed_clinic()
+    clinic.director.send(Server.people.invite("Eve", "eve@example.com", :student))
+    (eve_id, usual) = (id_of(clinic.director, "Eve"), team_of(clinic.ana, clinic.ben, clinic.sam))
+    id = clinic.open("Ortiz", Team { ..usual, second_student: eve_id })
+    clinic.ana.says(id, :teammate(eve_id))
+    expect clinic.director.send(Server.people.withdraw(eve_id)) fails e
+      and e.message.contains("They're on a case.")
+    clinic.change_team(id, usual)
+    clinic.director.send(Server.people.withdraw(eve_id))
+    expect clinic.summary(id).members[0].latest?.teammate == "a former teammate"
   })
 }

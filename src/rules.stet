@@ -12,8 +12,12 @@ pub State is saved_state.Stored {
     State { names, cases, answers, deadlines } = after
     is_director = roles.is_director(tx.role)
 
-    only_own_name = names.all_changes(before.names, (id, _, _) => id == tx.user_id)
-    tx.guard_rule("only a director sets someone else's name", only_own_name or is_director)
+    // Someone who could take a teammate's name could seem to answer for them.
+    kept_names = tx.keeps_rule(
+      "only a director sets a name",
+      is_director or names.all_changes(before.names, (_, _, _) => false),
+    )
+    proved require kept_names
 
     kept_directors_only = tx.keeps_rule(
       "only a director opens or changes a case",

@@ -33,9 +33,9 @@ fn is_allowed(user_id: Str, make_edit: fn(edit State)) -> Bool {
   broken_rule(user_id, make_edit) is none
 }
 
-test "only a director sets someone else's name" {
-  expect is_allowed(each("ana", "dee"), db => db.names.put("ana", "Ana"))
-  expect not is_allowed(each("ben", "sam"), db => db.names.put("ana", "Ana"))
+test "only a director sets a name" {
+  expect is_allowed("dee", db => db.names.put("ana", "Ben"))
+  expect not is_allowed(each("ana", "ben", "sam"), db => db.names.put("ana", "Ben"))
 }
 
 test "only a director opens or changes a case" {

@@ -1,72 +1,107 @@
 // The director's list of accounts. For anyone else the query is refused, and they get the error
 // page.
+import avatar { Avatar }
+import fields
+import icons { Icon }
+import extra/data_table { DataTable }
+import widgets/dialog
+import widgets/menus
 import ../../src/people { Person }
 import ../../src/roles { Role }
-import ./layout { Field, Shell }
+import ./layout { Shell }
+import ./people_forms { InviteDialog, RenameDialog, role_label }
+
+data PersonRow { id: Text, name: Text, email: Text, role: Text, open_cases: Int, account: Text }
+
+PersonRow is fields.Fields
+
+fn PersonRow.new(person: Person) -> PersonRow {
+  Person { id, name, email, open_cases, .. } = person
+  account = if person.is_disabled {
+    "Disabled"
+  } else if person.is_invited {
+    "Invited"
+  } else {
+    "Active"
+  }
+
+  PersonRow { id, name, email, role: role_label(person.role), open_cases, account }
+}
 
 view PeopleScreen() at "/people" in Shell {
   live everyone = await Server.people.list()
+  live rows = @everyone.map(person => PersonRow(person))
+  live columns = [
+    data_table.column("name", "Name"),
+    data_table.column("email", "Email"),
+    data_table.column("role", "Role", filter: true),
+    data_table.column("open_cases", "Open cases"),
+    data_table.column("account", "Account", filter: true),
+    data_table.actions_column("Actions"),
+  ]
+  live table = data_table.table(@rows, row => row.id, @columns, default_sort: "name")
+  var is_inviting = false
 
   <title>"People"</title>
-  <h1>"People"</h1>
-  <ul class="list">
-    for person in @everyone { <PersonRow person={person}/> }
-  </ul>
-  <h2>"Invite someone"</h2>
-  <form
-    class="card"
-    on.submit={
-      await Server.people.invite(form)
-      form.reset()
-    }
-  >
-    <Field label="Their name" name="name" required autocomplete="off"/>
-    <Field label="Their email" name="email" type="email" required autocomplete="off"/>
-    <label>
-      "Their role"
-      <select name="role">
-        for role in Role.all key role {
-          <option value={role}>{role.name}</option>
+  <header>
+    <h1>"People"</h1>
+    <button class="primary" on.click={@is_inviting = true}>
+      <Icon name={icons.user_plus}/>"Invite someone"
+    </button>
+  </header>
+  <DataTable table={@table} label="People">
+    view cell(row, field) {
+      match field {
+        "name" => <span class="row"><Avatar name={row.name}/>{row.name}</span>
+        "actions" => if @everyone.first_where(it => it.id == row.id) is some(person) {
+          <PersonMenu person={person}/>
         }
-      </select>
-    </label>
-    <button class="primary">"Invite"</button>
-  </form>
+        else => "{@table.cell_text(row, field)}"
+      }
+    }
+  </DataTable>
+  if @is_inviting { <InviteDialog on.close={@is_inviting = false}/> }
 }
 
-view PersonRow(person: Person) {
-  <li tabindex="-1">
-    <div>
-      "{person.name} ({person.email})"
-      <small>
-        {person.role.name}
-        if person.is_invited { ", invited" }
-      </small>
-    </div>
+view PersonMenu(person: Person) {
+  var is_renaming = false
+
+  <menus.Menu class="ghost icon small" aria-label="Change {person.email}">
+    view label() { <Icon name={icons.ellipsis}/> }
+    <menus.MenuItem on.click={@is_renaming = true}>"Rename"</menus.MenuItem>
     if person.may_change {
-      for role in Role.all.filter(it => it != person.role) key role {
-        <button
-          aria-label="Make {person.email} {role.name}"
-          on.click={await Server.people.set_role(person.id, role)}
-        >
-          "Make {role.name}"
-        </button>
+      for role in Role.all if role != person.role {
+        <menus.MenuItem on.click={await give_role(person, role)}>"Make {role.name}"</menus.MenuItem>
       }
-      verb = if person.is_disabled { "Enable" } else { "Disable" }
-      <button
-        aria-label="{verb} {person.email}"
+      <menus.MenuItem
         on.click={await Server.people.set_disabled(person.id, not person.is_disabled)}
       >
-        {verb}
-      </button>
-      if person.is_invited {
-        <button
-          aria-label="Delete {person.email}"
-          on.click={await Server.people.withdraw(person.id)}
-        >
-          "Delete"
-        </button>
-      }
+        if person.is_disabled { "Enable" } else { "Disable" }
+      </menus.MenuItem>
     }
-  </li>
+    if person.is_invited {
+      <menus.MenuItem on.click={await Server.people.withdraw(person.id)}>
+        "Withdraw invitation"
+      </menus.MenuItem>
+    }
+  </menus.Menu>
+  if @is_renaming {
+    <RenameDialog person={person} on.close={@is_renaming = false}/>
+  }
+}
+
+fn give_role(take person: Person, role: Role) {
+  if role is :director {
+    detail =
+      "A director sees every case, and can demote or disable any other director, including you."
+    if not await dialog.confirm(
+      "Make {person.name} a director?",
+      detail: detail,
+      accept: "Make them a director",
+    ) {
+      return
+    }
+  }
+
+  await Server.people.set_role(person.id, role)
 }
