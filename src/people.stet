@@ -21,7 +21,11 @@ pub fn add_first_director() {
     "ADMIN_PASSWORD",
     database,
     Role.director.rank(),
-    (draft, director) => { draft.state.names.insert(director.id, "Director") },
+    (draft, director) => {
+      // The proof of the rule about names can't see this for itself.
+      if not roles.is_director(draft.tx.role) { panic("this change is made as the new director") }
+      draft.state.names.insert(director.id, "Director")
+    },
   )
 }
 
