@@ -41,3 +41,4 @@ Cases:
 - Only a director changes a name, so nobody can pose as a teammate.
 - Someone who has been invited can be put on a case at once. Their invitation can't be withdrawn while they're on one.
 - Someone whose account is disabled keeps their seats until they're replaced, and their last answer counts until it expires.
+- Someone is mailed when they start being waited on by a teammate's new answer, and at 08:00 on weekdays while an answer of theirs is due. No mail names a case or a person.

@@ -10,8 +10,8 @@ import ./model/deadline { Deadline, Entry }
 import ./roles
 import ./state { State }
 
-// A case that the caller may see. Only `find_file` makes one, and nothing else can look inside the
-// rows that belong to the case.
+// A case that the caller may see. Only `find_file` gives one out, and nothing else can look inside
+// the rows that belong to the case.
 pub check CaseFile { pub readonly id: Text, pub readonly case: Case, reader: Reader }
 
 // Only the director and the people on a case can see it, and they always can.
@@ -21,11 +21,8 @@ pub fn find_file(db: State, user: User, id: Str) -> CaseFile? {
     == (saved is some(it) and (roles.is_director(user.role) or it.team.has(user.id)))
   claim if result is some(it) { it.id == id and it.reader.owner == id and saved == it.case }
 
-  reader = private_rows.read_as(id)
-  stored = try db.cases.get(id)
-  found = copy try stored.read(reader)
-  if not roles.is_director(user.role) and not found.team.has(user.id) { return none }
-  CaseFile { id, case: found, reader }
+  found = try unchecked_file(db, id)
+  if roles.is_director(user.role) or found.case.team.has(user.id) { found } else { none }
 }
 
 // A stranger gets the same refusal whether or not the case exists.
@@ -57,6 +54,22 @@ pub fn visible_files(db: State, user: User) -> List<CaseFile> {
 // The cases that the user is on, oldest first.
 pub fn own_files(db: State, user: User) -> List<CaseFile> {
   db.cases.all_with_key(it => it.member, user.id).keys().filter_map(id => find_file(db, user, id))
+}
+
+// This is for the morning's reminders, which have no caller, so it says nothing about any one case.
+pub fn has_answer_due(db: State, person_id: Str, now: Moment) -> Bool {
+  db.cases.all_with_key(it => it.member, person_id).keys().any(id => {
+    found = unchecked_file(db, id) else return false
+    due = answer.due(found.case.team, found.latest_answers(db), now)
+    found.case.is_open and due.any(seat => found.case.team.at(seat) == person_id)
+  })
+}
+
+fn unchecked_file(db: State, id: Str) -> CaseFile? {
+  reader = private_rows.read_as(id)
+  stored = try db.cases.get(id)
+  found = copy try stored.read(reader)
+  CaseFile { id, case: found, reader }
 }
 
 // ## What's in a file

@@ -4,8 +4,9 @@ import calls
 import unicode
 import server/backend { Tx, User }
 import server/private_rows { Private }
-import ./access
+import ./access { CaseFile }
 import ./model/answer { Answer, Move, Note }
+import ./reminders
 import ./state { State }
 import ./summary { ShownAnswer, show_answer }
 
@@ -17,8 +18,8 @@ export mutation give(
   move: Move,
   note: Note,
 ) {
-  team = access.file_to_answer(db, user, case_id).case.team
-  if move is :teammate(id) and not team.are_teammates(user.id, id) {
+  file = access.file_to_answer(db, user, case_id)
+  if move is :teammate(id) and not file.case.team.are_teammates(user.id, id) {
     fail calls.invalid("That person isn't one of your teammates on this case. Choose again.")
   }
 
@@ -26,8 +27,19 @@ export mutation give(
     fail calls.invalid("Say who you're waiting on.", field: "note")
   }
 
+  if move is :teammate(id) and is_news_to(db, file, id, tx.now) {
+    reminders.remind(edit tx, id, :waited_on)
+  }
+
   given = Answer { author_id: user.id, move, note, given_at: tx.now }
   db.answers.insert((case_id, tx.new_id()), Private(case_id, given))
+}
+
+// It's no news that someone is waited on if they claim the move, or have been told already.
+fn is_news_to(db: State, file: CaseFile, person_id: Str, now: Moment) -> Bool {
+  seat = file.case.team.seat_of(person_id) else return false
+  stances = answer.stances(file.case.team, file.latest_answers(db), now)
+  stances.at(seat) is not :mine and not stances.is_unaware(seat)
 }
 
 pub data History { answers: List<ShownAnswer>, has_more: Bool }

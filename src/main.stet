@@ -17,8 +17,12 @@ import ./people
 import ./routes
 import ./state { database }
 
-// Only these two can look inside a case's rows, and the rules show nothing to anyone.
-claim never uses private_rows.read_as except [access.find_file, state.State.rules]
+// Only these can look inside a case's rows, and only the first returns what it finds.
+claim never uses private_rows.read_as except [
+  access.find_file,
+  access.has_answer_due,
+  state.State.rules,
+]
 
 fn main() {
   system.private_file_modes()  // so that this machine's other users can't read what it saves

@@ -9,6 +9,7 @@ import ./cases
 import ./deadlines
 import ./manage
 import ./people
+import ./reminders
 import ./reset
 import ./state { database }
 
@@ -31,6 +32,8 @@ pub fn add(edit router: backend.Router) {
   reset.add_routes(edit router)
   backend.add_sign_out(edit router, database)
   router.background(() => account_mail.send_links(database))
+  router.background(() => reminders.remind_each_morning())
+  router.background(() => reminders.send_queued())
 }
 
 // Says who sent each request.
