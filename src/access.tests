@@ -4,13 +4,14 @@ import server/access_test { Customer }
 import server/scenarios { TestClient, anonymous }
 import server/two_worlds
 import ./account { signed_in }
-import ./fixtures { colleague, team_of }
+import ./fixtures { colleague, staffed_clinic, team_of }
 import ./main { play }
 import ./manage { Setup }
-import ./model/case { Details }
+import ./model/case { Details, Team }
 import ./model/deadline { Entry }
 import ./people { invited }
 import ./deadlines
+import ./answers
 
 // This fails if a user can see or change what's another's, or use what's only for a director. It
 // finds each export by itself.
@@ -19,7 +20,7 @@ test "each route keeps users apart" with scenarios {
   access_test.run(play, set_up_users, [:shared("/_calls/reset/*")])
 }
 
-// This plays a scene twice, changing only a secret, and fails if any route then sends an outsider
+// These play a scene twice, changing only a secret, and fail if any route then sends an outsider
 // something different.
 test "only a director can tell what a member's email address is" with scenarios {
   set_time_limit(5m)
@@ -31,7 +32,47 @@ test "only a director can tell what a member's email address is" with scenarios 
       () => director.post_call(Server.people.invite("Ann", "ann@example.com", :student)),
       () => director.post_call(Server.people.invite("Ann", "amy@example.com", :student)),
     )
+    try_to_open_a_case([bo, anonymous()])
   })
+}
+
+test "someone who isn't on a case can't tell that it exists" with scenarios {
+  set_time_limit(5m)
+  two_worlds.run(play, worlds => {
+    (clinic, other_lawyer) = (staffed_clinic(), colleague("Tom", :lawyer))
+    outsiders = [clinic.cy.client, other_lawyer.client, anonymous()]
+    _ = worlds.secretly(owner: clinic.ana.client, outsiders: outsiders, () => {
+      id = clinic.open_due("Ortiz", "2027-03-11")
+      clinic.ana.client.post_call(Server.answers.give(id, :teammate(clinic.ben.id), "The lease"))
+    })
+
+    try_to_open_a_case(outsiders)
+  })
+}
+
+test "someone who has been taken off a case learns nothing more about it" with scenarios {
+  set_time_limit(5m)
+  two_worlds.run(play, worlds => {
+    clinic = staffed_clinic()
+    id = clinic.open("Ortiz")
+    clinic.ben.says(id, :mine)
+    clinic.change_team(id, team_of(clinic.ana, clinic.cy, clinic.sam))
+    _ = worlds.secretly(owner: clinic.ana.client, outsiders: [clinic.ben.client], () => {
+      clinic.add_deadline(id, "Trial", "2027-03-11")
+      clinic.ana.client.post_call(Server.answers.give(id, :mine, "The settlement"))
+    })
+
+    try_to_open_a_case([clinic.ben.client])
+  })
+}
+
+// `two_worlds` can't make up this call's arguments.
+fn try_to_open_a_case(outsiders: [TestClient]) {
+  team = Team { first_student: "a", second_student: "b", supervisor: "c" }
+  opening = Server.manage.open(Setup { details: Details { title: "Ortiz" }, team })
+  for outsider in outsiders {
+    expect outsider.send(opening) fails e and e.kind is :forbidden | :signed_out
+  }
 }
 
 // This is called for each of two teams, on one server.
