@@ -30,7 +30,11 @@ main { overflow-wrap: anywhere }
 .with-aside { display: grid; gap: 1.25rem; align-items: start; grid-template-columns: minmax(0, 1fr) }
 .with-aside > .stack { gap: 1.25rem }
 
-@media (min-width: 60rem) {
+@media (width < 60rem) {
+  .with-aside > .stack { display: contents }
+}
+
+@media (width >= 60rem) {
   .with-aside { grid-template-columns: minmax(0, 1fr) var(--aside-width, 24rem) }
 }
 

@@ -28,6 +28,10 @@ test "a student checks in, and their teammate is told at once who is waiting on 
     ben.click("Court")
     ben.click("Save answer")
     expect ben.is_visible("Ana is waiting on you.") and not ben.is_visible("Save answer")
+
+    ben.click("Change")
+    ben.click("Claim the move")
+    expect ben.is_visible("My move") and not ben.is_visible("Save answer")
   })
 }
 

@@ -9,6 +9,7 @@ view AccountScreen() at "/account" in Shell {
   <h1>"Your account"</h1>
   <form
     class="card"
+    style.max-width="28rem"
     on.submit={
       @is_changed = false
       await Server.account.change_password(form)

@@ -1,7 +1,7 @@
 .answer-panel { outline: none }
 
 .own-answer { display: flex; flex-wrap: wrap; align-items: center; gap: 0.5rem }
-.own-answer p { display: grid; flex: 1 1 14rem; max-width: none }
+.own-answer p { display: grid; flex: 1 1 20rem; max-width: none }
 
 .waiting-on-you { flex-wrap: wrap }
 .waiting-on-you > div { display: grid; flex: 1 1 12rem }

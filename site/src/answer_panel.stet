@@ -17,7 +17,16 @@ pub view AnswerPanel(case: Summary, seat: Seat) {
   var is_changing = false
 
   <div class="answer-panel stack" tabindex="-1">
-    if case.stances.is_unaware(seat) { <WaitingOnYou case={case} seat={seat}/> }
+    if case.stances.is_unaware(seat) {
+      <WaitingOnYou
+        case={case}
+        seat={seat}
+        on.claim={
+          await give(case.id, :mine, "")
+          @is_changing = false
+        }
+      />
+    }
     if case.members[Int(seat)].latest is some(latest) {
       <div class="own-answer">
         <OwnAnswer answer={latest} is_current={case.stances.at(seat) is not :silent}/>
@@ -47,7 +56,7 @@ fn give(case_id: Text, move: Move, note: Note) {
   toasts.show("Your answer counts for a week.", kind: :success)
 }
 
-view WaitingOnYou(case: Summary, seat: Seat) {
+view WaitingOnYou(case: Summary, seat: Seat, on.claim) {
   waiters = case.stances.who_says(:waits_on(seat))
   verb = if waiters.size == 1 { "is" } else { "are" }
 
@@ -59,9 +68,7 @@ view WaitingOnYou(case: Summary, seat: Seat) {
         if member.latest is some(latest) and not latest.note.is_blank() { <q>{latest.note}</q> }
       }
     </div>
-    <button class="small primary" on.click={await give(case.id, :mine, "")}>
-      "Claim the move"
-    </button>
+    <button class="small primary" on.click={await on.claim()}>"Claim the move"</button>
   </div>
 }
 

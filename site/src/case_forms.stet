@@ -66,11 +66,15 @@ view SetupFields(edit setup: Draft<Setup>) {
   <Field
     label="Case name"
     value={edit @setup.details.title}
-    placeholder="Ortiz v. Harbor Realty"
+    placeholder="Such as Ortiz v. Harbor Realty"
     required
     autofocus
   />
-  <Field label="What it's about" value={edit @setup.details.matter} placeholder="Eviction defense"/>
+  <Field
+    label="What it's about"
+    value={edit @setup.details.matter}
+    placeholder="Such as eviction defense"
+  />
   if @everyone is some(everyone) {
     students = everyone.filter(person => person.role is :student)
     lawyers = everyone.filter(person => person.role is not :student)

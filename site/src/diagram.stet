@@ -14,8 +14,8 @@ table center(seat: Seat) -> Point {
 }
 
 table outsider_center(seat: Seat) -> Point {
-  :first_student  => Point { x: 58.0, y: 112.0 }
-  :second_student => Point { x: 342.0, y: 112.0 }
+  :first_student  => Point { x: 58.0, y: 121.0 }
+  :second_student => Point { x: 342.0, y: 121.0 }
   :supervisor     => Point { x: 342.0, y: 75.0 }
 }
 

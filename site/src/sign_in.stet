@@ -1,8 +1,32 @@
 // Signing in, which loads the page afresh at the same address.
+import icons { Icon }
 import ../../src/account
 import ./layout { Field }
 
-pub view SignInForm() {
+// What a visitor sees at any address that needs an account.
+pub view Welcome() {
+  <main class="welcome">
+    <div class="stack">
+      <Icon name={icons.scale} class="emblem"/>
+      <h1>"Whose Move Is It"</h1>
+      <p class="lead muted">
+        "Find the cases where everyone is waiting on someone else, before a deadline does."
+      </p>
+      <p class="with-icon tone-moving">
+        <Icon name={icons.circle_check}/>"Once a week, say whose move it is on each of your cases."
+      </p>
+      <p class="with-icon tone-unaware">
+        <Icon name={icons.bell_ring}/>"Hear when a teammate is waiting on you."
+      </p>
+      <p class="with-icon tone-circle">
+        <Icon name={icons.refresh_cw}/>"See when the waiting goes around in a circle."
+      </p>
+    </div>
+    <SignInForm/>
+  </main>
+}
+
+view SignInForm() {
   <form class="card sign-in" on.submit={await Server.account.sign_in(form)}>
     <h2>"Welcome back"</h2>
     <Field label="Email" name="email" type="email" required autocomplete="username"/>
