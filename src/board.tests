@@ -11,7 +11,7 @@ with scenarios, test_tabs
 fn busy_clinic() -> Clinic {
   clinic = staffed_clinic()
   (ana, ben, cy, sam) = (clinic.ana, clinic.ben, clinic.cy, clinic.sam)
-  _ = clinic.open("Undated", team_of(cy, ben, sam))
+  undated = clinic.open("Undated", team_of(cy, ben, sam))
   lapsed = clinic.open_due("Lapsed", "2028-01-05")
   ana.says(lapsed, :mine)
   wait(8 * 24h)  // It's now March 9.
@@ -30,6 +30,7 @@ fn busy_clinic() -> Clinic {
   sam.says(tangled, :mine)
   ana.says(tangled, :teammate(ben.id))
   ben.says(tangled, :teammate(ana.id))
+  ben.says(undated, :teammate(cy.id))
   ben.says(clinic.open_due("Healthy", "2027-03-09"), :mine)
   clinic
 }
@@ -51,11 +52,11 @@ test "the director sees the stalled cases in the order of their next deadlines" 
 test "the board's figures and its lists of people cover moving cases too" {
   play(() => {
     tab = busy_clinic().director.open_tab("/board")
-    expect tab.texts(css(".stats dd")) == ["4 of 6", "2", "2", "9 of 18"]
+    expect tab.texts(css(".stats dd")) == ["4 of 6", "2", "3", "10 of 18"]
     expect tab.texts(css("#unaware strong, #unaware a")).join(" ")
-      == "Ana Circle Tangled Ben Circle Tangled"
+      == "Ana Circle Tangled Ben Circle Tangled Cy Undated"
     expect tab.texts(css("#silent strong, #silent a")).join(" ")
-      == "Sam Circle Lapsed Undated Healthy Ana Lapsed Healthy Ben Lapsed Undated Cy Undated"
+      == "Sam Circle Lapsed Undated Healthy Ana Lapsed Healthy Ben Lapsed Cy Undated"
   })
 }
 
