@@ -4,6 +4,7 @@ import server/scenarios { wait }
 import ./deadlines
 import ./fixtures { Clinic, staffed_clinic, team_of }
 import ./main { play }
+import ./model/answer { Move }
 
 with scenarios, test_tabs
 
@@ -45,6 +46,7 @@ test "the director sees the stalled cases in the order of their next deadlines" 
       == ["4 days overdue", "in 11 days", "in 302 days", "No deadline"]
     expect tab.texts(css(".stalled .last-claim")).map(it => it.contains("last claimed"))
       == [false, false, true, false]
+    expect tab.texts(css(".how-soon .danger")) == ["4 days overdue", "tomorrow"]
     expect tab.texts(css(".flagged h3")) == ["Tangled"]
   })
 }
@@ -75,5 +77,19 @@ test "the board says when there's nothing to worry about, and is only for the di
     expect clinic.director.open_tab("/board").is_visible("Every open case is moving.")
     expect not clinic.sam.client.open_tab("/").is_visible("Board")
     expect clinic.sam.client.send(Server.board.overview()) fails e and e.kind is :forbidden
+  })
+}
+
+test "a stalled case shows its latest claim, and not its first or a later answer" {
+  play(() => {
+    clinic = staffed_clinic()
+    id = clinic.open("Ortiz")
+    for move in [Move.mine, :mine, :outsider(:court)] {
+      clinic.ana.says(id, move)
+      wait(48h)
+    }
+
+    expect clinic.director.open_tab("/board").texts(css(".last-claim"))
+      == ["The move was last claimed 4 days ago."]
   })
 }

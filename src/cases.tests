@@ -142,3 +142,19 @@ test "the table has the stalled cases first and the closed ones last, and can be
     expect clinic.ana.client.open_tab("/cases").texts(css(".row-link")) == ["Ortiz", "Wu", "Abbott"]
   })
 }
+
+test "a circle is told in its own direction, and expired waits are left out" {
+  play(() => {
+    clinic = staffed_clinic()
+    (id, ana, ben, sam) = (clinic.open("Ortiz"), clinic.ana, clinic.ben, clinic.sam)
+    ana.says(id, :teammate(ben.id))
+    ben.says(id, :teammate(sam.id))
+    sam.says(id, :teammate(ana.id))
+    expect findings(clinic, id)[1..]
+      == ["Ana is waiting on Ben, who is waiting on Sam, who is waiting on Ana."]
+
+    sam.says(id, :outsider(:court))
+    wait(168h)
+    expect findings(clinic, id)[1..] == ["Ana, Ben, and Sam haven't checked in."]
+  })
+}
