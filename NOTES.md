@@ -29,7 +29,7 @@ Cases:
 ## Other rules
 - A student's seat goes only to a student, and the supervisor's to a lawyer or a director. Someone whose role changes later keeps their seat until the director replaces them.
 - A week is 168 hours from the moment that an answer is given.
-- When someone leaves a case, their answer stops counting, and so does any answer that names them.
+- When someone leaves a case, their answer stops counting, and so does any answer that names them. If they come back, those count again until they expire.
 - An answer is due again in its last 24 hours, while it still counts. "Still true" gives the same answer afresh.
 - An outsider is the court, the client, the other side, an agency, or someone else, whom the note has to name.
 - What's typed isn't stored on the device, so a reload loses an unsaved form.
@@ -42,3 +42,4 @@ Cases:
 - Someone who has been invited can be put on a case at once. Their invitation can't be withdrawn while they're on one.
 - Someone whose account is disabled keeps their seats until they're replaced, and their last answer counts until it expires.
 - Someone is mailed when they start being waited on by a teammate's new answer, and at 08:00 on weekdays while an answer of theirs is due. No mail names a case or a person.
+- If someone answers from two devices at once, the answer that reaches the server last is the one that counts.
