@@ -1,0 +1,132 @@
+// The other scenes have a few rows of each kind, so they wouldn't notice a list that stops early.
+// These have more than anyone would choose as the size of a page.
+import calls { Seen }
+import test_tabs { css }
+import time
+import server/scenarios
+import ./answers
+import ./board
+import ./cases
+import ./deadlines
+import ./fixtures { Clinic, staffed_clinic }
+import ./main { play }
+import ./people
+import ./summary { Summary }
+
+with scenarios, test_tabs
+
+const many = 260
+
+// This takes each number below `many` to a different one, in no order.
+fn shuffled(number: Int) -> Int { (number * 37 + 101) % many }
+
+// Cases are numbered from the oldest. Their titles sort in another order.
+fn title_of(number: Int) -> Text { "Case {shuffled(number)}" }
+fn is_closed(number: Int) -> Bool { number % 11 == 5 }
+fn is_claimed(number: Int) -> Bool { number % 3 == 2 }
+
+// Cases share these four deadlines, so nearly every one ties with its neighbor on the board.
+table due_date(remainder: Int) -> Str? {
+  0    => "2027-04-01"
+  1    => none
+  2    => "9999-12-31"
+  3    => "1969-12-31"
+  else => "2027-03-31"
+}
+
+// Ana, Ben and Sam are on every case. Where Sam claims the move, Ana is waiting on Ben.
+fn crowded_clinic() -> Clinic {
+  clinic = staffed_clinic()
+  for number in 0..many {
+    id = clinic.open(title_of(number))
+    if due_date(number % 5) is some(date) { clinic.add_deadline(id, "Hearing", date) }
+    if is_claimed(number) {
+      clinic.sam.says(id, :mine)
+      clinic.ana.says(id, :teammate(clinic.ben.id))
+    }
+
+    if is_closed(number) { clinic.close(id) }
+  }
+
+  clinic
+}
+
+// The open cases that fit, with the earliest deadline first, and then the oldest case.
+fn titles_by_deadline(fits: fn(Int) -> Bool) -> List<Text> {
+  var found = List<Text>()
+  for remainder in [3, 4, 0, 2, 1] {
+    for number in remainder..many by 5 {
+      if not is_closed(number) and fits(number) { found.push(title_of(number)) }
+    }
+  }
+
+  found
+}
+
+fn titles(listed: [Summary]) -> List<Text> { listed.map(case => Text(case.details.title)) }
+
+test "the board has every stalled case, and of two that are due on one day the older is first" {
+  set_time_limit(5m)
+  play(() => {
+    tab = crowded_clinic().director.open_tab("/board")
+    expect tab.texts(css(".stalled h3")) == titles_by_deadline(number => not is_claimed(number))
+    expect tab.texts(css(".flagged h3")) == titles_by_deadline(is_claimed)
+    expect tab.texts(css(".stats dd"))[0] == "158 of 236"
+    expect tab.count(css("#unaware a")) == 78
+  })
+}
+
+test "a check-in, the list of cases and a person's caseload leave out no case" {
+  set_time_limit(5m)
+  play(() => {
+    clinic = crowded_clinic()
+    expect clinic.ben.client.open_tab("/check-in").texts(css("article h2"))
+      == titles_by_deadline(_ => true)
+    for reader in [clinic.director, clinic.ben.client] {
+      expect titles(reader.send(Server.cases.list())) == List.filled_by(many, title_of)
+    }
+
+    everyone = clinic.director.send(Server.people.list())
+    expect everyone.first_where(person => person.id == clinic.sam.id)?.open_cases == 236
+  })
+}
+
+test "each of a case's many deadlines is the next one in its turn" {
+  set_time_limit(5m)
+  play(() => {
+    clinic = staffed_clinic()
+    id = clinic.open("Ortiz")
+    for number in 0..many {
+      due = time.date(Clock.now() + 24h * shuffled(number))
+      clinic.add_deadline(id, "Day {shuffled(number)}", "{due}")
+    }
+
+    listed = clinic.ana.client.send(Server.deadlines.list(id))
+    expect listed.map(it => it.days_left) == List.filled_by(many, day => day)
+    tab = clinic.ana.client.open_tab("/cases/{id}")
+    expect tab.count(css(".deadline")) == many
+    tab.close()
+    for day, deadline in listed {
+      expect clinic.summary(id).next_deadline?.entry.title == "Day {day}"
+      clinic.ana.client.send(Server.deadlines.set_met(id, Seen.of(deadline.seen), true))
+    }
+
+    expect clinic.summary(id).next_deadline is none
+  })
+}
+
+test "a claim is still found under many later answers" {
+  set_time_limit(5m)
+  play(() => {
+    clinic = staffed_clinic()
+    id = clinic.open("Ortiz")
+    clinic.ben.says(id, :mine)
+    for number in 1..=many { clinic.ana.says(id, :outsider(:court), "Call {number}") }
+
+    (case, history) = (clinic.summary(id), clinic.director.send(Server.answers.history(id, 1000)))
+    expect case.stances.status() is :moving
+    expect case.members[0].latest?.note == "Call {many}"
+    expect history.answers.size == many + 1 and not history.has_more
+    expect case.last_claimed_at == history.answers[many].given_at
+  })
+}
