@@ -4,6 +4,7 @@ import calls
 import server/backend { User }
 import server/private_rows { Private, Reader }
 import ../share/seats { Seat }
+import ./facts
 import ./model/answer { Answer }
 import ./model/case { Case }
 import ./model/deadline { Deadline, Entry }
@@ -47,18 +48,62 @@ pub fn file_to_answer(db: State, user: User, id: Str) -> CaseFile {
 
 // Every case that the user may see, oldest first.
 pub fn visible_files(db: State, user: User) -> List<CaseFile> {
+  claim every id: Text {
+    (any found in result { found.id == id })
+      == if roles.is_director(user.role) {
+        facts.saved_case(db, id) is not none
+      } else {
+        facts.is_on_case(db, user.id, id)
+      }
+  }
+
+  claim are_as_saved(db, result)
+
   if not roles.is_director(user.role) { return own_files(db, user) }
   db.cases.all().keys().filter_map(id => find_file(db, user, id))
 }
 
 // The cases that the user is on, oldest first.
 pub fn own_files(db: State, user: User) -> List<CaseFile> {
-  db.cases.all_with_key(it => it.member, user.id).keys().filter_map(id => find_file(db, user, id))
+  claim every id: Text {
+    (any found in result { found.id == id }) == facts.is_on_case(db, user.id, id)
+  }
+
+  claim are_as_saved(db, result)
+
+  case_ids_of(db, user.id).filter_map(id => find_file(db, user, id))
+}
+
+fn case_ids_of(db: State, person_id: Text) -> List<Text> {
+  claim every id: Text {
+    if facts.is_on_case(db, person_id, id) { result.has(id) }
+  }
+
+  claim every id in result {
+    if facts.saved_case(db, id) is some(it) { it.team.has(person_id) }
+  }
+
+  claim every j in 0..result.size {
+    every i in 0..j { result[i] < result[j] }
+  }
+
+  db.cases.all_with_key(it => it.member, person_id).keys()
+}
+
+pub spec fn CaseFile.is_as_saved(self, db: State) -> Bool {
+  @reader.owner == @id and facts.saved_case(db, @id) == @case
+}
+
+// Each file has its case as it's saved, and they're in the order that they were opened.
+pub spec fn are_as_saved(db: State, files: [CaseFile]) -> Bool {
+  (every found in files { found.is_as_saved(db) }) and every j in 0..files.size {
+    every i in 0..j { files[i].id < files[j].id }
+  }
 }
 
 // This is for the morning's reminders, which have no caller, so it says nothing about any one case.
 pub fn has_answer_due(db: State, person_id: Str, now: Moment) -> Bool {
-  db.cases.all_with_key(it => it.member, person_id).keys().any(id => {
+  case_ids_of(db, person_id).any(id => {
     found = unchecked_file(db, id) else return false
     due = answer.due(found.case.team, found.latest_answers(db), now)
     found.case.is_open and due.any(seat => found.case.team.at(seat) == person_id)

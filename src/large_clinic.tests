@@ -5,7 +5,6 @@ import test_tabs { css }
 import time
 import server/scenarios
 import ./answers
-import ./board
 import ./cases
 import ./deadlines
 import ./fixtures { Clinic, staffed_clinic }

@@ -33,6 +33,10 @@ pub data CaseIndexes { member: store.Index<Text> }
 
 pub CaseIndexes is store.Indexes<Text, Private<Case>> {
   fn add_keys(edit self, _id: Text, stored: Private<Case>) {
+    claim every id: Text {
+      @member.has(id) == ((old @member).has(id) or stored.read_for_index(@member).team.has(id))
+    }
+
     team = copy stored.read_for_index(@member).team
     for seat in Seat.all { @member.add(team.at(seat)) }
   }
