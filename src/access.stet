@@ -151,8 +151,23 @@ pub fn CaseFile.last_claim(self, db: State) -> Answer? {
 
 // These are by id.
 pub fn CaseFile.deadlines(self, db: State) -> Map<Text, Deadline> {
+  proved require @is_as_saved(db)
+  claim every id: Text { result.get(id) == facts.saved_deadline(db, @id, id) }
+
   var found = Map<Text, Deadline>()
-  for row in db.deadlines.all().under(@id) { found[row.key().1] = @read(row.value()) }
+  for row in db.deadlines.all().under(@id) {
+    invariant every id: Text {
+      found.get(id)
+        == if _rest.rows_left().get((@id, id)) is none {
+          facts.saved_deadline(db, @id, id)
+        } else {
+          none
+        }
+    }
+
+    found[row.key().1] = @read(row.value())
+  }
+
   found
 }
 
@@ -161,5 +176,8 @@ pub fn CaseFile.deadline(self, db: State, id: Str) -> Deadline? {
 }
 
 pub fn CaseFile.next_deadline(self, db: State) -> Entry? {
+  proved require @is_as_saved(db)
+  claim facts.is_next_deadline(db, @id, result)
+
   deadline.next(@deadlines(db).values())?.entry
 }

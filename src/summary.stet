@@ -5,6 +5,7 @@ import ../share/seats { Seat }
 import ../share/waiting { Stances }
 import ./access { CaseFile }
 import ./account { name_of }
+import ./facts
 import ./model/answer { Answer, Move, Note }
 import ./model/case { Details, Team }
 import ./model/deadline { Entry }
@@ -49,6 +50,9 @@ pub fn summarize(
   now: Moment,
   zone: ServerZone,
 ) -> Summary {
+  proved require file.is_as_saved(db)
+  claim facts.is_next_deadline(db, file.id, result.next_deadline?.entry)
+
   (team, answers) = (file.case.team, file.latest_answers(db))
   Summary {
     id: file.id,
