@@ -125,14 +125,45 @@ fn CaseFile.read<T: Copy + Owned>(self, stored: Private<T>) -> T {
 
 // The latest answer of each person who is on the case now.
 pub fn CaseFile.latest_answers(self, db: State) -> List<Answer> {
-  Seat.all.flat_map(seat => {
-    key: (Text, Text) = (@id, @case.team.at(seat))
-    db.answers
-      .all_with_key(it => it.case_and_author, key)
-      .reversed()
-      .limit(1)
-      .map(row => @read(row.value()))
-  })
+  proved require @is_as_saved(db)
+  claim every seat: Seat {
+    facts.is_latest_answer(
+      db,
+      @id,
+      @case.team.at(seat),
+      answer.latest_by(result, @case.team.at(seat)),
+    )
+  }
+
+  Seat.all.filter_map(seat => @latest_answer(db, @case.team.at(seat)))
+}
+
+fn CaseFile.latest_answer(self, db: State, person_id: Str) -> Answer? {
+  proved require @is_as_saved(db)
+  claim facts.is_latest_answer(db, @id, person_id, result)
+  claim if result is some(it) { it.author_id == person_id }
+
+  key: (Text, Text) = (@id, person_id)
+  newest = db.answers.all_with_key(it => it.case_and_author, key).reversed().limit(1).to_list()
+  (found, stored) = try newest.first()
+  given = @read(stored)
+  prove found.0 == @id
+  prove facts.saved_answer(db, @id, found.1) == given
+  prove given.author_id == person_id
+  prove every other: Text {
+    if facts.is_answer_by(db, @id, other, person_id) {
+      db.answers.rows_with(it => it.case_and_author, key).get((@id, other)) is not none
+    }
+  }
+
+  prove every other: (Text, Text) {
+    if db.answers.rows_with(it => it.case_and_author, key).get(other) is not none {
+      not (found < other)
+    }
+  }
+
+  prove facts.is_latest_by(db, @id, found.1, person_id)
+  given
 }
 
 pub fn CaseFile.newest_answers(self, db: State, count: Int) -> List<Answer> {

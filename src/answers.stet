@@ -37,6 +37,8 @@ export mutation give(
 
 // It's no news that someone is waited on if they claim the move, or have been told already.
 fn is_news_to(db: State, file: CaseFile, person_id: Str, now: Moment) -> Bool {
+  proved require file.is_as_saved(db)
+
   seat = file.case.team.seat_of(person_id) else return false
   stances = answer.stances(file.case.team, file.latest_answers(db), now)
   stances.at(seat) is not :mine and not stances.is_unaware(seat)

@@ -1,7 +1,10 @@
 // What the saved rows say, in the words that claims use. None of this is built. It reads rows by
 // key alone, with no walk or index, so that it can't share a mistake with the code that it checks.
 import server/private_rows
-import ./model/case { Case }
+import ../share/seats { Seat }
+import ../share/waiting { Stances }
+import ./model/answer { Answer, Move }
+import ./model/case { Case, Team }
 import ./model/deadline { Deadline, Entry }
 import ./state { State }
 
@@ -27,5 +30,75 @@ pub spec fn is_next_deadline(db: State, case_id: Text, next: Entry?) -> Bool {
     if saved_deadline(db, case_id, id) is some(other) and not other.is_met {
       next is some(first) and first.due.day_number() <= other.entry.due.day_number()
     }
+  }
+}
+
+pub spec fn saved_answer(db: State, case_id: Text, id: Text) -> Answer? {
+  db.answers.row((case_id, id))?.read(private_rows.read_as(case_id))
+}
+
+pub spec fn is_answer_by(db: State, case_id: Text, id: Text, person_id: Str) -> Bool {
+  saved_answer(db, case_id, id) is some(it) and it.author_id == person_id
+}
+
+// An answer's id sorts after those of all the answers that were saved before it.
+pub spec fn is_latest_by(db: State, case_id: Text, id: Text, person_id: Str) -> Bool {
+  is_answer_by(db, case_id, id, person_id) and every other: Text {
+    if is_answer_by(db, case_id, other, person_id) { other <= id }
+  }
+}
+
+// Whether `latest` is the person's latest answer on the case, or none if they've never given one.
+pub spec fn is_latest_answer(db: State, case_id: Text, person_id: Str, latest: Answer?) -> Bool {
+  opaque
+  if latest is none {
+    return every id: Text { not is_answer_by(db, case_id, id, person_id) }
+  }
+
+  any id: Text {
+    is_latest_by(db, case_id, id, person_id) and saved_answer(db, case_id, id) == latest
+  }
+}
+
+// Whether this is what someone said in their latest answer on the case, less than a week ago.
+pub spec fn says(db: State, case_id: Text, person_id: Str, move: Move, now: Moment) -> Bool {
+  opaque
+  any id: Text {
+    is_latest_by(db, case_id, id, person_id)
+      and saved_answer(db, case_id, id) is some(it)
+      and it.move == move
+      and now < it.given_at + 168h
+  }
+}
+
+// Nobody has two latest answers, so the one that was found settles what they say.
+pub proof fn latest_answer_decides(
+  db: State,
+  case_id: Text,
+  person_id: Str,
+  latest: Answer?,
+  now: Moment,
+) {
+  require is_latest_answer(db, case_id, person_id, latest)
+  claim every move: Move {
+    says(db, case_id, person_id, move, now)
+      == (latest is some(it) and it.move == move and now < it.given_at + 168h)
+  }
+}
+
+// Whether `stances` has just the claims and the waits that the team's current answers give.
+pub spec fn are_stances(
+  db: State,
+  case_id: Text,
+  team: Team,
+  stances: Stances,
+  now: Moment,
+) -> Bool {
+  every seat: Seat {
+    (stances.at(seat) == :mine) == says(db, case_id, team.at(seat), :mine, now)
+      and every other: Seat {
+        (stances.at(seat) == :waits_on(other))
+          == says(db, case_id, team.at(seat), :teammate(team.at(other)), now)
+      }
   }
 }

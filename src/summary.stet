@@ -52,8 +52,30 @@ pub fn summarize(
 ) -> Summary {
   proved require file.is_as_saved(db)
   claim facts.is_next_deadline(db, file.id, result.next_deadline?.entry)
+  claim facts.are_stances(db, file.id, file.case.team, result.stances, now)
 
   (team, answers) = (file.case.team, file.latest_answers(db))
+  proof facts.latest_answer_decides(
+    db,
+    file.id,
+    team.first_student,
+    answer.latest_by(answers, team.first_student),
+    now,
+  )
+  proof facts.latest_answer_decides(
+    db,
+    file.id,
+    team.second_student,
+    answer.latest_by(answers, team.second_student),
+    now,
+  )
+  proof facts.latest_answer_decides(
+    db,
+    file.id,
+    team.supervisor,
+    answer.latest_by(answers, team.supervisor),
+    now,
+  )
   Summary {
     id: file.id,
     details: file.case.details,
