@@ -102,3 +102,16 @@ pub spec fn are_stances(
       }
   }
 }
+
+pub spec fn is_open(db: State, case_id: Text) -> Bool {
+  saved_case(db, case_id) is some(it) and it.is_open
+}
+
+// Whether the current answer of someone who is on the case claims the next move.
+pub spec fn is_claimed(db: State, case_id: Text, now: Moment) -> Bool {
+  opaque
+  saved_case(db, case_id) is some(it)
+    and (says(db, case_id, it.team.first_student, :mine, now)
+      or says(db, case_id, it.team.second_student, :mine, now)
+      or says(db, case_id, it.team.supervisor, :mine, now))
+}

@@ -43,6 +43,18 @@ pub data Summary {
   next_deadline: NextDeadline?,
 }
 
+// Whether this agrees with the saved rows.
+pub spec fn Summary.is_true(self, db: State, now: Moment) -> Bool {
+  opaque
+  facts.saved_case(db, @id) is some(saved)
+    and @details == saved.details
+    and @team == saved.team
+    and @is_open == saved.is_open
+    and facts.is_next_deadline(db, @id, @next_deadline?.entry)
+    and facts.are_stances(db, @id, @team, @stances, now)
+    and (@stances.status() is :moving) == facts.is_claimed(db, @id, now)
+}
+
 pub fn summarize(
   db: State,
   file: CaseFile,
@@ -51,8 +63,7 @@ pub fn summarize(
   zone: ServerZone,
 ) -> Summary {
   proved require file.is_as_saved(db)
-  claim facts.is_next_deadline(db, file.id, result.next_deadline?.entry)
-  claim facts.are_stances(db, file.id, file.case.team, result.stances, now)
+  claim result.id == file.id and result.is_true(db, now)
 
   (team, answers) = (file.case.team, file.latest_answers(db))
   proof facts.latest_answer_decides(
@@ -97,6 +108,24 @@ pub fn summarize(
   }
 }
 
+// This leaves out the cases that are closed.
+pub fn summarize_open(
+  db: State,
+  files: [CaseFile],
+  user_id: Str,
+  now: Moment,
+  zone: ServerZone,
+) -> List<Summary> {
+  proved require access.are_as_saved(db, files)
+  claim every id: Text {
+    lists(result, id) == (facts.is_open(db, id) and any file in files { file.id == id })
+  }
+
+  claim are_true(result, db, now) and is_by_age(result)
+
+  files.filter(file => file.case.is_open).map(file => summarize(db, file, user_id, now, zone))
+}
+
 pub fn show_answer(db: State, saved: Answer) -> ShownAnswer {
   ShownAnswer {
     author: name_of(db, saved.author_id),
@@ -113,6 +142,14 @@ pub fn days_until(day: time.Date, now: Moment, zone: ServerZone) -> Int {
   time.days_between(zone.to_local(now).date, day)
 }
 
+pub spec fn lists(cases: [Summary], id: Text) -> Bool {
+  any case in cases { case.id == id }
+}
+
+pub spec fn are_true(cases: [Summary], db: State, now: Moment) -> Bool {
+  every case in cases { case.is_true(db, now) }
+}
+
 // Whether the nearest deadline comes first, and the cases that have none come last.
 pub spec fn is_by_deadline(cases: [Summary]) -> Bool {
   every i in 1..cases.size {
@@ -123,8 +160,34 @@ pub spec fn is_by_deadline(cases: [Summary]) -> Bool {
   }
 }
 
+// A case's id sorts after those of all the cases that were opened before it.
+pub spec fn is_by_age(cases: [Summary]) -> Bool {
+  opaque
+  every j in 0..cases.size {
+    every i in 0..j { cases[i].id < cases[j].id }
+  }
+}
+
+// Whether the older comes first, of any two that are due on the same day or that have no deadline.
+pub spec fn has_ties_by_age(cases: [Summary]) -> Bool {
+  opaque
+  every j in 0..cases.size {
+    every i in 0..j {
+      if cases[i].next_deadline?.entry.due == cases[j].next_deadline?.entry.due {
+        cases[i].id < cases[j].id
+      }
+    }
+  }
+}
+
+// A docket's cases agree with the saved rows, and go by their next deadlines and then by age.
+pub spec fn is_docket(cases: [Summary], db: State, now: Moment) -> Bool {
+  are_true(cases, db, now) and is_by_deadline(cases) and has_ties_by_age(cases)
+}
+
 pub fn by_deadline(cases: [Summary]) -> List<Summary> {
   claim is_permutation(result, cases) and is_by_deadline(result)
+  claim if is_by_age(cases) { has_ties_by_age(result) }
 
   cases.sorted_by(deadline_order)
 }
