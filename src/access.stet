@@ -49,12 +49,7 @@ pub fn file_to_answer(db: State, user: User, id: Str) -> CaseFile {
 // Every case that the user may see, oldest first.
 pub fn visible_files(db: State, user: User) -> List<CaseFile> {
   claim every id: Text {
-    (any found in result { found.id == id })
-      == if roles.is_director(user.role) {
-        facts.saved_case(db, id) is not none
-      } else {
-        facts.is_on_case(db, user.id, id)
-      }
+    (any found in result { found.id == id }) == facts.may_see(db, user, id)
   }
 
   claim are_as_saved(db, result)

@@ -5,6 +5,7 @@ import unicode
 import server/backend { Tx, User }
 import server/private_rows { Private }
 import ./access { CaseFile }
+import ./facts
 import ./model/answer { Answer, Move, Note }
 import ./reminders
 import ./state { State }
@@ -47,6 +48,8 @@ fn is_news_to(db: State, file: CaseFile, person_id: Str, now: Moment) -> Bool {
 pub data History { answers: List<ShownAnswer>, has_more: Bool }
 
 export query history(user: User, db: State, case_id: Text, count: Size) -> History {
+  claim succeeds == facts.may_see(db, user, case_id)
+
   var newest = access.file(db, user, case_id).newest_answers(db, count + 1)
   has_more = newest.size > count
   newest.truncate(count)

@@ -3,6 +3,7 @@ import calls { Edit, Seen }
 import server/backend { Now, ServerZone, Tx, User }
 import server/private_rows { Private }
 import ./access
+import ./facts
 import ./model/deadline { Deadline, Entry }
 import ./state { State }
 import ./summary { days_until }
@@ -20,6 +21,8 @@ export query list(
   zone: ServerZone,
   case_id: Text,
 ) -> List<ListedDeadline> {
+  claim succeeds == facts.may_see(db, user, case_id)
+
   listed = access.file(db, user, case_id).deadlines(db).map((id, saved) => ListedDeadline {
     seen: SeenDeadline { id, revision: saved.revision },
     entry: saved.entry,

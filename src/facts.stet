@@ -1,11 +1,13 @@
 // What the saved rows say, in the words that claims use. None of this is built. It reads rows by
 // key alone, with no walk or index, so that it can't share a mistake with the code that it checks.
+import server/backend { User }
 import server/private_rows
 import ../share/seats { Seat }
 import ../share/waiting { Stances }
 import ./model/answer { Answer, Move }
 import ./model/case { Case, Team }
 import ./model/deadline { Deadline, Entry }
+import ./roles
 import ./state { State }
 
 pub spec fn saved_case(db: State, id: Text) -> Case? {
@@ -14,6 +16,11 @@ pub spec fn saved_case(db: State, id: Text) -> Case? {
 
 pub spec fn is_on_case(db: State, person_id: Text, case_id: Text) -> Bool {
   saved_case(db, case_id) is some(it) and it.team.has(person_id)
+}
+
+pub spec fn may_see(db: State, user: User, case_id: Text) -> Bool {
+  is_on_case(db, user.id, case_id)
+    or (roles.is_director(user.role) and saved_case(db, case_id) is not none)
 }
 
 pub spec fn saved_deadline(db: State, case_id: Text, id: Text) -> Deadline? {
