@@ -19,6 +19,23 @@ export mutation give(
   move: Move,
   note: Note,
 ) {
+  // Anyone on an open case may answer, and what's saved is what they said.
+  spec is_clear = match move {
+    :teammate(id) => id != user.id and facts.is_on_case(old db, id, case_id)
+    :outsider(:other) => not unicode.trim(note).is_empty()
+    else => true
+  }
+
+  claim succeeds
+    == (facts.is_open(old db, case_id) and facts.is_on_case(old db, user.id, case_id) and is_clear)
+  claim if succeeds {
+    any id: Text {
+      facts.saved_answer(old db, case_id, id) is none
+        and facts.saved_answer(db, case_id, id)
+          == Answer { author_id: user.id, move, note, given_at: tx.now }
+    }
+  }
+
   file = access.file_to_answer(db, user, case_id)
   if move is :teammate(id) and not file.case.team.are_teammates(user.id, id) {
     fail calls.invalid("That person isn't one of your teammates on this case. Choose again.")

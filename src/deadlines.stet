@@ -34,6 +34,13 @@ export query list(
 }
 
 export mutation add(user: User, edit db: State, edit tx: Tx, case_id: Text, entry: Entry) {
+  claim succeeds == (facts.may_see(old db, user, case_id) and facts.is_open(old db, case_id))
+  claim if succeeds {
+    any id: Text {
+      facts.saved_deadline(db, case_id, id) is some(it) and it.entry == entry and not it.is_met
+    }
+  }
+
   file = access.file_to_work_on(db, user, case_id)
   save(edit db, file.id, tx.new_id(), Deadline { entry })
 }

@@ -35,3 +35,18 @@ pub fn misfilled_seat(accounts: Members, team: Team, previous: Team?) -> Seat? {
     not is_kept and not may_sit(accounts.get(team.at(seat)), seat)
   })
 }
+
+// The mutations and the rule about seats both call `misfilled_seat`, so they'd share its mistakes.
+pub proof fn seats_go_by_role(accounts: Members, team: Team, previous: Team?) {
+  claim (misfilled_seat(accounts, team, previous) is none) == every seat: Seat {
+    (previous is some(it) and it.at(seat) == team.at(seat))
+      or fits(accounts.get(team.at(seat)), seat)
+  }
+}
+
+spec fn fits(account: Member?, seat: Seat) -> Bool {
+  account is some(it) and not it.disabled and match seat {
+    :first_student | :second_student => it.role <= Role.student.rank()
+    :supervisor => it.role > Role.student.rank()
+  }
+}

@@ -46,5 +46,10 @@ pub fn Team.is_three_people(self) -> Bool {
 }
 
 pub fn Team.are_teammates(self, one_id: Str, other_id: Str) -> Bool {
+  claim result
+    == (one_id != other_id
+      and (any seat: Seat { @at(seat) == one_id })
+      and any seat: Seat { @at(seat) == other_id })
+
   one_id != other_id and @has(one_id) and @has(other_id)
 }
