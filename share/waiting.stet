@@ -41,6 +41,9 @@ pub fn Stances.is_in_circle(self, seat: Seat) -> Bool {
       })
   }
 
+  // The board relies on this to list a moving case that has a circle.
+  claim if result { @is_unaware(seat) }
+
   :waits_on(second) = @at(seat) else return false
   :waits_on(third) = @at(second) else return false
   third == seat or @at(third) == :waits_on(seat)
@@ -56,6 +59,7 @@ pub fn Stances.is_unaware(self, seat: Seat) -> Bool {
 pub fn Stances.status(self) -> Status {
   claim (result is :moving) == any seat: Seat { @at(seat) == :mine }
   claim (result is :silent) == every seat: Seat { @at(seat) == :silent }
+  claim (result is :circle) == (result is not :moving and any seat: Seat { @is_in_circle(seat) })
 
   // An outsider is never blamed while someone is waiting on a teammate.
   claim if result is :outside {

@@ -98,11 +98,23 @@ pub spec fn are_as_saved(db: State, files: [CaseFile]) -> Bool {
 
 // This is for the morning's reminders, which have no caller, so it says nothing about any one case.
 pub fn has_answer_due(db: State, person_id: Str, now: Moment) -> Bool {
-  case_ids_of(db, person_id).any(id => {
-    found = unchecked_file(db, id) else return false
-    due = answer.due(found.case.team, found.latest_answers(db), now)
-    found.case.is_open and due.any(seat => found.case.team.at(seat) == person_id)
-  })
+  claim result == any id: Text { facts.is_to_answer(db, id, person_id, now) }
+
+  case_ids_of(db, person_id).any(id => has_answer_due_on(db, id, person_id, now))
+}
+
+fn has_answer_due_on(db: State, id: Text, person_id: Str, now: Moment) -> Bool {
+  claim result == facts.is_to_answer(db, id, person_id, now)
+
+  found = unchecked_file(db, id) else return false
+  answers = found.latest_answers(db)
+  prove if found.case.team.has(person_id) {
+    facts.is_latest_answer(db, id, person_id, answer.latest_by(answers, person_id))
+  }
+
+  due = answer.due(found.case.team, answers, now)
+  proof facts.latest_answer_decides(db, id, person_id, answer.latest_by(answers, person_id), now)
+  found.case.is_open and due.any(seat => found.case.team.at(seat) == person_id)
 }
 
 fn unchecked_file(db: State, id: Str) -> CaseFile? {

@@ -2,6 +2,7 @@
 // key alone, with no walk or index, so that it can't share a mistake with the code that it checks.
 import server/backend { User }
 import server/private_rows
+import ../share/outsiders { Outsider }
 import ../share/seats { Seat }
 import ../share/waiting { Stances }
 import ./model/answer { Answer, Move }
@@ -86,10 +87,20 @@ pub proof fn latest_answer_decides(
   latest: Answer?,
   now: Moment,
 ) {
-  require is_latest_answer(db, case_id, person_id, latest)
-  claim every move: Move {
-    says(db, case_id, person_id, move, now)
-      == (latest is some(it) and it.move == move and now < it.given_at + 168h)
+  claim if is_latest_answer(db, case_id, person_id, latest) {
+    every move: Move {
+      says(db, case_id, person_id, move, now)
+        == (latest is some(it) and it.move == move and now < it.given_at + 168h)
+    }
+  }
+
+  claim if is_latest_answer(db, case_id, person_id, latest) {
+    every team: Team {
+      is_due(db, case_id, team, person_id, now)
+        == if latest is some(it) {
+          now + 24h >= it.given_at + 168h or (it.move is :teammate(id) and not team.has(id))
+        }
+    }
   }
 }
 
@@ -103,6 +114,8 @@ pub spec fn are_stances(
 ) -> Bool {
   every seat: Seat {
     (stances.at(seat) == :mine) == says(db, case_id, team.at(seat), :mine, now)
+      and (stances.at(seat) == :outside)
+        == (any outsider: Outsider { says(db, case_id, team.at(seat), :outsider(outsider), now) })
       and every other: Seat {
         (stances.at(seat) == :waits_on(other))
           == says(db, case_id, team.at(seat), :teammate(team.at(other)), now)
@@ -121,4 +134,19 @@ pub spec fn is_claimed(db: State, case_id: Text, now: Moment) -> Bool {
     and (says(db, case_id, it.team.first_student, :mine, now)
       or says(db, case_id, it.team.second_student, :mine, now)
       or says(db, case_id, it.team.supervisor, :mine, now))
+}
+
+// Whether the person has no answer that will still count in 24 hours.
+pub spec fn is_due(db: State, case_id: Text, team: Team, person_id: Str, now: Moment) -> Bool {
+  opaque
+  every move: Move {
+    if says(db, case_id, person_id, move, now + 24h) { move is :teammate(id) and not team.has(id) }
+  }
+}
+
+pub spec fn is_to_answer(db: State, case_id: Text, person_id: Str, now: Moment) -> Bool {
+  saved_case(db, case_id) is some(it)
+    and it.is_open
+    and it.team.has(person_id)
+    and is_due(db, case_id, it.team, person_id, now)
 }

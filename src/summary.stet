@@ -53,6 +53,9 @@ pub spec fn Summary.is_true(self, db: State, now: Moment) -> Bool {
     and facts.is_next_deadline(db, @id, @next_deadline?.entry)
     and facts.are_stances(db, @id, @team, @stances, now)
     and (@stances.status() is :moving) == facts.is_claimed(db, @id, now)
+    and every seat: Seat {
+      @due.has(seat) == facts.is_due(db, @id, @team, @team.at(seat), now)
+    }
 }
 
 pub fn summarize(

@@ -56,6 +56,12 @@ pub fn stances(team: Team, answers: [Answer], now: Moment) -> Stances {
     }
   }
 
+  claim every seat: Seat {
+    (result.at(seat) == :outside) == any outsider: Outsider {
+      currently_says(answers, team.at(seat), :outsider(outsider), now)
+    }
+  }
+
   Stances {
     first_student: latest_by(answers, team.first_student)?.stance(team, now) else :silent,
     second_student: latest_by(answers, team.second_student)?.stance(team, now) else :silent,
@@ -67,6 +73,12 @@ pub fn stances(team: Team, answers: [Answer], now: Moment) -> Stances {
 // check-in that began a little earlier than last week's would find nothing to ask.
 pub fn due(team: Team, answers: [Answer], now: Moment) -> List<Seat> {
   require team.is_three_people()
+  claim every seat: Seat {
+    result.has(seat)
+      == if latest_by(answers, team.at(seat)) is some(latest) {
+        now + 24h >= latest.given_at + 168h or (latest.move is :teammate(id) and not team.has(id))
+      }
+  }
 
   stances(team, answers, now + 24h).who_says(:silent)
 }
