@@ -11,7 +11,7 @@ import ./manage { SeenCase, Setup }
 import ./model/answer { Move, Note }
 import ./model/case { Details, Team, Title }
 import ./model/deadline { Entry }
-import ./people { invited }
+import ./people { id_of, invited }
 import ./roles { Role }
 import ./summary { Summary }
 
@@ -39,6 +39,10 @@ pub fn staffed_clinic() -> Clinic {
     cy: colleague("Cy"),
     sam: colleague("Sam", :lawyer),
   }
+}
+
+pub fn Clinic.director_as_colleague(self) -> Colleague {
+  Colleague { id: id_of(@director, "director"), client: @director }
 }
 
 pub fn team_of(first: Colleague, second: Colleague, supervisor: Colleague) -> Team {

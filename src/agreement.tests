@@ -1,0 +1,256 @@
+// Takes generated steps on the server and on the plain clinic. They have to accept the same steps,
+// and show everyone the same things after each one.
+import calls { Edit, Seen }
+import time
+import server/scenarios { kill, start, wait }
+import ../share/seats { Seat }
+import ./account { signed_in }
+import ./answers
+import ./board
+import ./cases
+import ./deadlines
+import ./fixtures { Clinic, Colleague, staffed_clinic, team_of }
+import ./main { play }
+import ./manage
+import ./model/answer { Move }
+import ./model/case { Team }
+import ./model/deadline { Entry }
+import ./people
+import ./plain_clinic { PlainCase, PlainClinic, PlainDeadline, Said, Who }
+import ./roles { Role }
+import ./summary { Summary }
+
+with scenarios
+
+// With so few of each, steps often meet on the same case, deadline or day.
+type Pick = first | second | third
+
+// These add up to just under, and exactly, the ages at which an answer is due and expires.
+table Span      | hours: Int {
+  hour          | 1
+  most_of_a_day | 23
+  nearly_due    | 143
+  due           | 144
+}
+
+table Lineup  | first: Who | second: Who | supervisor: Who {
+  usual       | :ana       | :ben        | :sam
+  without_ben | :ana       | :cy         | :sam
+  swapped     | :ben       | :ana        | :director
+}
+
+type DeadlineStep = add(day: Pick) | move(Pick, day: Pick) | toggle_met(Pick) | remove(Pick)
+
+type Step =
+  | open(Lineup)
+  | reassign(Pick, Lineup)
+  | toggle_open(Pick)
+  | answer(Who, Pick, Said)
+  | check_in(Pick, Said, Said, Said)
+  | keep_deadlines(Who, Pick, DeadlineStep)
+  | change_cys_role(Role)
+  | pass(Span)
+  | restart
+
+type Steps = List<Step> where it.size <= 40
+
+data Twins { clinic: Clinic, people: List<Colleague>, plain: PlainClinic = PlainClinic {} }
+
+test "the server agrees with a plain clinic" (steps: Steps) {
+  set_time_limit(5m)
+  play(() => {
+    clinic = staffed_clinic()
+    people = [clinic.ana, clinic.ben, clinic.cy, clinic.sam, clinic.director_as_colleague()]
+    var twins = Twins { clinic, people }
+    for step in head_start { twins.perform(step) }
+    for step in steps {
+      twins.perform(step)
+      for who in Who.all { twins.compare(who) }
+    }
+  })
+}
+
+// This gives even a short list of steps some answers to expire and some deadlines to change.
+const head_start: List<Step> = [
+  :open(:usual),
+  :open(:without_ben),
+  :check_in(:first, :waits_on(:ben), :mine, :court),
+  :keep_deadlines(:ana, :first, :add(:third)),
+  :keep_deadlines(:ana, :first, :add(:second)),
+  :keep_deadlines(:ana, :second, :add(:second)),
+]
+
+fn Lineup.members(self) -> List<Who> { [@first, @second, @supervisor] }
+
+fn Twins.person(self, who: Who) -> Colleague { @people[Int(who)] }
+fn Twins.index(self, pick: Pick) -> Int { Int(pick) % @plain.cases.size }
+
+fn Twins.team(self, lineup: Lineup) -> Team {
+  team_of(@person(lineup.first), @person(lineup.second), @person(lineup.supervisor))
+}
+
+fn Twins.perform(edit self, step: Step) {
+  match step {
+    :open(lineup) => if @plain.may_seat(lineup.members(), []) {
+      id = @clinic.open("Ortiz", @team(lineup))
+      @plain.cases.push(PlainCase { id, team: lineup.members() })
+    } else {
+      expect @clinic.open("Ortiz", @team(lineup)) fails e and e.kind is :invalid
+    }
+    :reassign(pick, lineup) => {
+      at = @index(pick)
+      if @plain.may_seat(lineup.members(), @plain.cases[at].team) {
+        @clinic.change_team(@plain.cases[at].id, @team(lineup))
+        @plain.cases[at].team = lineup.members()
+      } else {
+        expect @clinic.change_team(@plain.cases[at].id, @team(lineup)) fails e
+          and e.kind is :invalid
+      }
+    }
+    :toggle_open(pick) => {
+      at = @index(pick)
+      edit case = @plain.cases[at]
+      case.is_open = not case.is_open
+      @clinic.director.send(Server.manage.set_open(@clinic.seen(case.id), case.is_open))
+    }
+    :answer(who, pick, said) => @answer(who, @index(pick), said)
+    :check_in(pick, first, second, third) => for seat, said in [first, second, third] {
+      at = @index(pick)
+      @answer(@plain.cases[at].team[seat], at, said)
+    }
+    :keep_deadlines(who, pick, change) => @keep_deadlines(who, @index(pick), change)
+    :change_cys_role(role) => {
+      @clinic.director.send(Server.people.set_role(@clinic.cy.id, role))
+      @plain.roles[Int(Who.cy)] = role
+    }
+    :pass(span) => {
+      wait(1h * span.hours)
+      @plain.hour += span.hours
+
+      // A session lasts for only 30 days.
+      for who in Who.all { @people[Int(who)].client = signed_in(who.name) }
+      @clinic.director = @person(:director).client
+    }
+    :restart => {
+      kill()
+      start([])
+    }
+  }
+}
+
+fn Twins.answer(edit self, who: Who, at: Int, said: Said) {
+  move: Move = match said {
+    :mine => :mine
+    :waits_on(other) => :teammate(@person(other).id)
+    :court => :outsider(:court)
+  }
+
+  case = copy @plain.cases[at]
+  if case.takes(who, said) {
+    @person(who).says(case.id, move)
+    @plain.cases[at].record(who, said, @plain.hour)
+  } else if @plain.sees(who, case) {
+    expect @person(who).says(case.id, move) fails e and e.kind is :invalid | :forbidden
+  } else {
+    expect @person(who).says(case.id, move) fails e and e.kind is :not_found
+  }
+}
+
+// The first of these days has passed when the scene starts.
+fn day_of(pick: Pick) -> Int { Int(pick) * 4 - 1 }
+
+fn entry_for(title: Str, day: Int) -> Entry {
+  Entry {
+    title,
+    due: time.Date.parse("2027-03-01")?.plus_days(day) else panic("that isn't a date"),
+  }
+}
+
+fn Twins.keep_deadlines(edit self, who: Who, at: Int, change: DeadlineStep) {
+  case = copy @plain.cases[at]
+  if case.deadlines.is_empty() and change is not :add(_) { return }
+
+  if not @plain.sees(who, case) {
+    expect @change_deadline(who, case, change) fails e and e.kind is :not_found
+  } else if not case.is_open {
+    expect @change_deadline(who, case, change) fails e and e.kind is :invalid
+  } else {
+    @plain.cases[at].deadlines = @change_deadline(who, case, change)
+  }
+}
+
+// Asks the server for the change, and returns what the plain case's deadlines become.
+fn Twins.change_deadline(
+  self,
+  who: Who,
+  case: PlainCase,
+  change: DeadlineStep,
+) -> List<PlainDeadline> {
+  client = @person(who).client
+  var plain = case.deadlines
+  at = match change {
+    :add(day) => {
+      title: Text = "Added at {Clock.now()}"
+      client.send(Server.deadlines.add(case.id, entry_for(title, day_of(day))))
+      return plain + [PlainDeadline { title, day: day_of(day) }]
+    }
+    :move(pick, _) | :toggle_met(pick) | :remove(pick) => Int(pick) % plain.size
+  }
+
+  listed = @clinic.director.send(Server.deadlines.list(case.id))
+  shown =
+    copy (listed.first_where(it => it.entry.title == plain[at].title) else panic("not listed"))
+  if change is :move(_, day) {
+    plain[at].day = day_of(day)
+    moved = Edit.of(shown.entry, entry_for(shown.entry.title, day_of(day)))
+    _ = client.send(Server.deadlines.update(case.id, shown.seen.id, moved))
+  } else if change is :toggle_met(_) {
+    plain[at].is_met = not plain[at].is_met
+    client.send(Server.deadlines.set_met(case.id, Seen.of(shown.seen), plain[at].is_met))
+  } else {
+    plain.remove(at)
+    client.send(Server.deadlines.remove(case.id, Seen.of(shown.seen)))
+  }
+
+  plain
+}
+
+// ## Comparing
+
+fn ids(listed: [Summary]) -> List<Text> { listed.map(case => copy case.id) }
+
+fn Twins.compare(self, who: Who) {
+  (client, hour) = (@person(who).client, @plain.hour)
+  visible = @plain.cases.filter(case => @plain.sees(who, case))
+  listed = client.send(Server.cases.list())
+  expect ids(listed) == visible.map(case => copy case.id)
+  for i, case in visible { @compare_case(who, listed[i], case) }
+
+  expect ids(client.send(Server.cases.mine())) == @plain.docket(case => case.team.has(who))
+  if @plain.directs(who) {
+    overview = client.send(Server.board.overview())
+    expect ids(overview.stalled) == @plain.docket(case => not case.is_moving(hour))
+    expect ids(overview.moving) == @plain.docket(case => case.is_moving(hour))
+  } else {
+    expect client.send(Server.board.overview()) fails e and e.kind is :forbidden
+  }
+}
+
+fn Twins.compare_case(self, reader: Who, shown: Summary, case: PlainCase) {
+  expect shown.is_open == case.is_open
+  expect shown.my_seat.map(seat => Int(seat)) == case.team.find(reader)
+  expect shown.next_deadline?.days_left == case.next_day().map(day => day - @plain.hour / 24)
+  for seat in Seat.all {
+    who = case.team[Int(seat)]
+    said: Said? = match shown.stances.at(seat) {
+      :silent => none
+      :mine => :mine
+      :waits_on(other) => :waits_on(case.team[Int(other)])
+      :outside => :court
+    }
+
+    expect shown.members[Int(seat)].name.lower_ascii() == who.name
+    expect said == case.current(who, @plain.hour)
+    expect shown.due.has(seat) == (case.current(who, @plain.hour + 24) is none)
+  }
+}

@@ -1,0 +1,83 @@
+// A slow, plain clinic, written from NOTES.md alone. agreement.tests compares the server with it,
+// so it mustn't call any of the server's code.
+import ./roles { Role }
+
+pub type Who = ana | ben | cy | sam | director
+pub type Said = mine | waits_on(Who) | court
+
+pub data PlainAnswer { author: Who, said: Said, hour: Int }
+
+// `day` counts from the day that the scene starts.
+pub data PlainDeadline { title: Text, day: Int, is_met: Bool = false }
+
+// `team` is the two students and then the supervisor.
+pub data PlainCase {
+  id: Text,
+  team: List<Who>,
+  is_open: Bool = true,
+  answers: List<PlainAnswer> = [],
+  deadlines: List<PlainDeadline> = [],
+}
+
+// `cases` has the oldest first. A scene starts at 04:00 in the clinic's zone.
+pub data PlainClinic {
+  roles: List<Role> = [:student, :student, :student, :lawyer, :director],
+  cases: List<PlainCase> = [],
+  hour: Int = 4,
+}
+
+// ## Who may do what
+
+pub fn PlainClinic.directs(self, who: Who) -> Bool { @roles[Int(who)] is :director }
+
+pub fn PlainClinic.sees(self, who: Who, case: PlainCase) -> Bool {
+  @directs(who) or case.team.has(who)
+}
+
+pub fn PlainClinic.may_seat(self, team: [Who], previous: [Who]) -> Bool {
+  [0, 1, 2].all(seat => {
+    previous.get(seat) == team[seat] or (@roles[Int(team[seat])] is :student) == (seat < 2)
+  })
+}
+
+pub fn PlainCase.takes(self, author: Who, said: Said) -> Bool {
+  if said is :waits_on(other) and (other == author or not @team.has(other)) { return false }
+  @is_open and @team.has(author)
+}
+
+pub fn PlainCase.record(edit self, author: Who, said: Said, hour: Int) {
+  @answers.push(PlainAnswer { author, said, hour })
+}
+
+// ## How a case stands
+
+pub fn PlainCase.current(self, who: Who, hour: Int) -> Said? {
+  var found: Said? = none
+  for answer in @answers {
+    if answer.author != who { continue }
+    names_leaver = answer.said is :waits_on(other) and not @team.has(other)
+    found = if hour - answer.hour >= 168 or names_leaver { none } else { answer.said }
+  }
+
+  found
+}
+
+pub fn PlainCase.is_moving(self, hour: Int) -> Bool {
+  @team.any(who => @current(who, hour) is some(:mine))
+}
+
+pub fn PlainCase.next_day(self) -> Int? {
+  @deadlines.filter(it => not it.is_met).map(it => it.day).min()
+}
+
+// The ids of the open cases that fit, in the board's order.
+pub fn PlainClinic.docket(self, fits: fn(PlainCase) -> Bool) -> List<Text> {
+  var order = List<(Bool, Int, Int)>()
+  for age, case in @cases {
+    if case.is_open and fits(case) {
+      order.push((case.next_day() is none, case.next_day() else 0, age))
+    }
+  }
+
+  order.sorted().map(it => copy @cases[it.2].id)
+}
