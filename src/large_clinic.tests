@@ -3,11 +3,11 @@
 import calls { Seen }
 import test_tabs { css }
 import time
-import server/scenarios
+import server/scenarios { checkpoint, wait }
 import ./answers
 import ./cases
 import ./deadlines
-import ./fixtures { Clinic, staffed_clinic }
+import ./fixtures { Clinic, colleague, staffed_clinic, team_of }
 import ./main { play }
 import ./people
 import ./summary { Summary }
@@ -127,5 +127,26 @@ test "a claim is still found under many later answers" {
     expect case.members[0].latest?.note == "Call {many}"
     expect history.answers.size == many + 1 and not history.has_more
     expect case.last_claimed_at == history.answers[many].given_at
+  })
+}
+
+test "the newest of many people is listed, and is reminded of the newest of their many cases" {
+  set_time_limit(5m)
+  play(() => {
+    clinic = staffed_clinic()
+    for number in 0..many {
+      clinic.director.send(Server.people.invite("Student", "student{number}@example.com", :student))
+    }
+
+    wait(1h)
+    zoe = colleague("Zoe")
+    expect clinic.director.send(Server.people.list()).size == many + 6
+
+    team = team_of(clinic.ana, zoe, clinic.sam)
+    for number in 0..many { zoe.says(clinic.open(title_of(number), team), :mine) }
+    _ = clinic.open("Unanswered", team)
+    since = checkpoint()
+    wait(24h)
+    expect since.outgoing_calls("MAIL zoe@example.com").size == 1
   })
 }
