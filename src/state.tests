@@ -5,18 +5,28 @@ import ./model/answer { Move }
 import ./model/case { Details, Team }
 import ./model/deadline { Entry }
 
-fn case_row(id: Str, is_open: Bool = true) -> Private<Case> {
-  team = Team { first_student: "ana", second_student: "ben", supervisor: "sam" }
+fn case_row(id: Str, is_open: Bool = true, second_student: Str = "ben") -> Private<Case> {
+  team = Team { first_student: "ana", second_student, supervisor: "sam" }
   Private(id, Case { details: Details { title: "Ortiz" }, team, is_open })
 }
 
+fn deadline_row(case_id: Str, is_met: Bool = false) -> Private<Deadline> {
+  Private(case_id, Deadline {
+    entry: Entry { title: "Trial", due: time.date(Moment.epoch()) },
+    is_met,
+  })
+}
+
 // Returns the first rule that this edit would break. Dee is the director, and Ana, Ben and Sam
-// are on two cases, whose ids are "open" and "closed". Ana has answered once.
+// are on two cases, whose ids are "open" and "closed". Ana has answered once, Ben has a name, and
+// each case has a deadline.
 fn broken_rule(user_id: Str, make_edit: fn(edit State)) -> Text? {
   var before = State {}
   before.cases.insert("open", case_row("open"))
   before.cases.insert("closed", case_row("closed", is_open: false))
   give(edit before, "ana", id: "first")
+  before.names.insert("ben", "Ben")
+  for id in ["open", "closed"] { before.deadlines.insert((id, "trial"), deadline_row(id)) }
   role: Role = match user_id {
     "dee" => :director
     "sam" => :lawyer
@@ -38,6 +48,14 @@ test "only a director sets a name" {
   expect not is_allowed(each("ana", "ben", "sam"), db => db.names.put("ana", "Ben"))
 }
 
+test "only a director changes or removes a name" {
+  expect is_allowed("dee", db => db.names.put("ben", "Ana"))
+  expect is_allowed("dee", db => db.names.remove("ben"))
+  other = each("ben", "sam", "")
+  expect not is_allowed(other, db => db.names.put("ben", "Ana"))
+  expect not is_allowed(other, db => db.names.remove("ben"))
+}
+
 test "only a director opens or changes a case" {
   expect is_allowed("dee", db => db.cases.put("closed", case_row("closed")))
   id = each("new", "closed")
@@ -48,6 +66,8 @@ test "only a director opens or changes a case" {
 // These tests have no accounts, so nobody here is a student or a lawyer.
 test "a case is given two students and a lawyer" {
   expect broken_rule("dee", db => db.cases.put("new", case_row("new")))
+    == "a case is given two students and a lawyer"
+  expect broken_rule("dee", db => db.cases.put("open", case_row("open", second_student: "cy")))
     == "a case is given two students and a lawyer"
 }
 
@@ -100,4 +120,12 @@ test "only its team and the director change a case's deadlines, and only while i
   expect not is_allowed(each("cy", ""), db => db.deadlines.put(("open", "1"), on_open))
   expect not is_allowed(each("ana", "dee"), db => db.deadlines.put(("closed", "1"), on_closed))
   expect not is_allowed("ana", db => db.deadlines.put(("open", "1"), on_closed))
+}
+
+test "the same goes for marking a deadline as met, and for removing one" {
+  (user_id, id) = (each("ana", "sam", "dee", "cy", ""), each("open", "closed"))
+  may = id == "open" and user_id is "ana" | "sam" | "dee"
+  met = deadline_row(id, is_met: true)
+  expect is_allowed(user_id, db => db.deadlines.put((id, "trial"), met)) == may
+  expect is_allowed(user_id, db => db.deadlines.remove((id, "trial"))) == may
 }
