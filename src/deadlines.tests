@@ -1,6 +1,6 @@
 import test_tabs { css }
 import server/scenarios { wait }
-import ./fixtures { Clinic, staffed_clinic }
+import ./fixtures { Clinic, staffed_clinic, team_of }
 import ./main { play }
 
 with scenarios
@@ -105,5 +105,30 @@ test "a student adds, moves, ticks off and removes a deadline" with test_tabs {
     tab.click("Remove")
     tab.click("Remove it")
     expect tab.texts(dates) == [hearing]
+  })
+}
+
+test "a deadline that has been met stays met when it's corrected" {
+  play(() => {
+    clinic = staffed_clinic()
+    (id, ana) = (clinic.open_due("Ortiz", "2027-03-11"), clinic.ana.client)
+    ListedDeadline { seen, entry, .. } = first_listed(clinic, id)
+    ana.send(Server.deadlines.set_met(id, Seen.of(seen), true))
+    correction = Edit.of(entry, Entry { ..entry, title: "Trial" })
+    _ = ana.send(Server.deadlines.update(id, seen.id, correction))
+    expect first_listed(clinic, id).entry.title == "Trial" and next_of(clinic, id) == "none"
+  })
+}
+
+test "a deadline can't be reached by way of another case" {
+  play(() => {
+    clinic = staffed_clinic()
+    (id, cy) = (clinic.open_due("Ortiz", "2027-03-11"), clinic.cy.client)
+    own_id = clinic.open("Wu", team_of(clinic.ana, clinic.cy, clinic.sam))
+    ListedDeadline { seen, entry, .. } = first_listed(clinic, id)
+    expect cy.send(Server.deadlines.update(own_id, seen.id, Edit.of(entry, entry))) fails e
+      and e.kind is :not_found
+    expect cy.send(Server.deadlines.remove(own_id, Seen.of(seen))) fails e and e.kind is :not_found
+    expect next_of(clinic, id) == "Hearing in 10"
   })
 }

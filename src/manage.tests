@@ -1,5 +1,5 @@
 import test_tabs { css }
-import server/scenarios { becomes_true }
+import server/scenarios { becomes_true, wait }
 import ./fixtures { staffed_clinic, team_of }
 import ./main { play }
 import ./cases
@@ -140,5 +140,47 @@ test "a case isn't closed from a screen that has missed a new deadline, or a reo
     clinic.close(id)
     clinic.director.send(Server.manage.set_open(clinic.seen(id), true))
     expect clinic.director.send(late) fails e and e.code == "changed_elsewhere"
+  })
+}
+
+test "a closed case can still be read and edited, and stays closed" {
+  play(() => {
+    clinic = staffed_clinic()
+    (id, ben) = (clinic.open_due("Ortiz", "2027-03-11"), clinic.ben.client)
+    clinic.close(id)
+    expect ben.send(Server.cases.one(id)).next_deadline?.entry.title == "Hearing"
+
+    details = Details { title: "Ortiz v. Harbor", matter: "Eviction" }
+    setup = Setup { details, team: team_of(clinic.ana, clinic.cy, clinic.sam) }
+    _ = clinic.director.send(Server.manage.update(id, Edit.of(clinic.setup("Ortiz"), setup)))
+    edited = clinic.cy.client.send(Server.cases.one(id))
+    expect edited.details == details and not edited.is_open
+    expect ben.send(Server.cases.one(id)) fails e and e.kind is :not_found
+  })
+}
+
+test "an edit from a screen that's behind doesn't put back someone who was taken off" {
+  play(() => {
+    clinic = staffed_clinic()
+    id = clinic.open("Ortiz")
+    clinic.change_team(id, team_of(clinic.ana, clinic.cy, clinic.sam))
+    renaming = Server.manage.update(id, Edit.of(clinic.setup("Ortiz"), clinic.setup("Wu")))
+    expect clinic.director.send(renaming) fails e and e.code == "changed_elsewhere"
+    expect clinic.ben.client.send(Server.cases.list()).is_empty()
+  })
+}
+
+test "someone who is disabled keeps their seat, and their claim counts until it expires" {
+  play(() => {
+    clinic = staffed_clinic()
+    id = clinic.open("Ortiz")
+    clinic.ana.says(id, :mine)
+    clinic.director.send(Server.people.set_disabled(clinic.ana.id, true))
+    clinic.change_team(id, team_of(clinic.ana, clinic.cy, clinic.sam))
+    wait(167h)
+    expect clinic.ana.says(id, :mine) fails e and e.kind is :signed_out
+    expect clinic.status(id) is :moving
+    wait(1h)
+    expect clinic.status(id) is :silent
   })
 }

@@ -98,3 +98,17 @@ test "someone can be put on a case before they accept, and aren't withdrawn unti
     expect clinic.summary(id).members[0].latest?.teammate == "a former teammate"
   })
 }
+
+test "an invitation isn't withdrawn from someone who is on several cases, or only on a closed one"
+    with scenarios {
+  play(() => {
+    clinic = staffed_clinic()
+    clinic.director.send(Server.people.invite("Eve", "eve@example.com", :student))
+    (eve_id, usual) = (id_of(clinic.director, "Eve"), team_of(clinic.ana, clinic.ben, clinic.sam))
+    for title in ["Ortiz", "Wu"] {
+      clinic.close(clinic.open(title, Team { ..usual, second_student: eve_id }))
+      expect clinic.director.send(Server.people.withdraw(eve_id)) fails e
+        and e.message.contains("They're on a case.")
+    }
+  })
+}
