@@ -1,5 +1,5 @@
 import test_tabs { css }
-import server/scenarios { becomes_true, wait }
+import server/scenarios { becomes_true, checkpoint, wait }
 import ./fixtures { Clinic, staffed_clinic, team_of }
 import ./main { play }
 
@@ -156,5 +156,21 @@ test "a circle is told in its own direction, and expired waits are left out" {
     sam.says(id, :outsider(:court))
     wait(168h)
     expect findings(clinic, id)[1..] == ["Ana, Ben, and Sam haven't checked in."]
+  })
+}
+
+test "a case's name, notes and deadlines stay out of the log, the mail and the page's title" {
+  play(() => {
+    (clinic, since) = (staffed_clinic(), checkpoint())
+    id = clinic.open_due("Ortiz", "2027-03-11")
+    clinic.ana.says(id, :teammate(clinic.ben.id), "The lease")
+    for address in ["/board", "/cases", "/cases/{id}"] {
+      tab = clinic.director.open_tab(address)
+      expect tab.screen().contains("Ortiz") and not tab.title().contains("Ortiz")
+      tab.close()
+    }
+
+    wait(24h)
+    for secret in ["Ortiz", "The lease", "Hearing"] { expect since.places_reached(secret) == [] }
   })
 }

@@ -84,3 +84,27 @@ test "an answer that can't be sent stays in the form, and the page says why" {
     expect tab.is_checked("Someone else") and clinic.status(id) is :silent
   })
 }
+
+test "Still true gives the same move and note afresh, even after they've expired" {
+  play(() => {
+    clinic = staffed_clinic()
+    id = clinic.open("Ortiz")
+    clinic.ana.says(id, :teammate(clinic.sam.id), "Her signature")
+    wait(169h)
+    tab = clinic.ana.client.open_tab("/check-in")
+    tab.click("Still true")
+    expect tab.is_visible("Waiting on Sam — Her signature") and clinic.status(id) is :unaware
+  })
+}
+
+test "a note that hasn't been sent isn't kept on the device" {
+  play(() => {
+    clinic = staffed_clinic()
+    _ = clinic.open("Ortiz")
+    tab = clinic.ana.client.open_tab("/check-in")
+    tab.type("Note", "The lease")
+    wait(5s)
+    tab.reload()
+    expect tab.value("Note") == ""
+  })
+}
