@@ -1,0 +1,89 @@
+// People who act on the same thing at the same time.
+import calls { Edit, Seen }
+import tasks
+import time
+import server/scenarios { kill, move_clock, start }
+import ./account { signed_in }
+import ./answers
+import ./deadlines
+import ./fixtures { colleague, staffed_clinic }
+import ./main { play }
+import ./manage
+import ./model/answer { Move }
+import ./model/deadline { Entry }
+import ./people
+
+with scenarios
+
+test "of two answers from one person's devices, the one at the top of the history counts" {
+  play(() => {
+    clinic = staffed_clinic()
+    (id, devices) = (clinic.open("Ortiz"), [clinic.ana.client, signed_in("Ana")])
+    moves = [Move.mine, :outsider(:court)]
+    simulate(only: [], () => {
+      _ = tasks.map_index(2, i => devices[i].send(Server.answers.give(id, moves[i], "")))
+    })
+
+    saved = copy clinic.director.send(Server.answers.history(id, 10)).answers
+    expect saved.size == 2 and (clinic.status(id) is :moving) == (saved[0].move is :mine)
+  })
+}
+
+test "the answer that arrives last counts, even if the server's clock has been set back" {
+  play(() => {
+    clinic = staffed_clinic()
+    id = clinic.open("Ortiz")
+    clinic.ana.says(id, :mine)
+    kill()
+    move_clock(-1h)
+    start([])
+    clinic.ana.says(id, :outsider(:court))
+    expect clinic.status(id) is :outside
+  })
+}
+
+test "if a deadline is added just as its case is closed, only one of the two happens" {
+  play(() => {
+    clinic = staffed_clinic()
+    id = clinic.open("Ortiz")
+    appeal = Entry { title: "Appeal", due: time.date(Clock.now()) }
+    racers = [
+      clinic.director.new_call(Server.manage.set_open(clinic.seen(id), false)),
+      clinic.ana.client.new_call(Server.deadlines.add(id, appeal)),
+    ]
+
+    accepted = simulate(only: [], () => tasks.map_index(2, i => racers[i].send().status() == 200))
+    case = clinic.summary(id)
+    expect accepted == [not case.is_open, case.next_deadline is not none]
+    expect accepted[0] != accepted[1]
+  })
+}
+
+test "of three people who move a deadline at once, one does, and the others are told" {
+  play(() => {
+    clinic = staffed_clinic()
+    (id, team) = (clinic.open_due("Ortiz", "2027-03-11"), [clinic.ana, clinic.ben, clinic.sam])
+    shown = copy clinic.director.send(Server.deadlines.list(id))[0]
+    moved = [12, 13, 14].map(day => Entry { ..shown.entry, due: shown.entry.due.with_day(day) })
+    outcomes = simulate(only: [], () => tasks.map_index(3, i => {
+      moving = Server.deadlines.update(id, shown.seen.id, Edit.of(shown.entry, moved[i]))
+      _ = team[i].client.send(moving) catch e { return Text(e.code else "failed") }
+      Text("saved")
+    }))
+
+    expect outcomes.sorted() == ["changed_elsewhere", "changed_elsewhere", "saved"]
+    expect clinic.summary(id).next_deadline?.entry == outcomes.find("saved").map(i => copy moved[i])
+  })
+}
+
+test "a director is left if two demote each other at once" {
+  play(() => {
+    directors = [staffed_clinic().director_as_colleague(), colleague("Dee", :director)]
+    racers = [0, 1].map(
+      i => directors[i].client.new_call(Server.people.set_role(directors[1 - i].id, :lawyer))
+    )
+    accepted = simulate(only: [], () => tasks.map_index(2, i => racers[i].send().status() == 200))
+    expect accepted == directors.map(it => it.client.send(Server.account.me()).is_director)
+    expect accepted[0] != accepted[1]
+  })
+}
