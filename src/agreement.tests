@@ -5,7 +5,6 @@ import time
 import server/scenarios { kill, start, wait }
 import ../share/seats { Seat }
 import ./account { signed_in }
-import ./answers
 import ./board
 import ./cases
 import ./deadlines
