@@ -28,6 +28,9 @@ pub fn find_file(db: State, user: User, id: Str) -> CaseFile? {
 
 // A stranger gets the same refusal whether or not the case exists.
 pub fn file(db: State, user: User, id: Str) -> CaseFile {
+  claim succeeds == facts.may_see(db, user, id)
+  claim if succeeds { result.id == id and result.is_as_saved(db) }
+
   find_file(db, user, id) else fail calls.not_found("There's no such case, or you aren't on it.")
 }
 
@@ -113,7 +116,7 @@ fn has_answer_due_on(db: State, id: Text, person_id: Str, now: Moment) -> Bool {
   }
 
   due = answer.due(found.case.team, answers, now)
-  proof facts.latest_answer_decides(db, id, person_id, answer.latest_by(answers, person_id), now)
+  proof facts.latest_answers_decide(db, id, found.case.team, answers, now)
   found.case.is_open and due.any(seat => found.case.team.at(seat) == person_id)
 }
 

@@ -5,7 +5,7 @@ import server/private_rows
 import ../share/outsiders { Outsider }
 import ../share/seats { Seat }
 import ../share/waiting { Stances }
-import ./model/answer { Answer, Move }
+import ./model/answer { Answer, Move, latest_by }
 import ./model/case { Case, Team }
 import ./model/deadline { Deadline, Entry }
 import ./roles
@@ -30,6 +30,7 @@ pub spec fn saved_deadline(db: State, case_id: Text, id: Text) -> Deadline? {
 
 // Whether `next` is the earliest of the case's deadlines that aren't met, or none if it has none.
 pub spec fn is_next_deadline(db: State, case_id: Text, next: Entry?) -> Bool {
+  opaque
   is_unmet = next is none or any id: Text {
     saved_deadline(db, case_id, id) is some(it) and not it.is_met and next == it.entry
   }
@@ -79,31 +80,6 @@ pub spec fn says(db: State, case_id: Text, person_id: Str, move: Move, now: Mome
   }
 }
 
-// Nobody has two latest answers, so the one that was found settles what they say.
-pub proof fn latest_answer_decides(
-  db: State,
-  case_id: Text,
-  person_id: Str,
-  latest: Answer?,
-  now: Moment,
-) {
-  claim if is_latest_answer(db, case_id, person_id, latest) {
-    every move: Move {
-      says(db, case_id, person_id, move, now)
-        == (latest is some(it) and it.move == move and now < it.given_at + 168h)
-    }
-  }
-
-  claim if is_latest_answer(db, case_id, person_id, latest) {
-    every team: Team {
-      is_due(db, case_id, team, person_id, now)
-        == if latest is some(it) {
-          now + 24h >= it.given_at + 168h or (it.move is :teammate(id) and not team.has(id))
-        }
-    }
-  }
-}
-
 // Whether `stances` has just the claims and the waits that the team's current answers give.
 pub spec fn are_stances(
   db: State,
@@ -149,4 +125,33 @@ pub spec fn is_to_answer(db: State, case_id: Text, person_id: Str, now: Moment) 
     and it.is_open
     and it.team.has(person_id)
     and is_due(db, case_id, it.team, person_id, now)
+}
+
+// Nobody has two latest answers, so the ones that were found settle what the team says.
+pub proof fn latest_answers_decide(
+  db: State,
+  case_id: Text,
+  team: Team,
+  found: [Answer],
+  now: Moment,
+) {
+  require every seat: Seat {
+    is_latest_answer(db, case_id, team.at(seat), latest_by(found, team.at(seat)))
+  }
+
+  claim every seat: Seat {
+    every move: Move {
+      says(db, case_id, team.at(seat), move, now)
+        == (latest_by(found, team.at(seat)) is some(it)
+          and it.move == move
+          and now < it.given_at + 168h)
+    }
+  }
+
+  claim every seat: Seat {
+    is_due(db, case_id, team, team.at(seat), now)
+      == if latest_by(found, team.at(seat)) is some(it) {
+        now + 24h >= it.given_at + 168h or (it.move is :teammate(id) and not team.has(id))
+      }
+  }
 }

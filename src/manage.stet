@@ -3,6 +3,7 @@ import calls { Edit, Seen }
 import server/backend { Staff, Tx, User }
 import server/private_rows { Private }
 import ./access
+import ./facts
 import ./model/case { Case, Details, Team }
 import ./model/deadline { Entry }
 import ./roles
@@ -39,6 +40,16 @@ export mutation update(
 }
 
 export mutation set_open(director: Staff, edit db: State, seen: Seen<SeenCase>, is_open: Bool) {
+  // This leaves the case's team and details alone, and every other case.
+  claim if succeeds {
+    db.cases.differs_only_at(old db.cases, seen.value.id)
+      and facts.saved_case(db, seen.value.id) is some(after)
+      and facts.saved_case(old db, seen.value.id) is some(before)
+      and after.team == before.team
+      and after.details == before.details
+      and after.is_open == is_open
+  }
+
   file = access.file(db, User.of_staff(director), seen.value.id)
   seen.check_unchanged(SeenCase {
     id: file.id,

@@ -30,6 +30,9 @@ fn may_sit(account: Member?, seat: Seat) -> Bool {
 // The first seat that `team` gives to someone who may not have it. Whoever keeps their seat isn't
 // checked again, so a case can still be edited after their role has changed.
 pub fn misfilled_seat(accounts: Members, team: Team, previous: Team?) -> Seat? {
+  // Nothing that happens to its team's accounts stops a case from being edited or closed.
+  claim if previous is some(it) and it == team { result is none }
+
   Seat.all.first_where(seat => {
     is_kept = previous is some(it) and it.at(seat) == team.at(seat)
     not is_kept and not may_sit(accounts.get(team.at(seat)), seat)

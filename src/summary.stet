@@ -69,27 +69,7 @@ pub fn summarize(
   claim result.id == file.id and result.is_true(db, now)
 
   (team, answers) = (file.case.team, file.latest_answers(db))
-  proof facts.latest_answer_decides(
-    db,
-    file.id,
-    team.first_student,
-    answer.latest_by(answers, team.first_student),
-    now,
-  )
-  proof facts.latest_answer_decides(
-    db,
-    file.id,
-    team.second_student,
-    answer.latest_by(answers, team.second_student),
-    now,
-  )
-  proof facts.latest_answer_decides(
-    db,
-    file.id,
-    team.supervisor,
-    answer.latest_by(answers, team.supervisor),
-    now,
-  )
+  proof facts.latest_answers_decide(db, file.id, team, answers, now)
   Summary {
     id: file.id,
     details: file.case.details,
