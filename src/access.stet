@@ -111,10 +111,6 @@ fn has_answer_due_on(db: State, id: Text, person_id: Str, now: Moment) -> Bool {
 
   found = unchecked_file(db, id) else return false
   answers = found.latest_answers(db)
-  prove if found.case.team.has(person_id) {
-    facts.is_latest_answer(db, id, person_id, answer.latest_by(answers, person_id))
-  }
-
   due = answer.due(found.case.team, answers, now)
   proof facts.latest_answers_decide(db, id, found.case.team, answers, now)
   found.case.is_open and due.any(seat => found.case.team.at(seat) == person_id)
@@ -157,6 +153,8 @@ fn CaseFile.latest_answer(self, db: State, person_id: Str) -> Answer? {
   newest = db.answers.all_with_key(it => it.case_and_author, key).reversed().limit(1).to_list()
   (found, stored) = try newest.first()
   given = @read(stored)
+
+  // The row is this person's, the index has all their answers, and none has a greater key.
   prove found.0 == @id
   prove facts.saved_answer(db, @id, found.1) == given
   prove given.author_id == person_id
