@@ -33,7 +33,7 @@ Cases:
 - An answer is due again in its last 24 hours, while it still counts. "Still true" gives the same answer afresh.
 - An outsider is the court, the client, the other side, an agency, or someone else, whom the note has to name.
 - What's typed isn't stored on the device, so a reload loses an unsaved form.
-- A case's next deadline is the earliest one that hasn't been marked as met, even if it has passed. A past date may be entered.
+- A case's next deadline is the earliest one that hasn't been marked as met, even if it has passed. A past date may be entered. Editing a deadline doesn't change whether it's met.
 - Days are counted in the server's time zone.
 - On the board, cases with no deadline come last, and of two that are due on the same day the older case comes first.
 - A circle or a missed handoff is flagged even on a case that's moving. The board lists those below the stalled cases.
@@ -41,5 +41,6 @@ Cases:
 - Only a director changes a name, so nobody can pose as a teammate.
 - Someone who has been invited can be put on a case at once. Their invitation can't be withdrawn while they're on one.
 - Someone whose account is disabled keeps their seats until they're replaced, and their last answer counts until it expires.
-- Someone is mailed when they start being waited on by a teammate's new answer, and at 08:00 on weekdays while an answer of theirs is due. No mail names a case or a person.
+- Someone is mailed when a teammate's new answer starts them being waited on without knowing it, and at 08:00 on weekdays while an answer of theirs is due. No mail names a case or a person.
+- Nobody is reminded before they accept their invitation, or while they're disabled. While one reminder to someone is still unsent, no other is added.
 - If someone answers from two devices at once, the answer that reaches the server last is the one that counts.

@@ -10,22 +10,40 @@ Open http://127.0.0.1:8080 and sign in with those details, as the director. Invi
 
 ## What's proved and what's tested
 `stet prove --thorough` proves that no mutation or job can break these, and the server also checks them at each change:
-- Nobody answers for someone else. An answer comes from someone on an open case, is dated when it's given, and is never edited or removed.
+- Nobody answers for someone else. An answer comes from someone on an open case, names no person but a teammate, is dated when it's given, and is never edited or removed.
 - Only a director opens or changes a case, or sets a name. No case is deleted.
+- A seat is only given to someone whose role fits it, and whose account isn't disabled.
 - Only its team and a director change a case's deadlines, and only while it's open.
 
-These are proved of the functions that work them out. Fetching the rows for those functions, and showing their results, is only tested.
-- A case is moving exactly when the latest answer of someone on it claims the move and is less than a week old.
-- Someone is flagged as in a circle exactly when following the current answers leads back to them. They're flagged as not knowing exactly when a current answer names them and they don't claim the move.
-- A case's next deadline is the earliest that hasn't been met.
-- The board leaves out no stalled case, and puts them in the order of their next deadlines.
-- The function that opens a case for a user does so for a director and for its team, and for nobody else. The compiler checks that only two others look inside a case: the rules above, and the one that asks whether someone is due a reminder.
+These are proved all the way from the saved rows to what the server's queries return, however many rows there are:
+- The director's board has every open case and no other. It's moving if the latest answer of someone on it claims the move and is less than a week old, and otherwise it's stalled.
+- A case's next deadline is the earliest of all its deadlines that haven't been met.
+- The board and the check-in go by next deadline, and cases with none come last. Of two that are due on the same day, the older comes first.
+- A check-in has just the open cases that the person is on. The list of cases has all those that they're on, or for a director, every case.
+- A case, its history and its deadlines can be read by its team and the directors, and by nobody else.
+- Someone is taken to claim the move, or to wait on a teammate or an outsider, exactly when their current answer says so. Their answer is due exactly when they have none that will still count in 24 hours.
 
-The rest is only tested, by `stet test --thorough --scripts`. That includes everything on the page, the mail, the accounts, which roles fit which seats, that an answer names only a teammate, and that no reply tells an outsider that a case exists. The tests also cover screens that are out of date, people acting at once, lost replies, crashes and restarts. They need Node 22.15 or later.
+These are proved too:
+- Someone is in a circle exactly when following the current answers leads back to them. They don't know that they're waited on exactly when a current answer names them and they don't claim the move.
+- A valid answer from someone on an open case is accepted, and saved as they gave it. So is a new deadline from its team or a director.
+- Closing or reopening a case leaves its name and its team alone.
+- Someone who tries to read, answer on or change the deadlines of a case that they may not see is refused just as if it didn't exist. That covers the eight calls that src/privacy.stet lists, and says nothing of timing.
+- The compiler checks that only three functions look inside a case: the one that opens it for a user, the rules above, and the one that asks whether someone is due a reminder.
+
+**Where the proofs stop.** They're about calls that return, so they don't rule out a panic or a full disk, and they take the store's word for how its tables work. They take "older" and "latest" from the order of the rows' ids. That a new row gets a later id is only tested, and so is that the server passes in the real caller and the real time, and keeps the board for directors. That a team is three different people is checked at run time, whenever a case is saved.
+
+**The rest is only tested,** by `stet test --thorough --scripts`, which needs Node 22.15 or later. That includes:
+- everything on the page, and the mail and the accounts
+- the rest of what's sent about a case, such as names, notes, the days that are left, the last claim, the history and the list of deadlines
+- that opening or editing a case, or changing a deadline, saves what was asked for
+- that nothing else that an outsider is sent depends on a case
+
+The tests compare the server with a plain model on generated steps, and try 260 each of cases, deadlines, answers and people. They also cover screens that are out of date, lost replies, crashes and restarts. Each test of people acting at once tries about nine orders, and `stet test --for 5m` tries more.
 
 ## Reading the code
 - share/waiting.stet follows a team's answers, and src/model/ has the saved types and says which answers count.
 - src/state.stet has the tables, src/rules.stet what every change has to follow, and src/access.stet who may see what. Most other files in src/ export what the page calls.
+- src/facts.stet says what the saved rows mean, for the claims on those exports.
 - site/src/ is the page, which starts in app.stet.
 
 The page uses Stet's look, data tables, dialogs, menus, toasts, avatars and icons. It leaves the combobox, since a clinic has few enough people for a plain select. No part draws a diagram, so that's SVG of its own.
