@@ -1,6 +1,6 @@
 // These call the server directly, as anyone could.
 import tasks
-import server/scenarios { anonymous, kill, start, wait }
+import server/scenarios { anonymous, kill, move_clock, start, wait }
 import ./fixtures { staffed_clinic }
 import ./main { play }
 
@@ -20,6 +20,21 @@ test "an answer is the caller's own, and lasts through a restart until it expire
     expect clinic.status(id) is :moving
     wait(1h)
     expect clinic.status(id) is :silent
+  })
+}
+
+test "a claim that was dated by a fast clock doesn't keep its case moving once that's put right" {
+  play(() => {
+    clinic = staffed_clinic()
+    id = clinic.open("Ortiz")
+    move_clock(20 * 24h)
+    clinic.ana.says(id, :mine)
+    move_clock(-20 * 24h)
+    wait(168h)
+    expect clinic.status(id) is :silent and clinic.summary(id).due.has(:first_student)
+
+    clinic.ana.says(id, :mine)
+    expect clinic.status(id) is :moving
   })
 }
 
