@@ -69,6 +69,21 @@ pub fn stances(team: Team, answers: [Answer], now: Moment) -> Stances {
   }
 }
 
+// Whatever their dates, answers that nobody renews hide a stall for a week at most. The extra hour
+// is for a clock that has been set back.
+pub proof fn no_answer_outlasts_its_week(
+  team: Team,
+  answers: [Answer],
+  now: Moment,
+  later: Moment,
+) {
+  require team.is_three_people() and later - now >= 169h
+  claim every seat: Seat {
+    stances(team, answers, now).at(seat) is :silent
+      or stances(team, answers, later).at(seat) is :silent
+  }
+}
+
 // Who should answer now. That includes anyone whose answer has less than a day left, or else a
 // check-in that began a little earlier than last week's would find nothing to ask.
 pub fn due(team: Team, answers: [Answer], now: Moment) -> List<Seat> {
