@@ -29,6 +29,7 @@ Cases:
 ## Other rules
 - A student's seat goes only to a student, and the supervisor's to a lawyer or a director. Someone whose role changes later keeps their seat until the director replaces them.
 - A week is 168 hours from the moment that an answer is given.
+- An answer doesn't count while its date is more than an hour ahead, as it is after a fast clock has been put right. Its author is asked again.
 - When someone leaves a case, their answer stops counting, and so does any answer that names them. If they come back, those count again until they expire.
 - An answer is due again in its last 24 hours, while it still counts. "Still true" gives the same answer afresh.
 - An outsider is the court, the client, the other side, an agency, or someone else, whom the note has to name.

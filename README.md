@@ -16,15 +16,16 @@ Open http://127.0.0.1:8080 and sign in with those details, as the director. Invi
 - Only its team and a director change a case's deadlines, and only while it's open.
 
 These are proved all the way from the saved rows to what the server's queries return, however many rows there are:
-- The director's board has every open case and no other. It's moving if the latest answer of someone on it claims the move and is less than a week old, and otherwise it's stalled.
+- The director's board has every open case and no other. It's moving if the latest answer of someone on it claims the move and is current, which means less than a week old and not dated over an hour ahead, and otherwise it's stalled.
 - A case's next deadline is the earliest of all its deadlines that haven't been met.
 - The board and the check-in go by next deadline, and cases with none come last. Of two that are due on the same day, the older comes first.
 - A check-in has just the open cases that the person is on. The list of cases has all those that they're on, or for a director, every case.
 - A case, its history and its deadlines can be read by its team and the directors, and by nobody else.
-- Someone is taken to claim the move, or to wait on a teammate or an outsider, exactly when their current answer says so. Their answer is due exactly when they have none that will still count in 24 hours.
+- Someone is taken to claim the move, or to wait on a teammate or an outsider, exactly when their current answer says so. Their answer is due exactly when they have none that counts now and will still count in 24 hours.
 
 These are proved too:
 - Someone is in a circle exactly when following the current answers leads back to them. They don't know that they're waited on exactly when a current answer names them and they don't claim the move.
+- Whatever its date, no answer counts for longer than a week and an hour. The hour is for a clock that has been set back.
 - A valid answer from someone on an open case is accepted, and saved as they gave it. So is a new deadline from its team or a director.
 - Closing or reopening a case leaves its name and its team alone.
 - Someone who tries to read, answer on or change the deadlines of a case that they may not see is refused just as if it didn't exist. That covers the eight calls that src/privacy.stet lists, and says nothing of timing.

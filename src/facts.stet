@@ -5,7 +5,7 @@ import server/private_rows
 import ../share/outsiders { Outsider }
 import ../share/seats { Seat }
 import ../share/waiting { Stances }
-import ./model/answer { Answer, Move, latest_by }
+import ./model/answer { Answer, Move, is_current, lasts_a_day, latest_by }
 import ./model/case { Case, Team }
 import ./model/deadline { Deadline, Entry }
 import ./roles
@@ -76,7 +76,7 @@ pub spec fn says(db: State, case_id: Text, person_id: Str, move: Move, now: Mome
     is_latest_by(db, case_id, id, person_id)
       and saved_answer(db, case_id, id) is some(it)
       and it.move == move
-      and now < it.given_at + 168h
+      and is_current(it, now)
   }
 }
 
@@ -112,11 +112,13 @@ pub spec fn is_claimed(db: State, case_id: Text, now: Moment) -> Bool {
       or says(db, case_id, it.team.supervisor, :mine, now))
 }
 
-// Whether the person has no answer that will still count in 24 hours.
+// Whether the person has no answer that counts now and will still count in 24 hours.
 pub spec fn is_due(db: State, case_id: Text, team: Team, person_id: Str, now: Moment) -> Bool {
   opaque
-  every move: Move {
-    if says(db, case_id, person_id, move, now + 24h) { move is :teammate(id) and not team.has(id) }
+  every id: Text {
+    if is_latest_by(db, case_id, id, person_id) and saved_answer(db, case_id, id) is some(it) {
+      not lasts_a_day(it, team, now)
+    }
   }
 }
 
@@ -144,14 +146,14 @@ pub proof fn latest_answers_decide(
       says(db, case_id, team.at(seat), move, now)
         == (latest_by(found, team.at(seat)) is some(it)
           and it.move == move
-          and now < it.given_at + 168h)
+          and is_current(it, now))
     }
   }
 
   claim every seat: Seat {
     is_due(db, case_id, team, team.at(seat), now)
       == if latest_by(found, team.at(seat)) is some(it) {
-        now + 24h >= it.given_at + 168h or (it.move is :teammate(id) and not team.has(id))
+        not lasts_a_day(it, team, now)
       }
   }
 }

@@ -13,11 +13,15 @@ pub data Answer { author_id: Text, move: Move, note: Note = "", given_at: Moment
 
 const week = 7 * 24h
 
+// An answer that's dated further ahead than this was given while the server's clock was wrong, so
+// nobody knows how old it is.
+const clock_slack = 1h
+
 pub fn Answer.expires_at(self) -> Moment { @given_at + week }
 
 // An answer stops counting when it expires, or when the teammate that it names leaves the case.
 fn Answer.stance(self, team: Team, now: Moment) -> Stance {
-  if now >= @expires_at() { return :silent }
+  if now >= @expires_at() or @given_at - now > clock_slack { return :silent }
   match @move {
     :mine => :mine
     :teammate(id) => :waits_on(team.seat_of(id) else return :silent)
@@ -30,11 +34,23 @@ pub fn latest_by(answers: [Answer], person_id: Str) -> Answer? {
   answers.last_where(answer => answer.author_id == person_id)
 }
 
+// Whether an answer was given less than a week ago, by a clock that was at most an hour ahead.
+pub spec fn is_current(given: Answer, now: Moment) -> Bool {
+  now < given.given_at + 168h and given.given_at - now <= 1h
+}
+
+// Whether an answer counts now, and will still count in 24 hours.
+pub spec fn lasts_a_day(given: Answer, team: Team, now: Moment) -> Bool {
+  is_current(given, now)
+    and is_current(given, now + 24h)
+    and if given.move is :teammate(id) { team.has(id) }
+}
+
 // Whether this is what someone said in their latest answer, less than a week ago.
 spec fn currently_says(answers: [Answer], person_id: Str, move: Move, now: Moment) -> Bool {
   answers.last_where(answer => answer.author_id == person_id) is some(latest)
     and latest.move == move
-    and now < latest.given_at + 168h
+    and is_current(latest, now)
 }
 
 pub fn stances(team: Team, answers: [Answer], now: Moment) -> Stances {
@@ -90,10 +106,9 @@ pub fn due(team: Team, answers: [Answer], now: Moment) -> List<Seat> {
   require team.is_three_people()
   claim every seat: Seat {
     result.has(seat)
-      == if latest_by(answers, team.at(seat)) is some(latest) {
-        now + 24h >= latest.given_at + 168h or (latest.move is :teammate(id) and not team.has(id))
-      }
+      == if latest_by(answers, team.at(seat)) is some(latest) { not lasts_a_day(latest, team, now) }
   }
 
-  stances(team, answers, now + 24h).who_says(:silent)
+  (today, tomorrow) = (stances(team, answers, now), stances(team, answers, now + 24h))
+  Seat.all.filter(seat => today.at(seat) is :silent or tomorrow.at(seat) is :silent)
 }

@@ -22,6 +22,11 @@ test "an answer counts even if the clock has since been set back" {
   expect is_moving([said("ana", :mine, after: 1h)], 0s)
 }
 
+test "an answer that's dated more than an hour ahead doesn't count, and is due again" {
+  answers = [said("ana", :mine, after: each(1h + 1ms, 24h, 365 * 24h))]
+  expect not is_moving(answers, 0s) and due(team, answers, Moment.epoch()).has(:first_student)
+}
+
 test "an answer by someone who has left the case doesn't count, and nor does one that names them" {
   answers = [said("cy", :mine), said("ana", :teammate("cy"))]
   expect stances(team, answers, Moment.epoch()).status() is :silent
