@@ -7,6 +7,7 @@ import ./model/case { Team }
 import ./people
 import ./reset
 import ./roles { Role }
+import ./answers
 
 // Returns someone whom the director has invited, and their account's id.
 pub fn invited(name: Str, role: Role = :student) -> (TestClient, Text) {
@@ -80,6 +81,18 @@ test "the list counts each person's open cases, and only the director can rename
     expect clinic.ana.client.send(Server.account.me()).name == "Ana Reyes"
     posing = Server.people.rename(clinic.ana.id, Edit.of("Ana Reyes", "Ben"))
     expect clinic.ana.client.send(posing) fails e and e.kind is :forbidden
+  })
+}
+
+test "a director can't answer under a teammate's name" with scenarios {
+  play(() => {
+    clinic = staffed_clinic()
+    director = clinic.director_as_colleague()
+    id = clinic.open("Ortiz", team_of(clinic.ana, clinic.ben, director))
+    posing = Server.people.rename(director.id, Edit.of("Director", "Ana"))
+    expect director.client.send(posing) fails e and e.kind is :invalid
+    director.says(id, :mine)
+    expect clinic.ben.client.send(Server.answers.history(id, 1)).answers[0].author == "Director"
   })
 }
 
