@@ -19,6 +19,12 @@ pub State is saved_state.Stored {
     )
     proved require kept_names
 
+    kept_names_apart = tx.keeps_rule(
+      "nobody is given a name that someone else has",
+      names.all_new_values(before.names, name => name, name => after.count_named(name) <= 1),
+    )
+    proved require kept_names_apart
+
     kept_directors_only = tx.keeps_rule(
       "only a director opens or changes a case",
       is_director or cases.all_changes(before.cases, (_, _, _) => false),

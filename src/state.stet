@@ -10,6 +10,7 @@ import ../share/seats { Seat }
 import ./model/answer { Answer }
 import ./model/case { Case }
 import ./model/deadline { Deadline }
+import ./model/name { look_of }
 import ./roles { Role }
 
 pub type UserName = Text
@@ -21,13 +22,22 @@ pub type RowKey = (Text, Text)
 // The owner of each private row is the id of its case. access.stet says who may look inside.
 pub type State {
   // By user id. Others are shown these, and not email addresses.
-  pub names: store.Table<Text, UserName> = store.Table(),
+  pub names: store.Table<Text, UserName, store.InMemory, NameIndexes> = store.Table(),
   pub cases: store.Table<Text, Private<Case>, store.InMemory, CaseIndexes> = store.Table(),
   pub answers: store.Table<RowKey, Private<Answer>, store.InMemory, AnswerIndexes> = store.Table(),
   pub deadlines: store.Table<RowKey, Private<Deadline>> = store.Table(),
 }
 
 pub State is store.Tables
+
+// The keys aren't unique, or a store that already has two people with one name wouldn't open.
+pub data NameIndexes { look: store.Index<Text> }
+
+pub NameIndexes is store.Indexes<Text, UserName> {
+  fn add_keys(edit self, _id: Text, name: UserName) { @look.add(look_of(name)) }
+}
+
+pub fn State.count_named(self, name: Str) -> Int { @names.count_by(it => it.look, look_of(name)) }
 
 pub data CaseIndexes { member: store.Index<Text> }
 

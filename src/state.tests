@@ -44,8 +44,14 @@ fn is_allowed(user_id: Str, make_edit: fn(edit State)) -> Bool {
 }
 
 test "only a director sets a name" {
-  expect is_allowed("dee", db => db.names.put("ana", "Ben"))
-  expect not is_allowed(each("ana", "ben", "sam"), db => db.names.put("ana", "Ben"))
+  expect is_allowed("dee", db => db.names.put("ana", "Ana"))
+  expect not is_allowed(each("ana", "ben", "sam"), db => db.names.put("ana", "Ana"))
+}
+
+test "nobody is given a name that someone else has" {
+  expect broken_rule("dee", db => db.names.put("dee", each("Ben", " BEN")))
+    == "nobody is given a name that someone else has"
+  expect is_allowed("dee", db => db.names.put("ben", "BEN"))
 }
 
 test "only a director changes or removes a name" {
