@@ -39,7 +39,7 @@ Cases:
 - On the board, cases with no deadline come last, and of two that are due on the same day the older case comes first.
 - A circle or a missed handoff is flagged even on a case that's moving. The board lists those below the stalled cases.
 - A closed case's team can still read it. The director can still edit it, so as to take someone off.
-- Only a director changes a name, so nobody can pose as a teammate.
+- Only a director changes a name. Nobody is given one that another account has, even a disabled one, whatever its case, spacing or invisible characters. A director added by ADMIN_EMAIL is "Director", or "Director 2" if that's taken.
 - Someone who has been invited can be put on a case at once. Their invitation can't be withdrawn while they're on one.
 - Someone whose account is disabled keeps their seats until they're replaced, and their last answer counts until it expires.
 - Someone is mailed when a teammate's new answer starts them being waited on without knowing it, and at 08:00 on weekdays while an answer of theirs is due. No mail names a case or a person.

@@ -12,6 +12,7 @@ Open http://127.0.0.1:8080 and sign in with those details, as the director. Invi
 `stet prove --thorough` proves that no mutation or job can break these, and the server also checks them at each change:
 - Nobody answers for someone else. An answer comes from someone on an open case, names no person but a teammate, is dated when it's given, and is never edited or removed.
 - Only a director opens or changes a case, or sets a name. No case is deleted.
+- Nobody is given a name that someone else has. Which spellings count as one name is only tested.
 - A seat is only given to someone whose role fits it, and whose account isn't disabled.
 - Only its team and a director change a case's deadlines, and only while it's open.
 

@@ -135,7 +135,7 @@ test "the newest of many people is listed, and is reminded of the newest of thei
   play(() => {
     clinic = staffed_clinic()
     for number in 0..many {
-      clinic.director.send(Server.people.invite("Student", "student{number}@example.com", :student))
+      clinic.director.send(Server.people.invite("Student {number}", "student{number}@example.com", :student))
     }
 
     wait(1h)

@@ -24,9 +24,29 @@ pub fn add_first_director() {
     (draft, director) => {
       // The proof of the rule about names can't see this for itself.
       if not roles.is_director(draft.tx.role) { panic("this change is made as the new director") }
-      draft.state.names.insert(director.id, "Director")
+      draft.state.names.insert(director.id, free_director_name(draft.state))
     },
   )
+}
+
+fn free_director_name(db: State) -> UserName {
+  var name: UserName = "Director", number = 1
+  while db.count_named(name) > 0 {
+    number += 1
+    name = "Director {number}"
+  }
+
+  name
+}
+
+fn set_name(edit db: State, id: Str, name: UserName, field: Str? = none) {
+  db.names.put(id, name)
+  if db.count_named(name) > 1 {
+    fail calls.invalid(
+      "Someone else has that name. Add an initial to tell them apart.",
+      field: field,
+    )
+  }
 }
 
 pub data Person {
@@ -69,7 +89,7 @@ Invitation is backend.Change {
   fn save(self, staff: Staff, edit db: State, edit tx: Tx) {
     member = password_reset.invite(edit tx, @email, members.as_staff(staff), database)
     members.set_role(edit tx, member.id, @role.rank(), members.as_staff(staff), database)
-    db.names.put(member.id, @name)
+    set_name(edit db, member.id, @name, field: "name")
   }
 }
 
@@ -86,7 +106,7 @@ export mutation withdraw(staff: Staff, edit db: State, edit tx: Tx, id: Text) {
 export mutation rename(_: Staff, edit db: State, id: Text, change: Edit<UserName>) -> UserName {
   name =
     change.over(db.names.get(id) else fail calls.not_found("Their invitation has been withdrawn."))
-  db.names.put(id, name)
+  set_name(edit db, id, name)
   name
 }
 

@@ -1,5 +1,5 @@
 import test_tabs { css, open_tab }
-import server/scenarios { TestClient, anonymous, checkpoint }
+import server/scenarios { TestClient, anonymous, checkpoint, kill, start, wait }
 import ./account { email_of, mailed_code, signed_in }
 import ./fixtures { staffed_clinic, team_of }
 import ./main { play }
@@ -93,6 +93,54 @@ test "a director can't answer under a teammate's name" with scenarios {
     expect director.client.send(posing) fails e and e.kind is :invalid
     director.says(id, :mine)
     expect clinic.ben.client.send(Server.answers.history(id, 1)).answers[0].author == "Director"
+  })
+}
+
+test "a name that's taken is refused in both forms, and nobody is invited"
+    with scenarios, test_tabs {
+  play(() => {
+    clinic = staffed_clinic()
+    (office, since) = (clinic.director.open_tab("/people"), checkpoint())
+    refusal = "Someone else has that name. Add an initial to tell them apart."
+    office.click("Invite someone")
+    office.type("Their name", "ana ")
+    office.type("Their email", "eve@example.com")
+    office.click("Invite")
+    wait(1m)
+    expect office.is_visible(refusal) and since.outgoing_calls("MAIL").is_empty()
+    expect clinic.director.send(Server.people.list()).size == 5
+    office.click("Cancel")
+
+    office.click("Change ben@example.com")
+    office.click("Rename")
+    office.type("Their name", "Ana")
+    office.click("Save name")
+    expect office.is_visible(refusal)
+  })
+}
+
+test "someone keeps their own name when it's respelled, or when they're invited again"
+    with scenarios {
+  play(() => {
+    director = signed_in("director")
+    for _ in 0..2 {
+      director.send(Server.people.invite("eve", "eve@example.com", :student))
+    }
+
+    respelling = Server.people.rename(id_of(director, "eve"), Edit.of("eve", "Eve"))
+    expect director.send(respelling) == "Eve"
+  })
+}
+
+test "a director who is added by a new ADMIN_EMAIL has a name of their own" with scenarios {
+  play(() => {
+    for name in ["dee", "eve"] {
+      kill()
+      start(["ADMIN_EMAIL={email_of(name)}"])
+    }
+
+    expect signed_in("eve").send(Server.people.list()).map(it => Text(it.name))
+      == ["Director", "Director 2", "Director 3"]
   })
 }
 
