@@ -9,6 +9,7 @@ import ./cases
 import ./deadlines
 import ./fixtures { Clinic, colleague, staffed_clinic, team_of }
 import ./main { play }
+import ./model/deadline { Entry }
 import ./people
 import ./summary { Summary }
 
@@ -135,7 +136,9 @@ test "the newest of many people is listed, and is reminded of the newest of thei
   play(() => {
     clinic = staffed_clinic()
     for number in 0..many {
-      clinic.director.send(Server.people.invite("Student {number}", "student{number}@example.com", :student))
+      clinic.director.send(
+        Server.people.invite("Student {number}", "student{number}@example.com", :student)
+      )
     }
 
     wait(1h)
@@ -148,5 +151,45 @@ test "the newest of many people is listed, and is reminded of the newest of thei
     since = checkpoint()
     wait(24h)
     expect since.outgoing_calls("MAIL zoe@example.com").size == 1
+  })
+}
+
+test "one student can't go on adding answers, and mailing a teammate with each" {
+  set_time_limit(5m)
+  play(() => {
+    clinic = staffed_clinic()
+    (id, other_id, since) = (clinic.open("Ortiz"), clinic.open("Wu"), checkpoint())
+    for _ in 0..25 {
+      clinic.ana.says(id, :mine)
+      clinic.ana.says(id, :teammate(clinic.ben.id))
+      wait(1s)
+    }
+
+    expect clinic.ana.says(id, :mine) fails e
+      and e.message == "You've answered 50 times on this case today. Try again tomorrow."
+    expect since.outgoing_calls("MAIL ben@example.com").size == 25
+
+    clinic.ana.says(other_id, :mine)
+    clinic.ben.says(id, :mine)
+    wait(24h)
+    clinic.ana.says(id, :mine)
+  })
+}
+
+test "one student can't go on adding deadlines" {
+  set_time_limit(5m)
+  play(() => {
+    clinic = staffed_clinic()
+    (id, other_id, ana) = (clinic.open("Ortiz"), clinic.open("Wu"), clinic.ana.client)
+    entry = Entry { title: "Hearing", due: time.date(Clock.now()) }
+    for _ in 0..1000 { ana.send(Server.deadlines.add(id, entry)) }
+    expect ana.send(Server.deadlines.add(id, entry)) fails e
+      and e.message == "A case can have 1,000 deadlines. Remove one that has been met."
+    ana.send(Server.deadlines.add(other_id, entry))
+
+    listed = ana.send(Server.deadlines.list(id))
+    ana.send(Server.deadlines.set_met(id, Seen.of(listed[0].seen), true))
+    ana.send(Server.deadlines.remove(id, Seen.of(listed[1].seen)))
+    ana.send(Server.deadlines.add(id, entry))
   })
 }
