@@ -72,6 +72,13 @@ pub State is saved_state.Stored {
     kept_teammates = tx.keeps_rule("an answer names only a teammate", names_teammate)
     proved require kept_teammates
 
+    has_few_answers = answers.all_changes(before.answers, (key, _, _) => {
+      after.count_answers_today(key.0, tx.user_id, tx.now) <= max_daily_answers
+    })
+
+    kept_few_answers = tx.keeps_rule("a day's answers on a case are limited", has_few_answers)
+    proved require kept_few_answers
+
     may_keep_deadlines = deadlines.all_changes(before.deadlines, (key, _, row) => {
       on = saved_case(before, key.0) else return false
       is_under_own_case = row is none or contents(row, key.0) is not none
@@ -83,6 +90,13 @@ pub State is saved_state.Stored {
       may_keep_deadlines,
     )
     proved require kept_deadlines
+
+    has_few_deadlines = deadlines.all_changes(before.deadlines, (key, old_row, _) => {
+      old_row is not none or deadlines.count_under(key.0) <= max_deadlines
+    })
+
+    kept_few_deadlines = tx.keeps_rule("a case's deadlines are limited", has_few_deadlines)
+    proved require kept_few_deadlines
   }
 }
 

@@ -2,6 +2,7 @@
 // the reply is sent. rules.stet has the rules that every change has to follow.
 part rules
 
+import time
 import server/members
 import server/private_rows { Private }
 import server/saved_state
@@ -52,13 +53,27 @@ pub CaseIndexes is store.Indexes<Text, Private<Case>> {
   }
 }
 
-pub data AnswerIndexes { case_and_author: store.Index<(Text, Text)> }
+pub data AnswerIndexes {
+  case_and_author: store.Index<(Text, Text)>,
+  case_author_and_day: store.Index<(Text, Text, time.Date)>,
+}
 
 pub AnswerIndexes is store.Indexes<RowKey, Private<Answer>> {
   fn add_keys(edit self, key: RowKey, stored: Private<Answer>) {
-    author_id = copy stored.read_for_index(@case_and_author).author_id
-    @case_and_author.add((key.0, author_id))
+    given = copy stored.read_for_index(@case_and_author)
+    @case_and_author.add((key.0, given.author_id))
+    @case_author_and_day.add((key.0, given.author_id, time.date(given.given_at)))
   }
+}
+
+// Answers and deadlines are the only rows that anyone but a director can add. These limits are far
+// above what a clinic needs, and keep one account from filling the server.
+pub const max_daily_answers = 50
+pub const max_deadlines = 1000
+
+// How many answers this person has given on this case today, in UTC.
+pub fn State.count_answers_today(self, case_id: Text, author_id: Text, now: Moment) -> Int {
+  @answers.count_by(it => it.case_author_and_day, (case_id, author_id, time.date(now)))
 }
 
 pub const database = saved_state.Database<State>.new()

@@ -135,3 +135,16 @@ test "the same goes for marking a deadline as met, and for removing one" {
   expect is_allowed(user_id, db => db.deadlines.put((id, "trial"), met)) == may
   expect is_allowed(user_id, db => db.deadlines.remove((id, "trial"))) == may
 }
+
+// Ana has answered once already, and the case has one deadline.
+test "a day's answers on a case are limited, and so are its deadlines" {
+  answers = each(49, 50)
+  expect is_allowed("ana", db => {
+    for id in 0..answers { give(edit db, "ana", id: "{id}") }
+  }) == (answers == 49)
+
+  deadlines = each(999, 1000)
+  expect is_allowed("dee", db => {
+    for id in 0..deadlines { db.deadlines.put(("open", "{id}"), deadline_row("open")) }
+  }) == (deadlines == 999)
+}
