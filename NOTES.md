@@ -33,6 +33,7 @@ Cases:
 - When someone leaves a case, their answer stops counting, and so does any answer that names them. If they come back, those count again until they expire.
 - An answer is due again in its last 24 hours, while it still counts. "Still true" gives the same answer afresh.
 - An outsider is the court, the client, the other side, an agency, or someone else, whom the note has to name.
+- Someone can answer on a case 50 times in a day, which for this limit runs from midnight UTC. A case can have 1,000 deadlines, including those that have been met.
 - What's typed isn't stored on the device, so a reload loses an unsaved form.
 - A case's next deadline is the earliest one that hasn't been marked as met, even if it has passed. A past date may be entered. Editing a deadline doesn't change whether it's met.
 - Days are counted in the server's time zone.

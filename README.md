@@ -15,6 +15,7 @@ Open http://127.0.0.1:8080 and sign in with those details, as the director. Invi
 - Nobody is given a name that someone else has. Which spellings count as one name is only tested.
 - A seat is only given to someone whose role fits it, and whose account isn't disabled.
 - Only its team and a director change a case's deadlines, and only while it's open.
+- Nobody adds more than 50 answers to a case in a day, or gives it more than 1,000 deadlines. That the count of answers goes by case, person and day is only tested.
 
 These are proved all the way from the saved rows to what the server's queries return, however many rows there are:
 - The director's board has every open case and no other. It's moving if the latest answer of someone on it claims the move and is current, which means less than a week old and not dated over an hour ahead, and otherwise it's stalled.
@@ -27,7 +28,7 @@ These are proved all the way from the saved rows to what the server's queries re
 These are proved too:
 - Someone is in a circle exactly when following the current answers leads back to them. They don't know that they're waited on exactly when a current answer names them and they don't claim the move.
 - Whatever its date, no answer counts for longer than a week and an hour. The hour is for a clock that has been set back.
-- A valid answer from someone on an open case is accepted, and saved as they gave it. So is a new deadline from its team or a director.
+- Within those limits, a valid answer from someone on an open case is accepted, and saved as they gave it. So is a new deadline from its team or a director.
 - Closing or reopening a case leaves its name and its team alone.
 - Someone who tries to read, answer on or change the deadlines of a case that they may not see is refused just as if it didn't exist. That covers the eight calls that src/privacy.stet lists, and says nothing of timing.
 - The compiler checks that only three functions look inside a case: the one that opens it for a user, the rules above, and the one that asks whether someone is due a reminder.

@@ -8,7 +8,7 @@ import ./access { CaseFile }
 import ./facts
 import ./model/answer { Answer, Move, Note }
 import ./reminders
-import ./state { State }
+import ./state { State, max_daily_answers }
 import ./summary { ShownAnswer, show_answer }
 
 export mutation give(
@@ -27,7 +27,8 @@ export mutation give(
   }
 
   claim succeeds
-    == (facts.is_open(old db, case_id) and facts.is_on_case(old db, user.id, case_id) and is_clear)
+    == (facts.is_open(old db, case_id) and facts.is_on_case(old db, user.id, case_id) and is_clear
+      and (old db).count_answers_today(case_id, user.id, tx.now) < 50)
   claim if succeeds {
     any id: Text {
       facts.saved_answer(old db, case_id, id) is none
@@ -43,6 +44,10 @@ export mutation give(
 
   if move == :outsider(:other) and unicode.trim(note).is_empty() {
     fail calls.invalid("Say who you're waiting on.", field: "note")
+  }
+
+  if db.count_answers_today(case_id, user.id, tx.now) >= max_daily_answers {
+    fail calls.invalid("You've answered {max_daily_answers} times on this case today. Try again tomorrow.")
   }
 
   if move is :teammate(id) and is_news_to(db, file, id, tx.now) {

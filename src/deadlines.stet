@@ -5,7 +5,7 @@ import server/private_rows { Private }
 import ./access
 import ./facts
 import ./model/deadline { Deadline, Entry }
-import ./state { State }
+import ./state { State, max_deadlines }
 import ./summary { days_until }
 
 // A deadline as someone saw it when they chose to tick it off or remove it.
@@ -34,7 +34,8 @@ export query list(
 }
 
 export mutation add(user: User, edit db: State, edit tx: Tx, case_id: Text, entry: Entry) {
-  claim succeeds == (facts.may_see(old db, user, case_id) and facts.is_open(old db, case_id))
+  claim succeeds == (facts.may_see(old db, user, case_id) and facts.is_open(old db, case_id)
+    and (old db).deadlines.count_under(case_id) < 1000)
   claim if succeeds {
     any id: Text {
       facts.saved_deadline(db, case_id, id) is some(it) and it.entry == entry and not it.is_met
@@ -42,6 +43,10 @@ export mutation add(user: User, edit db: State, edit tx: Tx, case_id: Text, entr
   }
 
   file = access.file_to_work_on(db, user, case_id)
+  if db.deadlines.count_under(file.id) >= max_deadlines {
+    fail calls.invalid("A case can have {max_deadlines.with_commas()} deadlines. Remove one that has been met.")
+  }
+
   save(edit db, file.id, tx.new_id(), Deadline { entry })
 }
 

@@ -121,7 +121,10 @@ test "a claim is still found under many later answers" {
     clinic = staffed_clinic()
     id = clinic.open("Ortiz")
     clinic.ben.says(id, :mine)
-    for number in 1..=many { clinic.ana.says(id, :outsider(:court), "Call {number}") }
+    for number in 1..=many {
+      clinic.ana.says(id, :outsider(:court), "Call {number}")
+      wait(30m)  // This keeps her just under a day's limit.
+    }
 
     (case, history) = (clinic.summary(id), clinic.director.send(Server.answers.history(id, 1000)))
     expect case.stances.status() is :moving
