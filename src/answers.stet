@@ -27,7 +27,9 @@ export mutation give(
   }
 
   claim succeeds
-    == (facts.is_open(old db, case_id) and facts.is_on_case(old db, user.id, case_id) and is_clear
+    == (facts.is_open(old db, case_id)
+      and facts.is_on_case(old db, user.id, case_id)
+      and is_clear
       and (old db).count_answers_today(case_id, user.id, tx.now) < 50)
   claim if succeeds {
     any id: Text {
@@ -47,7 +49,9 @@ export mutation give(
   }
 
   if db.count_answers_today(case_id, user.id, tx.now) >= max_daily_answers {
-    fail calls.invalid("You've answered {max_daily_answers} times on this case today. Try again tomorrow.")
+    fail calls.invalid(
+      "You've answered {max_daily_answers} times on this case today. Try again tomorrow."
+    )
   }
 
   if move is :teammate(id) and is_news_to(db, file, id, tx.now) {

@@ -60,8 +60,11 @@ test "an answer can't name its author, someone off the case, or an outsider with
         and e.message.contains("isn't one of your teammates")
     }
 
-    expect clinic.ana.says(id, :outsider(:other), " ") fails e
-      and e.message == "Say who you're waiting on."
+    for blank in [" ", "\u{200b}"] {
+      expect clinic.ana.says(id, :outsider(:other), blank) fails e
+        and e.message == "Say who you're waiting on."
+    }
+
     clinic.ana.says(id, :outsider(:other), "The interpreter")
   })
 }
