@@ -1,7 +1,6 @@
 // Saying whose move it is. There's no parameter for who is answering, since that's always the
 // caller.
 import calls
-import unicode
 import server/backend { Tx, User }
 import server/private_rows { Private }
 import ./access { CaseFile }
@@ -22,7 +21,7 @@ export mutation give(
   // Anyone on an open case may answer, and what's saved is what they said.
   spec is_clear = match move {
     :teammate(id) => id != user.id and facts.is_on_case(old db, id, case_id)
-    :outsider(:other) => not unicode.trim(note).is_empty()
+    :outsider(:other) => not note.is_blank()
     else => true
   }
 
@@ -44,7 +43,7 @@ export mutation give(
     fail calls.invalid("That person isn't one of your teammates on this case. Choose again.")
   }
 
-  if move == :outsider(:other) and unicode.trim(note).is_empty() {
+  if move == :outsider(:other) and note.is_blank() {
     fail calls.invalid("Say who you're waiting on.", field: "note")
   }
 
