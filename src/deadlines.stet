@@ -34,20 +34,30 @@ export query list(
 }
 
 export mutation add(user: User, edit db: State, edit tx: Tx, case_id: Text, entry: Entry) {
-  claim succeeds == (facts.may_see(old db, user, case_id) and facts.is_open(old db, case_id)
-    and (old db).deadlines.count_under(case_id) < 1000)
+  claim succeeds
+    == (facts.may_see(old db, user, case_id)
+      and facts.is_open(old db, case_id)
+      and (old db).deadlines.count_under(case_id) < 1000)
+
+  // It's a new row, so no deadline is lost to make room for it.
   claim if succeeds {
     any id: Text {
-      facts.saved_deadline(db, case_id, id) is some(it) and it.entry == entry and not it.is_met
+      db.deadlines.differs_only_at(old db.deadlines, (case_id, id))
+        and facts.saved_deadline(old db, case_id, id) is none
+        and facts.saved_deadline(db, case_id, id) is some(it)
+        and it.entry == entry
+        and not it.is_met
     }
   }
 
   file = access.file_to_work_on(db, user, case_id)
   if db.deadlines.count_under(file.id) >= max_deadlines {
-    fail calls.invalid("A case can have {max_deadlines.with_commas()} deadlines. Remove one that has been met.")
+    fail calls.invalid(
+      "A case can have {max_deadlines.with_commas()} deadlines. Remove one that has been met."
+    )
   }
 
-  save(edit db, file.id, tx.new_id(), Deadline { entry })
+  db.deadlines.insert((file.id, tx.new_id()), Private(file.id, Deadline { entry }))
 }
 
 export mutation update(
@@ -57,6 +67,14 @@ export mutation update(
   id: Text,
   change: Edit<Entry>,
 ) -> Entry {
+  claim if succeeds {
+    db.deadlines.differs_only_at(old db.deadlines, (case_id, id))
+      and facts.saved_deadline(old db, case_id, id) is some(before)
+      and facts.saved_deadline(db, case_id, id) is some(after)
+      and after.entry == result
+      and after.is_met == before.is_met
+  }
+
   saved = deadline_to_change(db, user, case_id, id)
   entry = change.over(saved.entry)
   save(edit db, case_id, id, Deadline { ..saved, entry })
@@ -70,11 +88,24 @@ export mutation set_met(
   seen: Seen<SeenDeadline>,
   is_met: Bool,
 ) {
+  claim if succeeds {
+    db.deadlines.differs_only_at(old db.deadlines, (case_id, seen.value.id))
+      and facts.saved_deadline(old db, case_id, seen.value.id) is some(before)
+      and facts.saved_deadline(db, case_id, seen.value.id) is some(after)
+      and after.entry == before.entry
+      and after.is_met == is_met
+  }
+
   saved = unchanged_deadline(db, user, case_id, seen)
   save(edit db, case_id, seen.value.id, Deadline { ..saved, is_met })
 }
 
 export mutation remove(user: User, edit db: State, case_id: Text, seen: Seen<SeenDeadline>) {
+  claim if succeeds {
+    db.deadlines.differs_only_at(old db.deadlines, (case_id, seen.value.id))
+      and facts.saved_deadline(db, case_id, seen.value.id) is none
+  }
+
   _ = unchanged_deadline(db, user, case_id, seen)
   db.deadlines.remove((case_id, seen.value.id))
 }
