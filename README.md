@@ -28,9 +28,9 @@ These are proved all the way from the saved rows to what the server's queries re
 These are proved too:
 - Someone is in a circle exactly when following the current answers leads back to them. They don't know that they're waited on exactly when a current answer names them and they don't claim the move.
 - Whatever its date, no answer counts for longer than a week and an hour. The hour is for a clock that has been set back.
-- Within those limits, a valid answer from someone on an open case is accepted, and saved as they gave it. So is a new deadline from its team or a director.
+- Within those limits, a valid answer from someone on an open case is accepted, and saved once, as they gave it. So is a new deadline from its team or a director.
 - Adding, editing, ticking off or removing a deadline changes no other. An edit leaves alone whether it's met, and a tick leaves its name and date.
-- Closing or reopening a case leaves its name and its team alone.
+- Opening a case saves the name and the team that were asked for. An edit saves those that it returns, and doesn't close or reopen the case. Closing or reopening one leaves its name and its team alone. None of these changes another case.
 - Someone who tries to read, answer on or change the deadlines of a case that they may not see is refused just as if it didn't exist. That covers the eight calls that src/privacy.stet lists, and says nothing of timing.
 - The compiler checks that only three functions look inside a case: the one that opens it for a user, the rules above, and the one that asks whether someone is due a reminder.
 
@@ -39,7 +39,7 @@ These are proved too:
 **The rest is only tested,** by `stet test --thorough --scripts`, which needs Node 22.15 or later. That includes:
 - everything on the page, and the mail and the accounts
 - the rest of what's sent about a case, such as names, notes, the days that are left, the last claim, the history and the list of deadlines
-- that opening or editing a case, or changing a deadline, saves what was asked for
+- that an edit to a case or a deadline is what the person typed, and that a valid one is accepted
 - that nothing else that an outsider is sent depends on a case
 
 The tests compare the server with a plain model on generated steps, and try 260 each of cases, deadlines, answers and people. They also cover screens that are out of date, lost replies, crashes and restarts. Each test of people acting at once tries about nine orders, and `stet test --for 5m` tries more.

@@ -32,7 +32,8 @@ export mutation give(
       and (old db).count_answers_today(case_id, user.id, tx.now) < 50)
   claim if succeeds {
     any id: Text {
-      facts.saved_answer(old db, case_id, id) is none
+      db.answers.differs_only_at(old db.answers, (case_id, id))
+        and facts.saved_answer(old db, case_id, id) is none
         and facts.saved_answer(db, case_id, id)
           == Answer { author_id: user.id, move, note, given_at: tx.now }
     }

@@ -17,10 +17,19 @@ pub data SeenCase { id: Text, revision: Int, next_deadline: Entry? }
 
 // Returns the new case's id.
 export mutation open(_: Staff, edit db: State, edit tx: Tx, setup: Setup) -> Text {
+  claim if succeeds {
+    db.cases.differs_only_at(old db.cases, result)
+      and facts.saved_case(old db, result) is none
+      and facts.saved_case(db, result) is some(it)
+      and it.team == setup.team
+      and it.details == setup.details
+      and it.is_open
+  }
+
   Setup { details, team } = setup
   check_team(tx, team, none)
   id = tx.new_id()
-  save(edit db, id, Case { details, team })
+  db.cases.insert(id, Private(id, Case { details, team }))
   id
 }
 
@@ -32,6 +41,16 @@ export mutation update(
   id: Text,
   change: Edit<Setup>,
 ) -> Setup {
+  // The team that the director is shown is the one that can see the case from now on.
+  claim if succeeds {
+    db.cases.differs_only_at(old db.cases, id)
+      and facts.saved_case(old db, id) is some(before)
+      and facts.saved_case(db, id) is some(after)
+      and after.team == result.team
+      and after.details == result.details
+      and after.is_open == before.is_open
+  }
+
   saved = copy access.file(db, User.of_staff(director), id).case
   setup = change.over(Setup { details: saved.details, team: saved.team })
   check_team(tx, setup.team, saved.team)
