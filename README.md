@@ -32,7 +32,7 @@ These are proved too:
 - Adding, editing, ticking off or removing a deadline changes no other. An edit leaves alone whether it's met, and a tick leaves its name and date.
 - Opening a case saves the name and the team that were asked for. An edit saves those that it returns, and doesn't close or reopen the case. Closing or reopening one leaves its name and its team alone. None of these changes another case.
 - Someone who tries to read, answer on or change the deadlines of a case that they may not see is refused just as if it didn't exist. That covers the eight calls that src/privacy.stet lists, and says nothing of timing.
-- The compiler checks that only three functions look inside a case: the one that opens it for a user, the rules above, and the one that asks whether someone is due a reminder.
+- The compiler checks that only these look inside a case: the function that opens it for a user, the rules above, the function that asks whether someone is due a reminder, and two indexes. Any of the server's code can search those indexes, which say who is on which case, and who answered on which day. That no query passes this on is only tested.
 
 **Where the proofs stop.** They're about calls that return, so they don't rule out a panic or a full disk, and they take the store's word for how its tables work. They take "older" and "latest" from the order of the rows' ids. That a new row gets a later id is only tested, and so is that the server passes in the real caller and the real time, and keeps the board for directors. That a team is three different people is checked at run time, whenever a case is saved.
 

@@ -144,16 +144,12 @@ pub proof fn latest_answers_decide(
   claim every seat: Seat {
     every move: Move {
       says(db, case_id, team.at(seat), move, now)
-        == (latest_by(found, team.at(seat)) is some(it)
-          and it.move == move
-          and is_current(it, now))
+        == (latest_by(found, team.at(seat)) is some(it) and it.move == move and is_current(it, now))
     }
   }
 
   claim every seat: Seat {
     is_due(db, case_id, team, team.at(seat), now)
-      == if latest_by(found, team.at(seat)) is some(it) {
-        not lasts_a_day(it, team, now)
-      }
+      == if latest_by(found, team.at(seat)) is some(it) { not lasts_a_day(it, team, now) }
   }
 }

@@ -18,11 +18,17 @@ import ./privacy
 import ./routes
 import ./state { database }
 
-// Only these can look inside a case's rows, and only the first returns what it finds.
+// Only these can open a case's rows, and only the first returns what it finds.
 claim never uses private_rows.read_as except [
   access.find_file,
   access.has_answer_due,
   state.State.rules,
+]
+
+// The indexes look inside too. Any code can search them, so they hold nothing but ids and days.
+claim never uses private_rows.Private.read_for_index except [
+  state.CaseIndexes.add_keys,
+  state.AnswerIndexes.add_keys,
 ]
 
 fn main() {
