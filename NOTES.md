@@ -7,6 +7,14 @@ The brief leaves these open. Each says what the app does today.
 - **May people see their teammates' answers before they give their own?** Yes. Hiding those would also hide that someone is waiting on them.
 - **Is a team always three people?** Yes. A student who leaves a case is replaced by another.
 
+In each of these, today's answer can do harm.
+- **Should a disabled person's claim keep a case moving?** It does, until it expires or they're replaced. So a student who claims the move and then leaves the clinic can keep a case off the board for a week, even past its deadline. Their claim could instead stop counting when they're disabled.
+- **Should an answer that has stopped counting ever count again?** It does, until it expires, if its author or the teammate that it names is put back on the case, if the case is reopened, or if the date that a fast clock gave it arrives. The case can then look moving though nobody has said so since. A fresh answer could be required instead.
+- **May one student remove a deadline, move it or mark it as met, with no record?** Yes. A stalled case can then drop to the bottom of the board, and nobody is told. Each change could be recorded, or removing could be kept for lawyers and directors.
+- **Is a director trusted not to pose as someone?** Yes. They can't take a name that's in use, but they can rename its owner first, use look-alike letters, or invite an address of their own. Old answers show their authors' current names. Names could be fixed once someone has answered, or each renaming could be shown in the history.
+- **Should a director's invitations end when they're demoted or disabled?** They don't, so one who is leaving can come back by an invitation to another address. It shows under People, where it can be withdrawn. It could be withdrawn automatically.
+- **Should someone lose a seat that their new role doesn't fit?** They keep it until the director replaces them, so a lawyer who is made a student still supervises. The change of role could be refused instead.
+
 ## Rules that always hold
 Who sees and does what:
 - A **student** or a **supervising lawyer** sees the cases that they're on now, and can't tell that any other exists. On those cases they answer for themselves, and keep the deadlines.
@@ -27,10 +35,10 @@ Cases:
 - A case is never deleted. A closed one takes no answers, and its deadlines don't change.
 
 ## Other rules
-- A student's seat goes only to a student, and the supervisor's to a lawyer or a director. Someone whose role changes later keeps their seat until the director replaces them.
+- A student's seat goes only to a student, and the supervisor's to a lawyer or a director.
 - A week is 168 hours from the moment that an answer is given.
-- An answer doesn't count while its date is more than an hour ahead, as it is after a fast clock has been put right. Its author is asked again.
-- When someone leaves a case, their answer stops counting, and so does any answer that names them. If they come back, those count again until they expire.
+- An answer doesn't count while its date is more than an hour ahead, as it is after a fast clock has been put right. Its author is asked again. If it claimed the move, the board says that the move was last claimed "now".
+- When someone leaves a case, their answer stops counting, and so does any answer that names them.
 - An answer is due again in its last 24 hours, while it still counts. "Still true" gives the same answer afresh.
 - An outsider is the court, the client, the other side, an agency, or someone else, whom the note has to name.
 - Someone can answer on a case 50 times in a day, which for this limit runs from midnight UTC. A case can have 1,000 deadlines, including those that have been met.
@@ -42,7 +50,7 @@ Cases:
 - A closed case's team can still read it. The director can still edit it, so as to take someone off.
 - Only a director changes a name. Nobody is given one that another account has, even a disabled one, whatever its case, spacing or invisible characters. A director added by ADMIN_EMAIL is "Director", or "Director 2" if that's taken.
 - Someone who has been invited can be put on a case at once. Their invitation can't be withdrawn while they're on one.
-- Someone whose account is disabled keeps their seats until they're replaced, and their last answer counts until it expires.
+- Someone whose account is disabled keeps their seats until they're replaced.
 - Someone is mailed when a teammate's new answer starts them being waited on without knowing it, and at 08:00 on weekdays while an answer of theirs is due. No mail names a case or a person.
-- Nobody is reminded before they accept their invitation, or while they're disabled. While one reminder to someone is still unsent, no other is added.
+- Nobody is reminded before they accept their invitation, or while they're disabled. While one reminder to someone is still unsent, as when the mail relay is down, no other is added, even of the other kind.
 - If someone answers from two devices at once, the answer that reaches the server last is the one that counts.
