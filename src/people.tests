@@ -76,6 +76,7 @@ test "the list counts each person's open cases, and only the director can rename
       == ["1", "2", "1", "0", "2"]
     office.click("Change ana@example.com")
     office.click("Rename")
+    expect office.count(css("td dialog")) == 0  // There it would take the cell's alignment.
     office.type("Their name", "Ana Reyes")
     office.click("Save name")
     expect clinic.ana.client.send(Server.account.me()).name == "Ana Reyes"
