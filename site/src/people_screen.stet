@@ -41,6 +41,7 @@ view PeopleScreen() at "/people" in Shell {
   ]
   live table = data_table.table(@rows, row => row.id, @columns, default_sort: "name")
   var is_inviting = false
+  var renaming_id: Text? = none
 
   <title>"People"</title>
   <header>
@@ -54,21 +55,22 @@ view PeopleScreen() at "/people" in Shell {
       match field {
         "name" => <span class="row"><Avatar name={row.name}/>{row.name}</span>
         "actions" => if @everyone.first_where(it => it.id == row.id) is some(person) {
-          <PersonMenu person={person}/>
+          <PersonMenu person={person} on.rename={@renaming_id = person.id}/>
         }
         else => "{@table.cell_text(row, field)}"
       }
     }
   </DataTable>
   if @is_inviting { <InviteDialog on.close={@is_inviting = false}/> }
+  if @everyone.first_where(it => it.id == @renaming_id) is some(person) {
+    <RenameDialog person={person} on.close={@renaming_id = none}/>
+  }
 }
 
-view PersonMenu(person: Person) {
-  var is_renaming = false
-
+view PersonMenu(person: Person, on.rename) {
   <menus.Menu class="ghost icon small" aria-label="Change {person.email}">
     view label() { <Icon name={icons.ellipsis}/> }
-    <menus.MenuItem on.click={@is_renaming = true}>"Rename"</menus.MenuItem>
+    <menus.MenuItem on.click={on.rename()}>"Rename"</menus.MenuItem>
     if person.may_change {
       for role in Role.all if role != person.role {
         <menus.MenuItem on.click={await give_role(person, role)}>"Make {role.name}"</menus.MenuItem>
@@ -85,9 +87,6 @@ view PersonMenu(person: Person) {
       </menus.MenuItem>
     }
   </menus.Menu>
-  if @is_renaming {
-    <RenameDialog person={person} on.close={@is_renaming = false}/>
-  }
 }
 
 fn give_role(take person: Person, role: Role) {
