@@ -27,8 +27,8 @@ These are proved all the way from the saved rows to what the server's queries re
 
 These are proved too:
 - Someone is in a circle exactly when following the current answers leads back to them. They don't know that they're waited on exactly when a current answer names them and they don't claim the move.
-- Whatever its date, no answer counts for longer than a week and an hour. The hour is for a clock that has been set back.
-- Within those limits, a valid answer from someone on an open case is accepted, and saved once, as they gave it. So is a new deadline from its team or a director.
+- Whatever its date, no answer counts for longer than a week and an hour by the server's clock. The hour is for a clock that has been set back.
+- Up to the limits on their number, a valid answer from someone on an open case is accepted, and saved once, as they gave it. So is a new deadline from its team or a director.
 - Adding, editing, ticking off or removing a deadline changes no other. An edit leaves alone whether it's met, and a tick leaves its name and date.
 - Opening a case saves the name and the team that were asked for. An edit saves those that it returns, and doesn't close or reopen the case. Closing or reopening one leaves its name and its team alone. None of these changes another case.
 - Someone who tries to read, answer on or change the deadlines of a case that they may not see is refused just as if it didn't exist. That covers the eight calls that src/privacy.stet lists, and says nothing of timing.

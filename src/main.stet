@@ -25,7 +25,7 @@ claim never uses private_rows.read_as except [
   state.State.rules,
 ]
 
-// The indexes look inside too. Any code can search them, so they hold nothing but ids and days.
+// The indexes look inside too. Any code can search them, so put only ids and days in them.
 claim never uses private_rows.Private.read_for_index except [
   state.CaseIndexes.add_keys,
   state.AnswerIndexes.add_keys,
