@@ -48,6 +48,7 @@ type Step =
   | check_in(Pick, Said, Said, Said)
   | keep_deadlines(Who, Pick, DeadlineStep)
   | change_cys_role(Role)
+  | disable(Who)
   | pass(Span)
   | restart
 
@@ -64,7 +65,7 @@ test "the server agrees with a plain clinic" (steps: Steps) {
     for step in head_start { twins.perform(step) }
     for step in steps {
       twins.perform(step)
-      for who in Who.all { twins.compare(who) }
+      for who in twins.enabled() { twins.compare(who) }
     }
   })
 }
@@ -82,6 +83,7 @@ const head_start: List<Step> = [
 fn Lineup.members(self) -> List<Who> { [@first, @second, @supervisor] }
 
 fn Twins.person(self, who: Who) -> Colleague { @people[Int(who)] }
+fn Twins.enabled(self) -> List<Who> { Who.all.filter(who => not @plain.disabled.has(who)) }
 fn Twins.index(self, pick: Pick) -> Int { Int(pick) % @plain.cases.size }
 
 fn Twins.team(self, lineup: Lineup) -> Team {
@@ -122,12 +124,16 @@ fn Twins.perform(edit self, step: Step) {
       @clinic.director.send(Server.people.set_role(@clinic.cy.id, role))
       @plain.roles[Int(Who.cy)] = role
     }
+    :disable(who) => if who is not :director {
+      @clinic.set_disabled(@person(who), true)
+      @plain.disable(who)
+    }
     :pass(span) => {
       wait(1h * span.hours)
       @plain.hour += span.hours
 
       // A session lasts for only 30 days.
-      for who in Who.all { @people[Int(who)].client = signed_in(who.name) }
+      for who in @enabled() { @people[Int(who)].client = signed_in(who.name) }
       @clinic.director = @person(:director).client
     }
     :restart => {
@@ -145,7 +151,9 @@ fn Twins.answer(edit self, who: Who, at: Int, said: Said) {
   }
 
   case = copy @plain.cases[at]
-  if case.takes(who, said) {
+  if @plain.disabled.has(who) {
+    expect @person(who).says(case.id, move) fails e and e.kind is :signed_out
+  } else if case.takes(who, said) {
     @person(who).says(case.id, move)
     @plain.cases[at].record(who, said, @plain.hour)
   } else if @plain.sees(who, case) {
@@ -169,7 +177,9 @@ fn Twins.keep_deadlines(edit self, who: Who, at: Int, change: DeadlineStep) {
   case = copy @plain.cases[at]
   if case.deadlines.is_empty() and change is not :add(_) { return }
 
-  if not @plain.sees(who, case) {
+  if @plain.disabled.has(who) {
+    expect @change_deadline(who, case, change) fails e and e.kind is :signed_out
+  } else if not @plain.sees(who, case) {
     expect @change_deadline(who, case, change) fails e and e.kind is :not_found
   } else if not case.is_open {
     expect @change_deadline(who, case, change) fails e and e.kind is :invalid

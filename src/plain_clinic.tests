@@ -5,7 +5,7 @@ import ./roles { Role }
 pub type Who = ana | ben | cy | sam | director
 pub type Said = mine | waits_on(Who) | court
 
-pub data PlainAnswer { author: Who, said: Said, hour: Int }
+pub data PlainAnswer { author: Who, said: Said, hour: Int, has_ended: Bool = false }
 
 // `day` counts from the day that the scene starts.
 pub data PlainDeadline { title: Text, day: Int, is_met: Bool = false }
@@ -22,6 +22,7 @@ pub data PlainCase {
 // `cases` has the oldest first. A scene starts at 04:00 in the clinic's zone.
 pub data PlainClinic {
   roles: List<Role> = [:student, :student, :student, :lawyer, :director],
+  disabled: List<Who> = [],
   cases: List<PlainCase> = [],
   hour: Int = 4,
 }
@@ -36,7 +37,8 @@ pub fn PlainClinic.sees(self, who: Who, case: PlainCase) -> Bool {
 
 pub fn PlainClinic.may_seat(self, team: [Who], previous: [Who]) -> Bool {
   [0, 1, 2].all(seat => {
-    previous.get(seat) == team[seat] or (@roles[Int(team[seat])] is :student) == (seat < 2)
+    fits = (@roles[Int(team[seat])] is :student) == (seat < 2)
+    previous.get(seat) == team[seat] or (fits and not @disabled.has(team[seat]))
   })
 }
 
@@ -49,6 +51,19 @@ pub fn PlainCase.record(edit self, author: Who, said: Said, hour: Int) {
   @answers.push(PlainAnswer { author, said, hour })
 }
 
+// ## What ends an answer
+
+fn PlainCase.end_answers(edit self, ends: fn(PlainAnswer) -> Bool) {
+  for edit answer in @answers {
+    if ends(answer) { answer.has_ended = true }
+  }
+}
+
+pub fn PlainClinic.disable(edit self, who: Who) {
+  @disabled.push(who)
+  for edit case in @cases { case.end_answers(answer => answer.author == who) }
+}
+
 // ## How a case stands
 
 pub fn PlainCase.current(self, who: Who, hour: Int) -> Said? {
@@ -56,7 +71,7 @@ pub fn PlainCase.current(self, who: Who, hour: Int) -> Said? {
   for answer in @answers {
     if answer.author != who { continue }
     names_leaver = answer.said is :waits_on(other) and not @team.has(other)
-    found = if hour - answer.hour >= 168 or names_leaver { none } else { answer.said }
+    found = if hour - answer.hour >= 168 or names_leaver or answer.has_ended { none } else { answer.said }
   }
 
   found
