@@ -8,7 +8,6 @@ The brief leaves these open. Each says what the app does today.
 - **Is a team always three people?** Yes. A student who leaves a case is replaced by another.
 
 In each of these, today's answer can do harm.
-- **Should a disabled person's claim keep a case moving?** It does, until it expires or they're replaced. So a student who claims the move and then leaves the clinic can keep a case off the board for a week, even past its deadline. Their claim could instead stop counting when they're disabled.
 - **Should an answer that has stopped counting ever count again?** It does, until it expires, if its author or the teammate that it names is put back on the case, if the case is reopened, or if the date that a fast clock gave it arrives. The case can then look moving though nobody has said so since. A fresh answer could be required instead.
 - **May one student remove a deadline, move it or mark it as met, with no record?** Yes. A stalled case can then drop to the bottom of the board, and nobody is told. Each change could be recorded, or removing could be kept for lawyers and directors.
 - **Is a director trusted not to pose as someone?** Yes. They can't take a name that's in use, but they can rename its owner first, use look-alike letters, or invite an address of their own. Old answers show their authors' current names. Names could be fixed once someone has answered, or each renaming could be shown in the history.
@@ -50,7 +49,7 @@ Cases:
 - A closed case's team can still read it. The director can still edit it, so as to take someone off.
 - Only a director changes a name. Nobody is given one that another account has, even a disabled one, whatever its case, spacing or invisible characters. A director added by ADMIN_EMAIL is "Director", or "Director 2" if that's taken.
 - Someone who has been invited can be put on a case at once. Their invitation can't be withdrawn while they're on one.
-- Someone whose account is disabled keeps their seats until they're replaced.
+- Disabling someone ends their answers at once. They keep their seats until they're replaced, and a teammate's answer that names them still counts.
 - Someone is mailed when a teammate's new answer starts them being waited on without knowing it, and at 08:00 on weekdays while an answer of theirs is due. No mail names a case or a person.
 - Nobody is reminded before they accept their invitation, or while they're disabled. While one reminder to someone is still unsent, as when the mail relay is down, no other is added, even of the other kind.
 - If someone answers from two devices at once, the answer that reaches the server last is the one that counts.

@@ -5,7 +5,7 @@ import server/backend { User }
 import server/private_rows { Private, Reader }
 import ../share/seats { Seat }
 import ./facts
-import ./model/answer { Answer }
+import ./model/answer { Answer, Latest }
 import ./model/case { Case }
 import ./model/deadline { Deadline, Entry }
 import ./roles
@@ -130,7 +130,7 @@ fn CaseFile.read<T: Copy + Owned>(self, stored: Private<T>) -> T {
 }
 
 // The latest answer of each person who is on the case now.
-pub fn CaseFile.latest_answers(self, db: State) -> List<Answer> {
+pub fn CaseFile.latest_answers(self, db: State) -> List<Latest> {
   proved require @is_as_saved(db)
   claim every seat: Seat {
     facts.is_latest_answer(
@@ -144,10 +144,10 @@ pub fn CaseFile.latest_answers(self, db: State) -> List<Answer> {
   Seat.all.filter_map(seat => @latest_answer(db, @case.team.at(seat)))
 }
 
-fn CaseFile.latest_answer(self, db: State, person_id: Str) -> Answer? {
+fn CaseFile.latest_answer(self, db: State, person_id: Str) -> Latest? {
   proved require @is_as_saved(db)
   claim facts.is_latest_answer(db, @id, person_id, result)
-  claim if result is some(it) { it.author_id == person_id }
+  claim if result is some(it) { it.given.author_id == person_id }
 
   key: (Text, Text) = (@id, person_id)
   newest = db.answers.all_with_key(it => it.case_and_author, key).reversed().limit(1).to_list()
@@ -171,7 +171,7 @@ fn CaseFile.latest_answer(self, db: State, person_id: Str) -> Answer? {
   }
 
   prove facts.is_latest_by(db, @id, found.1, person_id)
-  given
+  Latest { given, has_ended: db.disabled.has(person_id) }
 }
 
 pub fn CaseFile.newest_answers(self, db: State, count: Int) -> List<Answer> {

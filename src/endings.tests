@@ -1,5 +1,5 @@
 // What ends an answer before its week is up.
-import server/scenarios
+import server/scenarios { start }
 import ./board
 import ./fixtures { staffed_clinic }
 import ./main { play }
@@ -19,5 +19,16 @@ test "disabling someone ends their claim at once, and an answer that names them 
     expect case.team.first_student == clinic.ana.id
     expect case.stances.second_student == :waits_on(:first_student)
     expect case.stances.is_unaware(:first_student)
+  })
+}
+
+test "someone whom an earlier release disabled has no answer that counts" {
+  play(() => {
+    clinic = staffed_clinic()
+    id = clinic.open("Ortiz")
+    clinic.ana.says(id, :mine)
+    clinic.sam.says(id, :outsider(:court))
+    start(["WAS_DISABLED={clinic.ana.id}"])
+    expect clinic.status(id) is :outside
   })
 }

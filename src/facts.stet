@@ -5,7 +5,7 @@ import server/private_rows
 import ../share/outsiders { Outsider }
 import ../share/seats { Seat }
 import ../share/waiting { Stances }
-import ./model/answer { Answer, Move, is_current, lasts_a_day, latest_by }
+import ./model/answer { Answer, Latest, Move, is_current, lasts_a_day, latest_by }
 import ./model/case { Case, Team }
 import ./model/deadline { Deadline, Entry }
 import ./roles
@@ -46,6 +46,16 @@ pub spec fn saved_answer(db: State, case_id: Text, id: Text) -> Answer? {
   db.answers.row((case_id, id))?.read(private_rows.read_as(case_id))
 }
 
+pub spec fn is_disabled(db: State, person_id: Text) -> Bool {
+  db.disabled.row(person_id) is not none
+}
+
+// A saved answer, and whether it has ended.
+pub spec fn as_latest(db: State, case_id: Text, id: Text) -> Latest? {
+  given = try saved_answer(db, case_id, id)
+  Latest { given, has_ended: is_disabled(db, given.author_id) }
+}
+
 pub spec fn is_answer_by(db: State, case_id: Text, id: Text, person_id: Str) -> Bool {
   saved_answer(db, case_id, id) is some(it) and it.author_id == person_id
 }
@@ -58,24 +68,24 @@ pub spec fn is_latest_by(db: State, case_id: Text, id: Text, person_id: Str) -> 
 }
 
 // Whether `latest` is the person's latest answer on the case, or none if they've never given one.
-pub spec fn is_latest_answer(db: State, case_id: Text, person_id: Str, latest: Answer?) -> Bool {
+pub spec fn is_latest_answer(db: State, case_id: Text, person_id: Str, latest: Latest?) -> Bool {
   opaque
   if latest is none {
     return every id: Text { not is_answer_by(db, case_id, id, person_id) }
   }
 
   any id: Text {
-    is_latest_by(db, case_id, id, person_id) and saved_answer(db, case_id, id) == latest
+    is_latest_by(db, case_id, id, person_id) and as_latest(db, case_id, id) == latest
   }
 }
 
-// Whether this is what someone said in their latest answer on the case, less than a week ago.
+// Whether this is what someone said in their latest answer on the case, and it's current.
 pub spec fn says(db: State, case_id: Text, person_id: Str, move: Move, now: Moment) -> Bool {
   opaque
   any id: Text {
     is_latest_by(db, case_id, id, person_id)
-      and saved_answer(db, case_id, id) is some(it)
-      and it.move == move
+      and as_latest(db, case_id, id) is some(it)
+      and it.given.move == move
       and is_current(it, now)
   }
 }
@@ -116,7 +126,7 @@ pub spec fn is_claimed(db: State, case_id: Text, now: Moment) -> Bool {
 pub spec fn is_due(db: State, case_id: Text, team: Team, person_id: Str, now: Moment) -> Bool {
   opaque
   every id: Text {
-    if is_latest_by(db, case_id, id, person_id) and saved_answer(db, case_id, id) is some(it) {
+    if is_latest_by(db, case_id, id, person_id) and as_latest(db, case_id, id) is some(it) {
       not lasts_a_day(it, team, now)
     }
   }
@@ -134,7 +144,7 @@ pub proof fn latest_answers_decide(
   db: State,
   case_id: Text,
   team: Team,
-  found: [Answer],
+  found: [Latest],
   now: Moment,
 ) {
   require every seat: Seat {
@@ -144,7 +154,9 @@ pub proof fn latest_answers_decide(
   claim every seat: Seat {
     every move: Move {
       says(db, case_id, team.at(seat), move, now)
-        == (latest_by(found, team.at(seat)) is some(it) and it.move == move and is_current(it, now))
+        == (latest_by(found, team.at(seat)) is some(it)
+          and it.given.move == move
+          and is_current(it, now))
     }
   }
 

@@ -170,17 +170,15 @@ test "an edit from a screen that's behind doesn't put back someone who was taken
   })
 }
 
-test "someone who is disabled keeps their seat, and their claim counts until it expires" {
+test "someone who is disabled keeps their seat when the case is edited" {
   play(() => {
     clinic = staffed_clinic()
     id = clinic.open("Ortiz")
     clinic.ana.says(id, :mine)
     clinic.director.send(Server.people.set_disabled(clinic.ana.id, true))
     clinic.change_team(id, team_of(clinic.ana, clinic.cy, clinic.sam))
-    wait(167h)
+    expect clinic.summary(id).team.first_student == clinic.ana.id
     expect clinic.ana.says(id, :mine) fails e and e.kind is :signed_out
-    expect clinic.status(id) is :moving
-    wait(1h)
     expect clinic.status(id) is :silent
   })
 }

@@ -7,9 +7,11 @@ import calls { Edit }
 import server/backend { After, Staff, Tx, User }
 import server/members
 import server/password_reset
+import server/rules
 import ./access
 import ./account { UserName }
 import ./account_mail
+import ./facts
 import ./roles { Role }
 import ./state { database, State }
 
@@ -27,6 +29,20 @@ pub fn add_first_director() {
       draft.state.names.insert(director.id, free_director_name(draft.state))
     },
   )
+}
+
+// Data that an earlier release saved has disabled accounts that `db.disabled` lacks.
+pub fn copy_disabled_accounts() {
+  (saved, accounts) = (database.state(), database.members())
+  for member in accounts.list().items {
+    if member.disabled and not saved.disabled.has(member.id) {
+      database.change(rules.no_caller(), (db, tx) => copy_disabled(edit db, tx, member.id))
+    }
+  }
+}
+
+fn copy_disabled(edit db: State, tx: Tx, id: Str) {
+  if roles.is_disabled(tx.members, id) { db.disabled.put(id, ()) } else { db.disabled.remove(id) }
 }
 
 fn free_director_name(db: State) -> UserName {
@@ -101,6 +117,7 @@ export mutation withdraw(staff: Staff, edit db: State, edit tx: Tx, id: Text) {
 
   members.withdraw_invitation(edit tx, id, members.as_staff(staff), database)
   db.names.remove(id)
+  copy_disabled(edit db, tx, id)
 }
 
 export mutation rename(_: Staff, edit db: State, id: Text, change: Edit<UserName>) -> UserName {
@@ -114,17 +131,24 @@ export mutation set_role(staff: Staff, edit _db: State, edit tx: Tx, id: Text, r
   members.set_role(edit tx, id, role.rank(), members.as_staff(staff), database)
 }
 
-// For someone who has left. They're signed out and can't sign in, and their rows stay.
+// For someone who has left. They're signed out and can't sign in, and their answers end. Their rows
+// and their seats stay.
 export mutation set_disabled(
   staff: Staff,
-  edit _db: State,
+  edit db: State,
   edit tx: Tx,
   id: Text,
   is_disabled: Bool,
 ) {
+  claim if succeeds {
+    facts.is_disabled(db, id) == roles.is_disabled(tx.members, id)
+  }
+
   if is_disabled {
     members.disable(edit tx, id, members.as_staff(staff), database)
   } else {
     members.enable(edit tx, id, members.as_staff(staff), database)
   }
+
+  copy_disabled(edit db, tx, id)
 }

@@ -71,7 +71,11 @@ pub fn PlainCase.current(self, who: Who, hour: Int) -> Said? {
   for answer in @answers {
     if answer.author != who { continue }
     names_leaver = answer.said is :waits_on(other) and not @team.has(other)
-    found = if hour - answer.hour >= 168 or names_leaver or answer.has_ended { none } else { answer.said }
+    found = if hour - answer.hour >= 168 or names_leaver or answer.has_ended {
+      none
+    } else {
+      answer.said
+    }
   }
 
   found

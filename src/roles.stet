@@ -21,6 +21,8 @@ pub fn is_director(rank: Int) -> Bool { rank >= Role.director.rank() }
 
 claim every role: Role { is_director(role.rank()) == (role is :director) }
 
+pub fn is_disabled(accounts: Members, id: Str) -> Bool { accounts.get(id)?.disabled == true }
+
 // Whether an account may be given a seat on a case. A director is a lawyer too, and may supervise.
 fn may_sit(account: Member?, seat: Seat) -> Bool {
   member = account else return false

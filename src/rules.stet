@@ -9,7 +9,7 @@ pub State is saved_state.Stored {
 
   fn rules(before: State, after: State, edit tx: saved_state.Tx) {
     // A new table won't compile until it's listed here.
-    State { names, cases, answers, deadlines } = after
+    State { names, cases, answers, deadlines, disabled } = after
     is_director = roles.is_director(tx.role)
 
     // Someone who could take a teammate's name could seem to answer for them.
@@ -24,6 +24,13 @@ pub State is saved_state.Stored {
       names.all_new_values(before.names, name => name, name => after.count_named(name) <= 1),
     )
     proved require kept_names_apart
+
+    matches_accounts = disabled.all_changes(before.disabled, (id, _, row) => {
+      (row is not none) == roles.is_disabled(tx.members, id)
+    })
+
+    kept_disabled = tx.keeps_rule("who is disabled is copied from the accounts", matches_accounts)
+    proved require kept_disabled
 
     kept_directors_only = tx.keeps_rule(
       "only a director opens or changes a case",

@@ -27,6 +27,10 @@ pub type State {
   pub cases: store.Table<Text, Private<Case>, store.InMemory, CaseIndexes> = store.Table(),
   pub answers: store.Table<RowKey, Private<Answer>, store.InMemory, AnswerIndexes> = store.Table(),
   pub deadlines: store.Table<RowKey, Private<Deadline>> = store.Table(),
+
+  // The ids of the accounts that are disabled. A query can't read the accounts along with these
+  // tables, and a rule can't see them change, so people.stet keeps this copy.
+  pub disabled: store.Table<Text, ()> = store.Table(),
 }
 
 pub State is store.Tables

@@ -148,3 +148,9 @@ test "a day's answers on a case are limited, and so are its deadlines" {
     for id in 0..deadlines { db.deadlines.put(("open", "{id}"), deadline_row("open")) }
   }) == (deadlines == 999)
 }
+
+// These tests have no accounts, so nobody here is disabled.
+test "who is disabled is copied from the accounts" {
+  expect broken_rule(each("dee", "ana", ""), db => db.disabled.put("ben", ()))
+    == "who is disabled is copied from the accounts"
+}

@@ -80,7 +80,7 @@ pub fn summarize(
       seat,
       id: team.at(seat),
       name: name_of(db, team.at(seat)),
-      latest: answer.latest_by(answers, team.at(seat)).map(latest => show_answer(db, latest)),
+      latest: answer.latest_by(answers, team.at(seat)).map(it => show_answer(db, it.given)),
     }),
     my_seat: team.seat_of(user_id),
     stances: answer.stances(team, answers, now),

@@ -11,6 +11,9 @@ pub type Note = Text where it.char_count() <= 300, "Keep the note to 300 charact
 
 pub data Answer { author_id: Text, move: Move, note: Note = "", given_at: Moment }
 
+// Someone's latest answer on a case. If it has ended, it doesn't count, however new it is.
+pub data Latest { given: Answer, has_ended: Bool = false }
+
 const week = 7 * 24h
 
 // An answer that's dated further ahead than this was given while the server's clock was wrong, so
@@ -19,10 +22,12 @@ const clock_slack = 1h
 
 pub fn Answer.expires_at(self) -> Moment { @given_at + week }
 
-// An answer stops counting when it expires, or when the teammate that it names leaves the case.
-fn Answer.stance(self, team: Team, now: Moment) -> Stance {
-  if now >= @expires_at() or @given_at - now > clock_slack { return :silent }
-  match @move {
+fn Latest.stance(self, team: Team, now: Moment) -> Stance {
+  if @has_ended or now >= @given.expires_at() or @given.given_at - now > clock_slack {
+    return :silent
+  }
+
+  match @given.move {
     :mine => :mine
     :teammate(id) => :waits_on(team.seat_of(id) else return :silent)
     :outsider(_) => :outside
@@ -30,30 +35,31 @@ fn Answer.stance(self, team: Team, now: Moment) -> Stance {
 }
 
 // Here and below, `answers` has the oldest first.
-pub fn latest_by(answers: [Answer], person_id: Str) -> Answer? {
-  answers.last_where(answer => answer.author_id == person_id)
+pub fn latest_by(answers: [Latest], person_id: Str) -> Latest? {
+  answers.last_where(answer => answer.given.author_id == person_id)
 }
 
-// Whether an answer was given less than a week ago, by a clock that was at most an hour ahead.
-pub spec fn is_current(given: Answer, now: Moment) -> Bool {
-  now < given.given_at + 168h and given.given_at - now <= 1h
+// Whether an answer hasn't ended, and was given less than a week ago, by a clock that was at most
+// an hour ahead.
+pub spec fn is_current(latest: Latest, now: Moment) -> Bool {
+  not latest.has_ended and now < latest.given.given_at + 168h and latest.given.given_at - now <= 1h
 }
 
 // Whether an answer counts now, and will still count in 24 hours.
-pub spec fn lasts_a_day(given: Answer, team: Team, now: Moment) -> Bool {
-  is_current(given, now)
-    and is_current(given, now + 24h)
-    and if given.move is :teammate(id) { team.has(id) }
+pub spec fn lasts_a_day(latest: Latest, team: Team, now: Moment) -> Bool {
+  is_current(latest, now)
+    and is_current(latest, now + 24h)
+    and if latest.given.move is :teammate(id) { team.has(id) }
 }
 
-// Whether this is what someone said in their latest answer, less than a week ago.
-spec fn currently_says(answers: [Answer], person_id: Str, move: Move, now: Moment) -> Bool {
-  answers.last_where(answer => answer.author_id == person_id) is some(latest)
-    and latest.move == move
+// Whether this is what someone said in their latest answer, and that answer is current.
+spec fn currently_says(answers: [Latest], person_id: Str, move: Move, now: Moment) -> Bool {
+  answers.last_where(answer => answer.given.author_id == person_id) is some(latest)
+    and latest.given.move == move
     and is_current(latest, now)
 }
 
-pub fn stances(team: Team, answers: [Answer], now: Moment) -> Stances {
+pub fn stances(team: Team, answers: [Latest], now: Moment) -> Stances {
   require team.is_three_people()
 
   // A case is moving exactly when the current answer of someone on it claims the next move.
@@ -89,7 +95,7 @@ pub fn stances(team: Team, answers: [Answer], now: Moment) -> Stances {
 // is for a clock that has been set back.
 pub proof fn no_answer_outlasts_its_week(
   team: Team,
-  answers: [Answer],
+  answers: [Latest],
   now: Moment,
   later: Moment,
 ) {
@@ -102,7 +108,7 @@ pub proof fn no_answer_outlasts_its_week(
 
 // Who should answer now. That includes anyone whose answer has less than a day left, or else a
 // check-in that began a little earlier than last week's would find nothing to ask.
-pub fn due(team: Team, answers: [Answer], now: Moment) -> List<Seat> {
+pub fn due(team: Team, answers: [Latest], now: Moment) -> List<Seat> {
   require team.is_three_people()
   claim every seat: Seat {
     result.has(seat)

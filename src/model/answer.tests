@@ -1,10 +1,10 @@
 const team = Team { first_student: "ana", second_student: "ben", supervisor: "sam" }
 
-fn said(author_id: Str, move: Move, after: Duration = 0s) -> Answer {
-  Answer { author_id, move, given_at: Moment.epoch() + after }
+fn said(author_id: Str, move: Move, after: Duration = 0s) -> Latest {
+  Latest { given: Answer { author_id, move, given_at: Moment.epoch() + after } }
 }
 
-fn is_moving(answers: [Answer], after: Duration) -> Bool {
+fn is_moving(answers: [Latest], after: Duration) -> Bool {
   stances(team, answers, Moment.epoch() + after).status() is :moving
 }
 
