@@ -49,7 +49,7 @@ Cases:
 - A closed case's team can still read it. The director can still edit it, so as to take someone off.
 - Only a director changes a name. Nobody is given one that another account has, even a disabled one, whatever its case, spacing or invisible characters. A director added by ADMIN_EMAIL is "Director", or "Director 2" if that's taken.
 - Someone who has been invited can be put on a case at once. Their invitation can't be withdrawn while they're on one.
-- Disabling someone ends their answers at once. They keep their seats until they're replaced, and a teammate's answer that names them still counts.
+- Disabling someone ends their answers at once. They keep their seats until they're replaced, and a teammate's answer that names them still counts. The case's Team list and the board mark them as disabled.
 - Someone is mailed when a teammate's new answer starts them being waited on without knowing it, and at 08:00 on weekdays while an answer of theirs is due. No mail names a case or a person.
 - Nobody is reminded before they accept their invitation, or while they're disabled. While one reminder to someone is still unsent, as when the mail relay is down, no other is added, even of the other kind.
 - If someone answers from two devices at once, the answer that reaches the server last is the one that counts.

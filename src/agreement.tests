@@ -259,6 +259,7 @@ fn Twins.compare_case(self, reader: Who, shown: Summary, case: PlainCase) {
     }
 
     expect shown.members[Int(seat)].name.lower_ascii() == who.name
+    expect shown.members[Int(seat)].is_disabled == @plain.disabled.has(who)
     expect said == case.current(who, @plain.hour)
     expect shown.due.has(seat) == (case.current(who, @plain.hour + 24) is none)
   }

@@ -22,7 +22,7 @@ pub data ShownAnswer {
 }
 
 // `latest` may no longer count. The case's stances say whether it does.
-pub data Member { key seat: Seat, id: Text, name: Text, latest: ShownAnswer? }
+pub data Member { key seat: Seat, id: Text, name: Text, is_disabled: Bool, latest: ShownAnswer? }
 
 // `days_left` is below 0 if it's overdue.
 pub data NextDeadline { entry: Entry, days_left: Int }
@@ -80,6 +80,7 @@ pub fn summarize(
       seat,
       id: team.at(seat),
       name: name_of(db, team.at(seat)),
+      is_disabled: db.disabled.has(team.at(seat)),
       latest: answer.latest_by(answers, team.at(seat)).map(it => show_answer(db, it.given)),
     }),
     my_seat: team.seat_of(user_id),

@@ -2,18 +2,18 @@
 import avatar { Avatar }
 import /share/seats { Seat }
 import /share/waiting { Stances }
-import ../../src/summary { Summary }
+import ../../src/summary { Member, Summary }
 
 pub data CaseName { key id: Text, title: Text }
-pub data PersonCases { key id: Text, name: Text, cases: List<CaseName> = [] }
+pub data PersonCases { key id: Text, name: Text, is_disabled: Bool, cases: List<CaseName> = [] }
 
 // Everyone who fits on any of these cases, starting with whoever fits on the most.
 pub fn people_who(cases: [Summary], fits: fn(Stances, Seat) -> Bool) -> List<PersonCases> {
   var people = Map<Text, PersonCases>()
   for case in cases {
     for member in case.members.filter(it => fits(case.stances, it.seat)) {
-      edit person =
-        people.get_or_insert(member.id, PersonCases { id: member.id, name: member.name })
+      Member { id, name, is_disabled, .. } = member
+      edit person = people.get_or_insert(id, PersonCases { id, name, is_disabled })
       person.cases.push(CaseName { id: case.id, title: case.details.title })
     }
   }
@@ -38,7 +38,10 @@ view PersonRow(person: PersonCases) {
   <li>
     <Avatar name={person.name}/>
     <div>
-      <strong>{person.name}</strong>
+      <p>
+        <strong>{person.name}</strong>
+        if person.is_disabled { " " <span class="badge warning">"Disabled"</span> }
+      </p>
       for case in person.cases {
         <small><a class="case-link" href="/cases/{case.id}">{case.title}</a></small>
       }

@@ -67,7 +67,10 @@ view MemberRow(member: Member, case: Summary) {
   <li>
     <Avatar name={member.name}/>
     <div>
-      <p><strong>{member.name}</strong><span class="muted">" · {member.seat.label}"</span></p>
+      <p>
+        <strong>{member.name}</strong><span class="muted">" · {member.seat.label}"</span>
+        if member.is_disabled { " " <span class="badge warning">"Disabled"</span> }
+      </p>
       if case.is_open
           and case.stances.at(member.seat) is not :silent
           and member.latest is some(latest) {

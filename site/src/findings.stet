@@ -42,7 +42,12 @@ view StatusIcon(status: Status) {
 }
 
 fn findings(case: Summary) -> List<Finding> {
-  claims(case) + circle(case) + missed_handoffs(case) + outside_waits(case) + silences(case)
+  claims(case)
+    + circle(case)
+    + missed_handoffs(case)
+    + outside_waits(case)
+    + silences(case)
+    + disabled_accounts(case)
 }
 
 fn claims(case: Summary) -> List<Finding> {
@@ -90,6 +95,12 @@ fn outside_waits(case: Summary) -> List<Finding> {
 fn silences(case: Summary) -> List<Finding> {
   silent = case.stances.who_says(:silent).filter(seat => not case.stances.is_unaware(seat))
   about(case, silent, :silent, ("hasn't", "haven't"), "checked in")
+}
+
+fn disabled_accounts(case: Summary) -> List<Finding> {
+  case.members
+    .filter(member => member.is_disabled)
+    .map(member => Finding { kind: :silent, text: "{member.name}'s account is disabled." })
 }
 
 // One sentence about these people, or none if there aren't any. `verb` is singular and then plural.
