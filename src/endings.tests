@@ -1,8 +1,13 @@
 // What ends an answer before its week is up.
+import calls { Edit }
 import test_tabs { css }
-import server/scenarios { start, wait }
+import server/scenarios { kill, start, wait }
+import ../share/seats { Seat }
+import ./account { signed_in }
+import ./answers
 import ./board
-import ./fixtures { staffed_clinic }
+import ./fixtures { staffed_clinic, team_of }
+import ./manage
 import ./main { play }
 
 with scenarios
@@ -31,6 +36,8 @@ test "someone whom an earlier release disabled has no answer that counts" {
     clinic.sam.says(id, :outsider(:court))
     start(["WAS_DISABLED={clinic.ana.id}"])
     expect clinic.status(id) is :outside
+    clinic.set_disabled(clinic.ana, false)
+    expect clinic.status(id) is :outside
   })
 }
 
@@ -58,5 +65,65 @@ test "the board and the case's team mark whoever is disabled, until they're enab
     clinic.set_disabled(clinic.ana, false)
     wait(5s)
     for tab in [office, ben] { expect not tab.screen().lower_ascii().contains("disabled") }
+  })
+}
+
+test "someone who is enabled again has to answer again, on each of their cases" {
+  play(() => {
+    clinic = staffed_clinic()
+    ids = [clinic.open_due("Ortiz", "2027-02-28"), clinic.open("Wu")]
+    for id in ids {
+      clinic.ana.says(id, :mine)
+      clinic.ben.says(id, :teammate(clinic.ana.id))
+    }
+
+    clinic.set_disabled(clinic.ana, true)
+    clinic.set_disabled(clinic.ana, false)
+    ana = signed_in("Ana")
+    for id in ids {
+      expect clinic.status(id) is :unaware
+      expect clinic.summary(id).due == [:first_student, :supervisor]
+      ana.send(Server.answers.give(id, :mine, ""))
+      expect clinic.status(id) is :moving
+      expect ana.send(Server.answers.history(id, 10)).answers.size == 3
+    }
+  })
+}
+
+test "putting someone back brings back neither their answer nor one that named them" {
+  play(() => {
+    clinic = staffed_clinic()
+    (id, ana, ben, sam) = (clinic.open("Ortiz"), clinic.ana, clinic.ben, clinic.sam)
+    ana.says(id, :mine)
+    ben.says(id, :teammate(ana.id))
+    sam.says(id, :outsider(:court))
+    clinic.change_team(id, team_of(clinic.cy, ben, sam))
+    clinic.change_team(id, team_of(ana, ben, sam))
+    for _ in 0..2 {
+      case = clinic.summary(id)
+      expect case.stances.status() is :outside and case.due == [:first_student, :second_student]
+      kill()
+      start([])
+    }
+  })
+}
+
+test "swapping the students' seats ends no answer, and closing the case ends them all" {
+  play(() => {
+    clinic = staffed_clinic()
+    (id, ana, ben, sam) = (clinic.open("Ortiz"), clinic.ana, clinic.ben, clinic.sam)
+    ana.says(id, :mine)
+    ben.says(id, :teammate(ana.id))
+    sam.says(id, :outsider(:court))
+    swapping = Edit.of(clinic.setup("Ortiz"), clinic.setup("Wu", team_of(ben, ana, sam)))
+    _ = clinic.director.send(Server.manage.update(id, swapping))
+    expect clinic.status(id) is :moving and clinic.summary(id).due.is_empty()
+
+    since = Clock.now()
+    clinic.close(id)
+    clinic.reopen(id)
+    expect clinic.status(id) is :silent and clinic.summary(id).due == Seat.all
+    ana.says(id, :mine)
+    expect Clock.now() - since < 1s and clinic.status(id) is :moving
   })
 }

@@ -90,6 +90,7 @@ pub fn Clinic.seen(self, id: Str) -> Seen<SeenCase> {
 }
 
 pub fn Clinic.close(self, id: Str) { @director.send(Server.manage.set_open(@seen(id), false)) }
+pub fn Clinic.reopen(self, id: Str) { @director.send(Server.manage.set_open(@seen(id), true)) }
 
 pub fn Clinic.set_disabled(self, who: Colleague, is_disabled: Bool) {
   @director.send(Server.people.set_disabled(who.id, is_disabled))
