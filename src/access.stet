@@ -171,7 +171,7 @@ fn CaseFile.latest_answer(self, db: State, person_id: Str) -> Latest? {
   }
 
   prove facts.is_latest_by(db, @id, found.1, person_id)
-  Latest { given, has_ended: db.disabled.has(person_id) }
+  Latest { given, has_ended: db.disabled.has(person_id) or not given.fits(@case) }
 }
 
 pub fn CaseFile.newest_answers(self, db: State, count: Int) -> List<Answer> {

@@ -48,7 +48,7 @@ type Step =
   | check_in(Pick, Said, Said, Said)
   | keep_deadlines(Who, Pick, DeadlineStep)
   | change_cys_role(Role)
-  | disable(Who)
+  | set_disabled(Who, Bool)
   | pass(Span)
   | restart
 
@@ -58,6 +58,25 @@ data Twins { clinic: Clinic, people: List<Colleague>, plain: PlainClinic = Plain
 
 test "the server agrees with a plain clinic" (steps: Steps) {
   set_time_limit(5m)
+  compare_after_each(steps)
+}
+
+// Generated steps seldom undo each other while an answer is current.
+test "they agree after any two changes to a case or to someone on it" {
+  set_time_limit(5m)
+  changes: List<Step> = [
+    :reassign(:first, :usual),
+    :reassign(:first, :without_ben),
+    :reassign(:first, :swapped),
+    :toggle_open(:first),
+    :set_disabled(:ben, true),
+    :set_disabled(:ben, false),
+  ]
+
+  compare_after_each([changes[each(0..6)], changes[each(0..6)]])
+}
+
+fn compare_after_each(steps: [Step]) {
   play(() => {
     clinic = staffed_clinic()
     people = [clinic.ana, clinic.ben, clinic.cy, clinic.sam, clinic.director_as_colleague()]
@@ -102,7 +121,7 @@ fn Twins.perform(edit self, step: Step) {
       at = @index(pick)
       if @plain.may_seat(lineup.members(), @plain.cases[at].team) {
         @clinic.change_team(@plain.cases[at].id, @team(lineup))
-        @plain.cases[at].team = lineup.members()
+        @plain.cases[at].reassign(lineup.members())
       } else {
         expect @clinic.change_team(@plain.cases[at].id, @team(lineup)) fails e
           and e.kind is :invalid
@@ -111,7 +130,7 @@ fn Twins.perform(edit self, step: Step) {
     :toggle_open(pick) => {
       at = @index(pick)
       edit case = @plain.cases[at]
-      case.is_open = not case.is_open
+      case.toggle_open()
       @clinic.director.send(Server.manage.set_open(@clinic.seen(case.id), case.is_open))
     }
     :answer(who, pick, said) => @answer(who, @index(pick), said)
@@ -124,9 +143,10 @@ fn Twins.perform(edit self, step: Step) {
       @clinic.director.send(Server.people.set_role(@clinic.cy.id, role))
       @plain.roles[Int(Who.cy)] = role
     }
-    :disable(who) => if who is not :director {
-      @clinic.set_disabled(@person(who), true)
-      @plain.disable(who)
+    :set_disabled(who, is_disabled) => if who is not :director {
+      @clinic.set_disabled(@person(who), is_disabled)
+      @plain.set_disabled(who, is_disabled)
+      if not is_disabled { @people[Int(who)].client = signed_in(who.name) }
     }
     :pass(span) => {
       wait(1h * span.hours)

@@ -50,10 +50,36 @@ pub spec fn is_disabled(db: State, person_id: Text) -> Bool {
   db.disabled.row(person_id) is not none
 }
 
+// Whether the answer's case is open, its author is on the case and isn't disabled, and any teammate
+// that it names is on the case.
+pub spec fn is_in_place(db: State, case_id: Text, id: Text) -> Bool {
+  saved_answer(db, case_id, id) is some(it)
+    and is_open(db, case_id)
+    and is_on_case(db, it.author_id, case_id)
+    and not is_disabled(db, it.author_id)
+    and if it.move is :teammate(named) { is_on_case(db, named, case_id) }
+}
+
+// Whether an answer hasn't ended.
+pub spec fn stands(db: State, case_id: Text, id: Text) -> Bool { is_in_place(db, case_id, id) }
+
+// Whether a change ends just the latest answers that it leaves out of place, and brings none back.
+// If every change does so, an answer stands exactly when it has been in place ever since it was given.
+pub spec fn ends_answers_for_good(before: State, after: State) -> Bool {
+  every case_id: Text {
+    every id: Text {
+      if saved_case(before, case_id) is not none
+          and saved_answer(before, case_id, id) is some(it)
+          and is_latest_by(before, case_id, id, it.author_id) {
+        stands(after, case_id, id) == (stands(before, case_id, id) and is_in_place(after, case_id, id))
+      }
+    }
+  }
+}
+
 // A saved answer, and whether it has ended.
 pub spec fn as_latest(db: State, case_id: Text, id: Text) -> Latest? {
-  given = try saved_answer(db, case_id, id)
-  Latest { given, has_ended: is_disabled(db, given.author_id) }
+  Latest { given: try saved_answer(db, case_id, id), has_ended: not stands(db, case_id, id) }
 }
 
 pub spec fn is_answer_by(db: State, case_id: Text, id: Text, person_id: Str) -> Bool {

@@ -59,7 +59,21 @@ fn PlainCase.end_answers(edit self, ends: fn(PlainAnswer) -> Bool) {
   }
 }
 
-pub fn PlainClinic.disable(edit self, who: Who) {
+pub fn PlainCase.reassign(edit self, team: [Who]) {
+  @team = team
+  @end_answers(answer => {
+    not team.has(answer.author) or (answer.said is :waits_on(other) and not team.has(other))
+  })
+}
+
+pub fn PlainCase.toggle_open(edit self) {
+  if @is_open { @end_answers(_ => true) }
+  @is_open = not @is_open
+}
+
+pub fn PlainClinic.set_disabled(edit self, who: Who, is_disabled: Bool) {
+  @disabled.retain(other => other != who)
+  if not is_disabled { return }
   @disabled.push(who)
   for edit case in @cases { case.end_answers(answer => answer.author == who) }
 }
@@ -70,12 +84,7 @@ pub fn PlainCase.current(self, who: Who, hour: Int) -> Said? {
   var found: Said? = none
   for answer in @answers {
     if answer.author != who { continue }
-    names_leaver = answer.said is :waits_on(other) and not @team.has(other)
-    found = if hour - answer.hour >= 168 or names_leaver or answer.has_ended {
-      none
-    } else {
-      answer.said
-    }
+    found = if hour - answer.hour >= 168 or answer.has_ended { none } else { answer.said }
   }
 
   found

@@ -79,6 +79,11 @@ pub State is saved_state.Stored {
     kept_teammates = tx.keeps_rule("an answer names only a teammate", names_teammate)
     proved require kept_teammates
 
+    // This is about every answer, so it's proved and isn't tested as the server runs.
+    if not tx.skips_proof {
+      proved require facts.ends_answers_for_good(before, after)
+    }
+
     has_few_answers = answers.all_changes(before.answers, (key, _, _) => {
       after.count_answers_today(key.0, tx.user_id, tx.now) <= max_daily_answers
     })

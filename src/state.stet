@@ -8,6 +8,7 @@ import server/private_rows { Private }
 import server/saved_state
 import server/store
 import ../share/seats { Seat }
+import ./facts
 import ./model/answer { Answer }
 import ./model/case { Case }
 import ./model/deadline { Deadline }

@@ -2,7 +2,7 @@
 import /share/outsiders { Outsider }
 import /share/seats { Seat }
 import /share/waiting { Stance, Stances }
-import ./case { Team }
+import ./case { Case, Team }
 
 // Whose the next move is. A teammate is named by their account's id.
 pub type Move = mine | teammate(Text) | outsider(Outsider)
@@ -21,6 +21,12 @@ const week = 7 * 24h
 const clock_slack = 1h
 
 pub fn Answer.expires_at(self) -> Moment { @given_at + week }
+
+// Whether the case is open, and has the answer's author and any teammate that it names.
+pub fn Answer.fits(self, case: Case) -> Bool {
+  if @move is :teammate(id) and not case.team.has(id) { return false }
+  case.is_open and case.team.has(@author_id)
+}
 
 fn Latest.stance(self, team: Team, now: Moment) -> Stance {
   if @has_ended or now >= @given.expires_at() or @given.given_at - now > clock_slack {
