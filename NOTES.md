@@ -8,7 +8,6 @@ The brief leaves these open. Each says what the app does today.
 - **Is a team always three people?** Yes. A student who leaves a case is replaced by another.
 
 In each of these, today's answer can do harm.
-- **Should an answer that has stopped counting ever count again?** It does, until it expires, if its author or the teammate that it names is put back on the case, if the case is reopened, or if the date that a fast clock gave it arrives. The case can then look moving though nobody has said so since. A fresh answer could be required instead.
 - **May one student remove a deadline, move it or mark it as met, with no record?** Yes. A stalled case can then drop to the bottom of the board, and nobody is told. Each change could be recorded, or removing could be kept for lawyers and directors.
 - **Is a director trusted not to pose as someone?** Yes. They can't take a name that's in use, but they can rename its owner first, use look-alike letters, or invite an address of their own. Old answers show their authors' current names. Names could be fixed once someone has answered, or each renaming could be shown in the history.
 - **Should a director's invitations end when they're demoted or disabled?** They don't, so one who is leaving can come back by an invitation to another address. It shows under People, where it can be withdrawn. It could be withdrawn automatically.
@@ -29,6 +28,7 @@ Answers:
 Cases:
 - A case has two students and a supervising lawyer, who are three different people.
 - A case is moving only when the current answer of someone on it claims the next move. Every other open case is stalled.
+- A case is moving only by a claim from someone who, ever since making it, has been on the case and not disabled, with the case open throughout.
 - People who are waiting on each other in a circle are flagged, and so is anyone who is being waited on without knowing it.
 - The director sees every stalled case, in the order of their next deadlines.
 - A case is never deleted. A closed one takes no answers, and its deadlines don't change.
@@ -36,8 +36,8 @@ Cases:
 ## Other rules
 - A student's seat goes only to a student, and the supervisor's to a lawyer or a director.
 - A week is 168 hours from the moment that an answer is given.
-- An answer doesn't count while its date is more than an hour ahead, as it is after a fast clock has been put right. Its author is asked again. If it claimed the move, the board says that the move was last claimed "now".
-- When someone leaves a case, their answer stops counting, and so does any answer that names them.
+- An answer doesn't count while its date is more than an hour ahead, as it is after a fast clock has been put right. Its author is asked again. If it claimed the move, the board says that the move was last claimed "now". It may count once its date arrives.
+- An answer ends for good when its author leaves the case or is disabled, when the teammate that it names leaves, or when the case is closed. It stays in the history, and its author is due to answer again. No other edit of a case ends an answer, even one that swaps the students' seats.
 - An answer is due again in its last 24 hours, while it still counts. "Still true" gives the same answer afresh.
 - An outsider is the court, the client, the other side, an agency, or someone else, whom the note has to name.
 - Someone can answer on a case 50 times in a day, which for this limit runs from midnight UTC. A case can have 1,000 deadlines, including those that have been met.

@@ -171,7 +171,31 @@ fn CaseFile.latest_answer(self, db: State, person_id: Str) -> Latest? {
   }
 
   prove facts.is_latest_by(db, @id, found.1, person_id)
-  Latest { given, has_ended: db.disabled.has(person_id) or not given.fits(@case) }
+  has_ended = db.ended_answers.has(found) or db.disabled.has(person_id) or not given.fits(@case)
+  Latest { id: found.1, given, has_ended }
+}
+
+// If this person's latest answer has ended, no later change will bring it back.
+pub fn CaseFile.keep_ended(self, edit db: State, person_id: Str) {
+  proved require @is_as_saved(db)
+
+  if @latest_answer(db, person_id) is some(latest) and latest.has_ended {
+    db.ended_answers.put((@id, latest.id), ())
+  }
+}
+
+// The same, on each case that the person is on.
+pub fn keep_all_ended(edit db: State, director: User, person_id: Str) {
+  claim if succeeds {
+    facts.has_kept_ended(old db, db, person_id, case_ids_of(old db, person_id))
+  }
+
+  case_ids = case_ids_of(db, person_id)
+  for done, id in case_ids {
+    invariant facts.has_kept_ended(old db, db, person_id, case_ids[..done])
+
+    file(db, director, id).keep_ended(edit db, person_id)
+  }
 }
 
 pub fn CaseFile.newest_answers(self, db: State, count: Int) -> List<Answer> {

@@ -127,3 +127,14 @@ test "swapping the students' seats ends no answer, and closing the case ends the
     expect Clock.now() - since < 1s and clinic.status(id) is :moving
   })
 }
+
+test "enabling an account or reopening a case ends nothing if it was so already" {
+  play(() => {
+    clinic = staffed_clinic()
+    id = clinic.open("Ortiz")
+    clinic.ana.says(id, :mine)
+    clinic.set_disabled(clinic.ana, false)
+    clinic.reopen(id)
+    expect clinic.status(id) is :moving
+  })
+}

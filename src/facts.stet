@@ -61,25 +61,43 @@ pub spec fn is_in_place(db: State, case_id: Text, id: Text) -> Bool {
 }
 
 // Whether an answer hasn't ended.
-pub spec fn stands(db: State, case_id: Text, id: Text) -> Bool { is_in_place(db, case_id, id) }
+pub spec fn stands(db: State, case_id: Text, id: Text) -> Bool {
+  is_in_place(db, case_id, id) and db.ended_answers.row((case_id, id)) is none
+}
 
 // Whether a change ends just the latest answers that it leaves out of place, and brings none back.
-// If every change does so, an answer stands exactly when it has been in place ever since it was given.
+// If every change does so, an answer stands exactly when it has been in place ever since it was
+// given.
 pub spec fn ends_answers_for_good(before: State, after: State) -> Bool {
   every case_id: Text {
     every id: Text {
       if saved_case(before, case_id) is not none
           and saved_answer(before, case_id, id) is some(it)
           and is_latest_by(before, case_id, id, it.author_id) {
-        stands(after, case_id, id) == (stands(before, case_id, id) and is_in_place(after, case_id, id))
+        stands(after, case_id, id)
+          == (stands(before, case_id, id) and is_in_place(after, case_id, id))
       }
+    }
+  }
+}
+
+// Whether all that has changed is that the person's latest answers on these cases are listed as
+// ended, if they didn't stand.
+pub spec fn has_kept_ended(before: State, after: State, person_id: Str, case_ids: [Text]) -> Bool {
+  identical(after, State { ..before, ended_answers: after.ended_answers }) and every case_id: Text {
+    every id: Text {
+      (after.ended_answers.row((case_id, id)) is not none)
+        == (before.ended_answers.row((case_id, id)) is not none
+          or (case_ids.has(case_id)
+            and is_latest_by(before, case_id, id, person_id)
+            and not stands(before, case_id, id)))
     }
   }
 }
 
 // A saved answer, and whether it has ended.
 pub spec fn as_latest(db: State, case_id: Text, id: Text) -> Latest? {
-  Latest { given: try saved_answer(db, case_id, id), has_ended: not stands(db, case_id, id) }
+  Latest { id, given: try saved_answer(db, case_id, id), has_ended: not stands(db, case_id, id) }
 }
 
 pub spec fn is_answer_by(db: State, case_id: Text, id: Text, person_id: Str) -> Bool {

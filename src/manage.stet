@@ -2,7 +2,8 @@
 import calls { Edit, Seen }
 import server/backend { Staff, Tx, User }
 import server/private_rows { Private }
-import ./access
+import ../share/seats { Seat }
+import ./access { CaseFile }
 import ./facts
 import ./model/case { Case, Details, Team }
 import ./model/deadline { Entry }
@@ -51,10 +52,11 @@ export mutation update(
       and after.is_open == before.is_open
   }
 
-  saved = copy access.file(db, User.of_staff(director), id).case
+  file = access.file(db, User.of_staff(director), id)
+  saved = file.case
   setup = change.over(Setup { details: saved.details, team: saved.team })
   check_team(tx, setup.team, saved.team)
-  save(edit db, id, Case { ..saved, details: setup.details, team: setup.team })
+  save(edit db, file, Case { ..saved, details: setup.details, team: setup.team })
   setup
 }
 
@@ -76,11 +78,14 @@ export mutation set_open(director: Staff, edit db: State, seen: Seen<SeenCase>, 
     next_deadline: file.next_deadline(db),
   })
 
-  save(edit db, file.id, Case { ..file.case, is_open })
+  save(edit db, file, Case { ..file.case, is_open })
 }
 
-fn save(edit db: State, id: Str, changed: Case) {
-  db.cases.put(id, Private(id, Case { ..changed, revision: changed.revision + 1 }))
+fn save(edit db: State, file: CaseFile, changed: Case) {
+  proved require file.is_as_saved(db)
+
+  for seat in Seat.all { file.keep_ended(edit db, changed.team.at(seat)) }
+  db.cases.put(file.id, Private(file.id, Case { ..changed, revision: changed.revision + 1 }))
 }
 
 fn check_team(tx: Tx, team: Team, previous: Team?) {

@@ -36,7 +36,9 @@ pub fn copy_disabled_accounts() {
   (saved, accounts) = (database.state(), database.members())
   for member in accounts.list().items {
     if member.disabled and not saved.disabled.has(member.id) {
-      database.change(rules.no_caller(), (db, tx) => copy_disabled(edit db, tx, member.id))
+      database.change(rules.no_caller(), (db, tx) => {
+        if roles.is_disabled(tx.members, member.id) { db.disabled.put(member.id, ()) }
+      })
     }
   }
 }
@@ -150,5 +152,6 @@ export mutation set_disabled(
     members.enable(edit tx, id, members.as_staff(staff), database)
   }
 
+  access.keep_all_ended(edit db, User.of_staff(staff), id)
   copy_disabled(edit db, tx, id)
 }

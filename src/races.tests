@@ -87,3 +87,19 @@ test "a director is left if two demote each other at once" {
     expect accepted[0] != accepted[1]
   })
 }
+
+test "a claim that's made just as its author is disabled never counts" {
+  play(() => {
+    clinic = staffed_clinic()
+    id = clinic.open("Ortiz")
+    racers = [
+      clinic.director.new_call(Server.people.set_disabled(clinic.ana.id, true)),
+      clinic.ana.client.new_call(Server.answers.give(id, :mine, "")),
+    ]
+
+    simulate(only: [], () => { _ = tasks.map_index(2, i => racers[i].send()) })
+    expect clinic.status(id) is :silent
+    clinic.set_disabled(clinic.ana, false)
+    expect clinic.status(id) is :silent
+  })
+}

@@ -9,7 +9,7 @@ pub State is saved_state.Stored {
 
   fn rules(before: State, after: State, edit tx: saved_state.Tx) {
     // A new table won't compile until it's listed here.
-    State { names, cases, answers, deadlines, disabled } = after
+    State { names, cases, answers, deadlines, ended_answers, disabled } = after
     is_director = roles.is_director(tx.role)
 
     // Someone who could take a teammate's name could seem to answer for them.
@@ -78,6 +78,15 @@ pub State is saved_state.Stored {
 
     kept_teammates = tx.keeps_rule("an answer names only a teammate", names_teammate)
     proved require kept_teammates
+
+    kept_endings = tx.keeps_rule(
+      "only a director ends an answer, and that's never undone",
+      ended_answers.all_changes(
+        before.ended_answers,
+        (_, _, row) => is_director and row is not none,
+      ),
+    )
+    proved require kept_endings
 
     // This is about every answer, so it's proved and isn't tested as the server runs.
     if not tx.skips_proof {

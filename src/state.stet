@@ -29,6 +29,10 @@ pub type State {
   pub answers: store.Table<RowKey, Private<Answer>, store.InMemory, AnswerIndexes> = store.Table(),
   pub deadlines: store.Table<RowKey, Private<Deadline>> = store.Table(),
 
+  // The keys of answers that mustn't count again. An answer has also ended while it doesn't fit its
+  // case or its author is disabled, so it's listed here just before that changes.
+  pub ended_answers: store.Table<RowKey, ()> = store.Table(),
+
   // The ids of the accounts that are disabled. A query can't read the accounts along with these
   // tables, and a rule can't see them change, so people.stet keeps this copy.
   pub disabled: store.Table<Text, ()> = store.Table(),

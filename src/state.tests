@@ -18,13 +18,14 @@ fn deadline_row(case_id: Str, is_met: Bool = false) -> Private<Deadline> {
 }
 
 // Returns the first rule that this edit would break. Dee is the director, and Ana, Ben and Sam
-// are on two cases, whose ids are "open" and "closed". Ana has answered once, Ben has a name, and
-// each case has a deadline.
+// are on two cases, whose ids are "open" and "closed". Ana has answered once, an answer on the
+// closed case has ended, Ben has a name, and each case has a deadline.
 fn broken_rule(user_id: Str, make_edit: fn(edit State)) -> Text? {
   var before = State {}
   before.cases.insert("open", case_row("open"))
   before.cases.insert("closed", case_row("closed", is_open: false))
   give(edit before, "ana", id: "first")
+  before.ended_answers.insert(("closed", "first"), ())
   before.names.insert("ben", "Ben")
   for id in ["open", "closed"] { before.deadlines.insert((id, "trial"), deadline_row(id)) }
   role: Role = match user_id {
@@ -153,4 +154,11 @@ test "a day's answers on a case are limited, and so are its deadlines" {
 test "who is disabled is copied from the accounts" {
   expect broken_rule(each("dee", "ana", ""), db => db.disabled.put("ben", ()))
     == "who is disabled is copied from the accounts"
+}
+
+test "only a director ends an answer, and that's never undone" {
+  ending = ("open", "first")
+  expect is_allowed("dee", db => db.ended_answers.put(ending, ()))
+  expect not is_allowed(each("ana", "sam", ""), db => db.ended_answers.put(ending, ()))
+  expect not is_allowed(each("ana", "dee"), db => db.ended_answers.remove(("closed", "first")))
 }

@@ -12,7 +12,7 @@ pub type Note = Text where it.char_count() <= 300, "Keep the note to 300 charact
 pub data Answer { author_id: Text, move: Move, note: Note = "", given_at: Moment }
 
 // Someone's latest answer on a case. If it has ended, it doesn't count, however new it is.
-pub data Latest { given: Answer, has_ended: Bool = false }
+pub data Latest { id: Text, given: Answer, has_ended: Bool = false }
 
 const week = 7 * 24h
 

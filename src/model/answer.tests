@@ -1,7 +1,7 @@
 const team = Team { first_student: "ana", second_student: "ben", supervisor: "sam" }
 
 fn said(author_id: Str, move: Move, after: Duration = 0s) -> Latest {
-  Latest { given: Answer { author_id, move, given_at: Moment.epoch() + after } }
+  Latest { id: "", given: Answer { author_id, move, given_at: Moment.epoch() + after } }
 }
 
 fn is_moving(answers: [Latest], after: Duration) -> Bool {
