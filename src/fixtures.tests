@@ -95,3 +95,7 @@ pub fn Clinic.reopen(self, id: Str) { @director.send(Server.manage.set_open(@see
 pub fn Clinic.set_disabled(self, who: Colleague, is_disabled: Bool) {
   @director.send(Server.people.set_disabled(who.id, is_disabled))
 }
+
+pub fn Clinic.set_role(self, who: Colleague, role: Role) {
+  @director.send(Server.people.set_role(who.id, role))
+}

@@ -11,11 +11,19 @@ import ./answers
 
 // Returns someone whom the director has invited, and their account's id.
 pub fn invited(name: Str, role: Role = :student) -> (TestClient, Text) {
-  (director, since) = (signed_in("director"), checkpoint())
-  director.send(Server.people.invite(name, email_of(name), role))
-  anonymous().send(Server.reset.set_password(mailed_code(name, since), "a-password"))
+  director = signed_in("director")
+  use_link(send_invitation(director, name, role))
   (signed_in(name), id_of(director, name))
 }
+
+// Returns the code in the link that they're mailed.
+pub fn send_invitation(director: TestClient, name: Str, role: Role = :student) -> Text {
+  since = checkpoint()
+  director.send(Server.people.invite(name, email_of(name), role))
+  mailed_code(name, since)
+}
+
+pub fn use_link(code: Str) { anonymous().send(Server.reset.set_password(code, "a-password")) }
 
 pub fn id_of(director: TestClient, name: Str) -> Text {
   everyone = director.send(Server.people.list())
