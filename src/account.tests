@@ -7,12 +7,17 @@ import ./people { invited }
 // Ana Reyes is ana@example.com.
 pub fn email_of(name: Str) -> Text { "{name.cut(' ').0.lower_ascii()}@example.com" }
 
-// Returns the code in the newest mail to them, which starts with a link that ends in it.
+// Returns the code in each mail to them that has one, oldest first. It ends the mail's first line.
+pub fn mailed_codes(name: Str, since: Checkpoint) -> List<Text> {
+  since.outgoing_calls("MAIL {email_of(name)}").filter_map(mail => {
+    Text(try last_as_reply([mail]).body.lines()[0].cut('#').1)
+  })
+}
+
+// Waits for a mail that has a code, and returns the newest.
 pub fn mailed_code(name: Str, since: Checkpoint) -> Text {
-  to_them: Text = "MAIL {email_of(name)}"
-  expect becomes_true(20s, () => not since.outgoing_calls(to_them).is_empty())
-  line = copy last_as_reply(since.outgoing_calls(to_them)).body.lines()[0]
-  Text(line.cut('#').1 else line)
+  expect becomes_true(20s, () => not mailed_codes(name, since).is_empty())
+  mailed_codes(name, since).last() else panic("none has come")
 }
 
 // The settings in `play` add a director, who is `signed_in("director")`.

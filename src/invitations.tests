@@ -1,6 +1,6 @@
 // What becomes of a director's invitations when they stop being one.
 import server/scenarios { anonymous, checkpoint, wait }
-import ./account { email_of, mailed_code, signed_in }
+import ./account { email_of, mailed_codes, signed_in }
 import ./fixtures { colleague, staffed_clinic, team_of }
 import ./main { play }
 import ./model/case { Team }
@@ -19,14 +19,17 @@ fn link_works(code: Str) -> Bool {
   true
 }
 
-// Asks for a password reset, once that isn't too soon, and tries any link that comes.
-fn reset_works(name: Str) -> Bool {
+// This waits until it isn't too soon to ask, and then for the mail.
+fn ask_reset(name: Str) {
   wait(11m)
-  since = checkpoint()
   anonymous().send(Server.reset.send_link(email_of(name)))
   wait(1m)
-  not since.outgoing_calls("MAIL {email_of(name)}").is_empty()
-    and link_works(mailed_code(name, since))
+}
+
+fn reset_works(name: Str) -> Bool {
+  since = checkpoint()
+  ask_reset(name)
+  mailed_codes(name, since).any(link_works)
 }
 
 test "a director's invitations end for good when they're disabled or demoted" {
@@ -60,5 +63,54 @@ test "a director's invitations end for good when they're disabled or demoted" {
     expect not link_works(flos_link) and link_works(new_link)
     expect signed_in("Flo").send(Server.cases.one(id)).my_seat == :second_student
     expect link_works(send_invitation(clinic.director, "Eve", :director))
+  })
+}
+
+// Dan is the first director, and Dee is another.
+type Step =
+  | dan_invites
+  | dee_invites
+  | toggle_dee_disabled
+  | toggle_dee_demoted
+  | toggle_eve_disabled
+  | ask_reset
+
+test "someone can join exactly if whoever last invited them has been an enabled director ever since" {
+  set_time_limit(5m)
+  steps = [Step.dee_invites, each(Step.all), each(Step.all), each(Step.all)]
+  play(() => {
+    (dan, dee_id, since) = (signed_in("director"), colleague("Dee", :director).id, checkpoint())
+    var is_disabled = false, is_demoted = false, is_eve_disabled = false
+    var is_from_dee = false, may_join = false
+    for step in steps {
+      match step {
+        :dan_invites | :dee_invites => {
+          if is_eve_disabled or (step is :dee_invites and (is_disabled or is_demoted)) { continue }
+          is_from_dee = step is :dee_invites
+          may_join = true
+          _ = send_invitation(if is_from_dee { signed_in("Dee") } else { dan }, "Eve", :director)
+        }
+        :toggle_dee_disabled => {
+          is_disabled = not is_disabled
+          dan.send(Server.people.set_disabled(dee_id, is_disabled))
+        }
+        :toggle_dee_demoted => {
+          is_demoted = not is_demoted
+          dan.send(Server.people.set_role(dee_id, if is_demoted { :student } else { :director }))
+        }
+        :toggle_eve_disabled => {
+          is_eve_disabled = not is_eve_disabled
+          may_join = false  // Disabling someone ends their own invitation too.
+          dan.send(Server.people.set_disabled(id_of(dan, "Eve"), is_eve_disabled))
+        }
+        :ask_reset => ask_reset("Eve")
+      }
+
+      if is_from_dee and (is_disabled or is_demoted) { may_join = false }
+    }
+
+    dan.send(Server.people.set_disabled(id_of(dan, "Eve"), false))
+    ask_reset("Eve")
+    expect mailed_codes("Eve", since).count(link_works) == if may_join { 1 } else { 0 }
   })
 }
