@@ -10,7 +10,6 @@ The brief leaves these open. Each says what the app does today.
 In each of these, today's answer can do harm.
 - **May one student remove a deadline, move it or mark it as met, with no record?** Yes. A stalled case can then drop to the bottom of the board, and nobody is told. Each change could be recorded, or removing could be kept for lawyers and directors.
 - **Is a director trusted not to pose as someone?** Yes. They can't take a name that's in use, but they can rename its owner first, use look-alike letters, or invite an address of their own. Old answers show their authors' current names. Names could be fixed once someone has answered, or each renaming could be shown in the history.
-- **Should a director's invitations end when they're demoted or disabled?** They don't, so one who is leaving can come back by an invitation to another address. It shows under People, where it can be withdrawn. It could be withdrawn automatically.
 - **Should someone lose a seat that their new role doesn't fit?** They keep it until the director replaces them, so a lawyer who is made a student still supervises. The change of role could be refused instead.
 
 ## Rules that always hold
@@ -18,6 +17,7 @@ Who sees and does what:
 - A **student** or a **supervising lawyer** sees the cases that they're on now, and can't tell that any other exists. On those cases they answer for themselves, and keep the deadlines.
 - A **director** sees every case, and may keep any case's deadlines. Only a director opens, edits, closes or reopens a case, chooses its team, invites people and gives out roles. A director answers only on a case that they're on.
 - A **visitor** sees only the forms for signing in. Nobody joins without an invitation.
+- Nobody joins by the invitation of someone who has since been disabled or demoted.
 
 Answers:
 - Nobody answers for someone else, not even the director.
@@ -49,6 +49,8 @@ Cases:
 - A closed case's team can still read it. The director can still edit it, so as to take someone off.
 - Only a director changes a name. Nobody is given one that another account has, even a disabled one, whatever its case, spacing or invisible characters. A director added by ADMIN_EMAIL is "Director", or "Director 2" if that's taken.
 - Someone who has been invited can be put on a case at once. Their invitation can't be withdrawn while they're on one.
+- When a director is disabled or demoted, their unaccepted invitations end for good, and a password reset doesn't get round that. Those invited keep their seats, and any director can invite them again. An invitation belongs to whoever sent it last. If its mail is still unsent when it ends, the mail goes out, and its link says that it has ended.
+- Where data from an earlier release doesn't show what happened, nothing is guessed. Its invitations have no sender, so no director's leaving ends them. Its answers have ended only if they fit a reason that still held at the upgrade.
 - Disabling someone ends their answers at once. They keep their seats until they're replaced, and a teammate's answer that names them still counts. The case's Team list and the board mark them as disabled.
 - Someone is mailed when a teammate's new answer starts them being waited on without knowing it, and at 08:00 on weekdays while an answer of theirs is due. No mail names a case or a person.
 - Nobody is reminded before they accept their invitation, or while they're disabled. While one reminder to someone is still unsent, as when the mail relay is down, no other is added, even of the other kind.

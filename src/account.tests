@@ -9,9 +9,8 @@ pub fn email_of(name: Str) -> Text { "{name.cut(' ').0.lower_ascii()}@example.co
 
 // Returns the code in each mail to them that has one, oldest first. It ends the mail's first line.
 pub fn mailed_codes(name: Str, since: Checkpoint) -> List<Text> {
-  since.outgoing_calls("MAIL {email_of(name)}").filter_map(mail => {
-    Text(try last_as_reply([mail]).body.lines()[0].cut('#').1)
-  })
+  since.outgoing_calls("MAIL {email_of(name)}")
+    .filter_map(mail => { Text(try last_as_reply([mail]).body.lines()[0].cut('#').1) })
 }
 
 // Waits for a mail that has a code, and returns the newest.

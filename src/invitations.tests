@@ -1,6 +1,8 @@
 // What becomes of a director's invitations when they stop being one.
-import server/scenarios { anonymous, checkpoint, wait }
-import ./account { email_of, mailed_codes, signed_in }
+import tasks
+import test_tabs { open_tab }
+import server/scenarios { anonymous, checkpoint, set_peer, start, wait }
+import ./account { email_of, mailed_code, mailed_codes, signed_in }
 import ./fixtures { colleague, staffed_clinic, team_of }
 import ./main { play }
 import ./model/case { Team }
@@ -112,5 +114,56 @@ test "someone can join exactly if whoever last invited them has been an enabled 
     dan.send(Server.people.set_disabled(id_of(dan, "Eve"), false))
     ask_reset("Eve")
     expect mailed_codes("Eve", since).count(link_works) == if may_join { 1 } else { 0 }
+  })
+}
+
+test "an invitation ends even if its mail hasn't gone out yet" with test_tabs {
+  play(() => {
+    (clinic, dee, since) = (staffed_clinic(), colleague("Dee", :director), checkpoint())
+    set_peer("smtp", :down)
+    dee.client.send(Server.people.invite("Eve", email_of("Eve"), :director))
+    clinic.set_disabled(dee, true)
+    set_peer("smtp", :ok)
+    wait(2h)
+    (late_link, tab) = (mailed_code("Eve", since), open_tab("/"))
+    tab.visit("/reset#{late_link}")
+    tab.type("Password", "a-password")
+    tab.click("Set password")
+    expect tab.is_visible("This invitation has ended. Ask a director to invite you again.")
+    expect anonymous().send(Server.account.sign_in(email_of("Eve"), "a-password")) fails _
+    expect not reset_works("Eve")
+
+    new_link = send_invitation(clinic.director, "Eve")
+    expect not mailed_codes("Eve", since).filter(code => code != new_link).any(link_works)
+    expect link_works(new_link)
+  })
+}
+
+test "an invitation that an earlier release sent isn't ended, since it could be anyone's" {
+  play(() => {
+    (clinic, dee, since) = (staffed_clinic(), colleague("Dee", :director), checkpoint())
+    start(["WAS_INVITED={email_of("Eve")}"])
+    link = mailed_code("Eve", since)
+    clinic.set_disabled(dee, true)
+    expect link_works(link)
+  })
+}
+
+test "an invitation that's sent just as its director is disabled or demoted never works" {
+  is_demoted = each(false, true)
+  play(() => {
+    (clinic, dee, since) = (staffed_clinic(), colleague("Dee", :director), checkpoint())
+    racers = [
+      dee.client.new_call(Server.people.invite("Eve", email_of("Eve"), :director)),
+      if is_demoted {
+        clinic.director.new_call(Server.people.set_role(dee.id, :lawyer))
+      } else {
+        clinic.director.new_call(Server.people.set_disabled(dee.id, true))
+      },
+    ]
+
+    simulate(only: [], () => { _ = tasks.map_index(2, i => racers[i].send()) })
+    ask_reset("Eve")
+    expect not mailed_codes("Eve", since).any(link_works)
   })
 }

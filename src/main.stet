@@ -32,7 +32,9 @@ claim never uses private_rows.Private.read_for_index except [
   state.AnswerIndexes.add_keys,
 ]
 
-// No other code could tell the tables that someone has been disabled or enabled.
+// The rules can't see an account change, so only these may do that. They end the answers and the
+// invitations that depend on it.
+claim never uses members.set_role except [people.give_role]
 claim never uses members.disable except [people.set_disabled]
 claim never uses members.enable except [people.set_disabled]
 

@@ -1,6 +1,6 @@
 // Scenes run the real main on a simulated network, disk and clock.
-import error
 import server/members
+import server/password_reset
 import server/rules
 import server/scenarios
 
@@ -18,22 +18,25 @@ pub fn play(scene: fn()) {
   scenarios.run(main_after_earlier_release, settings: settings, scene)
 }
 
-// `start(["WAS_DISABLED=ID"])` first changes that account and nothing else, as earlier releases
-// did.
+// A scene can change the accounts and nothing else, as an earlier release did, by starting with a
+// setting such as WAS_DISABLED.
 fn main_after_earlier_release() -> u8 {
   if Env.get("WAS_DISABLED") is some(id) {
-    change_accounts(tx => members.disable(edit tx, id, members.allowed_by_app(), database))
+    change_saved((_, tx) => members.disable(edit tx, id, members.allowed_by_app(), database))
+  }
+
+  if Env.get("WAS_INVITED") is some(email) {
+    change_saved((_, tx) => {
+      _ = password_reset.invite(edit tx, email, members.allowed_by_app(), database)
+    })
   }
 
   main()
 }
 
-fn change_accounts(change: pure fn(edit saved_state.Tx) fails error.Error) {
-  {
-    with saved_state.Store = database.open(state.store_options) {
-      database.change(rules.no_caller(), (_, tx) => change(edit tx))
-    }
-  } catch _ {
-    panic("the accounts couldn't be changed")
+fn change_saved(change: saved_state.Edit<state.State>) {
+  with saved_state.Store =
+      (database.open(state.store_options) catch _ { panic("the store didn't open") }) {
+    database.change(rules.no_caller(), change) catch _ { panic("the change was refused") }
   }
 }

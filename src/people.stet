@@ -12,8 +12,9 @@ import ./access
 import ./account { UserName }
 import ./account_mail
 import ./facts
+import ./invitations
 import ./roles { Role }
-import ./state { database, State }
+import ./state { database, Invitation, State }
 
 // If the role went to whoever joined first, a stranger could take over a new server. If no director
 // can sign in, a new ADMIN_EMAIL adds another, who can then disable the old ones.
@@ -95,18 +96,19 @@ export query list(staff: Staff) -> List<Person> {
 
 // Adds a member, and mails them a link. Until they've used it, inviting them again sends a new one.
 // Checking the mail settings needs a port, which a transaction can't use. So this returns `After`,
-// and Invitation's `save` is the transaction.
-export mutation invite(_: Staff, name: UserName, email: Text, role: Role) -> After<Invitation, ()> {
+// and Invitee's `save` is the transaction.
+export mutation invite(_: Staff, name: UserName, email: Text, role: Role) -> After<Invitee, ()> {
   account_mail.check_can_send()
-  After(Invitation { name, email, role })
+  After(Invitee { name, email, role })
 }
 
-data Invitation { name: UserName, email: Text, role: Role }
+data Invitee { name: UserName, email: Text, role: Role }
 
-Invitation is backend.Change {
+Invitee is backend.Change {
   fn save(self, staff: Staff, edit db: State, edit tx: Tx) {
     member = password_reset.invite(edit tx, @email, members.as_staff(staff), database)
-    members.set_role(edit tx, member.id, @role.rank(), members.as_staff(staff), database)
+    db.invitations.put(member.id, Invitation { sender_id: tx.user_id })
+    give_role(staff, edit db, edit tx, member.id, @role)
     set_name(edit db, member.id, @name, field: "name")
   }
 }
@@ -119,6 +121,7 @@ export mutation withdraw(staff: Staff, edit db: State, edit tx: Tx, id: Text) {
 
   members.withdraw_invitation(edit tx, id, members.as_staff(staff), database)
   db.names.remove(id)
+  db.invitations.remove(id)
   copy_disabled(edit db, tx, id)
 }
 
@@ -129,8 +132,15 @@ export mutation rename(_: Staff, edit db: State, id: Text, change: Edit<UserName
   name
 }
 
-export mutation set_role(staff: Staff, edit _db: State, edit tx: Tx, id: Text, role: Role) {
+export mutation set_role(staff: Staff, edit db: State, edit tx: Tx, id: Text, role: Role) {
+  give_role(staff, edit db, edit tx, id, role)
+}
+
+pub fn give_role(staff: Staff, edit db: State, edit tx: Tx, id: Text, role: Role) {
+  claim if succeeds and role is not :director { invitations.are_ended_from(old db, db, id) }
+
   members.set_role(edit tx, id, role.rank(), members.as_staff(staff), database)
+  if role is not :director { invitations.end_all_from(staff, edit db, edit tx, id) }
 }
 
 // For someone who has left. They're signed out and can't sign in, and their answers end. Their rows
@@ -142,12 +152,14 @@ export mutation set_disabled(
   id: Text,
   is_disabled: Bool,
 ) {
+  claim if succeeds and is_disabled { invitations.are_ended_from(old db, db, id) }
   claim if succeeds {
     facts.is_disabled(db, id) == roles.is_disabled(tx.members, id)
   }
 
   if is_disabled {
     members.disable(edit tx, id, members.as_staff(staff), database)
+    invitations.end_all_from(staff, edit db, edit tx, id)
   } else {
     members.enable(edit tx, id, members.as_staff(staff), database)
   }

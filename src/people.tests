@@ -23,7 +23,9 @@ pub fn send_invitation(director: TestClient, name: Str, role: Role = :student) -
   mailed_code(name, since)
 }
 
-pub fn use_link(code: Str) { anonymous().send(Server.reset.set_password(code, "a-password")) }
+pub fn use_link(code: Str) {
+  anonymous().send(Server.reset.set_password(code, "a-password"))
+}
 
 pub fn id_of(director: TestClient, name: Str) -> Text {
   everyone = director.send(Server.people.list())

@@ -9,7 +9,7 @@ pub State is saved_state.Stored {
 
   fn rules(before: State, after: State, edit tx: saved_state.Tx) {
     // A new table won't compile until it's listed here.
-    State { names, cases, answers, deadlines, ended_answers, disabled } = after
+    State { names, cases, answers, deadlines, ended_answers, disabled, invitations } = after
     is_director = roles.is_director(tx.role)
 
     // Someone who could take a teammate's name could seem to answer for them.
@@ -31,6 +31,14 @@ pub State is saved_state.Stored {
 
     kept_disabled = tx.keeps_rule("who is disabled is copied from the accounts", matches_accounts)
     proved require kept_disabled
+
+    is_from_sender = invitations.all_changes(before.invitations, (_, _, row) => {
+      sent = row else return true
+      is_director and (sent.has_ended or sent.sender_id == tx.user_id)
+    })
+
+    kept_senders = tx.keeps_rule("an invitation is from the director who sends it", is_from_sender)
+    proved require kept_senders
 
     kept_directors_only = tx.keeps_rule(
       "only a director opens or changes a case",

@@ -21,6 +21,8 @@ pub type UserName = Text
 // A case's id and then the row's own, so each case's rows are together, with the oldest first.
 pub type RowKey = (Text, Text)
 
+pub data Invitation { sender_id: Text, has_ended: Bool = false }
+
 // The owner of each private row is the id of its case. access.stet says who may look inside.
 pub type State {
   // By user id. Others are shown these, and not email addresses.
@@ -36,6 +38,9 @@ pub type State {
   // The ids of the accounts that are disabled. A query can't read the accounts along with these
   // tables, and a rule can't see them change, so people.stet keeps this copy.
   pub disabled: store.Table<Text, ()> = store.Table(),
+
+  // The latest invitation of each person who hasn't accepted, by their id.
+  pub invitations: store.Table<Text, Invitation> = store.Table(),
 }
 
 pub State is store.Tables

@@ -162,3 +162,10 @@ test "only a director ends an answer, and that's never undone" {
   expect not is_allowed(each("ana", "sam", ""), db => db.ended_answers.put(ending, ()))
   expect not is_allowed(each("ana", "dee"), db => db.ended_answers.remove(("closed", "first")))
 }
+
+test "an invitation is from the director who sends it" {
+  expect is_allowed("dee", db => db.invitations.put("eve", Invitation { sender_id: "dee" }))
+  expect not is_allowed("dee", db => db.invitations.put("eve", Invitation { sender_id: "dan" }))
+  other = each("ana", "sam", "")
+  expect not is_allowed(other, db => db.invitations.put("eve", Invitation { sender_id: other }))
+}
