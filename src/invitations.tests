@@ -1,6 +1,6 @@
 // What becomes of a director's invitations when they stop being one.
 import tasks
-import test_tabs { open_tab }
+import test_tabs { css, open_tab }
 import server/scenarios { anonymous, checkpoint, set_peer, start, wait }
 import ./account { email_of, mailed_code, mailed_codes, signed_in }
 import ./fixtures { colleague, staffed_clinic, team_of }
@@ -165,5 +165,29 @@ test "an invitation that's sent just as its director is disabled or demoted neve
     simulate(only: [], () => { _ = tasks.map_index(2, i => racers[i].send()) })
     ask_reset("Eve")
     expect not mailed_codes("Eve", since).any(link_works)
+  })
+}
+
+test "People shows whose invitation has ended, and invites them again" with test_tabs {
+  play(() => {
+    (dan, dee) = (signed_in("director"), colleague("Dee", :director))
+    _ = (send_invitation(dee.client, "Eve", :lawyer), send_invitation(dan, "Flo"))
+    use_link(send_invitation(dee.client, "Gus"))
+    office = dan.open_tab("/people")
+    office.click("Change dee@example.com")
+    office.click("Disable")
+
+    // The rows are Dee, the director, Eve, Flo and Gus.
+    cells = css("tbody td, tbody th")
+    expect office.texts(cells).chunks(6).map(row => row[4])
+      == ["Disabled", "Active", "Invitation ended", "Invited", "Active"]
+
+    since = checkpoint()
+    office.click("Change eve@example.com")
+    office.click("Invite again")
+    office.click("Invite")
+    expect office.texts(cells).chunks(6).map(row => row[1..5].join(" "))[2]
+      == "eve@example.com Lawyer 0 Invited"
+    expect link_works(mailed_code("Eve", since))
   })
 }

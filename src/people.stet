@@ -75,6 +75,7 @@ pub data Person {
   role: Role,
   open_cases: Int,
   is_invited: Bool,
+  has_invitation_ended: Bool,
   is_disabled: Bool,
   may_change: Bool,
 }
@@ -89,6 +90,7 @@ export query list(staff: Staff) -> List<Person> {
     role: roles.with_rank(member.role),
     open_cases: files.count(file => file.case.is_open and file.case.team.has(member.id)),
     is_invited: member.invited,
+    has_invitation_ended: invitations.has_ended(db.value, member.id),
     is_disabled: member.disabled,
     may_change: member.id != staff.id,
   })

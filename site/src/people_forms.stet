@@ -12,7 +12,8 @@ pub table role_label(role: Role) -> Str {
   :director => "Director"
 }
 
-pub view InviteDialog(on.close) {
+// `again` fills in the form for someone who has been invited before.
+pub view InviteDialog(again: Person? = none, on.close) {
   <dialog.Dialog aria-label="Invitation" on.close={on.close()}>
     <form
       on.submit={
@@ -22,11 +23,11 @@ pub view InviteDialog(on.close) {
       }
     >
       <h2>"Invite someone"</h2>
-      <Field label="Their name" name="name" required autocomplete="off"/>
-      <Field label="Their email" name="email" type="email" required autocomplete="off"/>
+      <Field label="Their name" name="name" value={again?.name else ""} required autocomplete="off"/>
+      <Field label="Their email" name="email" type="email" value={again?.email else ""} required autocomplete="off"/>
       <label>
         "Their role"
-        <select name="role">
+        <select name="role" value={again?.role else :student}>
           for role in Role.all { <option value={role}>{role_label(role)}</option> }
         </select>
       </label>

@@ -19,6 +19,8 @@ fn PersonRow.new(person: Person) -> PersonRow {
   Person { id, name, email, open_cases, .. } = person
   account = if person.is_disabled {
     "Disabled"
+  } else if person.has_invitation_ended {
+    "Invitation ended"
   } else if person.is_invited {
     "Invited"
   } else {
@@ -41,6 +43,7 @@ view PeopleScreen() at "/people" in Shell {
   ]
   live table = data_table.table(@rows, row => row.id, @columns, default_sort: "name")
   var is_inviting = false
+  var reinviting_id: Text? = none
   var renaming_id: Text? = none
 
   <title>"People"</title>
@@ -55,19 +58,22 @@ view PeopleScreen() at "/people" in Shell {
       match field {
         "name" => <span class="row"><Avatar name={row.name}/>{row.name}</span>
         "actions" => if @everyone.first_where(it => it.id == row.id) is some(person) {
-          <PersonMenu person={person} on.rename={@renaming_id = person.id}/>
+          <PersonMenu person={person} on.rename={@renaming_id = person.id} on.reinvite={@reinviting_id = person.id}/>
         }
         else => "{@table.cell_text(row, field)}"
       }
     }
   </DataTable>
   if @is_inviting { <InviteDialog on.close={@is_inviting = false}/> }
+  if @everyone.first_where(it => it.id == @reinviting_id) is some(person) {
+    <InviteDialog again={person} on.close={@reinviting_id = none}/>
+  }
   if @everyone.first_where(it => it.id == @renaming_id) is some(person) {
     <RenameDialog person={person} on.close={@renaming_id = none}/>
   }
 }
 
-view PersonMenu(person: Person, on.rename) {
+view PersonMenu(person: Person, on.rename, on.reinvite) {
   <menus.Menu class="ghost icon small" aria-label="Change {person.email}">
     view label() { <Icon name={icons.ellipsis}/> }
     <menus.MenuItem on.click={on.rename()}>"Rename"</menus.MenuItem>
@@ -80,6 +86,9 @@ view PersonMenu(person: Person, on.rename) {
       >
         if person.is_disabled { "Enable" } else { "Disable" }
       </menus.MenuItem>
+    }
+    if person.has_invitation_ended and not person.is_disabled {
+      <menus.MenuItem on.click={on.reinvite()}>"Invite again"</menus.MenuItem>
     }
     if person.is_invited {
       <menus.MenuItem on.click={await Server.people.withdraw(person.id)}>
