@@ -1,17 +1,5 @@
 # Notes
 
-## Open questions
-The brief leaves these open. Each says what the app does today.
-- **Is a case stalled if the whole team agrees that it's the court's move?** Yes, since nobody claims the move. The director sees it with the other stalled cases, marked "Waiting outside".
-- **When does someone know that they're being waited on?** When their own current answer claims the move. Having seen the warning isn't enough, and nor is saying that the move is someone else's.
-- **May people see their teammates' answers before they give their own?** Yes. Hiding those would also hide that someone is waiting on them.
-- **Is a team always three people?** Yes. A student who leaves a case is replaced by another.
-
-In each of these, today's answer can do harm.
-- **May one student remove a deadline, move it or mark it as met, with no record?** Yes. A stalled case can then drop to the bottom of the board, and nobody is told. Each change could be recorded, or removing could be kept for lawyers and directors.
-- **Is a director trusted not to pose as someone?** Yes. They can't take a name that's in use, but they can rename its owner first, use look-alike letters, or invite an address of their own. Old answers show their authors' current names. Names could be fixed once someone has answered, or each renaming could be shown in the history.
-- **Should someone lose a seat that their new role doesn't fit?** They keep it until the director replaces them, so a lawyer who is made a student still supervises. The change of role could be refused instead.
-
 ## Rules that always hold
 Who sees and does what:
 - A **student** or a **supervising lawyer** sees the cases that they're on now, and can't tell that any other exists. On those cases they answer for themselves, and keep the deadlines.
@@ -32,15 +20,24 @@ Cases:
 - People who are waiting on each other in a circle are flagged, and so is anyone who is being waited on without knowing it.
 - The director sees every stalled case, in the order of their next deadlines.
 - A case is never deleted. A closed one takes no answers, and its deadlines don't change.
+- No deadline changes without a lasting record of who changed it.
 
 ## Other rules
-- A student's seat goes only to a student, and the supervisor's to a lawyer or a director.
+- A case is stalled even if its whole team agrees that it's an outsider's move. The director sees it with the other stalled cases, marked "Waiting outside".
+- Someone knows that they're being waited on only when their own current answer claims the move. Having seen the warning isn't enough, and nor is saying that the move is someone else's.
+- People see their teammates' answers before they give their own.
+- A team is always three people, so a student who leaves a case is replaced by another.
+- A director is trusted with names and invitations, and so could pose as someone. They can rename a name's owner first, use look-alike letters, or invite an address of their own. The history shows people's current names.
+- A student's seat fits only a student, and the supervisor's a lawyer or a director. A change of role is refused if it wouldn't fit a seat that the person holds on an open case, also when it comes with a new invitation. The director is told to replace them first.
+- A case can't be reopened while a seat doesn't fit its holder's role. Being disabled doesn't make a misfit, and disabling is never refused for a seat. An open case that already has a misfit can still be edited and closed.
 - A week is 168 hours from the moment that an answer is given.
 - An answer doesn't count while its date is more than an hour ahead, as it is after a fast clock has been put right. Its author is asked again. If it claimed the move, the board says that the move was last claimed "now". It may count once its date arrives.
 - An answer ends for good when its author leaves the case or is disabled, when the teammate that it names leaves, or when the case is closed. It stays in the history, and its author is due to answer again. No other edit of a case ends an answer, even one that swaps the students' seats.
 - An answer is due again in its last 24 hours, while it still counts. "Still true" gives the same answer afresh.
 - An outsider is the court, the client, the other side, an agency, or someone else, whom the note has to name.
 - Someone can answer on a case 50 times in a day, which for this limit runs from midnight UTC. A case can have 1,000 deadlines, including those that have been met.
+- Each adding, editing, marking as met or not met, and removing of a deadline is an entry in the case's History, in order among the answers. It says who did it and when, with the deadline's name and date, before and after for an edit. An entry is never edited or removed, is no answer, and is seen by just those who can see the case.
+- One person, even a director, can make 200 changes to a case's deadlines in a day, from midnight UTC. The next is refused, saying why. A change that's refused or alters nothing leaves no entry, and doesn't count. One that alters nothing isn't refused for the limit.
 - What's typed isn't stored on the device, so a reload loses an unsaved form.
 - A case's next deadline is the earliest one that hasn't been marked as met, even if it has passed. A past date may be entered. Editing a deadline doesn't change whether it's met.
 - Days are counted in the server's time zone.
