@@ -8,7 +8,7 @@ import ./facts
 import ./model/answer { Answer, Latest }
 import ./model/case { Case }
 import ./model/deadline { Deadline, Entry }
-import ./roles
+import ./roles { Role }
 import ./state { State }
 
 // A case that the caller may see. Only `find_file` gives one out, and nothing else can look inside
@@ -70,6 +70,22 @@ pub fn own_files(db: State, user: User) -> List<CaseFile> {
   claim are_as_saved(db, result)
 
   case_ids_of(db, user.id).filter_map(id => find_file(db, user, id))
+}
+
+// Whether this role fits every seat that the person holds on an open case.
+pub fn fits_open_seats(db: State, director: User, person_id: Str, role: Role) -> Bool {
+  claim if succeeds { result == facts.fits_open_seats(db, person_id, role) }
+
+  for id in case_ids_of(db, person_id) {
+    held = file(db, director, id).case
+    if held.is_open
+        and held.team.seat_of(person_id) is some(seat)
+        and not roles.fits_seat(role.rank(), seat) {
+      return false
+    }
+  }
+
+  true
 }
 
 fn case_ids_of(db: State, person_id: Text) -> List<Text> {

@@ -10,6 +10,7 @@ import ./manage { Setup }
 import ./model/case { Details, Team }
 import ./model/deadline { Entry }
 import ./people { invited }
+import ./roles { Role }
 import ./deadlines
 import ./answers
 
@@ -78,9 +79,10 @@ fn try_to_open_a_case(outsiders: [TestClient]) {
 // This is called for each of two teams, on one server.
 fn set_up_users(name: Str) -> Customer {
   (first, second) = (colleague(name), colleague("with-{name}"))
-  (lawyer, signed_out) = (colleague("over-{name}", :lawyer), invited("old-{name}").0)
+  (lawyer, (signed_out, seatless_id)) = (colleague("over-{name}", :lawyer), invited("old-{name}"))
   expect signed_out.post("/_calls/sign_out", "").status() == 204
   (director, (leaver, leaver_id)) = (signed_in("director"), invited("left-{name}", :director))
+  for role in reverse Role.all { director.send(Server.people.set_role(seatless_id, role)) }
   setup = Setup { details: Details { title: "In re {name}" }, team: team_of(first, second, lawyer) }
   case_id = director.send(Server.manage.open(setup))
   first.says(case_id, :teammate(second.id), "Ask {name}")

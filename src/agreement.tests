@@ -14,7 +14,6 @@ import ./manage
 import ./model/answer { Move }
 import ./model/case { Team }
 import ./model/deadline { Entry }
-import ./people
 import ./plain_clinic { PlainCase, PlainClinic, PlainDeadline, Said, Who }
 import ./roles { Role }
 import ./summary { Summary }
@@ -47,7 +46,7 @@ type Step =
   | answer(Who, Pick, Said)
   | check_in(Pick, Said, Said, Said)
   | keep_deadlines(Who, Pick, DeadlineStep)
-  | change_cys_role(Role)
+  | set_role(Who, Role)
   | set_disabled(Who, Bool)
   | pass(Span)
   | restart
@@ -129,9 +128,14 @@ fn Twins.perform(edit self, step: Step) {
     }
     :toggle_open(pick) => {
       at = @index(pick)
-      edit case = @plain.cases[at]
-      case.toggle_open()
-      @clinic.director.send(Server.manage.set_open(@clinic.seen(case.id), case.is_open))
+      case = copy @plain.cases[at]
+      toggling = Server.manage.set_open(@clinic.seen(case.id), not case.is_open)
+      if case.is_open or @plain.may_reopen(case) {
+        @clinic.director.send(toggling)
+        @plain.cases[at].toggle_open()
+      } else {
+        expect @clinic.director.send(toggling) fails e and e.kind is :invalid
+      }
     }
     :answer(who, pick, said) => @answer(who, @index(pick), said)
     :check_in(pick, first, second, third) => for seat, said in [first, second, third] {
@@ -139,9 +143,12 @@ fn Twins.perform(edit self, step: Step) {
       @answer(@plain.cases[at].team[seat], at, said)
     }
     :keep_deadlines(who, pick, change) => @keep_deadlines(who, @index(pick), change)
-    :change_cys_role(role) => {
-      @clinic.director.send(Server.people.set_role(@clinic.cy.id, role))
-      @plain.roles[Int(Who.cy)] = role
+    :set_role(:director, _) => {}
+    :set_role(who, role) => if @plain.may_give(who, role) {
+      @clinic.set_role(@person(who), role)
+      @plain.roles[Int(who)] = role
+    } else {
+      expect @clinic.set_role(@person(who), role) fails e and e.kind is :invalid
     }
     :set_disabled(who, is_disabled) => if who is not :director {
       @clinic.set_disabled(@person(who), is_disabled)

@@ -8,7 +8,7 @@ import ../share/waiting { Stances }
 import ./model/answer { Answer, Latest, Move, is_current, lasts_a_day, latest_by }
 import ./model/case { Case, Team }
 import ./model/deadline { Deadline, Entry }
-import ./roles
+import ./roles { Role }
 import ./state { State }
 
 pub spec fn saved_case(db: State, id: Text) -> Case? {
@@ -22,6 +22,14 @@ pub spec fn is_on_case(db: State, person_id: Text, case_id: Text) -> Bool {
 pub spec fn may_see(db: State, user: User, case_id: Text) -> Bool {
   is_on_case(db, user.id, case_id)
     or (roles.is_director(user.role) and saved_case(db, case_id) is not none)
+}
+
+pub spec fn fits_open_seats(db: State, person_id: Text, role: Role) -> Bool {
+  every case_id: Text {
+    if saved_case(db, case_id) is some(it) and it.is_open and it.team.has(person_id) {
+      (it.team.supervisor == person_id) == (role is :lawyer | :director)
+    }
+  }
 }
 
 pub spec fn saved_deadline(db: State, case_id: Text, id: Text) -> Deadline? {

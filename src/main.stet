@@ -32,8 +32,8 @@ claim never uses private_rows.Private.read_for_index except [
   state.AnswerIndexes.add_keys,
 ]
 
-// The rules can't see an account change, so only these may do that. They end the answers and the
-// invitations that depend on it.
+// The rules can't see an account change, so only these may do that. They see to the seats, the
+// answers and the invitations that depend on it.
 claim never uses members.set_role except [people.give_role]
 claim never uses members.disable except [people.set_disabled]
 claim never uses members.enable except [people.set_disabled]

@@ -25,6 +25,10 @@ fn main_after_earlier_release() -> u8 {
     change_saved((_, tx) => members.disable(edit tx, id, members.allowed_by_app(), database))
   }
 
+  if Env.get("WAS_MADE_STUDENT") is some(id) {
+    change_saved((_, tx) => members.set_role(edit tx, id, 0, members.allowed_by_app(), database))
+  }
+
   if Env.get("WAS_INVITED") is some(email) {
     change_saved((_, tx) => {
       _ = password_reset.invite(edit tx, email, members.allowed_by_app(), database)

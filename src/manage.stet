@@ -4,6 +4,7 @@ import server/backend { Staff, Tx, User }
 import server/private_rows { Private }
 import ../share/seats { Seat }
 import ./access { CaseFile }
+import ./account { name_of }
 import ./facts
 import ./model/case { Case, Details, Team }
 import ./model/deadline { Entry }
@@ -60,7 +61,13 @@ export mutation update(
   setup
 }
 
-export mutation set_open(director: Staff, edit db: State, seen: Seen<SeenCase>, is_open: Bool) {
+export mutation set_open(
+  director: Staff,
+  edit db: State,
+  edit tx: Tx,
+  seen: Seen<SeenCase>,
+  is_open: Bool,
+) {
   // This leaves the case's team and details alone, and every other case.
   claim if succeeds {
     db.cases.differs_only_at(old db.cases, seen.value.id)
@@ -77,6 +84,15 @@ export mutation set_open(director: Staff, edit db: State, seen: Seen<SeenCase>, 
     revision: file.case.revision,
     next_deadline: file.next_deadline(db),
   })
+
+  if is_open
+      and not file.case.is_open
+      and roles.misfit_seat(tx.members, file.case.team) is some(seat) {
+    name = name_of(db, file.case.team.at(seat))
+    fail calls.invalid(
+      "{name}'s role no longer fits their seat. Edit the case to replace them first."
+    )
+  }
 
   save(edit db, file, Case { ..file.case, is_open })
 }

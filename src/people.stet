@@ -140,8 +140,18 @@ export mutation set_role(staff: Staff, edit db: State, edit tx: Tx, id: Text, ro
 
 pub fn give_role(staff: Staff, edit db: State, edit tx: Tx, id: Text, role: Role) {
   claim if succeeds and role is not :director { invitations.are_ended_from(old db, db, id) }
+  claim if succeeds and (old tx).members.get(id)?.role != role.rank() {
+    facts.fits_open_seats(old db, id, role)
+  }
 
+  is_change = tx.members.get(id)?.role != role.rank()
   members.set_role(edit tx, id, role.rank(), members.as_staff(staff), database)
+  if is_change and not access.fits_open_seats(db, User.of_staff(staff), id, role) {
+    fail calls.invalid(
+      "{account.name_of(db, id)}'s seat on an open case isn't for a {role.name}. Replace them there first."
+    )
+  }
+
   if role is not :director { invitations.end_all_from(staff, edit db, edit tx, id) }
 }
 

@@ -35,10 +35,22 @@ pub fn PlainClinic.sees(self, who: Who, case: PlainCase) -> Bool {
   @directs(who) or case.team.has(who)
 }
 
+fn suits(role: Role, seat: Int) -> Bool { (role is :student) == (seat < 2) }
+
+pub fn PlainClinic.may_give(self, who: Who, role: Role) -> Bool {
+  @cases.all(
+    case => not (case.is_open and case.team.find(who) is some(seat) and not suits(role, seat))
+  )
+}
+
+pub fn PlainClinic.may_reopen(self, case: PlainCase) -> Bool {
+  [0, 1, 2].all(seat => suits(@roles[Int(case.team[seat])], seat))
+}
+
 pub fn PlainClinic.may_seat(self, team: [Who], previous: [Who]) -> Bool {
   [0, 1, 2].all(seat => {
-    fits = (@roles[Int(team[seat])] is :student) == (seat < 2)
-    previous.get(seat) == team[seat] or (fits and not @disabled.has(team[seat]))
+    who = team[seat]
+    previous.get(seat) == who or (suits(@roles[Int(who)], seat) and not @disabled.has(who))
   })
 }
 

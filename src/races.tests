@@ -103,3 +103,16 @@ test "a claim that's made just as its author is disabled never counts" {
     expect clinic.status(id) is :silent
   })
 }
+
+test "if someone's role changes just as they're given a seat, only one of the two happens" {
+  play(() => {
+    clinic = staffed_clinic()
+    racers = [
+      clinic.director.new_call(Server.manage.open(clinic.setup("Ortiz"))),
+      clinic.director.new_call(Server.people.set_role(clinic.sam.id, :student)),
+    ]
+
+    accepted = simulate(only: [], () => tasks.map_index(2, i => racers[i].send().status() == 200))
+    expect accepted[0] != accepted[1]
+  })
+}

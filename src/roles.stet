@@ -23,14 +23,28 @@ claim every role: Role { is_director(role.rank()) == (role is :director) }
 
 pub fn is_disabled(accounts: Members, id: Str) -> Bool { accounts.get(id)?.disabled == true }
 
-// Whether an account may be given a seat on a case. A director is a lawyer too, and may supervise.
+// A director is a lawyer too, and may supervise.
+pub fn fits_seat(rank: Int, seat: Seat) -> Bool {
+  (rank >= Role.lawyer.rank()) == (seat is :supervisor)
+}
+
+// The first seat whose holder's role doesn't fit it. Being disabled makes no difference to that.
+pub fn misfit_seat(accounts: Members, team: Team) -> Seat? {
+  claim (result is none) == every seat: Seat { has_role_for(accounts.get(team.at(seat)), seat) }
+
+  Seat.all.first_where(
+    seat => not (accounts.get(team.at(seat)) is some(it) and fits_seat(it.role, seat))
+  )
+}
+
+// Whether an account may be given a seat on a case.
 fn may_sit(account: Member?, seat: Seat) -> Bool {
   member = account else return false
-  not member.disabled and (member.role >= Role.lawyer.rank()) == (seat is :supervisor)
+  not member.disabled and fits_seat(member.role, seat)
 }
 
 // The first seat that `team` gives to someone who may not have it. Whoever keeps their seat isn't
-// checked again, so a case can still be edited after their role has changed.
+// checked again, so a case can still be edited if they're disabled or a misfit.
 pub fn misfilled_seat(accounts: Members, team: Team, previous: Team?) -> Seat? {
   // Nothing that happens to its team's accounts stops a case from being edited or closed.
   claim if previous is some(it) and it == team { result is none }
@@ -45,12 +59,13 @@ pub fn misfilled_seat(accounts: Members, team: Team, previous: Team?) -> Seat? {
 pub proof fn seats_go_by_role(accounts: Members, team: Team, previous: Team?) {
   claim (misfilled_seat(accounts, team, previous) is none) == every seat: Seat {
     (previous is some(it) and it.at(seat) == team.at(seat))
-      or fits(accounts.get(team.at(seat)), seat)
+      or (has_role_for(accounts.get(team.at(seat)), seat)
+        and accounts.get(team.at(seat))?.disabled == false)
   }
 }
 
-spec fn fits(account: Member?, seat: Seat) -> Bool {
-  account is some(it) and not it.disabled and match seat {
+spec fn has_role_for(account: Member?, seat: Seat) -> Bool {
+  account is some(it) and match seat {
     :first_student | :second_student => it.role <= Role.student.rank()
     :supervisor => it.role > Role.student.rank()
   }

@@ -60,6 +60,15 @@ pub State is saved_state.Stored {
     kept_seats = tx.keeps_rule("a case is given two students and a lawyer", seats_fit)
     proved require kept_seats
 
+    reopened_seats_fit = cases.all_changes(before.cases, (id, old_row, row) => {
+      saved = contents(row, id) else return true
+      is_reopened = saved.is_open and contents(old_row, id)?.is_open == false
+      not is_reopened or roles.misfit_seat(tx.members, saved.team) is none
+    })
+
+    kept_reopening = tx.keeps_rule("a case is only reopened if its seats fit", reopened_seats_fit)
+    proved require kept_reopening
+
     kept_answers = tx.keeps_rule(
       "an answer is never edited or removed",
       answers.all_old_rows(before.answers, _ => false),

@@ -64,7 +64,7 @@ test "only a director changes or removes a name" {
 }
 
 test "only a director opens or changes a case" {
-  expect is_allowed("dee", db => db.cases.put("closed", case_row("closed")))
+  expect is_allowed("dee", db => db.cases.put("open", case_row("open", is_open: false)))
   id = each("new", "closed")
   expect broken_rule(each("ana", "sam", ""), db => db.cases.put(id, case_row(id)))
     == "only a director opens or changes a case"
@@ -76,6 +76,11 @@ test "a case is given two students and a lawyer" {
     == "a case is given two students and a lawyer"
   expect broken_rule("dee", db => db.cases.put("open", case_row("open", second_student: "cy")))
     == "a case is given two students and a lawyer"
+}
+
+test "a case is only reopened if its seats fit" {
+  expect broken_rule("dee", db => db.cases.put("closed", case_row("closed")))
+    == "a case is only reopened if its seats fit"
 }
 
 test "a case is never deleted" {

@@ -15,6 +15,7 @@ pub table role_label(role: Role) -> Str {
 // `again` fills in the form for someone who has been invited before.
 pub view InviteDialog(again: Person? = none, on.close) {
   <dialog.Dialog aria-label="Invitation" on.close={on.close()}>
+    // allow(unchecked-edit): This sends a new invitation, with just the name and role that it shows.
     <form
       on.submit={
         await Server.people.invite(form)
@@ -23,8 +24,21 @@ pub view InviteDialog(again: Person? = none, on.close) {
       }
     >
       <h2>"Invite someone"</h2>
-      <Field label="Their name" name="name" value={again?.name else ""} required autocomplete="off"/>
-      <Field label="Their email" name="email" type="email" value={again?.email else ""} required autocomplete="off"/>
+      <Field
+        label="Their name"
+        name="name"
+        value={again?.name else ""}
+        required
+        autocomplete="off"
+      />
+      <Field
+        label="Their email"
+        name="email"
+        type="email"
+        value={again?.email else ""}
+        required
+        autocomplete="off"
+      />
       <label>
         "Their role"
         <select name="role" value={again?.role else :student}>

@@ -58,7 +58,11 @@ view PeopleScreen() at "/people" in Shell {
       match field {
         "name" => <span class="row"><Avatar name={row.name}/>{row.name}</span>
         "actions" => if @everyone.first_where(it => it.id == row.id) is some(person) {
-          <PersonMenu person={person} on.rename={@renaming_id = person.id} on.reinvite={@reinviting_id = person.id}/>
+          <PersonMenu
+            person={person}
+            on.rename={@renaming_id = person.id}
+            on.reinvite={@reinviting_id = person.id}
+          />
         }
         else => "{@table.cell_text(row, field)}"
       }
