@@ -1,11 +1,11 @@
-// Keeping a case's deadlines, which its team and the director may all do.
+// Keeping a case's deadlines, which its team and the director may all do. Each change is recorded.
 import calls { Edit, Seen }
 import server/backend { Now, ServerZone, Tx, User }
 import server/private_rows { Private }
 import ./access
 import ./facts
-import ./model/deadline { Deadline, Entry }
-import ./state { State, max_deadlines }
+import ./model/deadline { Action, Change, Deadline, Entry }
+import ./state { State, max_daily_changes, max_deadlines }
 import ./summary { days_until }
 
 // A deadline as someone saw it when they chose to tick it off or remove it.
@@ -37,7 +37,8 @@ export mutation add(user: User, edit db: State, edit tx: Tx, case_id: Text, entr
   claim succeeds
     == (facts.may_see(old db, user, case_id)
       and facts.is_open(old db, case_id)
-      and (old db).deadlines.count_under(case_id) < 1000)
+      and (old db).deadlines.count_under(case_id) < 1000
+      and (old db).count_changes_today(case_id, user.id, tx.now) < 200)
 
   // It's a new row, so no deadline is lost to make room for it.
   claim if succeeds {
@@ -57,12 +58,15 @@ export mutation add(user: User, edit db: State, edit tx: Tx, case_id: Text, entr
     )
   }
 
-  db.deadlines.insert((file.id, tx.new_id()), Private(file.id, Deadline { entry }))
+  id = tx.new_id()
+  record(edit db, edit tx, user, file.id, id, :added(entry))
+  db.deadlines.insert((file.id, id), Private(file.id, Deadline { entry }))
 }
 
 export mutation update(
   user: User,
   edit db: State,
+  edit tx: Tx,
   case_id: Text,
   id: Text,
   change: Edit<Entry>,
@@ -77,6 +81,8 @@ export mutation update(
 
   saved = deadline_to_change(db, user, case_id, id)
   entry = change.over(saved.entry)
+  if entry == saved.entry { return entry }
+  record(edit db, edit tx, user, case_id, id, :edited(saved.entry, entry))
   save(edit db, case_id, id, Deadline { ..saved, entry })
   entry
 }
@@ -84,6 +90,7 @@ export mutation update(
 export mutation set_met(
   user: User,
   edit db: State,
+  edit tx: Tx,
   case_id: Text,
   seen: Seen<SeenDeadline>,
   is_met: Bool,
@@ -97,16 +104,25 @@ export mutation set_met(
   }
 
   saved = unchanged_deadline(db, user, case_id, seen)
+  if is_met == saved.is_met { return }
+  record(edit db, edit tx, user, case_id, seen.value.id, :marked(saved.entry, is_met))
   save(edit db, case_id, seen.value.id, Deadline { ..saved, is_met })
 }
 
-export mutation remove(user: User, edit db: State, case_id: Text, seen: Seen<SeenDeadline>) {
+export mutation remove(
+  user: User,
+  edit db: State,
+  edit tx: Tx,
+  case_id: Text,
+  seen: Seen<SeenDeadline>,
+) {
   claim if succeeds {
     db.deadlines.differs_only_at(old db.deadlines, (case_id, seen.value.id))
       and facts.saved_deadline(db, case_id, seen.value.id) is none
   }
 
-  _ = unchanged_deadline(db, user, case_id, seen)
+  saved = unchanged_deadline(db, user, case_id, seen)
+  record(edit db, edit tx, user, case_id, seen.value.id, :removed(saved.entry))
   db.deadlines.remove((case_id, seen.value.id))
 }
 
@@ -119,6 +135,24 @@ fn unchanged_deadline(db: State, user: User, case_id: Str, seen: Seen<SeenDeadli
   saved = deadline_to_change(db, user, case_id, seen.value.id)
   seen.check_unchanged(SeenDeadline { id: seen.value.id, revision: saved.revision })
   saved
+}
+
+fn record(
+  edit db: State,
+  edit tx: Tx,
+  user: User,
+  case_id: Text,
+  deadline_id: Text,
+  action: Action,
+) {
+  if db.count_changes_today(case_id, user.id, tx.now) >= max_daily_changes {
+    fail calls.invalid(
+      "You've changed this case's deadlines {max_daily_changes} times today. Try again after midnight UTC."
+    )
+  }
+
+  made = Change { author_id: user.id, deadline_id, action, made_at: tx.now }
+  db.deadline_changes.insert((case_id, tx.new_id()), Private(case_id, made))
 }
 
 fn save(edit db: State, case_id: Str, id: Str, changed: Deadline) {

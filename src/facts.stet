@@ -7,7 +7,7 @@ import ../share/seats { Seat }
 import ../share/waiting { Stances }
 import ./model/answer { Answer, Latest, Move, is_current, lasts_a_day, latest_by }
 import ./model/case { Case, Team }
-import ./model/deadline { Deadline, Entry }
+import ./model/deadline { Change, Deadline, Entry }
 import ./roles { Role }
 import ./state { State }
 
@@ -34,6 +34,20 @@ pub spec fn fits_open_seats(db: State, person_id: Text, role: Role) -> Bool {
 
 pub spec fn saved_deadline(db: State, case_id: Text, id: Text) -> Deadline? {
   db.deadlines.row((case_id, id))?.read(private_rows.read_as(case_id))
+}
+
+pub spec fn saved_change(db: State, case_id: Text, id: Text) -> Change? {
+  db.deadline_changes.row((case_id, id))?.read(private_rows.read_as(case_id))
+}
+
+// Whether each deadline that has been added, altered or removed has a new record.
+pub spec fn records_each_change(before: State, after: State) -> Bool {
+  every key: (Text, Text) {
+    after.deadlines.row(key) == before.deadlines.row(key) or any id: Text {
+      saved_change(before, key.0, id) is none
+        and saved_change(after, key.0, id)?.deadline_id == key.1
+    }
+  }
 }
 
 // Whether `next` is the earliest of the case's deadlines that aren't met, or none if it has none.

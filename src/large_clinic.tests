@@ -98,7 +98,10 @@ test "each of a case's many deadlines is the next one in its turn" {
     id = clinic.open("Ortiz")
     for number in 0..many {
       due = time.date(Clock.now() + 24h * shuffled(number))
-      clinic.add_deadline(id, "Day {shuffled(number)}", "{due}")
+
+      // Neither may add them all in a day.
+      adder = if number % 2 == 0 { clinic.director } else { clinic.sam.client }
+      adder.send(Server.deadlines.add(id, Entry { title: "Day {shuffled(number)}", due }))
     }
 
     listed = clinic.ana.client.send(Server.deadlines.list(id))
@@ -108,7 +111,8 @@ test "each of a case's many deadlines is the next one in its turn" {
     tab.close()
     for day, deadline in listed {
       expect clinic.summary(id).next_deadline?.entry.title == "Day {day}"
-      clinic.ana.client.send(Server.deadlines.set_met(id, Seen.of(deadline.seen), true))
+      student = if day % 2 == 0 { clinic.ana } else { clinic.ben }
+      student.client.send(Server.deadlines.set_met(id, Seen.of(deadline.seen), true))
     }
 
     expect clinic.summary(id).next_deadline is none
@@ -185,7 +189,11 @@ test "one student can't go on adding deadlines" {
     clinic = staffed_clinic()
     (id, other_id, ana) = (clinic.open("Ortiz"), clinic.open("Wu"), clinic.ana.client)
     entry = Entry { title: "Hearing", due: time.date(Clock.now()) }
-    for _ in 0..1000 { ana.send(Server.deadlines.add(id, entry)) }
+    for _day in 0..5 {
+      for _ in 0..200 { ana.send(Server.deadlines.add(id, entry)) }
+      wait(24h)
+    }
+
     expect ana.send(Server.deadlines.add(id, entry)) fails e
       and e.message == "A case can have 1,000 deadlines. Remove one that has been met."
     ana.send(Server.deadlines.add(other_id, entry))

@@ -30,6 +30,7 @@ claim never uses private_rows.read_as except [
 claim never uses private_rows.Private.read_for_index except [
   state.CaseIndexes.add_keys,
   state.AnswerIndexes.add_keys,
+  state.ChangeIndexes.add_keys,
 ]
 
 // The rules can't see an account change, so only these may do that. They see to the seats, the

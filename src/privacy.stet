@@ -31,9 +31,10 @@ fn Attempt.make(self, edit db: State, edit tx: Tx) {
     :give_answer(move, note) => answers.give(@user, edit db, edit tx, @case_id, move, note)
     :list_deadlines => _ = deadlines.list(@user, db, @now, @zone, @case_id)
     :add_deadline(entry) => deadlines.add(@user, edit db, edit tx, @case_id, entry)
-    :update_deadline(id, change) => _ = deadlines.update(@user, edit db, @case_id, id, change)
-    :set_met(seen, is_met) => deadlines.set_met(@user, edit db, @case_id, seen, is_met)
-    :remove_deadline(seen) => deadlines.remove(@user, edit db, @case_id, seen)
+    :update_deadline(id, change) =>
+      _ = deadlines.update(@user, edit db, edit tx, @case_id, id, change)
+    :set_met(seen, is_met) => deadlines.set_met(@user, edit db, edit tx, @case_id, seen, is_met)
+    :remove_deadline(seen) => deadlines.remove(@user, edit db, edit tx, @case_id, seen)
   }
 }
 

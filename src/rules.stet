@@ -9,7 +9,17 @@ pub State is saved_state.Stored {
 
   fn rules(before: State, after: State, edit tx: saved_state.Tx) {
     // A new table won't compile until it's listed here.
-    State { names, cases, answers, deadlines, ended_answers, disabled, invitations } = after
+    State {
+      names,
+      cases,
+      answers,
+      deadlines,
+      deadline_changes,
+      ended_answers,
+      disabled,
+      invitations,
+    } = after
+
     is_director = roles.is_director(tx.role)
 
     // Someone who could take a teammate's name could seem to answer for them.
@@ -135,6 +145,67 @@ pub State is saved_state.Stored {
 
     kept_few_deadlines = tx.keeps_rule("a case's deadlines are limited", has_few_deadlines)
     proved require kept_few_deadlines
+
+    is_recorded =
+      deadlines.all_changes(before.deadlines, (key, _, _) => has_new_record(before, after, key))
+    tx.guard_rule("every change to a deadline is recorded", is_recorded)
+    if not tx.skips_proof {
+      proved require facts.records_each_change(before, after)
+    }
+
+    kept_records = tx.keeps_rule(
+      "a deadline's record is never edited or removed",
+      deadline_changes.all_old_rows(before.deadline_changes, _ => false),
+    )
+    proved require kept_records
+
+    are_records_true = deadline_changes.all_changes(before.deadline_changes, (key, _, row) => {
+      made = contents(row, key.0) else return false
+      changed: RowKey = (key.0, made.deadline_id)
+      made.author_id == tx.user_id
+        and made.made_at == tx.now
+        and describes(
+          made.action,
+          contents(before.deadlines.get(changed), key.0),
+          contents(deadlines.get(changed), key.0),
+        )
+    })
+
+    kept_records_true =
+      tx.keeps_rule("a record says who did what to a deadline, and when", are_records_true)
+    proved require kept_records_true
+
+    has_few_changes = deadline_changes.all_changes(before.deadline_changes, (key, _, _) => {
+      after.count_changes_today(key.0, tx.user_id, tx.now) <= max_daily_changes
+    })
+
+    kept_few_changes =
+      tx.keeps_rule("a day's changes to a case's deadlines are limited", has_few_changes)
+    proved require kept_few_changes
+  }
+}
+
+// Whether exactly one of the records that are being added is about this deadline.
+fn has_new_record(before: State, after: State, key: RowKey) -> Bool {
+  added = after.deadline_changes.total_change(before.deadline_changes, row => {
+    if contents(row, key.0)?.deadline_id == key.1 { 1 } else { 0 }
+  })
+
+  added == 1
+}
+
+// Whether the action is all that happened to a deadline. Nothing describes one that's unaltered.
+fn describes(action: deadline.Action, before: Deadline?, after: Deadline?) -> Bool {
+  match (action, before, after) {
+    (:added(entry), none, some(saved)) => saved.entry == entry and not saved.is_met
+    (:edited(from, to), some(was), some(saved)) =>
+      was.entry == from and saved.entry == to and from != to and saved.is_met == was.is_met
+    (:marked(entry, is_met), some(was), some(saved)) => was.entry == entry
+      and saved.entry == entry
+      and was.is_met != is_met
+      and saved.is_met == is_met
+    (:removed(entry), some(was), none) => was.entry == entry
+    else => false
   }
 }
 

@@ -11,7 +11,7 @@ import ../share/seats { Seat }
 import ./facts
 import ./model/answer { Answer }
 import ./model/case { Case }
-import ./model/deadline { Deadline }
+import ./model/deadline { Change, Deadline }
 import ./model/name { look_of }
 import ./roles { Role }
 
@@ -30,6 +30,8 @@ pub type State {
   pub cases: store.Table<Text, Private<Case>, store.InMemory, CaseIndexes> = store.Table(),
   pub answers: store.Table<RowKey, Private<Answer>, store.InMemory, AnswerIndexes> = store.Table(),
   pub deadlines: store.Table<RowKey, Private<Deadline>> = store.Table(),
+  pub deadline_changes: store.Table<RowKey, Private<Change>, store.InMemory, ChangeIndexes> =
+    store.Table(),
 
   // The keys of answers that mustn't count again. An answer has also ended while it doesn't fit its
   // case or its author is disabled, so it's listed here just before that changes.
@@ -80,14 +82,29 @@ pub AnswerIndexes is store.Indexes<RowKey, Private<Answer>> {
   }
 }
 
-// Answers and deadlines are the only rows that anyone but a director can add. These limits are far
-// above what a clinic needs, and keep one account from filling the server.
+pub data ChangeIndexes { case_author_and_day: store.Index<(Text, Text, time.Date)> }
+
+pub ChangeIndexes is store.Indexes<RowKey, Private<Change>> {
+  fn add_keys(edit self, key: RowKey, stored: Private<Change>) {
+    made = copy stored.read_for_index(@case_author_and_day)
+    @case_author_and_day.add((key.0, made.author_id, time.date(made.made_at)))
+  }
+}
+
+// Answers, deadlines and changes to those are the only rows that anyone but a director can add.
+// These limits are far above what a clinic needs, and keep one account from filling the server.
 pub const max_daily_answers = 50
 pub const max_deadlines = 1000
+pub const max_daily_changes = 200
 
 // How many answers this person has given on this case today, in UTC.
 pub fn State.count_answers_today(self, case_id: Text, author_id: Text, now: Moment) -> Int {
   @answers.count_by(it => it.case_author_and_day, (case_id, author_id, time.date(now)))
+}
+
+// The same, for their changes to its deadlines.
+pub fn State.count_changes_today(self, case_id: Text, author_id: Text, now: Moment) -> Int {
+  @deadline_changes.count_by(it => it.case_author_and_day, (case_id, author_id, time.date(now)))
 }
 
 pub const database = saved_state.Database<State>.new()

@@ -3,31 +3,55 @@
 import time
 import ./model/answer { Move }
 import ./model/case { Details, Team }
-import ./model/deadline { Entry }
+import ./model/deadline { Action, Entry }
 
 fn case_row(id: Str, is_open: Bool = true, second_student: Str = "ben") -> Private<Case> {
   team = Team { first_student: "ana", second_student, supervisor: "sam" }
   Private(id, Case { details: Details { title: "Ortiz" }, team, is_open })
 }
 
-fn deadline_row(case_id: Str, is_met: Bool = false) -> Private<Deadline> {
-  Private(case_id, Deadline {
-    entry: Entry { title: "Trial", due: time.date(Moment.epoch()) },
-    is_met,
-  })
+const trial = Entry { title: "Trial", due: time.date(Moment.epoch()) }
+
+fn deadline_row(case_id: Str, is_met: Bool = false, entry: Entry = trial) -> Private<Deadline> {
+  Private(case_id, Deadline { entry, is_met })
 }
 
-// Returns the first rule that this edit would break. Dee is the director, and Ana, Ben and Sam
-// are on two cases, whose ids are "open" and "closed". Ana has answered once, an answer on the
-// closed case has ended, Ben has a name, and each case has a deadline.
+fn record(
+  edit db: State,
+  author_id: Str,
+  case_id: Str,
+  deadline_id: Str,
+  action: Action,
+  after: Duration = 0s,
+) {
+  made = Change { author_id, deadline_id, action, made_at: Moment.epoch() + after }
+  db.deadline_changes.insert((case_id, "{db.deadline_changes.size()}"), Private(case_id, made))
+}
+
+fn add_deadline(edit db: State, author_id: Str, case_id: Str, id: Str) {
+  db.deadlines.put((case_id, id), deadline_row(case_id))
+  record(edit db, author_id, case_id, id, :added(trial))
+}
+
+// Ana, Ben and Sam are on two cases, whose ids are "open" and "closed". Ana has answered once, an
+// answer on the closed case has ended, Ben has a name, and each case has a deadline that Sam added.
+fn saved_clinic() -> State {
+  var db = State {}
+  db.cases.insert("open", case_row("open"))
+  db.cases.insert("closed", case_row("closed", is_open: false))
+  give(edit db, "ana", id: "first")
+  db.ended_answers.insert(("closed", "first"), ())
+  db.names.insert("ben", "Ben")
+  for id in ["open", "closed"] { add_deadline(edit db, "sam", id, "trial") }
+  db
+}
+
+// Returns the first rule that this edit would break. Dee is the director.
 fn broken_rule(user_id: Str, make_edit: fn(edit State)) -> Text? {
-  var before = State {}
-  before.cases.insert("open", case_row("open"))
-  before.cases.insert("closed", case_row("closed", is_open: false))
-  give(edit before, "ana", id: "first")
-  before.ended_answers.insert(("closed", "first"), ())
-  before.names.insert("ben", "Ben")
-  for id in ["open", "closed"] { before.deadlines.insert((id, "trial"), deadline_row(id)) }
+  broken_rule_from(saved_clinic(), user_id, make_edit)
+}
+
+fn broken_rule_from(before: State, user_id: Str, make_edit: fn(edit State)) -> Text? {
   role: Role = match user_id {
     "dee" => :director
     "sam" => :lawyer
@@ -126,20 +150,78 @@ test "an answer names only a teammate" {
 }
 
 test "only its team and the director change a case's deadlines, and only while it's open" {
-  hearing = Deadline { entry: Entry { title: "Hearing", due: time.date(Moment.epoch()) } }
-  (on_open, on_closed) = (Private("open", hearing), Private("closed", hearing))
-  expect is_allowed(each("ana", "sam", "dee"), db => db.deadlines.put(("open", "1"), on_open))
-  expect not is_allowed(each("cy", ""), db => db.deadlines.put(("open", "1"), on_open))
-  expect not is_allowed(each("ana", "dee"), db => db.deadlines.put(("closed", "1"), on_closed))
-  expect not is_allowed("ana", db => db.deadlines.put(("open", "1"), on_closed))
+  (user_id, id) = (each("ana", "sam", "dee", "cy", ""), each("open", "closed"))
+  may = id == "open" and user_id is "ana" | "sam" | "dee"
+  expect is_allowed(user_id, db => add_deadline(edit db, user_id, id, "1")) == may
+  expect broken_rule("ana", db => db.deadlines.put(("open", "1"), deadline_row("closed")))
+    == "only its team and the director change a case's deadlines, and only while it's open"
 }
 
 test "the same goes for marking a deadline as met, and for removing one" {
   (user_id, id) = (each("ana", "sam", "dee", "cy", ""), each("open", "closed"))
   may = id == "open" and user_id is "ana" | "sam" | "dee"
-  met = deadline_row(id, is_met: true)
-  expect is_allowed(user_id, db => db.deadlines.put((id, "trial"), met)) == may
-  expect is_allowed(user_id, db => db.deadlines.remove((id, "trial"))) == may
+  expect is_allowed(user_id, db => {
+    db.deadlines.put((id, "trial"), deadline_row(id, is_met: true))
+    record(edit db, user_id, id, "trial", :marked(trial, true))
+  }) == may
+
+  expect is_allowed(user_id, db => {
+    db.deadlines.remove((id, "trial"))
+    record(edit db, user_id, id, "trial", :removed(trial))
+  }) == may
+}
+
+test "every change to a deadline is recorded" {
+  rule = "every change to a deadline is recorded"
+  expect broken_rule(each("ana", "dee"), db => db.deadlines.remove(("open", "trial"))) == rule
+  met = deadline_row("open", is_met: true)
+  expect broken_rule("ana", db => db.deadlines.put(("open", each("trial", "new")), met)) == rule
+  expect broken_rule("ana", db => {
+    add_deadline(edit db, "ana", "open", "new")
+    db.deadlines.remove(("open", "trial"))
+  }) == rule
+}
+
+test "a deadline's record is never edited or removed" {
+  rule = "a deadline's record is never edited or removed"
+  user_id = each("sam", "dee")
+  expect broken_rule(user_id, db => db.deadline_changes.remove(("open", "0"))) == rule
+  made = Change {
+    author_id: "ben",
+    deadline_id: "trial",
+    action: :added(trial),
+    made_at: Moment.epoch(),
+  }
+
+  expect broken_rule(user_id, db => db.deadline_changes.put(("open", "0"), Private("open", made)))
+    == rule
+}
+
+test "a record says who did what to a deadline, and when" {
+  hearing = Entry { ..trial, title: "Hearing" }
+  actions: List<Action> = [
+    :edited(trial, hearing),
+    :edited(hearing, hearing),
+    :edited(trial, trial),
+    :added(hearing),
+    :marked(hearing, false),
+    :removed(trial),
+  ]
+
+  (author_id, action, after) = (each("ana", "ben"), each(0..6), each(0s, 1h))
+  expect is_allowed("ana", db => {
+    db.deadlines.put(("open", "trial"), deadline_row("open", entry: hearing))
+    record(edit db, author_id, "open", "trial", actions[action], after)
+  }) == (author_id == "ana" and action == 0 and after == 0s)
+
+  expect not is_allowed("ana", db => record(edit db, "ana", "open", "trial", actions[action]))
+}
+
+test "a day's changes to a case's deadlines are limited" {
+  changes = each(200, 201)
+  expect is_allowed("dee", db => {
+    for id in 0..changes { add_deadline(edit db, "dee", "open", "{id}") }
+  }) == (changes == 200)
 }
 
 // Ana has answered once already, and the case has one deadline.
@@ -150,9 +232,10 @@ test "a day's answers on a case are limited, and so are its deadlines" {
   }) == (answers == 49)
 
   deadlines = each(999, 1000)
-  expect is_allowed("dee", db => {
-    for id in 0..deadlines { db.deadlines.put(("open", "{id}"), deadline_row("open")) }
-  }) == (deadlines == 999)
+  var before = saved_clinic()
+  for id in 1..deadlines { add_deadline(edit before, "sam", "open", "{id}") }
+  adding = broken_rule_from(before, "dee", db => add_deadline(edit db, "dee", "open", "new"))
+  expect (adding is none) == (deadlines == 999)
 }
 
 // These tests have no accounts, so nobody here is disabled.

@@ -1,4 +1,4 @@
-// A case's deadlines, and which of them is next.
+// A case's deadlines, the record of changes to them, and which of them is next.
 import time
 import ./case { Title }
 
@@ -7,6 +7,15 @@ pub data Entry { title: Title, due: time.Date }
 
 // `revision` goes up with each change, so that a late "met" can't undo a newer "not met".
 pub data Deadline { entry: Entry, is_met: Bool = false, revision: Int = 0 }
+
+pub type Action =
+  | added(Entry)
+  | edited(before: Entry, after: Entry)
+  | marked(Entry, is_met: Bool)
+  | removed(Entry)
+
+// The record of what someone did to a deadline.
+pub data Change { author_id: Text, deadline_id: Text, action: Action, made_at: Moment }
 
 // The earliest deadline that hasn't been met. One that has passed stays next until it's met, so a
 // case never looks less urgent for having missed it.
