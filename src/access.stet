@@ -7,7 +7,7 @@ import ../share/seats { Seat }
 import ./facts
 import ./model/answer { Answer, Latest }
 import ./model/case { Case }
-import ./model/deadline { Deadline, Entry }
+import ./model/deadline { Change, Deadline, Entry }
 import ./roles { Role }
 import ./state { State }
 
@@ -214,8 +214,14 @@ pub fn keep_all_ended(edit db: State, director: User, person_id: Str) {
   }
 }
 
-pub fn CaseFile.newest_answers(self, db: State, count: Int) -> List<Answer> {
-  db.answers.all().under(@id).reversed().limit(count).map(row => @read(row.value()))
+// These two give each row with its id.
+pub fn CaseFile.newest_answers(self, db: State, count: Int) -> List<(Text, Answer)> {
+  db.answers.all().under(@id).reversed().limit(count).map(row => (row.key().1, @read(row.value())))
+}
+
+pub fn CaseFile.newest_changes(self, db: State, count: Int) -> List<(Text, Change)> {
+  rows = db.deadline_changes.all().under(@id).reversed().limit(count)
+  rows.map(row => (row.key().1, @read(row.value())))
 }
 
 // The latest answer that claimed the move, whether or not it still counts.

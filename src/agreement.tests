@@ -5,6 +5,7 @@ import time
 import server/scenarios { kill, start, wait }
 import ../share/seats { Seat }
 import ./account { signed_in }
+import ./answers { HistoryEntry }
 import ./board
 import ./cases
 import ./deadlines
@@ -211,7 +212,8 @@ fn Twins.keep_deadlines(edit self, who: Who, at: Int, change: DeadlineStep) {
   } else if not case.is_open {
     expect @change_deadline(who, case, change) fails e and e.kind is :invalid
   } else {
-    @plain.cases[at].deadlines = @change_deadline(who, case, change)
+    deadlines_after = @change_deadline(who, case, change)
+    @plain.cases[at].keep_deadlines(who, deadlines_after)
   }
 }
 
@@ -255,6 +257,22 @@ fn Twins.change_deadline(
 
 fn ids(listed: [Summary]) -> List<Text> { listed.map(case => copy case.id) }
 
+fn day_in(entry: Entry) -> Int { time.days_between(entry_for("Start", 0).due, entry.due) }
+
+fn plain_line(shown: HistoryEntry) -> Text {
+  line: Text = match shown {
+    :answer(given) => "{given.author} answered"
+    :deadline_change(made) => match made.action {
+      :added(entry) => "{made.author} added {day_in(entry)}"
+      :edited(from, to) => "{made.author} moved {day_in(from)} to {day_in(to)}"
+      :marked(entry, is_met) => "{made.author} marked {day_in(entry)} {is_met}"
+      :removed(entry) => "{made.author} removed {day_in(entry)}"
+    }
+  }
+
+  line.lower_ascii()
+}
+
 fn Twins.compare(self, who: Who) {
   (client, hour) = (@person(who).client, @plain.hour)
   visible = @plain.cases.filter(case => @plain.sees(who, case))
@@ -273,6 +291,8 @@ fn Twins.compare(self, who: Who) {
 }
 
 fn Twins.compare_case(self, reader: Who, shown: Summary, case: PlainCase) {
+  history = @person(reader).client.send(Server.answers.history(case.id, 1000))
+  expect history.entries.map(plain_line).reversed() == case.history
   expect shown.is_open == case.is_open
   expect shown.my_seat.map(seat => Int(seat)) == case.team.find(reader)
   expect shown.next_deadline?.days_left == case.next_day().map(day => day - @plain.hour / 24)

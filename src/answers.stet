@@ -1,11 +1,13 @@
-// Saying whose move it is. There's no parameter for who is answering, since that's always the
-// caller.
+// Saying whose move it is, and reading a case's history. There's no parameter for who is answering,
+// since that's always the caller.
 import calls
 import server/backend { Tx, User }
 import server/private_rows { Private }
 import ./access { CaseFile }
+import ./account { name_of }
 import ./facts
 import ./model/answer { Answer, Move, Note }
+import ./model/deadline { Action }
 import ./reminders
 import ./state { State, max_daily_answers }
 import ./summary { ShownAnswer, show_answer }
@@ -71,13 +73,35 @@ fn is_news_to(db: State, file: CaseFile, person_id: Str, now: Moment) -> Bool {
   stances.at(seat) is not :mine and not stances.is_unaware(seat)
 }
 
-pub data History { answers: List<ShownAnswer>, has_more: Bool }
+pub data ShownChange { author: Text, action: Action, made_at: Moment }
 
+pub type HistoryEntry = answer(ShownAnswer) | deadline_change(ShownChange)
+
+pub data History { entries: List<HistoryEntry>, has_more: Bool }
+
+// The case's answers and the changes to its deadlines, starting with the newest. They go by their
+// ids, which keep their order within one instant, and when the clock is set back.
 export query history(user: User, db: State, case_id: Text, count: Size) -> History {
   claim succeeds == facts.may_see(db, user, case_id)
 
-  var newest = access.file(db, user, case_id).newest_answers(db, count + 1)
-  has_more = newest.size > count
-  newest.truncate(count)
-  History { answers: newest.map(given => show_answer(db, given)), has_more }
+  file = access.file(db, user, case_id)
+  var by_id = List<(Text, HistoryEntry)>()
+  for (id, given) in file.newest_answers(db, count + 1) {
+    by_id.push((id, :answer(show_answer(db, given))))
+  }
+
+  for (id, made) in file.newest_changes(db, count + 1) {
+    shown = ShownChange {
+      author: name_of(db, made.author_id),
+      action: made.action,
+      made_at: made.made_at,
+    }
+
+    by_id.push((id, :deadline_change(shown)))
+  }
+
+  var entries = by_id.sorted_by(it => it.0[..]).reversed().map(it => copy it.1)
+  has_more = entries.size > count
+  entries.truncate(count)
+  History { entries, has_more }
 }

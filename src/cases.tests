@@ -116,9 +116,9 @@ test "the history keeps every answer on the case, with the newest first" {
     clinic.sam.says(clinic.open("Wu"), :mine)
     tab = clinic.sam.client.open_tab("/cases/{id}")
     expect tab.texts(css(".history div")) == [6, 5, 4, 3, 2, 1].map(n => "Ana: My move — Draft {n}")
-    tab.click("Show earlier answers")
+    tab.click("Show earlier entries")
     expect tab.texts(css(".history div"))[6..] == ["Ben: Waiting on Sam"]
-    expect not tab.is_visible("Show earlier answers")
+    expect not tab.is_visible("Show earlier entries")
   })
 }
 

@@ -1,6 +1,8 @@
 import test_tabs { css }
-import server/scenarios { wait }
-import ./fixtures { Clinic, staffed_clinic, team_of }
+import time
+import server/scenarios { kill, start, wait }
+import ./answers
+import ./fixtures { Clinic, Colleague, staffed_clinic, team_of }
 import ./main { play }
 
 with scenarios
@@ -105,6 +107,7 @@ test "a student adds, moves, ticks off and removes a deadline" with test_tabs {
     tab.click("Remove")
     tab.click("Remove it")
     expect tab.texts(dates) == [hearing]
+    expect history_size(clinic, id) == 6
   })
 }
 
@@ -130,5 +133,112 @@ test "a deadline can't be reached by way of another case" {
       and e.kind is :not_found
     expect cy.send(Server.deadlines.remove(own_id, Seen.of(seen))) fails e and e.kind is :not_found
     expect next_of(clinic, id) == "Hearing in 10"
+  })
+}
+
+fn march(day: Int) -> Entry {
+  Entry {
+    title: "Hearing",
+    due: time.Date.parse("2027-03-{day.zero_pad(2)}") else panic("that isn't a date"),
+  }
+}
+
+fn move_first(clinic: Clinic, case_id: Str, who: Colleague, to: Entry) {
+  ListedDeadline { seen, entry, .. } = first_listed(clinic, case_id)
+  _ = who.client.send(Server.deadlines.update(case_id, seen.id, Edit.of(entry, to)))
+}
+
+fn mark_first(clinic: Clinic, case_id: Str, who: Colleague, is_met: Bool) {
+  who.client.send(
+    Server.deadlines.set_met(case_id, Seen.of(first_listed(clinic, case_id).seen), is_met)
+  )
+}
+
+fn remove_first(clinic: Clinic, case_id: Str, who: Colleague) {
+  who.client.send(Server.deadlines.remove(case_id, Seen.of(first_listed(clinic, case_id).seen)))
+}
+
+fn history_size(clinic: Clinic, case_id: Str) -> Int {
+  clinic.director.send(Server.answers.history(case_id, 1000)).entries.size
+}
+
+test "the history has each change to a deadline, in order among the answers" with test_tabs {
+  play(() => {
+    clinic = staffed_clinic()
+    (id, ana, ben, sam) = (clinic.open("Ortiz"), clinic.ana, clinic.ben, clinic.sam)
+    ana.client.send(Server.deadlines.add(id, march(12)))
+    move_first(clinic, id, ben, march(19))
+    sam.says(id, :outsider(:court))
+    mark_first(clinic, id, sam, true)
+    mark_first(clinic, id, ana, false)
+    wait(48h)
+    remove_first(clinic, id, clinic.director_as_colleague())
+    _ = clinic.open_due("Wu", "2027-03-11")
+    kill()
+    start([])
+
+    tab = ben.client.open_tab("/cases/{id}")
+    expect tab.texts(css(".history div")) == [
+      "Director removed the deadline “Hearing” (Mar 19, 2027)",
+      "Ana marked the deadline “Hearing” (Mar 19, 2027) as not met",
+      "Sam marked the deadline “Hearing” (Mar 19, 2027) as met",
+      "Sam: Waiting on the court",
+      "Ben changed the deadline “Hearing” (Mar 12, 2027) to “Hearing” (Mar 19, 2027)",
+      "Ana added the deadline “Hearing” (Mar 12, 2027)",
+    ]
+
+    expect tab.texts(css(".history small"))[..2].map(it => it.cut(',').0) == ["Mar 3", "Mar 1"]
+    expect not tab.is_visible("Show earlier entries")
+    expect clinic.summary(id).due == [:first_student, :second_student]
+
+    whole = copy ben.client.send(Server.answers.history(id, 6)).entries
+    for count in 0..6 {
+      page = ben.client.send(Server.answers.history(id, count))
+      expect page.entries == whole[..count] and page.has_more
+    }
+
+    for asked in [id, "missing"] {
+      expect clinic.cy.client.send(Server.answers.history(asked, 6)) fails e
+        and e.kind is :not_found
+        and e.message == "There's no such case, or you aren't on it."
+    }
+  })
+}
+
+test "a change that alters nothing leaves no entry" {
+  play(() => {
+    clinic = staffed_clinic()
+    id = clinic.open_due("Ortiz", "2027-03-12")
+    move_first(clinic, id, clinic.ana, march(12))
+    mark_first(clinic, id, clinic.ana, false)
+    expect history_size(clinic, id) == 1
+    move_first(clinic, id, clinic.ana, Entry { ..march(12), title: "Trial" })
+    expect history_size(clinic, id) == 2
+  })
+}
+
+// A scene starts just after 09:00 UTC.
+test "one person can change a case's deadlines 200 times in a day, from midnight UTC" {
+  set_time_limit(5m)
+  play(() => {
+    clinic = staffed_clinic()
+    (id, other_id, ana) = (clinic.open("Ortiz"), clinic.open("Wu"), clinic.ana)
+    ana.client.send(Server.deadlines.add(id, march(12)))
+    for moves in 1..=199 { move_first(clinic, id, ana, march(12 + moves % 2)) }
+
+    wait(14h + 50m)
+    refusal = "You've changed this case's deadlines 200 times today. Try again after midnight UTC."
+    expect move_first(clinic, id, ana, march(20)) fails e and e.message == refusal
+    expect mark_first(clinic, id, ana, true) fails e and e.message == refusal
+    expect remove_first(clinic, id, ana) fails e and e.message == refusal
+    expect ana.client.send(Server.deadlines.add(id, march(2))) fails e and e.message == refusal
+    move_first(clinic, id, ana, march(13))  // This alters nothing.
+    expect clinic.summary(id).next_deadline?.entry == march(13) and history_size(clinic, id) == 200
+
+    ana.says(id, :mine)
+    ana.client.send(Server.deadlines.add(other_id, march(12)))
+    move_first(clinic, id, clinic.ben, march(20))
+    wait(10m)
+    move_first(clinic, id, ana, march(21))
   })
 }

@@ -85,7 +85,7 @@ test "someone who is enabled again has to answer again, on each of their cases" 
       expect clinic.summary(id).due == [:first_student, :supervisor]
       ana.send(Server.answers.give(id, :mine, ""))
       expect clinic.status(id) is :moving
-      expect ana.send(Server.answers.history(id, 10)).answers.size == 3
+      expect ana.send(Server.answers.history(id, 10)).entries.count(it => it is :answer(_)) == 3
     }
   })
 }

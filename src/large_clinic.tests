@@ -133,8 +133,8 @@ test "a claim is still found under many later answers" {
     (case, history) = (clinic.summary(id), clinic.director.send(Server.answers.history(id, 1000)))
     expect case.stances.status() is :moving
     expect case.members[0].latest?.note == "Call {many}"
-    expect history.answers.size == many + 1 and not history.has_more
-    expect case.last_claimed_at == history.answers[many].given_at
+    expect history.entries.size == many + 1 and not history.has_more
+    expect history.entries[many] is :answer(oldest) and case.last_claimed_at == oldest.given_at
   })
 }
 

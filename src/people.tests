@@ -103,7 +103,8 @@ test "a director can't answer under a teammate's name" with scenarios {
     posing = Server.people.rename(director.id, Edit.of("Director", "Ana"))
     expect director.client.send(posing) fails e and e.kind is :invalid
     director.says(id, :mine)
-    expect clinic.ben.client.send(Server.answers.history(id, 1)).answers[0].author == "Director"
+    expect clinic.ben.client.send(Server.answers.history(id, 1)).entries[0] is :answer(given)
+      and given.author == "Director"
   })
 }
 

@@ -17,6 +17,7 @@ pub data PlainCase {
   is_open: Bool = true,
   answers: List<PlainAnswer> = [],
   deadlines: List<PlainDeadline> = [],
+  history: List<Text> = [],
 }
 
 // `cases` has the oldest first. A scene starts at 04:00 in the clinic's zone.
@@ -61,6 +62,23 @@ pub fn PlainCase.takes(self, author: Who, said: Said) -> Bool {
 
 pub fn PlainCase.record(edit self, author: Who, said: Said, hour: Int) {
   @answers.push(PlainAnswer { author, said, hour })
+  @history.push("{author.name} answered")
+}
+
+// `after` differs from the case's deadlines by one change at most.
+pub fn PlainCase.keep_deadlines(edit self, who: Who, after: [PlainDeadline]) {
+  was = @deadlines.first_where(it => not after.has(it))
+  now = after.first_where(it => not @deadlines.has(it))
+  line: Text = match (was, now) {
+    (none, none) => return
+    (none, some(added)) => "added {added.day}"
+    (some(removed), none) => "removed {removed.day}"
+    (some(from), some(to)) if from.day != to.day => "moved {from.day} to {to.day}"
+    (some(_), some(marked)) => "marked {marked.day} {marked.is_met}"
+  }
+
+  @history.push("{who.name} {line}")
+  @deadlines = after
 }
 
 // ## What ends an answer

@@ -24,8 +24,10 @@ test "of two answers from one person's devices, the one at the top of the histor
       _ = tasks.map_index(2, i => devices[i].send(Server.answers.give(id, moves[i], "")))
     })
 
-    saved = copy clinic.director.send(Server.answers.history(id, 10)).answers
-    expect saved.size == 2 and (clinic.status(id) is :moving) == (saved[0].move is :mine)
+    saved = copy clinic.director.send(Server.answers.history(id, 10)).entries
+    expect saved.size == 2
+      and saved[0] is :answer(top)
+      and (clinic.status(id) is :moving) == (top.move is :mine)
   })
 }
 
@@ -73,6 +75,7 @@ test "of three people who move a deadline at once, one does, and the others are 
 
     expect outcomes.sorted() == ["changed_elsewhere", "changed_elsewhere", "saved"]
     expect clinic.summary(id).next_deadline?.entry == outcomes.find("saved").map(i => copy moved[i])
+    expect clinic.director.send(Server.answers.history(id, 10)).entries.size == 2
   })
 }
 

@@ -1,7 +1,8 @@
-// Every answer that has been given on a case, starting with the newest.
+// Every answer on a case and every change to its deadlines, starting with the newest.
 import calls
 import locale
-import ../../src/answers
+import ../../src/answers { HistoryEntry }
+import ../../src/model/deadline { Action, Entry }
 import ./answer_text { AnswerText }
 
 pub view History(case_id: Text) {
@@ -13,20 +14,42 @@ pub view History(case_id: Text) {
 
   <section class="card stack">
     <h2>"History"</h2>
-    if history.answers.is_empty() {
+    if history.entries.is_empty() {
       <p class="muted">"Nobody has answered yet."</p>
     } else {
       <ol class="list history">
-        for i, answer in history.answers key i {
-          <li>
-            <div><strong>"{answer.author}: "</strong><AnswerText answer={answer}/></div>
-            <small class="muted">{locale.date_time(answer.given_at)}</small>
-          </li>
-        }
+        for i, entry in history.entries key i { <HistoryRow entry={entry}/> }
       </ol>
     }
     if history.has_more {
-      <div><button class="small" on.click={@count += 30}>"Show earlier answers"</button></div>
+      <div><button class="small" on.click={@count += 30}>"Show earlier entries"</button></div>
     }
   </section>
 }
+
+view HistoryRow(entry: HistoryEntry) {
+  <li>
+    match entry {
+      :answer(answer) => {
+        <div><strong>"{answer.author}: "</strong><AnswerText answer={answer}/></div>
+        <small class="muted">{locale.date_time(answer.given_at)}</small>
+      }
+      :deadline_change(change) => {
+        <div><strong>{change.author}</strong>" {action_text(change.action)}"</div>
+        <small class="muted">{locale.date_time(change.made_at)}</small>
+      }
+    }
+  </li>
+}
+
+fn action_text(action: Action) -> Text {
+  match action {
+    :added(entry) => "added the deadline {entry_text(entry)}"
+    :edited(before, after) => "changed the deadline {entry_text(before)} to {entry_text(after)}"
+    :marked(entry, true) => "marked the deadline {entry_text(entry)} as met"
+    :marked(entry, false) => "marked the deadline {entry_text(entry)} as not met"
+    :removed(entry) => "removed the deadline {entry_text(entry)}"
+  }
+}
+
+fn entry_text(entry: Entry) -> Text { "“{entry.title}” ({locale.date(entry.due)})" }
