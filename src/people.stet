@@ -32,7 +32,7 @@ pub fn add_first_director() {
   )
 }
 
-// Data that an earlier release saved has disabled accounts that `db.disabled` lacks.
+// Data that an earlier release saved has disabled accounts that aren't in `State.disabled` yet.
 pub fn copy_disabled_accounts() {
   (saved, accounts) = (database.state(), database.members())
   for member in accounts.list().items {
