@@ -19,6 +19,7 @@ pub spec fn are_ended_from(before: State, after: State, sender_id: Str) -> Bool 
 
 pub fn end_all_from(staff: Staff, edit db: State, edit tx: Tx, sender_id: Str) {
   claim if succeeds { are_ended_from(old db, db, sender_id) }
+  claim identical(db, State { ..old db, invitations: db.invitations })
 
   for id in db.invitations.all().keys() {
     if db.invitations.get(id)?.sender_id != sender_id { continue }

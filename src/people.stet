@@ -44,7 +44,20 @@ pub fn copy_disabled_accounts() {
   }
 }
 
-fn copy_disabled(edit db: State, tx: Tx, id: Str) {
+fn copy_disabled(staff: Staff, edit db: State, tx: Tx, id: Str) {
+  claim if succeeds { facts.ends_answers_for_good(old db, db) }
+
+  access.keep_all_ended(edit db, User.of_staff(staff), id)
+  prove every key: (Text, Text) {
+    facts.stands(db, key.0, key.1) == facts.stands(old db, key.0, key.1)
+  }
+
+  prove every key: (Text, Text) {
+    if facts.is_latest_by(old db, key.0, key.1, id) and facts.is_on_case(old db, id, key.0) {
+      facts.stands(old db, key.0, key.1) or db.ended_answers.row(key) is not none
+    }
+  }
+
   if roles.is_disabled(tx.members, id) { db.disabled.put(id, ()) } else { db.disabled.remove(id) }
 }
 
@@ -124,7 +137,7 @@ export mutation withdraw(staff: Staff, edit db: State, edit tx: Tx, id: Text) {
   members.withdraw_invitation(edit tx, id, members.as_staff(staff), database)
   db.names.remove(id)
   db.invitations.remove(id)
-  copy_disabled(edit db, tx, id)
+  copy_disabled(staff, edit db, tx, id)
 }
 
 export mutation rename(_: Staff, edit db: State, id: Text, change: Edit<UserName>) -> UserName {
@@ -176,6 +189,5 @@ export mutation set_disabled(
     members.enable(edit tx, id, members.as_staff(staff), database)
   }
 
-  access.keep_all_ended(edit db, User.of_staff(staff), id)
-  copy_disabled(edit db, tx, id)
+  copy_disabled(staff, edit db, tx, id)
 }

@@ -149,7 +149,7 @@ pub State is saved_state.Stored {
     is_recorded =
       deadlines.all_changes(before.deadlines, (key, _, _) => has_new_record(before, after, key))
 
-    // A proof can't follow that count, so it's given the same rule in other words.
+    // A proof can't follow `has_new_record`, so it's given the same rule in other words.
     tx.guard_rule("every change to a deadline is recorded", is_recorded)
     if not tx.skips_proof {
       proved require facts.records_each_change(before, after)
