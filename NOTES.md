@@ -22,6 +22,11 @@ Cases:
 - A case is never deleted. A closed one takes no answers, and its deadlines don't change.
 - No deadline changes without a lasting record of who changed it.
 
+Follow-ups:
+- A follow-up never hides new trouble: an open case needs attention exactly when it has a concern that no holding follow-up covers.
+- Only a director records a follow-up, and it never changes whether a case is stalled.
+- A follow-up is never edited or removed, and is seen by just those who can see the case.
+
 ## Other rules
 - A case is stalled even if its whole team agrees that it's an outsider's move. The director sees it with the other stalled cases, marked "Waiting outside".
 - Someone knows that they're being waited on only when their own current answer claims the move. Having seen the warning isn't enough, and nor is saying that the move is someone else's.
@@ -42,12 +47,26 @@ Cases:
 - A case's next deadline is the earliest one that hasn't been marked as met, even if it has passed. A past date may be entered. Editing a deadline doesn't change whether it's met.
 - Days are counted in the server's time zone.
 - On the board, cases with no deadline come last, and of two that are due on the same day the older case comes first.
-- A circle or a missed handoff is flagged even on a case that's moving. The board lists those below the stalled cases.
+- A circle or a missed handoff is flagged even on a case that's moving.
+- A current answer's age is the whole 24-hour days since the first in an unbroken run of its author's answers on that case that give the same move, with the same teammate or outsider. Expiry doesn't break a run, but an answer's ending for good does. A note that differs at all breaks a run of claims, and no other run. If a wrong clock has put a run's dates out of order, the earliest counts. The Team list gives each current answer's age, and a board row gives its oldest.
+- An open case can have any of these concerns, and a closed one has none:
+  - It's stalled.
+  - Nobody on it has a current answer.
+  - Someone is waited on without knowing it: one for each person, whatever their seat.
+  - A current claim is 21 days old or more: one for each run.
+  - An unmet deadline is overdue: one for each deadline and date, whatever its name.
+  - It's stalled, and an unmet deadline is due today or in the next seven days: one for each deadline and date.
+- A director can follow up any open case, from its row on the board or its page. A follow-up has a note of what was done, not blank and up to 300 characters, and a date to look again, from today to 90 days ahead.
+- The form for a follow-up says that the team will read the note, and lists the concerns that the case had when it was opened. If the case has one that it didn't list, saving is refused, what was typed is kept, and the list is brought up to date. A stall is such a concern if someone has claimed the move meanwhile. A listed concern that has gone doesn't stop the save, and isn't covered.
+- A follow-up holds until its date begins, a newer one is recorded, or the case is closed. So one for today never holds, and just ends the one before. Reopening doesn't bring it back. It outlasts a change of team, and its author's being disabled or demoted.
+- While it holds, a follow-up covers just the concerns that the case had when it was recorded. One that goes and comes back is covered again, except that a stall is new if anyone has claimed the move since the follow-up.
+- A follow-up is an entry in History, with who, when, the note and the date. While it holds, it's also shown at the team's check-in and on the case's page. It's no answer: it makes no case moving, changes nobody's being due, and sends no mail.
+- Below the stalled cases, the board lists every moving case that has a concern, in the same order. A row says "Needs attention", with each uncovered concern in words, or else "Followed up", and either way shows a follow-up that holds. A figure counts the cases that need attention. A switch shows only those rows, says how many it hides, and is off whenever the board is opened. It leaves the figures and the lists of people alone.
 - A closed case's team can still read it. The director can still edit it, so as to take someone off.
 - Only a director changes a name. Nobody is given one that another account has, even a disabled one, whatever its case, spacing or invisible characters. A director added by ADMIN_EMAIL is "Director", or "Director 2" if that's taken.
 - Someone who has been invited can be put on a case at once. Their invitation can't be withdrawn while they're on one.
 - When a director is disabled or demoted, their unaccepted invitations end for good, and a password reset doesn't get round that. Those invited keep their seats, People shows that their invitations have ended, and any director can invite them again. An invitation belongs to whoever sent it last. If its mail is still unsent when it ends, the mail goes out, and its link says that it has ended.
-- Where data from an earlier release doesn't show what happened, nothing is guessed. Its invitations have no sender, so no director's leaving ends them. An answer in it has ended if its reason still held at the upgrade, as when its author was disabled or off the case then, but not if they'd already been put back. Its deadlines have no entries for earlier changes.
+- Where data from an earlier release doesn't show what happened, nothing is guessed. Its invitations have no sender, so no director's leaving ends them. An answer in it has ended if its reason still held at the upgrade, as when its author was disabled or off the case then, but not if they'd already been put back. Its answers have ages, and only an ending that it shows breaks a run. Its deadlines have no entries for earlier changes.
 - Disabling someone ends their answers at once, and their own invitation if they haven't accepted it. They keep their seats until they're replaced, and a teammate's answer that names them still counts. The case's Team list and the board mark them as disabled.
 - Someone is mailed when a teammate's new answer starts them being waited on without knowing it, and at 08:00 on weekdays while an answer of theirs is due. No mail names a case or a person.
 - Nobody is reminded before they accept their invitation, or while they're disabled. While one reminder to someone is still unsent, as when the mail relay is down, no other is added, even of the other kind.
