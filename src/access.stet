@@ -5,7 +5,7 @@ import server/backend { User }
 import server/private_rows { Private, Reader }
 import ../share/seats { Seat }
 import ./facts
-import ./model/answer { Answer, Latest }
+import ./model/answer { Answer, Latest, Run }
 import ./model/case { Case }
 import ./model/deadline { Change, Deadline, Entry }
 import ./roles { Role }
@@ -189,6 +189,20 @@ fn CaseFile.latest_answer(self, db: State, person_id: Str) -> Latest? {
   prove facts.is_latest_by(db, @id, found.1, person_id)
   has_ended = db.ended_answers.has(found) or db.disabled.has(person_id) or not given.fits(@case)
   Latest { id: found.1, given, has_ended }
+}
+
+// The run that ends with this answer. It began at the earliest of its dates, so that a first answer
+// from a fast clock doesn't keep it young.
+pub fn CaseFile.run_to(self, db: State, latest: Latest) -> Run {
+  key: (Text, Text) = (@id, latest.given.author_id)
+  var run = Run { first_id: latest.id, began_at: latest.given.given_at }
+  for row in db.answers.all_with_key(it => it.case_and_author, key).reversed() {
+    given = @read(row.value())
+    if db.ended_answers.has(row.key()) or not given.repeats(latest.given) { return run }
+    run = Run { first_id: row.key().1, began_at: min(run.began_at, given.given_at) }
+  }
+
+  run
 }
 
 // If this person's latest answer has ended, no later change will bring it back.

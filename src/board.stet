@@ -2,12 +2,13 @@
 import server/backend { Now, ServerZone, Staff, User }
 import ./access
 import ./facts
+import ./review { Review }
 import ./roles
 import ./state { State }
 import ./summary { Summary, by_deadline, summarize_open }
 
-// Every open case is in one of these lists.
-pub data Board { stalled: List<Summary>, moving: List<Summary> }
+// Every open case is in one of these lists, and has a review.
+pub data Board { stalled: List<Summary>, moving: List<Summary>, reviews: List<Review> }
 
 export query overview(director: Staff, db: State, now: Now, zone: ServerZone) -> Board {
   // Every open case is stalled, unless the current answer of someone on it claims the move. The
@@ -26,22 +27,22 @@ export query overview(director: Staff, db: State, now: Now, zone: ServerZone) ->
   claim succeeds and summary.is_docket(result.moving, db, now)
 
   files = access.visible_files(db, User.of_staff(director))
-  arrange(summarize_open(db, files, director.id, now, zone))
+  (stalled, moving) = arrange(summarize_open(db, files, director.id, now, zone))
+  reviews = files.filter(file => file.case.is_open).map(file => review.of(db, file, now))
+  Board { stalled, moving, reviews }
 }
 
 fn is_stalled(case: Summary) -> Bool { case.stances.status() is not :moving }
 
-fn arrange(cases: [Summary]) -> Board {
+// Returns the stalled cases, and then the moving ones.
+fn arrange(cases: [Summary]) -> (List<Summary>, List<Summary>) {
   // No stalled case is left out, and none comes after one whose deadline is later.
-  claim is_permutation(result.stalled, cases.filter(case => case.stances.status() is not :moving))
-  claim is_permutation(result.moving, cases.filter(case => case.stances.status() is :moving))
-  claim summary.is_by_deadline(result.stalled) and summary.is_by_deadline(result.moving)
+  claim is_permutation(result.0, cases.filter(case => case.stances.status() is not :moving))
+  claim is_permutation(result.1, cases.filter(case => case.stances.status() is :moving))
+  claim summary.is_by_deadline(result.0) and summary.is_by_deadline(result.1)
   claim if summary.is_by_age(cases) {
-    summary.has_ties_by_age(result.stalled) and summary.has_ties_by_age(result.moving)
+    summary.has_ties_by_age(result.0) and summary.has_ties_by_age(result.1)
   }
 
-  Board {
-    stalled: by_deadline(cases.filter(is_stalled)),
-    moving: by_deadline(cases.filter(case => not is_stalled(case))),
-  }
+  (by_deadline(cases.filter(is_stalled)), by_deadline(cases.filter(case => not is_stalled(case))))
 }

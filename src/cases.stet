@@ -2,6 +2,7 @@
 import server/backend { Now, ServerZone, User }
 import ./access
 import ./facts
+import ./review { Review }
 import ./state { State }
 import ./summary { Summary, by_deadline, summarize, summarize_open }
 
@@ -28,4 +29,10 @@ export query one(user: User, db: State, now: Now, zone: ServerZone, id: Text) ->
   claim if succeeds { result.id == id and result.is_true(db, now) }
 
   summarize(db, access.file(db, user, id), user.id, now, zone)
+}
+
+export query review_of(user: User, db: State, now: Now, id: Text) -> Review {
+  claim succeeds == facts.may_see(db, user, id)
+
+  review.of(db, access.file(db, user, id), now)
 }

@@ -1,7 +1,8 @@
 // A small clinic for scenes to start from.
 import calls { Edit, Seen }
 import time
-import server/scenarios { TestClient }
+import server/scenarios { TestClient, start, wait }
+import ../share/seats { Seat }
 import ../share/waiting { Status }
 import ./account { signed_in }
 import ./answers
@@ -11,7 +12,9 @@ import ./manage { SeenCase, Setup }
 import ./model/answer { Move, Note }
 import ./model/case { Details, Team, Title }
 import ./model/deadline { Entry }
+import ./main { play }
 import ./people { id_of, invited }
+import ./review { Review }
 import ./roles { Role }
 import ./summary { Summary }
 
@@ -99,3 +102,61 @@ pub fn Clinic.set_disabled(self, who: Colleague, is_disabled: Bool) {
 pub fn Clinic.set_role(self, who: Colleague, role: Role) {
   @director.send(Server.people.set_role(who.id, role))
 }
+
+// ## One case, over weeks
+
+// Ana, Ben and Sam are on the case `id`, which has no deadline. Dan is a director. Those who are in
+// `repeating` say their move and note again every five days from the start.
+pub data Ortiz {
+  clinic: Clinic,
+  dan: Colleague,
+  id: Text,
+  repeating: List<(Seat, Move, Note)> = [],
+  next_repeat: Moment,
+}
+
+// Starts a scene on Monday 1 March 2027, moments after 09:00, in a clinic whose zone is UTC.
+pub fn play_ortiz(scene: fn(edit Ortiz)) {
+  play(() => {
+    start(["TZ=UTC"])
+    (clinic, dan) = (staffed_clinic(), colleague("Dan", :director))
+    id = clinic.open("Ortiz")
+    var ortiz = Ortiz { clinic, dan, id, next_repeat: Clock.now() + 5 * 24h }
+    scene(edit ortiz)
+  })
+}
+
+pub fn Ortiz.keep_saying(edit self, seats: [Seat], move: Move, note: Note = "") {
+  for seat in seats {
+    @at(seat).says(@id, move, note)
+    @repeating.push((seat, move, note))
+  }
+}
+
+fn Ortiz.at(self, seat: Seat) -> Colleague { [@clinic.ana, @clinic.ben, @clinic.sam][Int(seat)] }
+
+// `when` is in 2027, as in "03-22T09:00". This goes half a minute past it, since a scene's first
+// answers are moments after 09:00.
+pub fn Ortiz.wait_until(edit self, when: Str) {
+  end = time.parse("2027-{when}:30Z") else panic("that isn't a time")
+  while @next_repeat <= end {
+    @pass_to(copy @next_repeat)
+    for (seat, move, note) in @repeating { @at(seat).says(@id, move, note) }
+    @next_repeat += 5 * 24h
+  }
+
+  @pass_to(end)
+}
+
+// A session lasts for only 30 days, so everyone signs in again.
+fn Ortiz.pass_to(edit self, end: Moment) {
+  wait(end - Clock.now())
+  @clinic.director = signed_in("director")
+  @clinic.ana.client = signed_in("Ana")
+  @clinic.ben.client = signed_in("Ben")
+  @clinic.sam.client = signed_in("Sam")
+  @dan.client = signed_in("Dan")
+}
+
+pub fn Ortiz.review(self) -> Review { @dan.client.send(Server.cases.review_of(@id)) }
+pub fn Ortiz.age_of(self, who: Colleague) -> Int? { @review().ages.get(who.id) }

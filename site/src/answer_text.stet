@@ -9,6 +9,8 @@ pub fn move_text(answer: ShownAnswer) -> Text {
   }
 }
 
+pub fn age_text(days: Int) -> Text { "{days.with_noun("day", "days")} old" }
+
 pub view AnswerText(answer: ShownAnswer) {
   {move_text(answer)}
   if not answer.note.is_blank() { <span class="muted">" — {answer.note}"</span> }

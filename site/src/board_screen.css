@@ -4,6 +4,7 @@
 .entry { display: grid; gap: 0.5rem 1.25rem; margin: 0; padding: 1.1rem 1.25rem }
 .entry + .entry { border-top: 1px solid var(--border) }
 .story { display: grid; gap: 0.5rem; align-content: start }
+.timing { display: flex; flex-wrap: wrap; gap: 0 0.3em }
 
 .when { display: flex; flex-wrap: wrap; align-items: baseline; gap: 0 0.6rem }
 .when strong { font: 600 1.4rem/1.2 var(--font-heading) }

@@ -4,7 +4,9 @@ import locale
 import widgets/relative_time { RelativeTime }
 import /share/seats { Seat }
 import ../../src/board
+import ../../src/review { Review }
 import ../../src/summary { NextDeadline, Summary }
+import ./answer_text { age_text }
 import ./board_people { PeopleList, people_who }
 import ./case_forms { NewCaseButton }
 import ./diagram { Diagram }
@@ -12,11 +14,23 @@ import ./due { HowSoon }
 import ./findings { Findings, StatusBadge }
 import ./layout { Shell }
 
+data Row { key id: Text, case: Summary, review: Review }
+
+fn rows(cases: [Summary], reviews: Map<Text, Review>) -> List<Row> {
+  cases.map(case => Row {
+    id: case.id,
+    case,
+    review: reviews.get(case.id) else panic("every open case has a review"),
+  })
+}
+
 view BoardScreen() at "/board" in Shell {
   live overview = await Server.board.overview()
   live all = @overview.stalled + @overview.moving
-  live flagged =
-    @overview.moving.filter(case => Seat.all.any(seat => case.stances.is_unaware(seat)))
+  live reviews = Map.of(@overview.reviews, review => (review.id, review))
+  live stalled = rows(@overview.stalled, @reviews)
+  live flagged = rows(@overview.moving, @reviews)
+    .filter(row => Seat.all.any(seat => row.case.stances.is_unaware(seat)))
   live unaware = people_who(@all, (stances, seat) => stances.is_unaware(seat))
   live silent = people_who(@all, (stances, seat) => stances.at(seat) is :silent)
 
@@ -48,13 +62,13 @@ view BoardScreen() at "/board" in Shell {
         </div>
       } else {
         <ol class="card docket stalled">
-          for case in @overview.stalled { <CaseRow case={case}/> }
+          for row in @stalled { <CaseRow case={row.case} review={row.review}/> }
         </ol>
       }
       if not @flagged.is_empty() {
         <h2>"Moving, but someone is stuck"</h2>
         <ol class="card docket flagged">
-          for case in @flagged { <CaseRow case={case}/> }
+          for row in @flagged { <CaseRow case={row.case} review={row.review}/> }
         </ol>
       }
     </div>
@@ -88,7 +102,7 @@ view Figures(all: [Summary], stalled_count: Int, unaware_count: Int) {
   </dl>
 }
 
-view CaseRow(case: Summary) {
+view CaseRow(case: Summary, review: Review) {
   <li class="entry">
     <DeadlineColumn next={case.next_deadline}/>
     <div class="story">
@@ -97,7 +111,12 @@ view CaseRow(case: Summary) {
         <StatusBadge case={case}/>
       </div>
       <Findings case={case}/>
-      if case.stances.status() is not :moving { <LastClaim claimed_at={case.last_claimed_at}/> }
+      <p class="timing">
+        if review.ages.values().max() is some(days) {
+          <small class="muted oldest">"The oldest current answer is {age_text(days)}."</small>
+        }
+        if case.stances.status() is not :moving { <LastClaim claimed_at={case.last_claimed_at}/> }
+      </p>
     </div>
     <div class="wide-only"><Diagram case={case} is_small={true}/></div>
   </li>

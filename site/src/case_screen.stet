@@ -6,7 +6,7 @@ import ../../src/cases
 import ../../src/deadlines
 import ../../src/summary { Member, Summary }
 import ./answer_panel { AnswerPanel }
-import ./answer_text { AnswerText }
+import ./answer_text { AnswerText, age_text }
 import ./case_actions { CaseActions }
 import ./deadline_list { DeadlineList }
 import ./diagram { Diagram }
@@ -17,6 +17,7 @@ import ./layout { Shell }
 view CaseScreen(id: Text) at "/cases/{id}" in Shell {
   live me = await Server.account.me()
   live case = await Server.cases.one(id)
+  live review = await Server.cases.review_of(id)
   live listed = await Server.deadlines.list(id)
 
   // A client's name is kept out of the title, which stays in the browser's history.
@@ -41,7 +42,9 @@ view CaseScreen(id: Text) at "/cases/{id}" in Shell {
       <section class="card stack">
         <h2>"Team"</h2>
         <ul class="list people">
-          for member in @case.members { <MemberRow member={member} case={@case}/> }
+          for member in @case.members {
+            <MemberRow member={member} case={@case} age={@review.ages.get(member.id)}/>
+          }
         </ul>
       </section>
       <DeadlineList case_id={id} listed={@listed} is_open={@case.is_open}/>
@@ -63,7 +66,7 @@ view Standing(case: Summary) {
   }
 }
 
-view MemberRow(member: Member, case: Summary) {
+view MemberRow(member: Member, case: Summary, age: Int?) {
   <li>
     <Avatar name={member.name}/>
     <div>
@@ -75,7 +78,10 @@ view MemberRow(member: Member, case: Summary) {
           and case.stances.at(member.seat) is not :silent
           and member.latest is some(latest) {
         <p class="said"><AnswerText answer={latest}/></p>
-        <small>"Counts until {locale.date_time(latest.expires_at, :month_and_day)}"</small>
+        <small>
+          if age is some(days) { <span class="age">{age_text(days)}</span> " · " }
+          "Counts until {locale.date_time(latest.expires_at, :month_and_day)}"
+        </small>
       } else if case.is_open {
         <p class="said muted">"No current answer"</p>
       }

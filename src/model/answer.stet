@@ -124,3 +124,14 @@ pub fn due(team: Team, answers: [Latest], now: Moment) -> List<Seat> {
   (today, tomorrow) = (stances(team, answers, now), stances(team, answers, now + 24h))
   Seat.all.filter(seat => today.at(seat) is :silent or tomorrow.at(seat) is :silent)
 }
+
+// One person's unbroken run of answers that say the same thing. It's known by its first answer's
+// id.
+pub data Run { first_id: Text, began_at: Moment }
+
+// Whether two answers by one person can be in the same run. A claim with a new note is a new step.
+pub fn Answer.repeats(self, other: Answer) -> Bool {
+  @move == other.move and (@move is not :mine or @note == other.note)
+}
+
+pub fn Run.age_in_days(self, now: Moment) -> Int { (now - @began_at).ms() / 24h.ms() }

@@ -1,0 +1,93 @@
+import test_tabs { css }
+import server/scenarios { kill, move_clock, start }
+import ./account { signed_in }
+import ./fixtures { play_ortiz, team_of }
+import ./model/answer { Move }
+
+with scenarios, test_tabs
+
+// ## Ages
+
+test "the Team list gives each current answer's age, and a board row its oldest" {
+  play_ortiz(ortiz => {
+    ortiz.keep_saying([:second_student], :outsider(:court))
+    ortiz.clinic.sam.says(ortiz.id, :outsider(:court))
+    ortiz.wait_until("03-11T08:59")
+    ortiz.clinic.ana.says(ortiz.id, :outsider(:court))
+    ortiz.wait_until("03-12T09:00")
+    tab = ortiz.dan.client.open_tab("/cases/{ortiz.id}")
+    expect tab.texts(css(".people .age")) == ["1 day old", "11 days old"]
+    tab.visit("/board")
+    expect tab.texts(css(".oldest")) == ["The oldest current answer is 11 days old."]
+  })
+}
+
+test "a run goes on through expiry, and a new note only breaks a run of claims" {
+  play_ortiz(ortiz => {
+    moves = [Move.mine, :teammate(ortiz.clinic.ben.id), :outsider(:other)]
+    (move, note) = (moves[each(0..3)], each("The brief", "The lease"))
+    ortiz.clinic.ana.says(ortiz.id, move, "The brief")
+    ortiz.wait_until("03-10T08:59")
+    expect ortiz.age_of(ortiz.clinic.ana) is none
+    ortiz.clinic.ana.says(ortiz.id, move, note)
+    expect ortiz.age_of(ortiz.clinic.ana)
+      == if move is :mine and note == "The lease" { 0 } else { 8 }
+  })
+}
+
+test "another teammate or outsider breaks a run, even for a moment" {
+  play_ortiz(ortiz => {
+    pairs = [
+      (Move.teammate(ortiz.clinic.ben.id), Move.teammate(ortiz.clinic.sam.id)),
+      (:outsider(:court), :outsider(:client)),
+    ]
+
+    (move, other) = pairs[each(0..2)]
+    ortiz.clinic.ana.says(ortiz.id, move)
+    ortiz.wait_until("03-03T09:00")
+    for next in [other, move] {
+      ortiz.clinic.ana.says(ortiz.id, next)
+      expect ortiz.age_of(ortiz.clinic.ana) == 0
+    }
+  })
+}
+
+type Upset = closed | disabled | author_left | named_left | seats_swapped
+
+test "an ending breaks a run, even if the answer had expired" {
+  play_ortiz(ortiz => {
+    (id, upset) = (copy ortiz.id, Upset.all[each(0..5)])
+    ortiz.clinic.ana.says(id, :teammate(ortiz.clinic.ben.id))
+    ortiz.wait_until("03-10T09:00")
+    clinic = copy ortiz.clinic
+    (ana, ben, cy, sam) = (clinic.ana, clinic.ben, clinic.cy, clinic.sam)
+    match upset {
+      :closed => clinic.close(id)
+      :disabled => clinic.set_disabled(ana, true)
+      :author_left => clinic.change_team(id, team_of(cy, ben, sam))
+      :named_left => clinic.change_team(id, team_of(ana, cy, sam))
+      :seats_swapped => clinic.change_team(id, team_of(ben, ana, sam))
+    }
+
+    clinic.reopen(id)
+    clinic.set_disabled(ana, false)
+    clinic.change_team(id, team_of(ana, ben, sam))
+    ortiz.clinic.ana.client = signed_in("Ana")
+    ortiz.clinic.ana.says(id, :teammate(ben.id))
+    expect ortiz.age_of(ana) == if upset is :seats_swapped { 9 } else { 0 }
+  })
+}
+
+test "a run that began under a fast clock still grows old" {
+  play_ortiz(ortiz => {
+    move_clock(20 * 24h)
+    ortiz.clinic.ana.says(ortiz.id, :mine)
+    kill()
+    move_clock(-20 * 24h)
+    start([])
+    ortiz.wait_until("03-02T09:00")
+    ortiz.clinic.ana.says(ortiz.id, :mine)
+    ortiz.wait_until("03-05T10:00")
+    expect ortiz.age_of(ortiz.clinic.ana) == 3
+  })
+}
