@@ -194,12 +194,14 @@ fn CaseFile.latest_answer(self, db: State, person_id: Str) -> Latest? {
 // The run that ends with this answer. It began at the earliest of its dates, so that a first answer
 // from a fast clock doesn't keep it young.
 pub fn CaseFile.run_to(self, db: State, latest: Latest) -> Run {
-  key: (Text, Text) = (@id, latest.given.author_id)
-  var run = Run { first_id: latest.id, began_at: latest.given.given_at }
+  Answer { author_id, move, given_at, .. } = latest.given
+  key: (Text, Text) = (@id, author_id)
+  var run = Run { author_id, move, first_id: latest.id, began_at: given_at }
   for row in db.answers.all_with_key(it => it.case_and_author, key).reversed() {
     given = @read(row.value())
     if db.ended_answers.has(row.key()) or not given.repeats(latest.given) { return run }
-    run = Run { first_id: row.key().1, began_at: min(run.began_at, given.given_at) }
+    run.first_id = row.key().1
+    run.began_at = min(run.began_at, given.given_at)
   }
 
   run
@@ -238,11 +240,11 @@ pub fn CaseFile.newest_changes(self, db: State, count: Int) -> List<(Text, Chang
   rows.map(row => (row.key().1, @read(row.value())))
 }
 
-// The latest answer that claimed the move, whether or not it still counts.
-pub fn CaseFile.last_claim(self, db: State) -> Answer? {
+// The latest answer that claimed the move, whether or not it still counts, with its id.
+pub fn CaseFile.last_claim(self, db: State) -> (Text, Answer)? {
   for row in db.answers.all().under(@id).reversed() {
     given = @read(row.value())
-    if given.move is :mine { return given }
+    if given.move is :mine { return (row.key().1, given) }
   }
 
   none

@@ -28,7 +28,7 @@ export query overview(director: Staff, db: State, now: Now, zone: ServerZone) ->
 
   files = access.visible_files(db, User.of_staff(director))
   (stalled, moving) = arrange(summarize_open(db, files, director.id, now, zone))
-  reviews = files.filter(file => file.case.is_open).map(file => review.of(db, file, now))
+  reviews = files.filter(file => file.case.is_open).map(file => review.of(db, file, now, zone))
   Board { stalled, moving, reviews }
 }
 

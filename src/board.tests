@@ -54,7 +54,7 @@ test "the director sees the stalled cases in the order of their next deadlines" 
 test "the board's figures and its lists of people cover moving cases too" {
   play(() => {
     tab = busy_clinic().director.open_tab("/board")
-    expect tab.texts(css(".stats dd")) == ["4 of 6", "2", "3", "10 of 18"]
+    expect tab.texts(css(".stats dd")) == ["5", "4 of 6", "2", "3", "10 of 18"]
     expect tab.texts(css("#unaware strong, #unaware a")).join(" ")
       == "Ana Circle Tangled Ben Circle Tangled Cy Undated"
     expect tab.texts(css("#silent strong, #silent a")).join(" ")

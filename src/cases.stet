@@ -31,8 +31,8 @@ export query one(user: User, db: State, now: Now, zone: ServerZone, id: Text) ->
   summarize(db, access.file(db, user, id), user.id, now, zone)
 }
 
-export query review_of(user: User, db: State, now: Now, id: Text) -> Review {
+export query review_of(user: User, db: State, now: Now, zone: ServerZone, id: Text) -> Review {
   claim succeeds == facts.may_see(db, user, id)
 
-  review.of(db, access.file(db, user, id), now)
+  review.of(db, access.file(db, user, id), now, zone)
 }

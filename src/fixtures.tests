@@ -1,5 +1,6 @@
 // A small clinic for scenes to start from.
 import calls { Edit, Seen }
+import test_tabs { css }
 import time
 import server/scenarios { TestClient, start, wait }
 import ../share/seats { Seat }
@@ -160,3 +161,15 @@ fn Ortiz.pass_to(edit self, end: Moment) {
 
 pub fn Ortiz.review(self) -> Review { @dan.client.send(Server.cases.review_of(@id)) }
 pub fn Ortiz.age_of(self, who: Colleague) -> Int? { @review().ages.get(who.id) }
+
+// Which list the case is in on Dan's board, what its row says, and each uncovered concern. It's
+// empty if the case has no row.
+pub fn Ortiz.row(self) -> List<Text> {
+  tab = @dan.client.open_tab("/board")
+  lists = ["stalled", "flagged"].filter(list => tab.count(css(".{list} .entry")) > 0)
+  row = lists.map(list => Text(list)) + tab.texts(css(".entry .verdict, .entry .concerns li"))
+  expect tab.texts(css("#attention-count dd"))
+    == [if row.has("Needs attention") { "1" } else { "0" }]
+  tab.close()
+  row
+}

@@ -71,7 +71,7 @@ test "the board has every stalled case, and of two that are due on one day the o
     tab = crowded_clinic().director.open_tab("/board")
     expect tab.texts(css(".stalled h3")) == titles_by_deadline(number => not is_claimed(number))
     expect tab.texts(css(".flagged h3")) == titles_by_deadline(is_claimed)
-    expect tab.texts(css(".stats dd"))[0] == "158 of 236"
+    expect tab.texts(css(".stats dd"))[..2] == ["236", "158 of 236"]
     expect tab.count(css("#unaware a")) == 78
   })
 }

@@ -28,7 +28,7 @@ pub data Attempt { user: User, now: Now, zone: ServerZone, case_id: Text, reques
 fn Attempt.make(self, edit db: State, edit tx: Tx) {
   match @request {
     :read_case => _ = cases.one(@user, db, @now, @zone, @case_id)
-    :read_review => _ = cases.review_of(@user, db, @now, @case_id)
+    :read_review => _ = cases.review_of(@user, db, @now, @zone, @case_id)
     :read_history(count) => _ = answers.history(@user, db, @case_id, count)
     :give_answer(move, note) => answers.give(@user, edit db, edit tx, @case_id, move, note)
     :list_deadlines => _ = deadlines.list(@user, db, @now, @zone, @case_id)

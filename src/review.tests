@@ -91,3 +91,59 @@ test "a run that began under a fast clock still grows old" {
     expect ortiz.age_of(ortiz.clinic.ana) == 3
   })
 }
+
+// ## Concerns
+
+test "a claim needs attention at 21 days, until it names a new step" {
+  play_ortiz(ortiz => {
+    is_kept_up = each(true, false)
+    if is_kept_up {
+      ortiz.keep_saying([:first_student], :mine, "Draft the brief")
+    } else {
+      for when in ["03-01T09:00", "03-09T09:00", "03-17T09:00"] {
+        if when != "03-01T09:00" { ortiz.wait_until(when) }
+        ortiz.clinic.ana.says(ortiz.id, :mine, "Draft the brief")
+      }
+    }
+
+    ortiz.wait_until("03-22T08:59")
+    expect ortiz.row().is_empty()
+    ortiz.wait_until("03-22T09:00")
+    expect ortiz.clinic.status(ortiz.id) is :moving
+    expect ortiz.row() == ["flagged", "Needs attention", "Ana's claim is 21 days old."]
+    ortiz.clinic.ana.says(ortiz.id, :mine, "File the brief")
+    expect ortiz.row().is_empty()
+  })
+}
+
+test "every overdue deadline is a concern, and those of the next week too while it's stalled" {
+  play_ortiz(ortiz => {
+    for (title, date) in [
+      ("Trial", "2027-03-09"),
+      ("Reply", "2027-03-08"),
+      ("Motion", "2027-03-01"),
+      ("Notice", "2027-02-28"),
+      ("Answer", "1969-12-31"),
+    ] {
+      ortiz.clinic.add_deadline(ortiz.id, title, date)
+    }
+
+    overdue: List<Text> = [
+      "“Answer” is overdue. It was due on Dec 31, 1969.",
+      "“Notice” is overdue. It was due on Feb 28, 2027.",
+    ]
+
+    expect ortiz.row()[..4]
+      == ["stalled", "Needs attention", "The case is stalled.", "Nobody has a current answer."]
+    expect ortiz.row()[4..]
+      == overdue + [
+        "“Motion” is due on Mar 1, 2027, and nobody has the move.",
+        "“Reply” is due on Mar 8, 2027, and nobody has the move.",
+      ]
+
+    ortiz.clinic.ana.says(ortiz.id, :mine)
+    expect ortiz.row()[..2] == ["flagged", "Needs attention"] and ortiz.row()[2..] == overdue
+    ortiz.clinic.close(ortiz.id)
+    expect ortiz.review().concerns.is_empty() and ortiz.review().ages.is_empty()
+  })
+}

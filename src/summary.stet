@@ -86,7 +86,7 @@ pub fn summarize(
     my_seat: team.seat_of(user_id),
     stances: answer.stances(team, answers, now),
     due: answer.due(team, answers, now),
-    last_claimed_at: file.last_claim(db)?.given_at,
+    last_claimed_at: file.last_claim(db).map(((_, given)) => given.given_at),
     next_deadline: file.next_deadline(db)
       .map(entry => NextDeadline { entry, days_left: days_until(entry.due, now, zone) }),
   }

@@ -7,6 +7,7 @@ import ../../src/board
 import ../../src/review { Review }
 import ../../src/summary { NextDeadline, Summary }
 import ./answer_text { age_text }
+import ./attention { Attention }
 import ./board_people { PeopleList, people_who }
 import ./case_forms { NewCaseButton }
 import ./diagram { Diagram }
@@ -29,8 +30,7 @@ view BoardScreen() at "/board" in Shell {
   live all = @overview.stalled + @overview.moving
   live reviews = Map.of(@overview.reviews, review => (review.id, review))
   live stalled = rows(@overview.stalled, @reviews)
-  live flagged = rows(@overview.moving, @reviews)
-    .filter(row => Seat.all.any(seat => row.case.stances.is_unaware(seat)))
+  live flagged = rows(@overview.moving, @reviews).filter(row => not row.review.concerns.is_empty())
   live unaware = people_who(@all, (stances, seat) => stances.is_unaware(seat))
   live silent = people_who(@all, (stances, seat) => stances.at(seat) is :silent)
 
@@ -53,7 +53,12 @@ view BoardScreen() at "/board" in Shell {
     </div>
     return
   }
-  <Figures all={@all} stalled_count={@overview.stalled.size} unaware_count={@unaware.size}/>
+  <Figures
+    all={@all}
+    attention_count={@overview.reviews.count(review => review.needs_attention)}
+    stalled_count={@overview.stalled.size}
+    unaware_count={@unaware.size}
+  />
   <div class="with-aside">
     <div class="stack">
       if @overview.stalled.is_empty() {
@@ -66,7 +71,7 @@ view BoardScreen() at "/board" in Shell {
         </ol>
       }
       if not @flagged.is_empty() {
-        <h2>"Moving, but someone is stuck"</h2>
+        <h2>"Moving, but with a concern"</h2>
         <ol class="card docket flagged">
           for row in @flagged { <CaseRow case={row.case} review={row.review}/> }
         </ol>
@@ -89,12 +94,13 @@ view BoardScreen() at "/board" in Shell {
   </div>
 }
 
-view Figures(all: [Summary], stalled_count: Int, unaware_count: Int) {
+view Figures(all: [Summary], attention_count: Int, stalled_count: Int, unaware_count: Int) {
   circles = all.count(case => Seat.all.any(seat => case.stances.is_in_circle(seat)))
   seats = all.size * Seat.all.size
   missing = all.sum(case => case.stances.who_says(:silent).size)
 
   <dl class="stats">
+    <div id="attention-count"><dt>"Need attention"</dt><dd>{attention_count}</dd></div>
     <div><dt>"Cases stalled"</dt><dd>"{stalled_count} of {all.size}"</dd></div>
     <div><dt>"Circles of waiting"</dt><dd>{circles}</dd></div>
     <div><dt>"People who don't know"</dt><dd>{unaware_count}</dd></div>
@@ -110,6 +116,7 @@ view CaseRow(case: Summary, review: Review) {
         <h3><a class="case-link" href="/cases/{case.id}">{case.details.title}</a></h3>
         <StatusBadge case={case}/>
       </div>
+      <Attention review={review}/>
       <Findings case={case}/>
       <p class="timing">
         if review.ages.values().max() is some(days) {

@@ -28,10 +28,12 @@ pub fn Answer.fits(self, case: Case) -> Bool {
   case.is_open and case.team.has(@author_id)
 }
 
+pub fn Latest.counts(self, now: Moment) -> Bool {
+  not @has_ended and now < @given.expires_at() and @given.given_at - now <= clock_slack
+}
+
 fn Latest.stance(self, team: Team, now: Moment) -> Stance {
-  if @has_ended or now >= @given.expires_at() or @given.given_at - now > clock_slack {
-    return :silent
-  }
+  if not @counts(now) { return :silent }
 
   match @given.move {
     :mine => :mine
@@ -127,7 +129,7 @@ pub fn due(team: Team, answers: [Latest], now: Moment) -> List<Seat> {
 
 // One person's unbroken run of answers that say the same thing. It's known by its first answer's
 // id.
-pub data Run { first_id: Text, began_at: Moment }
+pub data Run { author_id: Text, move: Move, first_id: Text, began_at: Moment }
 
 // Whether two answers by one person can be in the same run. A claim with a new note is a new step.
 pub fn Answer.repeats(self, other: Answer) -> Bool {
