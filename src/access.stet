@@ -8,6 +8,7 @@ import ./facts
 import ./model/answer { Answer, Latest, Run }
 import ./model/case { Case }
 import ./model/deadline { Change, Deadline, Entry }
+import ./model/follow_up { FollowUp }
 import ./roles { Role }
 import ./state { State }
 
@@ -44,6 +45,15 @@ pub fn file_to_answer(db: State, user: User, id: Str) -> CaseFile {
   found = file_to_work_on(db, user, id)
   if not found.case.team.has(user.id) {
     fail calls.forbidden("Only the people on a case can say whose move it is.")
+  }
+
+  found
+}
+
+pub fn file_to_follow_up(db: State, user: User, id: Str) -> CaseFile {
+  found = file_to_work_on(db, user, id)
+  if not roles.is_director(user.role) {
+    fail calls.forbidden("Only a director can record a follow-up.")
   }
 
   found
@@ -230,13 +240,18 @@ pub fn keep_all_ended(edit db: State, director: User, person_id: Str) {
   }
 }
 
-// These two give each row with its id.
+// These three give each row with its id.
 pub fn CaseFile.newest_answers(self, db: State, count: Int) -> List<(Text, Answer)> {
   db.answers.all().under(@id).reversed().limit(count).map(row => (row.key().1, @read(row.value())))
 }
 
 pub fn CaseFile.newest_changes(self, db: State, count: Int) -> List<(Text, Change)> {
   rows = db.deadline_changes.all().under(@id).reversed().limit(count)
+  rows.map(row => (row.key().1, @read(row.value())))
+}
+
+pub fn CaseFile.newest_follow_ups(self, db: State, count: Int) -> List<(Text, FollowUp)> {
+  rows = db.follow_ups.all().under(@id).reversed().limit(count)
   rows.map(row => (row.key().1, @read(row.value())))
 }
 

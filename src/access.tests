@@ -4,15 +4,18 @@ import server/access_test { Customer }
 import server/scenarios { TestClient, anonymous }
 import server/two_worlds
 import ./account { signed_in }
-import ./fixtures { colleague, staffed_clinic, team_of }
+import ./fixtures { colleague, day, staffed_clinic, team_of }
 import ./main { play }
 import ./manage { Setup }
 import ./model/case { Details, Team }
+import ./model/concern { Concern }
 import ./model/deadline { Entry }
 import ./people { invited }
 import ./roles { Role }
 import ./deadlines
 import ./answers
+import ./cases
+import ./follow_ups
 
 // This fails if a user can see or change what's another's, or use what's only for a director. It
 // finds each export by itself.
@@ -60,6 +63,9 @@ test "someone who has been taken off a case learns nothing more about it" with s
     clinic.change_team(id, team_of(clinic.ana, clinic.cy, clinic.sam))
     _ = worlds.secretly(owner: clinic.ana.client, outsiders: [clinic.ben.client], () => {
       clinic.add_deadline(id, "Trial", "2027-03-11")
+      clinic.director.send(
+        Server.follow_ups.record(id, clinic.concerns(id), "Rang", day("2027-05-03"))
+      )
       clinic.ana.client.post_call(Server.answers.give(id, :mine, "The settlement"))
     })
 
@@ -87,10 +93,11 @@ fn set_up_users(name: Str) -> Customer {
   case_id = director.send(Server.manage.open(setup))
   first.says(case_id, :teammate(second.id), "Ask {name}")
   add_and_edit_deadline(first.client, case_id, name)
+  follow_up(director, case_id, name)
   Customer {
     people: [first.client, lawyer.client],
     staff: [copy director],  // They may see every user's data.
-    staff_only: ["/_calls/people/*", "/_calls/manage/*", "/_calls/board/*"],
+    staff_only: ["/_calls/people/*", "/_calls/manage/*", "/_calls/board/*", "/_calls/follow_ups/*"],
     refused: [(signed_out, "/_calls/account/me")],
     leavers: [(leaver, director.new_call(Server.people.set_disabled(leaver_id, true)))],
   }
@@ -101,4 +108,12 @@ fn add_and_edit_deadline(client: TestClient, case_id: Str, name: Str) {
   client.send(Server.deadlines.add(case_id, entry))
   id = copy client.send(Server.deadlines.list(case_id))[0].seen.id
   _ = client.send(Server.deadlines.update(case_id, id, Edit.of(entry, entry)))
+}
+
+// A form may list concerns that have since gone, so this sends one of every kind.
+fn follow_up(director: TestClient, case_id: Str, name: Str) {
+  date = day("2027-05-03")
+  gone: List<Concern> = [:unanswered, :old_claim("a", "b"), :due_soon("c", date)]
+  listed = director.send(Server.cases.review_of(case_id)).concerns.map(it => copy it.concern)
+  director.send(Server.follow_ups.record(case_id, gone + listed, "Rang {name}", date))
 }

@@ -268,6 +268,7 @@ fn plain_line(shown: HistoryEntry) -> Text {
       :marked(entry, is_met) => "{made.author} marked {day_in(entry)} {is_met}"
       :removed(entry) => "{made.author} removed {day_in(entry)}"
     }
+    :follow_up(made) => "{made.author} followed up"
   }
 
   line.lower_ascii()

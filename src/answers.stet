@@ -10,7 +10,7 @@ import ./model/answer { Answer, Move, Note }
 import ./model/deadline { Action }
 import ./reminders
 import ./state { State, max_daily_answers }
-import ./summary { ShownAnswer, show_answer }
+import ./summary { ShownAnswer, ShownFollowUp, show_answer, show_follow_up }
 
 export mutation give(
   user: User,
@@ -75,12 +75,15 @@ fn is_news_to(db: State, file: CaseFile, person_id: Str, now: Moment) -> Bool {
 
 pub data ShownChange { author: Text, action: Action, made_at: Moment }
 
-pub type HistoryEntry = answer(ShownAnswer) | deadline_change(ShownChange)
+pub type HistoryEntry =
+  | answer(ShownAnswer)
+  | deadline_change(ShownChange)
+  | follow_up(ShownFollowUp)
 
 pub data History { entries: List<HistoryEntry>, has_more: Bool }
 
-// The case's answers and the changes to its deadlines, starting with the newest. They go by their
-// ids, which keep their order within one instant, and when the clock is set back.
+// The case's answers, follow-ups and changes to deadlines, starting with the newest. They go by
+// their ids, which keep their order within one instant, and when the clock is set back.
 export query history(user: User, db: State, case_id: Text, count: Size) -> History {
   claim succeeds == facts.may_see(db, user, case_id)
 
@@ -98,6 +101,10 @@ export query history(user: User, db: State, case_id: Text, count: Size) -> Histo
     }
 
     by_id.push((id, :deadline_change(shown)))
+  }
+
+  for (id, made) in file.newest_follow_ups(db, count + 1) {
+    by_id.push((id, :follow_up(show_follow_up(db, made))))
   }
 
   var entries = by_id.sorted_by(it => it.0[..]).reversed().map(it => copy it.1)

@@ -12,7 +12,10 @@ import ./deadlines
 import ./manage { SeenCase, Setup }
 import ./model/answer { Move, Note }
 import ./model/case { Details, Team, Title }
+import ./model/concern { Concern }
 import ./model/deadline { Entry }
+import ./model/follow_up { FollowUpNote }
+import ./follow_ups
 import ./main { play }
 import ./people { id_of, invited }
 import ./review { Review }
@@ -72,8 +75,13 @@ pub fn Colleague.says(self, case_id: Str, move: Move, note: Note = "") {
 }
 
 pub fn Clinic.add_deadline(self, case_id: Str, title: Title, date: Str) {
-  due = time.Date.parse(date) else panic("that isn't a date")
-  @director.send(Server.deadlines.add(case_id, Entry { title, due }))
+  @director.send(Server.deadlines.add(case_id, Entry { title, due: day(date) }))
+}
+
+pub fn day(date: Str) -> time.Date { time.Date.parse(date) else panic("that isn't a date") }
+
+pub fn Clinic.concerns(self, case_id: Str) -> List<Concern> {
+  @director.send(Server.cases.review_of(case_id)).concerns.map(shown => copy shown.concern)
 }
 
 pub fn Clinic.open_due(self, title: Title, date: Str) -> Text {
@@ -161,6 +169,11 @@ fn Ortiz.pass_to(edit self, end: Moment) {
 
 pub fn Ortiz.review(self) -> Review { @dan.client.send(Server.cases.review_of(@id)) }
 pub fn Ortiz.age_of(self, who: Colleague) -> Int? { @review().ages.get(who.id) }
+
+// Dan does this, from a form that's up to date.
+pub fn Ortiz.follow_up(self, until: Str, note: FollowUpNote = "Decision reserved") {
+  @dan.client.send(Server.follow_ups.record(@id, @clinic.concerns(@id), note, day(until)))
+}
 
 // Which list the case is in on Dan's board, what its row says, and each uncovered concern. It's
 // empty if the case has no row.

@@ -94,7 +94,8 @@ export mutation set_open(
     )
   }
 
-  save(edit db, file, Case { ..file.case, is_open })
+  times_closed = file.case.times_closed + if file.case.is_open and not is_open { 1 } else { 0 }
+  save(edit db, file, Case { ..file.case, is_open, times_closed })
 }
 
 fn save(edit db: State, file: CaseFile, changed: Case) {

@@ -1,13 +1,17 @@
 // Proves that being refused a case tells a user nothing about it. Nothing calls this code.
 import calls { Edit, Seen }
 import error
+import time
 import server/backend { Now, ServerZone, Tx, User }
 import ./access
 import ./answers
 import ./cases
 import ./deadlines { SeenDeadline }
+import ./follow_ups
 import ./model/answer { Move, Note }
+import ./model/concern { Concern }
 import ./model/deadline { Entry }
+import ./model/follow_up { FollowUpNote }
 import ./state { State }
 
 // Each export that takes a case's id from someone who needn't be a director, with its other
@@ -22,6 +26,7 @@ pub type Request =
   | update_deadline(id: Text, Edit<Entry>)
   | set_met(Seen<SeenDeadline>, is_met: Bool)
   | remove_deadline(Seen<SeenDeadline>)
+  | follow_up(List<Concern>, FollowUpNote, time.Date)
 
 pub data Attempt { user: User, now: Now, zone: ServerZone, case_id: Text, request: Request }
 
@@ -37,6 +42,8 @@ fn Attempt.make(self, edit db: State, edit tx: Tx) {
       _ = deadlines.update(@user, edit db, edit tx, @case_id, id, change)
     :set_met(seen, is_met) => deadlines.set_met(@user, edit db, edit tx, @case_id, seen, is_met)
     :remove_deadline(seen) => deadlines.remove(@user, edit db, edit tx, @case_id, seen)
+    :follow_up(listed, note, date) =>
+      follow_ups.record(@user, edit db, edit tx, @zone, @case_id, listed, note, date)
   }
 }
 

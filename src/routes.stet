@@ -7,6 +7,7 @@ import ./answers
 import ./board
 import ./cases
 import ./deadlines
+import ./follow_ups
 import ./manage
 import ./people
 import ./reminders
@@ -26,6 +27,7 @@ pub fn add(edit router: backend.Router) {
   board.add_routes(edit router)
   cases.add_routes(edit router)
   deadlines.add_routes(edit router)
+  follow_ups.add_routes(edit router)
   manage.add_routes(edit router)
   people.add_routes(edit router)
   reset.add_routes(edit router)

@@ -15,6 +15,7 @@ pub State is saved_state.Stored {
       answers,
       deadlines,
       deadline_changes,
+      follow_ups,
       ended_answers,
       disabled,
       invitations,
@@ -184,6 +185,37 @@ pub State is saved_state.Stored {
     kept_few_changes =
       tx.keeps_rule("a day's changes to a case's deadlines are limited", has_few_changes)
     proved require kept_few_changes
+
+    kept_follow_ups = tx.keeps_rule(
+      "a follow-up is never edited or removed",
+      follow_ups.all_old_rows(before.follow_ups, _ => false),
+    )
+    proved require kept_follow_ups
+
+    is_by_director = follow_ups.all_changes(before.follow_ups, (key, _, row) => {
+      made = contents(row, key.0) else return false
+      on = saved_case(before, key.0) else return false
+      is_director
+        and made.author_id == tx.user_id
+        and made.made_at == tx.now
+        and on.is_open
+        and made.times_closed == on.times_closed
+    })
+
+    kept_by_director = tx.keeps_rule(
+      "only a director follows up an open case, as themselves and now",
+      is_by_director,
+    )
+    proved require kept_by_director
+
+    counts_closings = cases.all_changes(before.cases, (id, old_row, row) => {
+      was = contents(old_row, id) else return true
+      saved = contents(row, id) else return true
+      saved.times_closed == was.times_closed + if was.is_open and not saved.is_open { 1 } else { 0 }
+    })
+
+    kept_closings = tx.keeps_rule("a case counts its closings", counts_closings)
+    proved require kept_closings
   }
 }
 

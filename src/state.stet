@@ -12,6 +12,7 @@ import ./facts
 import ./model/answer { Answer }
 import ./model/case { Case }
 import ./model/deadline { Change, Deadline }
+import ./model/follow_up { FollowUp }
 import ./model/name { look_of }
 import ./roles { Role }
 
@@ -32,6 +33,7 @@ pub type State {
   pub deadlines: store.Table<RowKey, Private<Deadline>> = store.Table(),
   pub deadline_changes: store.Table<RowKey, Private<Change>, store.InMemory, ChangeIndexes> =
     store.Table(),
+  pub follow_ups: store.Table<RowKey, Private<FollowUp>> = store.Table(),
 
   // The keys of answers that mustn't count again. An answer has also ended while it doesn't fit its
   // case or its author is disabled, so it's listed here just before that changes.

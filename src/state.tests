@@ -7,7 +7,12 @@ import ./model/deadline { Action, Entry }
 
 fn case_row(id: Str, is_open: Bool = true, second_student: Str = "ben") -> Private<Case> {
   team = Team { first_student: "ana", second_student, supervisor: "sam" }
-  Private(id, Case { details: Details { title: "Ortiz" }, team, is_open })
+  Private(id, Case {
+    details: Details { title: "Ortiz" },
+    team,
+    is_open,
+    times_closed: if is_open { 0 } else { 1 },
+  })
 }
 
 const trial = Entry { title: "Trial", due: time.date(Moment.epoch()) }
@@ -256,4 +261,54 @@ test "an invitation is from the director who sends it" {
   expect not is_allowed("dee", db => db.invitations.put("eve", Invitation { sender_id: "dan" }))
   other = each("ana", "sam", "")
   expect not is_allowed(other, db => db.invitations.put("eve", Invitation { sender_id: other }))
+}
+
+const called = FollowUp {
+  author_id: "dee",
+  note: "Called the clerk",
+  look_again_on: time.date(Moment.epoch()),
+  made_at: Moment.epoch(),
+  covers: [],
+  times_closed: 0,
+}
+
+fn follow_up(edit db: State, made: FollowUp, case_id: Str = "open") {
+  db.follow_ups.put((case_id, "first"), Private(case_id, made))
+}
+
+test "only a director follows up an open case, as themselves and now" {
+  expect is_allowed("dee", db => follow_up(edit db, called))
+  other = each("ana", "sam", "")
+  expect not is_allowed(other, db => follow_up(edit db, FollowUp { ..called, author_id: other }))
+  for untrue in [
+    FollowUp { ..called, author_id: "dan" },
+    FollowUp { ..called, made_at: Moment.epoch() + 1h },
+    FollowUp { ..called, times_closed: 1 },
+  ] {
+    expect not is_allowed("dee", db => follow_up(edit db, untrue))
+  }
+
+  for case_id in ["closed", "missing"] {
+    expect not is_allowed(
+      "dee",
+      db => follow_up(edit db, FollowUp { ..called, times_closed: 1 }, case_id),
+    )
+  }
+}
+
+test "a follow-up is never edited or removed" {
+  rule = "a follow-up is never edited or removed"
+  var before = saved_clinic()
+  follow_up(edit before, called)
+  expect broken_rule_from(before, "dee", db => db.follow_ups.remove(("open", "first"))) == rule
+  reworded = FollowUp { ..called, note: "Wrote" }
+  expect broken_rule_from(before, "dee", db => follow_up(edit db, reworded)) == rule
+}
+
+test "a case counts its closings" {
+  saved = saved_case(saved_clinic(), "open") else panic("it's saved")
+  (is_open, times_closed) = (each(true, false), each(0..3))
+  changed = Private("open", Case { ..saved, is_open, times_closed })
+  expect is_allowed("dee", db => db.cases.put("open", changed))
+    == (times_closed == if is_open { 0 } else { 1 })
 }

@@ -9,6 +9,7 @@ import ./facts
 import ./model/answer { Answer, Move, Note }
 import ./model/case { Details, Team }
 import ./model/deadline { Entry }
+import ./model/follow_up { FollowUp }
 import ./state { State }
 
 // `teammate` is the name of whoever `move` names, if anyone.
@@ -20,6 +21,8 @@ pub data ShownAnswer {
   given_at: Moment,
   expires_at: Moment,
 }
+
+pub data ShownFollowUp { author: Text, note: Text, look_again_on: time.Date, made_at: Moment }
 
 // `latest` may no longer count. The case's stances say whether it does.
 pub data Member { key seat: Seat, id: Text, name: Text, is_disabled: Bool, latest: ShownAnswer? }
@@ -118,6 +121,15 @@ pub fn show_answer(db: State, saved: Answer) -> ShownAnswer {
     note: saved.note,
     given_at: saved.given_at,
     expires_at: saved.expires_at(),
+  }
+}
+
+pub fn show_follow_up(db: State, saved: FollowUp) -> ShownFollowUp {
+  ShownFollowUp {
+    author: name_of(db, saved.author_id),
+    note: saved.note,
+    look_again_on: saved.look_again_on,
+    made_at: saved.made_at,
   }
 }
 

@@ -1,4 +1,5 @@
-// Every answer on a case and every change to its deadlines, starting with the newest.
+// Every answer and follow-up on a case, and every change to its deadlines, starting with the
+// newest.
 import calls
 import locale
 import ../../src/answers { HistoryEntry }
@@ -37,6 +38,14 @@ view HistoryRow(entry: HistoryEntry) {
       :deadline_change(change) => {
         <div><strong>{change.author}</strong>" {action_text(change.action)}"</div>
         <small class="muted">{locale.date_time(change.made_at)}</small>
+      }
+      :follow_up(made) => {
+        <div>
+          <strong>{made.author}</strong>
+          " followed up, to look again on {locale.date(made.look_again_on)}"
+          <span class="muted">" — {made.note}"</span>
+        </div>
+        <small class="muted">{locale.date_time(made.made_at)}</small>
       }
     }
   </li>

@@ -13,8 +13,14 @@ pub data Details { title: Title, matter: Matter = "" }
 pub data Team { first_student: Text, second_student: Text, supervisor: Text }
 
 // `revision` goes up with each change, so that a late Close can't undo a newer Reopen.
-pub data Case { details: Details, team: Team, is_open: Bool = true, revision: Int = 0 }
-  where team.is_three_people()
+// `times_closed` goes up with each closing, so that a follow-up from before one can't hold again.
+pub data Case {
+  details: Details,
+  team: Team,
+  is_open: Bool = true,
+  revision: Int = 0,
+  times_closed: Int = 0,
+} where team.is_three_people()
 
 pub fn Team.at(self, seat: Seat) -> Str {
   match seat {
