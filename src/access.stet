@@ -1,6 +1,7 @@
 // Who may see and do what. Queries and mutations get their rows from here, and don't test the user
 // themselves.
 import calls
+import time
 import server/backend { User }
 import server/private_rows { Private, Reader }
 import ../share/seats { Seat }
@@ -253,6 +254,13 @@ pub fn CaseFile.newest_changes(self, db: State, count: Int) -> List<(Text, Chang
 pub fn CaseFile.newest_follow_ups(self, db: State, count: Int) -> List<(Text, FollowUp)> {
   rows = db.follow_ups.all().under(@id).reversed().limit(count)
   rows.map(row => (row.key().1, @read(row.value())))
+}
+
+pub fn CaseFile.holding_follow_up(self, db: State, today: time.Date) -> FollowUp? {
+  newest = db.follow_ups.all().under(@id).reversed().limit(1).to_list()
+  (_, stored) = try newest.first()
+  made = @read(stored)
+  if made.holds(@case, today) { made } else { none }
 }
 
 // The latest answer that claimed the move, whether or not it still counts, with its id.

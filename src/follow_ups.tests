@@ -1,8 +1,12 @@
+import calls { Edit, Seen }
 import test_tabs { css }
-import server/scenarios { checkpoint, wait }
+import server/scenarios { checkpoint, kill, start, wait }
 import ../share/seats { Seat }
 import ./answers
-import ./fixtures { Ortiz, day, play_ortiz }
+import ./cases
+import ./deadlines
+import ./fixtures { Ortiz, day, play_ortiz, team_of }
+import ./model/deadline { Entry }
 
 with scenarios, test_tabs
 
@@ -91,5 +95,194 @@ test "a follow-up is refused if the case has a concern that its form didn't list
 
     expect ortiz.dan.client.send(stale) fails e and e.code == "new_concern"
     expect count_entries(ortiz) == 0
+  })
+}
+
+// ## What it covers, and for how long
+
+const followed_up: List<Text> = ["stalled", "Followed up"]
+const stalled: List<Text> = ["stalled", "Needs attention", "The case is stalled."]
+
+fn needs(concern: Text) -> List<Text> { ["stalled", "Needs attention", concern] }
+
+fn wait_on_the_court(edit ortiz: Ortiz) {
+  ortiz.keep_saying(Seat.all, :outsider(:court))
+  expect ortiz.row() == stalled
+  ortiz.follow_up("2027-05-03")
+  expect ortiz.row() == followed_up
+}
+
+test "a long wait on the court stays followed up until its date begins" {
+  play_ortiz(ortiz => {
+    wait_on_the_court(edit ortiz)
+    shown: List<Text> = ["Decision reserved", "Dan followed up on Mar 1, to look again on May 3."]
+    line = css(".follow-up q, .follow-up small")
+    office = ortiz.dan.client.open_tab("/board")
+    expect office.texts(line) == shown
+    ana = ortiz.clinic.ana.client.open_tab("/check-in")
+    expect ana.texts(line) == shown
+    ana.visit("/cases/{ortiz.id}")
+    expect ana.texts(line) == shown and ana.has_text(css(".history"), "Decision reserved")
+    for tab in [office, ana] { tab.close() }
+
+    ortiz.wait_until("05-02T23:59")
+    kill()
+    start([])
+    expect ortiz.row() == followed_up and ortiz.review().ages.values() == [62, 62, 62]
+    ortiz.wait_until("05-03T00:00")
+    expect ortiz.row() == stalled
+    expect ortiz.clinic.ana.client.open_tab("/check-in").texts(line).is_empty()
+  })
+}
+
+test "a new concern shows through a follow-up, and a stall is new after any claim" {
+  play_ortiz(ortiz => {
+    wait_on_the_court(edit ortiz)
+    (id, ana, ben) = (ortiz.id, ortiz.clinic.ana, ortiz.clinic.ben)
+    ana.says(id, :teammate(ben.id))
+    expect ortiz.row() == needs("Ben is being waited on without knowing it.")
+    expect ortiz.dan.client.open_tab("/board").texts(css(".follow-up q")) == ["Decision reserved"]
+    ana.says(id, :outsider(:court))
+    expect ortiz.row() == followed_up
+    ben.says(id, :mine)
+    expect ortiz.row().is_empty()
+    ben.says(id, :outsider(:court))
+    expect ortiz.row() == stalled
+  })
+}
+
+test "a hearing needs attention a week ahead, and again if it's moved or missed" {
+  play_ortiz(ortiz => {
+    ortiz.clinic.add_deadline(ortiz.id, "Hearing", "2027-03-20")
+    wait_on_the_court(edit ortiz)
+    ortiz.wait_until("03-12T23:59")
+    expect ortiz.row() == followed_up
+    ortiz.wait_until("03-13T00:00")
+    expect ortiz.row() == needs("“Hearing” is due on Mar 20, 2027, and nobody has the move.")
+    ortiz.follow_up("2027-05-03")
+
+    ortiz.wait_until("03-14T09:00")
+    hearing = copy ortiz.dan.client.send(Server.deadlines.list(ortiz.id))[0]
+    if each(true, false) {
+      moving = Edit.of(hearing.entry, Entry { ..hearing.entry, due: day("2027-03-19") })
+      _ = ortiz.clinic.ben.client.send(Server.deadlines.update(ortiz.id, hearing.seen.id, moving))
+      expect ortiz.row() == needs("“Hearing” is due on Mar 19, 2027, and nobody has the move.")
+      return
+    }
+
+    ortiz.wait_until("03-20T23:59")
+    expect ortiz.row() == followed_up
+    ortiz.wait_until("03-21T00:00")
+    expect ortiz.row() == needs("“Hearing” is overdue. It was due on Mar 20, 2027.")
+    ortiz.clinic.ben.client.send(Server.deadlines.set_met(ortiz.id, Seen.of(hearing.seen), true))
+    expect ortiz.row() == followed_up
+  })
+}
+
+test "following up a moving case's overdue deadline doesn't cover a later stall" {
+  play_ortiz(ortiz => {
+    ortiz.clinic.add_deadline(ortiz.id, "Reply", "2027-03-01")
+    ortiz.clinic.ana.says(ortiz.id, :mine)
+    ortiz.wait_until("03-01T23:59")
+    expect ortiz.row().is_empty()
+    ortiz.wait_until("03-02T00:00")
+    expect ortiz.row()
+      == ["flagged", "Needs attention", "“Reply” is overdue. It was due on Mar 1, 2027."]
+    ortiz.follow_up("2027-05-03")
+    ortiz.wait_until("03-08T08:59")
+    expect ortiz.row() == ["flagged", "Followed up"]
+    ortiz.wait_until("03-08T09:00")
+    expect ortiz.row() == stalled + ["Nobody has a current answer."]
+  })
+}
+
+test "silence shows through a follow-up, and reopening a case doesn't bring one back" {
+  play_ortiz(ortiz => {
+    ortiz.clinic.ana.says(ortiz.id, :outsider(:court))
+    ortiz.follow_up("2027-05-03")
+    ortiz.wait_until("03-08T09:00")
+    expect ortiz.row() == needs("Nobody has a current answer.")
+    (id, ana) = (ortiz.id, ortiz.clinic.ana)
+    ana.says(id, :outsider(:court), "Rang the clerk")
+    ortiz.clinic.reopen(id)  // It's open already.
+    expect ortiz.row() == followed_up and ortiz.age_of(ana) == 7
+
+    ortiz.clinic.close(id)
+    expect ortiz.clinic.summary(id).follow_up is none
+    ortiz.clinic.reopen(id)
+    ana.says(id, :outsider(:court), "Rang the clerk")
+    expect ortiz.row() == stalled and ortiz.age_of(ana) == 0 and count_entries(ortiz) == 1
+    ortiz.follow_up("2027-05-03")
+    expect ortiz.row() == followed_up
+  })
+}
+
+test "a follow-up for today ends the one before it, and doesn't hold itself" {
+  play_ortiz(ortiz => {
+    ortiz.follow_up("2027-05-30")
+    expect ortiz.row() == followed_up
+    ortiz.follow_up("2027-03-01")
+    expect ortiz.row() == stalled + ["Nobody has a current answer."] and count_entries(ortiz) == 2
+  })
+}
+
+test "a follow-up outlasts its author and the team, and covers a person and not their seat" {
+  play_ortiz(ortiz => {
+    (clinic, id) = (ortiz.clinic, ortiz.id)
+    clinic.sam.says(id, :teammate(clinic.ben.id))
+    ortiz.follow_up("2027-05-03")
+    if each(true, false) {
+      clinic.set_disabled(ortiz.dan, true)
+    } else {
+      clinic.set_role(ortiz.dan, :lawyer)
+    }
+
+    clinic.change_team(id, team_of(clinic.ben, clinic.cy, clinic.sam))
+    expect not clinic.director.send(Server.cases.review_of(id)).needs_attention
+    expect clinic.cy.client.send(Server.cases.mine())[0].follow_up?.author == "Dan"
+    expect clinic.ana.client.send(Server.answers.history(id, 10)) fails e and e.kind is :not_found
+    clinic.sam.says(id, :teammate(clinic.cy.id))
+    expect clinic.director.send(Server.cases.review_of(id)).needs_attention
+  })
+}
+
+test "an old claim stays covered through a lapse, and the next old claim doesn't" {
+  play_ortiz(ortiz => {
+    ortiz.clinic.ana.says(ortiz.id, :mine, "Draft")
+    ortiz.wait_until("03-22T09:00")
+    ortiz.clinic.ana.says(ortiz.id, :mine, "Draft")
+    ortiz.follow_up("2027-06-01")
+    ortiz.wait_until("03-30T09:00")
+    ortiz.clinic.ana.says(ortiz.id, :mine, "Draft")
+    expect ortiz.row() == ["flagged", "Followed up"]
+    ortiz.clinic.ana.says(ortiz.id, :mine, "File")
+    ortiz.wait_until("04-20T09:01")
+    ortiz.clinic.ana.says(ortiz.id, :mine, "File")
+    expect ortiz.row() == ["flagged", "Needs attention", "Ana's claim is 21 days old."]
+  })
+}
+
+test "a concern that went before the form was saved isn't covered" {
+  play_ortiz(ortiz => {
+    (clinic, id) = (ortiz.clinic, ortiz.id)
+    clinic.ana.says(id, :teammate(clinic.ben.id))
+    listed = clinic.concerns(id)
+    clinic.ana.says(id, :outsider(:court))
+    ortiz.dan.client.send(Server.follow_ups.record(id, listed, "Called", day("2027-05-03")))
+    clinic.ana.says(id, :teammate(clinic.ben.id))
+    expect ortiz.row() == needs("Ben is being waited on without knowing it.")
+  })
+}
+
+test "a follow-up's days are the clinic's, and not UTC's" {
+  play_ortiz(ortiz => {
+    start(["TZ=EST5"])
+    ortiz.wait_until("03-02T04:59")
+    expect ortiz.follow_up("2027-05-31") fails e and e.kind is :invalid
+    ortiz.follow_up("2027-03-01")
+    ortiz.follow_up("2027-03-02")
+    expect not ortiz.review().needs_attention
+    ortiz.wait_until("03-02T05:00")
+    expect ortiz.review().needs_attention
   })
 }

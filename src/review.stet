@@ -1,5 +1,6 @@
 // How old a case's answers are, and whether it needs the director's attention. That takes a walk
 // back through its answers, so it's kept apart from the Summary, which every list of cases has.
+import time
 import server/backend { ServerZone }
 import ../share/waiting { Stances }
 import ./access { CaseFile }
@@ -7,9 +8,10 @@ import ./account { name_of }
 import ./model/answer { Run }
 import ./model/concern { Concern }
 import ./state { State }
+import ./summary
 
 // `subject` is the name of the person or the deadline that it's about, if any.
-pub data ShownConcern { concern: Concern, subject: Text }
+pub data ShownConcern { concern: Concern, subject: Text, is_covered: Bool }
 
 // `ages` has the age in days of each current answer, by its author's id.
 pub data Review {
@@ -25,13 +27,18 @@ pub fn of(db: State, file: CaseFile, now: Moment, zone: ServerZone) -> Review {
   answers = file.latest_answers(db)
   stances = answer.stances(file.case.team, answers, now)
   runs = answers.filter(it => it.counts(now)).map(it => file.run_to(db, it))
-  concerns = find_concerns(db, file, stances, runs, now, zone)
-    .map(found => ShownConcern { concern: found, subject: subject_of(db, file, found) })
+  today = summary.today(now, zone)
+  covered = Set.of(file.holding_follow_up(db, today)?.covers else [])
+  concerns = find_concerns(db, file, stances, runs, now, today).map(found => ShownConcern {
+    concern: found,
+    subject: subject_of(db, file, found),
+    is_covered: covered.has(found),
+  })
 
   Review {
     id: file.id,
     ages: Map.of(runs, run => (run.author_id, run.age_in_days(now))),
-    needs_attention: not concerns.is_empty(),
+    needs_attention: concerns.any(shown => not shown.is_covered),
     concerns,
   }
 }
@@ -42,7 +49,7 @@ fn find_concerns(
   stances: Stances,
   runs: [Run],
   now: Moment,
-  zone: ServerZone,
+  today: time.Date,
 ) -> List<Concern> {
   proved require file.is_as_saved(db)
 
@@ -57,7 +64,7 @@ fn find_concerns(
   found
     + concern.missed_handoffs(file.case.team, stances)
     + concern.old_claims(runs, now)
-    + concern.pressing_deadlines(file.deadlines(db), is_stalled, zone.to_local(now).date)
+    + concern.pressing_deadlines(file.deadlines(db), is_stalled, today)
 }
 
 fn subject_of(db: State, file: CaseFile, found: Concern) -> Text {

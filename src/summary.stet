@@ -31,7 +31,7 @@ pub data Member { key seat: Seat, id: Text, name: Text, is_disabled: Bool, lates
 pub data NextDeadline { entry: Entry, days_left: Int }
 
 // `members` is in the order of their seats, and `my_seat` is none for a director who isn't on the
-// case.
+// case. `follow_up` is the one that holds.
 pub data Summary {
   key id: Text,
   details: Details,
@@ -44,6 +44,7 @@ pub data Summary {
   due: List<Seat>,
   last_claimed_at: Moment?,
   next_deadline: NextDeadline?,
+  follow_up: ShownFollowUp?,
 }
 
 // Whether this agrees with the saved rows.
@@ -92,6 +93,7 @@ pub fn summarize(
     last_claimed_at: file.last_claim(db).map(((_, given)) => given.given_at),
     next_deadline: file.next_deadline(db)
       .map(entry => NextDeadline { entry, days_left: days_until(entry.due, now, zone) }),
+    follow_up: file.holding_follow_up(db, today(now, zone)).map(made => show_follow_up(db, made)),
   }
 }
 
@@ -133,9 +135,11 @@ pub fn show_follow_up(db: State, saved: FollowUp) -> ShownFollowUp {
   }
 }
 
-// A deadline goes by the clinic's calendar, wherever its reader is.
+// A deadline or a follow-up goes by the clinic's calendar, wherever its reader is.
+pub fn today(now: Moment, zone: ServerZone) -> time.Date { zone.to_local(now).date }
+
 pub fn days_until(day: time.Date, now: Moment, zone: ServerZone) -> Int {
-  time.days_between(zone.to_local(now).date, day)
+  time.days_between(today(now, zone), day)
 }
 
 pub spec fn lists(cases: [Summary], id: Text) -> Bool {

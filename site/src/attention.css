@@ -10,3 +10,5 @@
 
 .concerns { margin: 0; padding-inline-start: 1.55rem }
 .concerns li { margin: 0 }
+
+.follow-up > div { display: grid }

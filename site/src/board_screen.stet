@@ -7,7 +7,7 @@ import ../../src/board
 import ../../src/review { Review }
 import ../../src/summary { NextDeadline, Summary }
 import ./answer_text { age_text }
-import ./attention { Attention }
+import ./attention { Attention, FollowUpLine }
 import ./board_people { PeopleList, people_who }
 import ./case_forms { NewCaseButton }
 import ./diagram { Diagram }
@@ -117,6 +117,7 @@ view CaseRow(case: Summary, review: Review) {
         <StatusBadge case={case}/>
       </div>
       <Attention review={review}/>
+      if case.follow_up is some(made) { <FollowUpLine made={made}/> }
       <Findings case={case}/>
       <p class="timing">
         if review.ages.values().max() is some(days) {

@@ -7,6 +7,7 @@ import ../../src/deadlines
 import ../../src/summary { Member, Summary }
 import ./answer_panel { AnswerPanel }
 import ./answer_text { AnswerText, age_text }
+import ./attention { FollowUpLine }
 import ./case_actions { CaseActions }
 import ./deadline_list { DeadlineList }
 import ./diagram { Diagram }
@@ -57,6 +58,7 @@ view Standing(case: Summary) {
     <h2>"Who is waiting on whom"</h2>
     <Diagram case={case}/>
     <Findings case={case}/>
+    if case.follow_up is some(made) { <FollowUpLine made={made}/> }
   </section>
   if case.my_seat is some(seat) {
     <section class="card stack">

@@ -3,6 +3,7 @@ import icons { Icon }
 import ../../src/cases
 import ../../src/summary { Summary }
 import ./answer_panel { AnswerPanel }
+import ./attention { FollowUpLine }
 import ./diagram { Diagram }
 import ./due { NextDeadlineLine }
 import ./findings { StatusBadge }
@@ -42,6 +43,7 @@ view CheckInCard(case: Summary) {
         <p>{case.details.matter}</p>
       </hgroup>
       if case.next_deadline is some(next) { <NextDeadlineLine next={next}/> }
+      if case.follow_up is some(made) { <FollowUpLine made={made}/> }
       if case.my_seat is some(seat) { <AnswerPanel case={case} seat={seat}/> }
     </div>
     <aside>

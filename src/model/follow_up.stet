@@ -1,5 +1,6 @@
 // What a director did about a case's concerns.
 import time
+import ./case { Case }
 import ./concern { Concern }
 
 pub type FollowUpNote = Text
@@ -14,4 +15,9 @@ pub data FollowUp {
   made_at: Moment,
   covers: List<Concern>,
   times_closed: Int,
+}
+
+// This is for a case's newest follow-up, since no other holds.
+pub fn FollowUp.holds(self, case: Case, today: time.Date) -> Bool {
+  case.is_open and case.times_closed == @times_closed and time.days_between(today, @look_again_on) > 0
 }
