@@ -1,5 +1,5 @@
 import calls { Edit, Seen }
-import test_tabs { css }
+import test_tabs { BrowserTab, css }
 import server/scenarios { checkpoint, kill, start, wait }
 import ../share/seats { Seat }
 import ./answers
@@ -284,5 +284,77 @@ test "a follow-up's days are the clinic's, and not UTC's" {
     expect not ortiz.review().needs_attention
     ortiz.wait_until("03-02T05:00")
     expect ortiz.review().needs_attention
+  })
+}
+
+// ## The form
+
+fn fill_in(tab: BrowserTab, note: Str, date: Str) {
+  tab.type("What was done", note)
+  tab.type("Look again on", date)
+}
+
+test "a form that missed a concern is refused, keeps its note, and saves once it lists that too" {
+  play_ortiz(ortiz => {
+    (clinic, id) = (ortiz.clinic, ortiz.id)
+    clinic.sam.says(id, :outsider(:court))
+    is_on_board = each(true, false)
+    tab = ortiz.dan.client.open_tab(if is_on_board { "/board" } else { "/cases/{id}" })
+    tab.click(if is_on_board { "Follow up on Ortiz" } else { "Follow up" })
+    expect tab.is_visible("The team will read this note.")
+    fill_in(tab, "Rang the clerk", "2027-05-03")
+    clinic.ana.says(id, :teammate(clinic.ben.id))
+    wait(1m)
+    expect tab.texts(css(".listed li")) == ["The case is stalled."]
+
+    tab.click("Save follow-up")
+    expect tab.is_visible("This case has a new concern. Read the list again, and then save.")
+    expect tab.value("What was done") == "Rang the clerk" and count_entries(ortiz) == 0
+    expect tab.texts(css(".listed li"))
+      == ["The case is stalled.", "Ben is being waited on without knowing it. New"]
+
+    tab.click("Save follow-up")
+    expect tab.count(css("dialog")) == 0 and tab.texts(css(".follow-up q")) == ["Rang the clerk"]
+    expect tab.has_text(css(".findings"), "Ana is waiting on Ben, who hasn't checked in.")
+    expect ortiz.row() == followed_up
+    expect ortiz.dan.client.open_tab("/board").texts(css("#unaware strong")) == ["Ben"]
+  })
+}
+
+test "the form refuses a bad note or date, and only a director is offered it" {
+  play_ortiz(ortiz => {
+    expect not ortiz.clinic.sam.client.open_tab("/cases/{ortiz.id}").is_visible("Follow up")
+    tab = ortiz.dan.client.open_tab("/cases/{ortiz.id}")
+    tab.click("Follow up")
+    for (note, date) in [
+      (" ".repeat(3), "2027-05-03"),
+      ("a".repeat(301), "2027-05-03"),
+      ("a".repeat(300), "2027-02-28"),
+      ("a".repeat(300), "2027-05-31"),
+    ] {
+      fill_in(tab, note, date)
+      tab.click("Save follow-up")
+      expect tab.count(css(".field-error")) == 1 and count_entries(ortiz) == 0
+    }
+
+    tab.type("Look again on", "2027-05-30")
+    tab.set_network(:lost_reply(1))
+    tab.click("Save follow-up")
+    wait(1m)
+    expect tab.count(css("dialog")) == 0 and count_entries(ortiz) == 1
+  })
+}
+
+test "the form keeps what was typed if its case's row goes" {
+  play_ortiz(ortiz => {
+    (tab, is_closed) = (ortiz.dan.client.open_tab("/board"), each(true, false))
+    tab.click("Follow up on Ortiz")
+    fill_in(tab, "Rang Ana", "2027-03-08")
+    if is_closed { ortiz.clinic.close(ortiz.id) } else { ortiz.clinic.ana.says(ortiz.id, :mine) }
+    wait(1m)
+    expect tab.count(css(".entry")) == 0 and tab.value("What was done") == "Rang Ana"
+    tab.click("Save follow-up")
+    expect tab.is_visible("The director has closed this case.") == is_closed
+    expect count_entries(ortiz) == if is_closed { 0 } else { 1 }
   })
 }

@@ -13,9 +13,10 @@ import ./summary
 // `subject` is the name of the person or the deadline that it's about, if any.
 pub data ShownConcern { concern: Concern, subject: Text, is_covered: Bool }
 
-// `ages` has the age in days of each current answer, by its author's id.
+// `today` is the clinic's. `ages` has the age in days of each current answer, by its author's id.
 pub data Review {
   key id: Text,
+  today: time.Date,
   ages: Map<Text, Int>,
   concerns: List<ShownConcern>,
   needs_attention: Bool,
@@ -37,6 +38,7 @@ pub fn of(db: State, file: CaseFile, now: Moment, zone: ServerZone) -> Review {
 
   Review {
     id: file.id,
+    today,
     ages: Map.of(runs, run => (run.author_id, run.age_in_days(now))),
     needs_attention: concerns.any(shown => not shown.is_covered),
     concerns,

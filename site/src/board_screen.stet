@@ -13,6 +13,7 @@ import ./case_forms { NewCaseButton }
 import ./diagram { Diagram }
 import ./due { HowSoon }
 import ./findings { Findings, StatusBadge }
+import ./follow_up_form { FollowUpDialog, Subject, fetch_subject }
 import ./layout { Shell }
 
 data Row { key id: Text, case: Summary, review: Review }
@@ -33,8 +34,14 @@ view BoardScreen() at "/board" in Shell {
   live flagged = rows(@overview.moving, @reviews).filter(row => not row.review.concerns.is_empty())
   live unaware = people_who(@all, (stances, seat) => stances.is_unaware(seat))
   live silent = people_who(@all, (stances, seat) => stances.at(seat) is :silent)
+  var following_up: Subject? = none
 
   <title>"Board"</title>
+
+  // This isn't in the case's row, which may move or go while the director is typing.
+  if @following_up is some(subject) {
+    <FollowUpDialog subject={subject} on.close={@following_up = none}/>
+  }
   <header>
     <hgroup>
       <h1>"Stalled cases"</h1>
@@ -67,13 +74,17 @@ view BoardScreen() at "/board" in Shell {
         </div>
       } else {
         <ol class="card docket stalled">
-          for row in @stalled { <CaseRow case={row.case} review={row.review}/> }
+          for row in @stalled {
+            <CaseRow case={row.case} review={row.review} on.follow_up={@following_up = value}/>
+          }
         </ol>
       }
       if not @flagged.is_empty() {
         <h2>"Moving, but with a concern"</h2>
         <ol class="card docket flagged">
-          for row in @flagged { <CaseRow case={row.case} review={row.review}/> }
+          for row in @flagged {
+            <CaseRow case={row.case} review={row.review} on.follow_up={@following_up = value}/>
+          }
         </ol>
       }
     </div>
@@ -108,7 +119,7 @@ view Figures(all: [Summary], attention_count: Int, stalled_count: Int, unaware_c
   </dl>
 }
 
-view CaseRow(case: Summary, review: Review) {
+view CaseRow(case: Summary, review: Review, on.follow_up: Subject) {
   <li class="entry">
     <DeadlineColumn next={case.next_deadline}/>
     <div class="story">
@@ -125,6 +136,15 @@ view CaseRow(case: Summary, review: Review) {
         }
         if case.stances.status() is not :moving { <LastClaim claimed_at={case.last_claimed_at}/> }
       </p>
+      <div>
+        <button
+          class="small"
+          aria-label="Follow up on {case.details.title}"
+          on.click={await on.follow_up(await fetch_subject(case.id, case.details.title))}
+        >
+          "Follow up"
+        </button>
+      </div>
     </div>
     <div class="wide-only"><Diagram case={case} is_small={true}/></div>
   </li>

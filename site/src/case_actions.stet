@@ -5,6 +5,7 @@ import widgets/dialog
 import ../../src/manage { SeenCase }
 import ../../src/summary { Summary }
 import ./case_forms { EditCaseDialog }
+import ./follow_up_form { FollowUpDialog, Subject, fetch_subject }
 
 pub view CaseActions(case: Summary) {
   live decision = calls.deciding_on(SeenCase {
@@ -14,6 +15,7 @@ pub view CaseActions(case: Summary) {
   })
 
   var is_editing = false
+  var following_up: Subject? = none
 
   fn close_case() {
     if await dialog.confirm("Close this case?", detail: closing_warning(case), accept: "Close it") {
@@ -22,6 +24,11 @@ pub view CaseActions(case: Summary) {
   }
 
   <div class="row">
+    if case.is_open {
+      <button on.click={@following_up = await fetch_subject(case.id, case.details.title)}>
+        <Icon name={icons.notebook_pen}/>"Follow up"
+      </button>
+    }
     <button on.click={@is_editing = true}><Icon name={icons.pencil}/>"Edit case"</button>
     if case.is_open {
       <button on.click={await close_case()}><Icon name={icons.archive}/>"Close case"</button>
@@ -31,6 +38,9 @@ pub view CaseActions(case: Summary) {
   </div>
   if @is_editing {
     <EditCaseDialog case={case} on.close={@is_editing = false}/>
+  }
+  if @following_up is some(subject) {
+    <FollowUpDialog subject={subject} on.close={@following_up = none}/>
   }
 }
 

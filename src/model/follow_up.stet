@@ -19,5 +19,7 @@ pub data FollowUp {
 
 // This is for a case's newest follow-up, since no other holds.
 pub fn FollowUp.holds(self, case: Case, today: time.Date) -> Bool {
-  case.is_open and case.times_closed == @times_closed and time.days_between(today, @look_again_on) > 0
+  case.is_open
+    and case.times_closed == @times_closed
+    and time.days_between(today, @look_again_on) > 0
 }
