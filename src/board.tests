@@ -1,8 +1,10 @@
 import calls { Seen }
 import test_tabs { css }
 import server/scenarios { wait }
+import ./board
 import ./deadlines
-import ./fixtures { Clinic, staffed_clinic, team_of }
+import ./fixtures { Clinic, day, staffed_clinic, team_of }
+import ./follow_ups
 import ./main { play }
 import ./model/answer { Move }
 
@@ -91,5 +93,66 @@ test "a stalled case shows its latest claim, and not its first or a later answer
 
     expect clinic.director.open_tab("/board").texts(css(".last-claim"))
       == ["The move was last claimed 4 days ago."]
+  })
+}
+
+const only_attention = "Only cases that need attention"
+
+fn follow_up_on(clinic: Clinic, titles: [Str]) {
+  overview = clinic.director.send(Server.board.overview())
+  for case in overview.stalled + overview.moving {
+    if not titles.has(case.details.title) { continue }
+    clinic.director.send(
+      Server.follow_ups.record(
+        case.id,
+        clinic.concerns(case.id),
+        "Rang the team",
+        day("2027-05-03"),
+      )
+    )
+  }
+}
+
+test "the switch hides the cases that are followed up, and counts them" {
+  play(() => {
+    clinic = busy_clinic()
+    follow_up_on(clinic, ["Circle", "Tangled", "Healthy"])
+    tab = clinic.director.open_tab("/board")
+    expect tab.texts(css(".entry h3")) == ["Court", "Circle", "Lapsed", "Undated", "Tangled"]
+    expect tab.texts(css(".verdict")).map(it => it == "Followed up")
+      == [false, true, false, false, true]
+    expect tab.is_visible("Hides 2 followed-up cases")
+
+    tab.click(only_attention)
+    expect tab.texts(css(".entry h3")) == ["Court", "Lapsed", "Undated"]
+    expect tab.is_visible("Hiding 2 followed-up cases")
+    expect tab.texts(css(".stats dd")) == ["3", "4 of 6", "2", "3", "10 of 18"]
+
+    follow_up_on(clinic, ["Court", "Lapsed", "Undated"])
+    wait(5s)
+    expect tab.is_visible("No stalled case needs attention.")
+    expect tab.is_visible("Hiding 5 followed-up cases")
+  })
+}
+
+test "the switch is off whenever the board is opened" {
+  play(() => {
+    clinic = staffed_clinic()
+    _ = clinic.open("Ortiz")
+    follow_up_on(clinic, ["Ortiz"])
+    tab = clinic.director.open_tab("/board")
+    for way in 0..3 {
+      expect not tab.is_checked(only_attention) and tab.count(css(".entry")) == 1
+      tab.click(only_attention)
+      expect tab.is_visible("Hiding 1 followed-up case") and tab.count(css(".entry")) == 0
+      if way > 0 { tab.click("Cases") }
+      match way {
+        0 => tab.reload()
+        1 => tab.back()
+        else => tab.click("Board")
+      }
+    }
+
+    expect not tab.is_checked(only_attention)
   })
 }

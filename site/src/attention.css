@@ -6,9 +6,10 @@
   border-radius: var(--radius);
   background: color-mix(in srgb, var(--status-color) 9%, var(--card));
 }
+.verdict { margin: 0 }
 .attention .verdict { color: var(--status-color) }
 
-.concerns { margin: 0; padding-inline-start: 1.55rem }
+.concerns { margin: 0; padding-inline-start: 1.55rem; list-style: disc }
 .concerns li { margin: 0 }
 
 .follow-up > div { display: grid }

@@ -26,6 +26,10 @@ fn rows(cases: [Summary], reviews: Map<Text, Review>) -> List<Row> {
   })
 }
 
+fn shown(listed: [Row], hides_followed_up: Bool) -> List<Row> {
+  listed.filter(row => row.review.needs_attention or not hides_followed_up)
+}
+
 view BoardScreen() at "/board" in Shell {
   live overview = await Server.board.overview()
   live all = @overview.stalled + @overview.moving
@@ -35,19 +39,20 @@ view BoardScreen() at "/board" in Shell {
   live unaware = people_who(@all, (stances, seat) => stances.is_unaware(seat))
   live silent = people_who(@all, (stances, seat) => stances.at(seat) is :silent)
   var following_up: Subject? = none
+  var hides_followed_up = false
 
   <title>"Board"</title>
-
-  // This isn't in the case's row, which may move or go while the director is typing.
-  if @following_up is some(subject) {
-    <FollowUpDialog subject={subject} on.close={@following_up = none}/>
-  }
   <header>
     <hgroup>
       <h1>"Stalled cases"</h1>
       <p>"Nobody claims the next move on these. The nearest deadline comes first."</p>
     </hgroup>
     <NewCaseButton/>
+
+    // This isn't in the case's row, which may move or go while the director is typing.
+    if @following_up is some(subject) {
+      <FollowUpDialog subject={subject} on.close={@following_up = none}/>
+    }
   </header>
   if @all.is_empty() {
     <div class="empty">
@@ -68,21 +73,34 @@ view BoardScreen() at "/board" in Shell {
   />
   <div class="with-aside">
     <div class="stack">
-      if @overview.stalled.is_empty() {
+      <AttentionSwitch
+        is_on={edit @hides_followed_up}
+        count={(@stalled + @flagged).count(row => not row.review.needs_attention)}
+      />
+      stalled_rows = shown(@stalled, @hides_followed_up)
+      flagged_rows = shown(@flagged, @hides_followed_up)
+      if stalled_rows.is_empty() {
         <div class="empty">
-          <Icon name={icons.circle_check}/><p>"Every open case is moving."</p>
+          <Icon name={icons.circle_check}/>
+          <p>
+            if @stalled.is_empty() {
+              "Every open case is moving."
+            } else {
+              "No stalled case needs attention."
+            }
+          </p>
         </div>
       } else {
         <ol class="card docket stalled">
-          for row in @stalled {
+          for row in stalled_rows {
             <CaseRow case={row.case} review={row.review} on.follow_up={@following_up = value}/>
           }
         </ol>
       }
-      if not @flagged.is_empty() {
+      if not flagged_rows.is_empty() {
         <h2>"Moving, but with a concern"</h2>
         <ol class="card docket flagged">
-          for row in @flagged {
+          for row in flagged_rows {
             <CaseRow case={row.case} review={row.review} on.follow_up={@following_up = value}/>
           }
         </ol>
@@ -117,6 +135,19 @@ view Figures(all: [Summary], attention_count: Int, stalled_count: Int, unaware_c
     <div><dt>"People who don't know"</dt><dd>{unaware_count}</dd></div>
     <div><dt>"Current answers"</dt><dd>"{seats - missing} of {seats}"</dd></div>
   </dl>
+}
+
+// `count` is how many rows it hides when it's on. It's a button, since Back would put a checkbox's
+// tick back, and the board has to open with every case showing.
+view AttentionSwitch(edit is_on: Bool, count: Int) {
+  <div class="row">
+    <button class="ghost switch" role="switch" aria-checked={@is_on} on.click={@is_on = not @is_on}>
+      <span class="track"></span>"Only cases that need attention"
+    </button>
+    <small id="hidden-count" class="muted" role="status">
+      "{if @is_on { "Hiding" } else { "Hides" }} {count.with_noun("followed-up case", "followed-up cases")}"
+    </small>
+  </div>
 }
 
 view CaseRow(case: Summary, review: Review, on.follow_up: Subject) {

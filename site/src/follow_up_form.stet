@@ -47,7 +47,7 @@ pub view FollowUpDialog(subject: Subject, on.close) {
         <p class="muted">"This case has no concerns."</p>
       } else {
         <div>
-          <p>"This covers these concerns until you look again. Any other will need attention."</p>
+          <p>"These are covered until you look again. A new concern will still need attention."</p>
           <ul class="listed">
             for i, shown in @listed.concerns key i {
               <li>
