@@ -10,12 +10,14 @@ import ./board
 import ./cases
 import ./deadlines
 import ./fixtures { Clinic, Colleague, staffed_clinic, team_of }
+import ./follow_ups
 import ./main { play }
 import ./manage
 import ./model/answer { Move }
 import ./model/case { Team }
 import ./model/deadline { Entry }
-import ./plain_clinic { PlainCase, PlainClinic, PlainDeadline, Said, Who }
+import ./plain_clinic { PlainCase, PlainClinic, PlainConcern, PlainDeadline, PlainNote, Said, Who }
+import ./review { Review, ShownConcern }
 import ./roles { Role }
 import ./summary { Summary }
 
@@ -24,12 +26,22 @@ with scenarios
 // With so few of each, steps often meet on the same case, deadline or day.
 type Pick = first | second | third
 
-// These add up to just under, and exactly, the ages at which an answer is due and expires.
+// These add up to just under, and exactly, the ages at which an answer is due, expires and is old.
 table Span      | hours: Int {
   hour          | 1
   most_of_a_day | 23
   nearly_due    | 143
   due           | 144
+  nearly_old    | 503
+}
+
+table Ahead | days: Int {
+  yesterday | -1
+  today     | 0
+  tomorrow  | 1
+  next_week | 8
+  last_day  | 90
+  too_far   | 91
 }
 
 table Lineup  | first: Who | second: Who | supervisor: Who {
@@ -44,9 +56,10 @@ type Step =
   | open(Lineup)
   | reassign(Pick, Lineup)
   | toggle_open(Pick)
-  | answer(Who, Pick, Said)
+  | answer(Who, Pick, Said, PlainNote)
   | check_in(Pick, Said, Said, Said)
   | keep_deadlines(Who, Pick, DeadlineStep)
+  | follow_up(Who, Pick, Ahead)
   | set_role(Who, Role)
   | set_disabled(Who, Bool)
   | pass(Span)
@@ -76,12 +89,31 @@ test "they agree after any two changes to a case or to someone on it" {
   compare_after_each([changes[each(0..6)], changes[each(0..6)]])
 }
 
-fn compare_after_each(steps: [Step]) {
+// Nor do they often make a claim old, or bring a concern back under a follow-up.
+test "they agree after any two steps that follow a follow-up" {
+  set_time_limit(5m)
+  old_claim: List<Step> = [:pass(:nearly_old), :pass(:hour), :answer(:ben, :first, :mine, :draft)]
+  stall: List<Step> = [:answer(:ben, :first, :court, :draft)]
+  changes: List<Step> = [
+    :answer(:ben, :first, :mine, :draft),
+    :answer(:ben, :first, :mine, :file),
+    :answer(:ben, :first, :waits_on(:ana), :draft),
+    :keep_deadlines(:ana, :first, :move(:first, :second)),
+    :reassign(:first, :swapped),
+    :toggle_open(:first),
+    :pass(:nearly_old),
+  ]
+
+  lead = [old_claim, stall][each(0..2)] + [Step.follow_up(:director, :first, :last_day)]
+  compare_after_each([changes[each(0..7)], changes[each(0..7)]], lead)
+}
+
+fn compare_after_each(steps: [Step], lead: [Step] = []) {
   play(() => {
     clinic = staffed_clinic()
     people = [clinic.ana, clinic.ben, clinic.cy, clinic.sam, clinic.director_as_colleague()]
     var twins = Twins { clinic, people }
-    for step in head_start { twins.perform(step) }
+    for step in head_start + lead { twins.perform(step) }
     for step in steps {
       twins.perform(step)
       for who in twins.enabled() { twins.compare(who) }
@@ -89,7 +121,8 @@ fn compare_after_each(steps: [Step]) {
   })
 }
 
-// This gives even a short list of steps some answers to expire and some deadlines to change.
+// This gives even a short list of steps some answers and follow-ups to end, and deadlines to
+// change.
 const head_start: List<Step> = [
   :open(:usual),
   :open(:without_ben),
@@ -97,6 +130,8 @@ const head_start: List<Step> = [
   :keep_deadlines(:ana, :first, :add(:third)),
   :keep_deadlines(:ana, :first, :add(:second)),
   :keep_deadlines(:ana, :second, :add(:second)),
+  :follow_up(:director, :first, :next_week),
+  :follow_up(:director, :second, :last_day),
 ]
 
 fn Lineup.members(self) -> List<Who> { [@first, @second, @supervisor] }
@@ -138,12 +173,13 @@ fn Twins.perform(edit self, step: Step) {
         expect @clinic.director.send(toggling) fails e and e.kind is :invalid
       }
     }
-    :answer(who, pick, said) => @answer(who, @index(pick), said)
+    :answer(who, pick, said, note) => @answer(who, @index(pick), said, note)
     :check_in(pick, first, second, third) => for seat, said in [first, second, third] {
       at = @index(pick)
-      @answer(@plain.cases[at].team[seat], at, said)
+      @answer(@plain.cases[at].team[seat], at, said, :draft)
     }
     :keep_deadlines(who, pick, change) => @keep_deadlines(who, @index(pick), change)
+    :follow_up(who, pick, ahead) => @follow_up(who, @index(pick), ahead)
     :set_role(:director, _) => {}
     :set_role(who, role) => if @plain.may_give(who, role) {
       @clinic.set_role(@person(who), role)
@@ -171,7 +207,7 @@ fn Twins.perform(edit self, step: Step) {
   }
 }
 
-fn Twins.answer(edit self, who: Who, at: Int, said: Said) {
+fn Twins.answer(edit self, who: Who, at: Int, said: Said, note: PlainNote) {
   move: Move = match said {
     :mine => :mine
     :waits_on(other) => :teammate(@person(other).id)
@@ -182,12 +218,30 @@ fn Twins.answer(edit self, who: Who, at: Int, said: Said) {
   if @plain.disabled.has(who) {
     expect @person(who).says(case.id, move) fails e and e.kind is :signed_out
   } else if case.takes(who, said) {
-    @person(who).says(case.id, move)
-    @plain.cases[at].record(who, said, @plain.hour)
+    @person(who).says(case.id, move, note.name)
+    @plain.cases[at].record(who, said, note, @plain.hour)
   } else if @plain.sees(who, case) {
     expect @person(who).says(case.id, move) fails e and e.kind is :invalid | :forbidden
   } else {
     expect @person(who).says(case.id, move) fails e and e.kind is :not_found
+  }
+}
+
+fn Twins.follow_up(edit self, who: Who, at: Int, ahead: Ahead) {
+  (case, client) = (copy @plain.cases[at], copy @person(who).client)
+  date = entry_for("Look again", @plain.hour / 24 + ahead.days).due
+  recording = Server.follow_ups.record(case.id, @clinic.concerns(case.id), "Rang", date)
+  if @plain.disabled.has(who) {
+    expect client.send(recording) fails e and e.kind is :signed_out
+  } else if not @plain.sees(who, case) {
+    expect client.send(recording) fails e and e.kind is :not_found
+  } else if case.is_open and not @plain.directs(who) {
+    expect client.send(recording) fails e and e.kind is :forbidden
+  } else if not case.is_open or ahead is :yesterday | :too_far {
+    expect client.send(recording) fails e and e.kind is :invalid
+  } else {
+    client.send(recording)
+    @plain.cases[at].follow(who, ahead.days, @plain.hour)
   }
 }
 
@@ -286,6 +340,9 @@ fn Twins.compare(self, who: Who) {
     overview = client.send(Server.board.overview())
     expect ids(overview.stalled) == @plain.docket(case => not case.is_moving(hour))
     expect ids(overview.moving) == @plain.docket(case => case.is_moving(hour))
+    open = @plain.cases.filter(case => case.is_open)
+    expect overview.reviews.size == open.size
+    for i, case in open { @compare_review(overview.reviews[i], case) }
   } else {
     expect client.send(Server.board.overview()) fails e and e.kind is :forbidden
   }
@@ -294,6 +351,9 @@ fn Twins.compare(self, who: Who) {
 fn Twins.compare_case(self, reader: Who, shown: Summary, case: PlainCase) {
   history = @person(reader).client.send(Server.answers.history(case.id, 1000))
   expect history.entries.map(plain_line).reversed() == case.history
+  @compare_review(@person(reader).client.send(Server.cases.review_of(case.id)), case)
+  expect shown.follow_up?.look_again_on
+    == case.holding(@plain.hour).map(made => entry_for("Look again", made.until_day).due)
   expect shown.is_open == case.is_open
   expect shown.my_seat.map(seat => Int(seat)) == case.team.find(reader)
   expect shown.next_deadline?.days_left == case.next_day().map(day => day - @plain.hour / 24)
@@ -310,5 +370,38 @@ fn Twins.compare_case(self, reader: Who, shown: Summary, case: PlainCase) {
     expect shown.members[Int(seat)].is_disabled == @plain.disabled.has(who)
     expect said == case.current(who, @plain.hour)
     expect shown.due.has(seat) == (case.current(who, @plain.hour + 24) is none)
+  }
+}
+
+fn Twins.compare_review(self, shown: Review, case: PlainCase) {
+  (hour, concerns) = (@plain.hour, case.concerns(@plain.hour))
+  expect shown.id == case.id
+  expect shown.needs_attention == concerns.any(it => not case.is_covered(it, hour))
+  expect shown.concerns.map(it => (shown_words(it), it.is_covered)).sorted()
+    == concerns.map(it => (plain_words(it), case.is_covered(it, hour))).sorted()
+  for who in Who.all {
+    expect shown.ages.get(@person(who).id) == case.age(who, hour)
+  }
+}
+
+fn shown_words(shown: ShownConcern) -> Text {
+  match shown.concern {
+    :stalled(_) => "stalled"
+    :unanswered => "unanswered"
+    :unaware(_) => "{shown.subject.lower_ascii()} is unaware"
+    :old_claim(_, _) => "{shown.subject.lower_ascii()} has an old claim"
+    :overdue(_, due) => "{shown.subject} was due {due}"
+    :due_soon(_, due) => "{shown.subject} is due {due}"
+  }
+}
+
+fn plain_words(concern: PlainConcern) -> Text {
+  match concern {
+    :stalled => "stalled"
+    :unanswered => "unanswered"
+    :unaware(who) => "{who.name} is unaware"
+    :old_claim(who, _) => "{who.name} has an old claim"
+    :overdue(title, day) => "{title} was due {entry_for(title, day).due}"
+    :due_soon(title, day) => "{title} is due {entry_for(title, day).due}"
   }
 }

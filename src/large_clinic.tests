@@ -7,7 +7,7 @@ import server/scenarios { checkpoint, wait }
 import ./answers
 import ./cases
 import ./deadlines
-import ./fixtures { Clinic, colleague, staffed_clinic, team_of }
+import ./fixtures { Clinic, colleague, day, play_ortiz, staffed_clinic, team_of }
 import ./main { play }
 import ./model/deadline { Entry }
 import ./people
@@ -202,5 +202,28 @@ test "one student can't go on adding deadlines" {
     ana.send(Server.deadlines.set_met(id, Seen.of(listed[0].seen), true))
     ana.send(Server.deadlines.remove(id, Seen.of(listed[1].seen)))
     ana.send(Server.deadlines.add(id, entry))
+  })
+}
+
+test "a follow-up covers each of many overdue deadlines, and a long run goes back to its start" {
+  set_time_limit(5m)
+  play_ortiz(ortiz => {
+    (clinic, id) = (ortiz.clinic, ortiz.id)
+    for number in 0..many {
+      student = if number % 2 == 0 { clinic.ana } else { clinic.ben }
+      student.client.send(Server.deadlines.add(id, Entry {
+        title: "Reply",
+        due: day("2027-02-01"),
+      }))
+
+      clinic.sam.says(id, :mine)
+      wait(30m)
+    }
+
+    expect ortiz.age_of(clinic.sam) == 5 and ortiz.review().concerns.size == many
+    ortiz.follow_up("2027-05-03")
+    expect ortiz.row() == ["flagged", "Followed up"]
+    clinic.add_deadline(id, "Reply", "2027-02-01")
+    expect ortiz.row().size == 3
   })
 }

@@ -4,11 +4,29 @@ import ./roles { Role }
 
 pub type Who = ana | ben | cy | sam | director
 pub type Said = mine | waits_on(Who) | court
+pub type PlainNote = draft | file
 
-pub data PlainAnswer { author: Who, said: Said, hour: Int, has_ended: Bool = false }
+pub data PlainAnswer {
+  author: Who,
+  said: Said,
+  note: PlainNote,
+  hour: Int,
+  has_ended: Bool = false,
+}
 
 // `day` counts from the day that the scene starts.
 pub data PlainDeadline { title: Text, day: Int, is_met: Bool = false }
+
+// A run is known by its place among the case's answers, and a deadline by its title.
+pub type PlainConcern =
+  | stalled
+  | unanswered
+  | unaware(Who)
+  | old_claim(Who, run: Int)
+  | overdue(title: Text, day: Int)
+  | due_soon(title: Text, day: Int)
+
+pub data PlainFollowUp { until_day: Int, covers: List<PlainConcern> }
 
 // `team` is the two students and then the supervisor.
 pub data PlainCase {
@@ -17,6 +35,7 @@ pub data PlainCase {
   is_open: Bool = true,
   answers: List<PlainAnswer> = [],
   deadlines: List<PlainDeadline> = [],
+  follow_up: PlainFollowUp? = none,
   history: List<Text> = [],
 }
 
@@ -60,9 +79,17 @@ pub fn PlainCase.takes(self, author: Who, said: Said) -> Bool {
   @is_open and @team.has(author)
 }
 
-pub fn PlainCase.record(edit self, author: Who, said: Said, hour: Int) {
-  @answers.push(PlainAnswer { author, said, hour })
+pub fn PlainCase.record(edit self, author: Who, said: Said, note: PlainNote, hour: Int) {
+  @answers.push(PlainAnswer { author, said, note, hour })
   @history.push("{author.name} answered")
+  if said is :mine and edit @follow_up is some(made) {
+    made.covers.retain(it => it is not :stalled)
+  }
+}
+
+pub fn PlainCase.follow(edit self, who: Who, days_ahead: Int, hour: Int) {
+  @follow_up = PlainFollowUp { until_day: hour / 24 + days_ahead, covers: @concerns(hour) }
+  @history.push("{who.name} followed up")
 }
 
 // `after` differs from the case's deadlines by one change at most.
@@ -98,6 +125,7 @@ pub fn PlainCase.reassign(edit self, team: [Who]) {
 
 pub fn PlainCase.toggle_open(edit self) {
   if @is_open { @end_answers(_ => true) }
+  @follow_up = none
   @is_open = not @is_open
 }
 
@@ -126,6 +154,59 @@ pub fn PlainCase.is_moving(self, hour: Int) -> Bool {
 
 pub fn PlainCase.next_day(self) -> Int? {
   @deadlines.filter(it => not it.is_met).map(it => it.day).min()
+}
+
+// Where the run of this person's latest answer starts among the case's answers.
+fn PlainCase.run_start(self, who: Who) -> Int {
+  var start = -1, previous: PlainAnswer? = none
+  for i, answer in @answers {
+    if answer.author != who { continue }
+    goes_on = previous is some(last)
+      and not last.has_ended
+      and last.said == answer.said
+      and not (answer.said is :mine and last.note != answer.note)
+    if not goes_on { start = i }
+    previous = answer
+  }
+
+  start
+}
+
+pub fn PlainCase.age(self, who: Who, hour: Int) -> Int? {
+  _ = try @current(who, hour)
+  (hour - @answers[@run_start(who)].hour) / 24
+}
+
+pub fn PlainCase.concerns(self, hour: Int) -> List<PlainConcern> {
+  var found = List<PlainConcern>()
+  if not @is_open { return found }
+  if not @is_moving(hour) { found.push(:stalled) }
+  if @team.all(who => @current(who, hour) is none) { found.push(:unanswered) }
+  for who in @team {
+    if @current(who, hour) is some(:mine) {
+      if @age(who, hour) is some(21..) { found.push(:old_claim(who, @run_start(who))) }
+    } else if @team.any(other => @current(other, hour) == Said.waits_on(who)) {
+      found.push(:unaware(who))
+    }
+  }
+
+  for it in @deadlines.filter(it => not it.is_met) {
+    if it.day < hour / 24 { found.push(:overdue(it.title, it.day)) }
+    if not @is_moving(hour) and it.day - hour / 24 is 0..=7 {
+      found.push(:due_soon(it.title, it.day))
+    }
+  }
+
+  found
+}
+
+pub fn PlainCase.holding(self, hour: Int) -> PlainFollowUp? {
+  made = try @follow_up
+  if hour < made.until_day * 24 { made } else { none }
+}
+
+pub fn PlainCase.is_covered(self, concern: PlainConcern, hour: Int) -> Bool {
+  @holding(hour) is some(made) and made.covers.has(concern)
 }
 
 // The ids of the open cases that fit, in the board's order.

@@ -6,7 +6,8 @@ import server/scenarios { kill, move_clock, start }
 import ./account { signed_in }
 import ./answers
 import ./deadlines
-import ./fixtures { colleague, staffed_clinic }
+import ./fixtures { colleague, day, play_ortiz, staffed_clinic }
+import ./follow_ups
 import ./main { play }
 import ./manage
 import ./model/answer { Move }
@@ -117,5 +118,41 @@ test "if someone's role changes just as they're given a seat, only one of the tw
 
     accepted = simulate(only: [], () => tasks.map_index(2, i => racers[i].send().status() == 200))
     expect accepted[0] != accepted[1]
+  })
+}
+
+test "a follow-up that's saved just as a concern arises or the case closes doesn't cover that" {
+  play_ortiz(ortiz => {
+    (clinic, id, is_closing) = (ortiz.clinic, ortiz.id, each(true, false))
+    clinic.sam.says(id, :outsider(:court))
+    racers = [
+      ortiz.dan.client.new_call(
+        Server.follow_ups.record(id, clinic.concerns(id), "Rang", day("2027-05-03"))
+      ),
+      if is_closing {
+        clinic.director.new_call(Server.manage.set_open(clinic.seen(id), false))
+      } else {
+        clinic.ana.client.new_call(Server.answers.give(id, :teammate(clinic.ben.id), ""))
+      },
+    ]
+
+    accepted = simulate(only: [], () => tasks.map_index(2, i => racers[i].send().status() == 200))
+    clinic.reopen(id)
+    expect accepted[1] and ortiz.review().needs_attention
+    expect (clinic.summary(id).follow_up is not none) == (accepted[0] and not is_closing)
+  })
+}
+
+test "of two directors' follow-ups at once, both are kept, and the top one in History holds" {
+  play_ortiz(ortiz => {
+    (clinic, id) = (ortiz.clinic, ortiz.id)
+    racers = [clinic.director, ortiz.dan.client].map(
+      it => it.new_call(
+        Server.follow_ups.record(id, clinic.concerns(id), "Rang", day("2027-05-03"))
+      )
+    )
+    simulate(only: [], () => { _ = tasks.map_index(2, i => racers[i].send()) })
+    saved = copy clinic.director.send(Server.answers.history(id, 10)).entries
+    expect saved.size == 2 and saved[0] is :follow_up(top) and clinic.summary(id).follow_up == top
   })
 }
