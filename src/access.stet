@@ -202,14 +202,65 @@ fn CaseFile.latest_answer(self, db: State, person_id: Str) -> Latest? {
   Latest { id: found.1, given, has_ended }
 }
 
+// The run of each answer that's current.
+pub fn CaseFile.current_runs(self, db: State, now: Moment) -> List<Run> {
+  proved require @is_as_saved(db)
+  claim every run: Run { result.has(run) == facts.is_current_run(db, @id, run, now) }
+
+  Seat.all.filter_map(seat => @current_run(db, @case.team.at(seat), now))
+}
+
+fn CaseFile.current_run(self, db: State, person_id: Str, now: Moment) -> Run? {
+  proved require @is_as_saved(db)
+  claim every run: Run {
+    (result == run) == (run.author_id == person_id and facts.is_current_run(db, @id, run, now))
+  }
+
+  latest = try @latest_answer(db, person_id)
+  proof facts.has_one_run(db, @id, latest.given)
+  if latest.counts(now) { @run_to(db, latest) } else { none }
+}
+
 // The run that ends with this answer. It began at the earliest of its dates, so that a first answer
 // from a fast clock doesn't keep it young.
-pub fn CaseFile.run_to(self, db: State, latest: Latest) -> Run {
+fn CaseFile.run_to(self, db: State, latest: Latest) -> Run {
+  proved require @is_as_saved(db)
+  proved require facts.is_latest_by(db, @id, latest.id, latest.given.author_id)
+    and facts.as_latest(db, @id, latest.id) == latest
+    and not latest.has_ended
+  claim facts.is_run(db, @id, latest.given, result)
+
   Answer { author_id, move, given_at, .. } = latest.given
   key: (Text, Text) = (@id, author_id)
   var run = Run { author_id, move, first_id: latest.id, began_at: given_at }
-  for row in db.answers.all_with_key(it => it.case_and_author, key).reversed() {
+  newest_first = db.answers.all_with_key(it => it.case_and_author, key).reversed()
+  prove every id: Text {
+    if facts.is_answer_by(db, @id, id, author_id) {
+      db.answers.rows_with(it => it.case_and_author, key).get((@id, id)) is not none
+    }
+  }
+
+  for row in newest_first {
+    invariant facts.is_run_so_far(db, @id, latest.given, run)
+    invariant every id: Text {
+      if facts.is_answer_by(db, @id, id, author_id) {
+        if _rest.rows_left().get((@id, id)) is none {
+          run.first_id <= id
+        } else {
+          id <= run.first_id
+        }
+      }
+    }
+
     given = @read(row.value())
+    prove db.answers.rows_with(it => it.case_and_author, key).get(row.key()) is not none
+    prove row.key().0 == @id
+    prove facts.saved_answer(db, @id, row.key().1) == given
+    prove given.author_id == author_id
+    prove every id: Text {
+      if facts.is_answer_by(db, @id, id, author_id) { id <= row.key().1 or run.first_id <= id }
+    }
+
     if db.ended_answers.has(row.key()) or not given.repeats(latest.given) { return run }
     run.first_id = row.key().1
     run.began_at = min(run.began_at, given.given_at)
@@ -257,16 +308,40 @@ pub fn CaseFile.newest_follow_ups(self, db: State, count: Int) -> List<(Text, Fo
 }
 
 pub fn CaseFile.holding_follow_up(self, db: State, today: time.Date) -> FollowUp? {
+  proved require @is_as_saved(db)
+  claim (result is not none) == any id: Text { facts.holds(db, @id, id, today) }
+  claim every id: Text {
+    if facts.holds(db, @id, id, today) { result == facts.saved_follow_up(db, @id, id) }
+  }
+
   newest = db.follow_ups.all().under(@id).reversed().limit(1).to_list()
-  (_, stored) = try newest.first()
+  (key, stored) = try newest.first()
   made = @read(stored)
+  prove key.0 == @id and facts.saved_follow_up(db, @id, key.1) == made
+  prove every other: Text {
+    if db.follow_ups.row((@id, other)) is not none { other <= key.1 }
+  }
+
+  prove facts.holds(db, @id, key.1, today) == made.holds(@case, today)
   if made.holds(@case, today) { made } else { none }
 }
 
 // The latest answer that claimed the move, whether or not it still counts, with its id.
 pub fn CaseFile.last_claim(self, db: State) -> (Text, Answer)? {
+  proved require @is_as_saved(db)
+  claim every id: Text? { facts.is_last_claim(db, @id, id) == (id == result?.0) }
+
   for row in db.answers.all().under(@id).reversed() {
+    invariant every id: Text {
+      if facts.is_claim(db, @id, id) { _rest.rows_left().get((@id, id)) is not none }
+    }
+
     given = @read(row.value())
+    prove row.key().0 == @id and facts.saved_answer(db, @id, row.key().1) == given
+    prove every id: Text {
+      if facts.is_claim(db, @id, id) { id <= row.key().1 }
+    }
+
     if given.move is :mine { return (row.key().1, given) }
   }
 

@@ -25,11 +25,15 @@ export query overview(director: Staff, db: State, now: Now, zone: ServerZone) ->
 
   claim succeeds and summary.is_docket(result.stalled, db, now)
   claim succeeds and summary.is_docket(result.moving, db, now)
+  claim succeeds and every it in result.reviews { it.is_true(db, now, summary.today(now, zone)) }
+  claim succeeds
+    and if roles.is_director(director.role) {
+      every id: Text { review.lists(result.reviews, id) == facts.is_open(db, id) }
+    }
 
   files = access.visible_files(db, User.of_staff(director))
   (stalled, moving) = arrange(summarize_open(db, files, director.id, now, zone))
-  reviews = files.filter(file => file.case.is_open).map(file => review.of(db, file, now, zone))
-  Board { stalled, moving, reviews }
+  Board { stalled, moving, reviews: review.of_open(db, files, now, zone) }
 }
 
 fn is_stalled(case: Summary) -> Bool { case.stances.status() is not :moving }

@@ -33,6 +33,9 @@ export query one(user: User, db: State, now: Now, zone: ServerZone, id: Text) ->
 
 export query review_of(user: User, db: State, now: Now, zone: ServerZone, id: Text) -> Review {
   claim succeeds == facts.may_see(db, user, id)
+  claim if succeeds {
+    result.id == id and result.is_true(db, now, summary.today(now, zone))
+  }
 
   review.of(db, access.file(db, user, id), now, zone)
 }

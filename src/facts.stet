@@ -1,13 +1,16 @@
 // What the saved rows say, in the words that claims use. None of this is built. It reads rows by
 // key alone, with no walk or index, so that it can't share a mistake with the code that it checks.
+import time
 import server/backend { User }
 import server/private_rows
 import ../share/outsiders { Outsider }
 import ../share/seats { Seat }
 import ../share/waiting { Stances }
-import ./model/answer { Answer, Latest, Move, is_current, lasts_a_day, latest_by }
+import ./model/answer { Answer, Latest, Move, Run, is_current, lasts_a_day, latest_by }
 import ./model/case { Case, Team }
+import ./model/concern { Concern }
 import ./model/deadline { Change, Deadline, Entry }
+import ./model/follow_up { FollowUp }
 import ./roles { Role }
 import ./state { State }
 
@@ -229,5 +232,179 @@ pub proof fn latest_answers_decide(
   claim every seat: Seat {
     is_due(db, case_id, team, team.at(seat), now)
       == if latest_by(found, team.at(seat)) is some(it) { not lasts_a_day(it, team, now) }
+  }
+}
+
+// ## Runs, concerns and follow-ups
+
+// Whether this answer, and all of its author's since, say what `latest` says and weren't ended.
+pub spec fn is_in_run(db: State, case_id: Text, id: Text, latest: Answer) -> Bool {
+  is_answer_by(db, case_id, id, latest.author_id) and every other: Text {
+    if id <= other and is_answer_by(db, case_id, other, latest.author_id) {
+      carries_on(db, case_id, other, latest)
+    }
+  }
+}
+
+pub spec fn carries_on(db: State, case_id: Text, id: Text, latest: Answer) -> Bool {
+  saved_answer(db, case_id, id) is some(it)
+    and db.ended_answers.row((case_id, id)) is none
+    and it.move == latest.move
+    and if it.move is :mine { it.note == latest.note }
+}
+
+// Whether `run` starts at an answer in the run that ends with `latest`, and has the earliest date
+// from there on.
+pub spec fn is_run_so_far(db: State, case_id: Text, latest: Answer, run: Run) -> Bool {
+  run.author_id == latest.author_id
+    and run.move == latest.move
+    and is_in_run(db, case_id, run.first_id, latest)
+    and (any id: Text {
+      run.first_id <= id
+        and saved_answer(db, case_id, id) is some(it)
+        and it.author_id == latest.author_id
+        and it.given_at == run.began_at
+    })
+    and every id: Text {
+      if run.first_id <= id
+          and saved_answer(db, case_id, id) is some(it)
+          and it.author_id == latest.author_id {
+        run.began_at <= it.given_at
+      }
+    }
+}
+
+// The same, and no earlier answer is in the run.
+pub spec fn is_run(db: State, case_id: Text, latest: Answer, run: Run) -> Bool {
+  opaque
+  is_run_so_far(db, case_id, latest, run) and every id: Text {
+    if is_in_run(db, case_id, id, latest) { run.first_id <= id }
+  }
+}
+
+pub proof fn has_one_run(db: State, case_id: Text, latest: Answer) {
+  claim every one: Run {
+    every other: Run {
+      if is_run(db, case_id, latest, one) and is_run(db, case_id, latest, other) { one == other }
+    }
+  }
+}
+
+// Whether this is the run of someone's current answer.
+pub spec fn is_current_run(db: State, case_id: Text, run: Run, now: Moment) -> Bool {
+  opaque
+  any id: Text {
+    is_latest_by(db, case_id, id, run.author_id)
+      and as_latest(db, case_id, id) is some(it)
+      and is_current(it, now)
+      and is_run(db, case_id, it.given, run)
+  }
+}
+
+pub spec fn is_claim(db: State, case_id: Text, id: Text) -> Bool {
+  saved_answer(db, case_id, id) is some(it) and it.move is :mine
+}
+
+// Whether this is the id of the case's latest claim, or none if it has never had one.
+pub spec fn is_last_claim(db: State, case_id: Text, last_id: Text?) -> Bool {
+  opaque
+  (if last_id is some(id) { is_claim(db, case_id, id) }) and every other: Text {
+    if is_claim(db, case_id, other) { last_id is some(id) and other <= id }
+  }
+}
+
+spec fn is_unmet(db: State, case_id: Text, id: Text, due: time.Date) -> Bool {
+  saved_deadline(db, case_id, id) is some(it) and not it.is_met and it.entry.due == due
+}
+
+pub spec fn has_concern(
+  db: State,
+  case_id: Text,
+  concern: Concern,
+  now: Moment,
+  today: time.Date,
+) -> Bool {
+  opaque
+  team = saved_case(db, case_id)?.team else return false
+  is_open(db, case_id) and match concern {
+    :stalled(last_id) => not is_claimed(db, case_id, now) and is_last_claim(db, case_id, last_id)
+    :unanswered => every seat: Seat {
+      every move: Move { not says(db, case_id, team.at(seat), move, now) }
+    }
+    :unaware(person_id) => not says(db, case_id, person_id, :mine, now)
+      and any seat: Seat { says(db, case_id, team.at(seat), :teammate(person_id), now) }
+    :old_claim(person_id, run_id) => any run: Run {
+      is_current_run(db, case_id, run, now)
+        and run.author_id == person_id
+        and run.first_id == run_id
+        and run.move is :mine
+        and now - run.began_at >= 504h
+    }
+    :overdue(id, due) => is_unmet(db, case_id, id, due) and due.day_number() < today.day_number()
+    :due_soon(id, due) => not is_claimed(db, case_id, now)
+      and is_unmet(db, case_id, id, due)
+      and 0 <= due.day_number() - today.day_number() <= 7
+  }
+}
+
+pub spec fn saved_follow_up(db: State, case_id: Text, id: Text) -> FollowUp? {
+  db.follow_ups.row((case_id, id))?.read(private_rows.read_as(case_id))
+}
+
+// Whether it's the case's newest follow-up, the case hasn't been closed since, and its date hasn't
+// begun.
+pub spec fn holds(db: State, case_id: Text, id: Text, today: time.Date) -> Bool {
+  saved_follow_up(db, case_id, id) is some(made)
+    and (every other: Text {
+      if db.follow_ups.row((case_id, other)) is not none { other <= id }
+    })
+    and saved_case(db, case_id) is some(on)
+    and on.is_open
+    and on.times_closed == made.times_closed
+    and today.day_number() < made.look_again_on.day_number()
+}
+
+pub spec fn is_covered(db: State, case_id: Text, concern: Concern, today: time.Date) -> Bool {
+  opaque
+  any id: Text {
+    holds(db, case_id, id, today)
+      and saved_follow_up(db, case_id, id) is some(made)
+      and made.covers.has(concern)
+  }
+}
+
+// No follow-up can cover a stall that comes after a later claim, since that's another concern.
+pub proof fn a_claim_makes_a_stall_new(before: State, after: State, case_id: Text, claim_id: Text) {
+  require is_claim(after, case_id, claim_id) and every id: Text {
+    if saved_answer(before, case_id, id) is not none { id < claim_id }
+  }
+
+  claim every last_id: Text? {
+    not (is_last_claim(before, case_id, last_id) and is_last_claim(after, case_id, last_id))
+  }
+}
+
+// The team's stances settle the concerns that are about who is waiting.
+pub proof fn stances_decide(
+  db: State,
+  case_id: Text,
+  team: Team,
+  stances: Stances,
+  now: Moment,
+  today: time.Date,
+) {
+  require saved_case(db, case_id) is some(it) and it.is_open and it.team == team
+  require are_stances(db, case_id, team, stances, now)
+  claim (stances.status() is :moving) == is_claimed(db, case_id, now)
+  claim (stances.status() is :silent) == has_concern(db, case_id, :unanswered, now, today)
+  claim every id: Text {
+    has_concern(db, case_id, :unaware(id), now, today)
+      == any seat: Seat { stances.is_unaware(seat) and team.at(seat) == id }
+  }
+
+  prove every seat: Seat {
+    every id: Text {
+      if says(db, case_id, team.at(seat), :teammate(id), now) { team.has(id) }
+    }
   }
 }

@@ -51,6 +51,7 @@ export mutation update(
       and after.team == result.team
       and after.details == result.details
       and after.is_open == before.is_open
+      and after.times_closed == before.times_closed
   }
 
   file = access.file(db, User.of_staff(director), id)
@@ -76,6 +77,8 @@ export mutation set_open(
       and after.team == before.team
       and after.details == before.details
       and after.is_open == is_open
+      and after.times_closed
+        == before.times_closed + if before.is_open and not is_open { 1 } else { 0 }
   }
 
   file = access.file(db, User.of_staff(director), seen.value.id)

@@ -20,11 +20,25 @@ const old_claim_days = 21
 const soon_days = 7
 
 pub fn missed_handoffs(team: Team, stances: Stances) -> List<Concern> {
+  claim every found: Concern {
+    result.has(found) == any seat: Seat {
+      stances.is_unaware(seat) and found == :unaware(team.at(seat))
+    }
+  }
+
   Seat.all.filter(seat => stances.is_unaware(seat)).map(seat => Concern.unaware(team.at(seat)))
 }
 
 // `runs` are those of the current answers.
 pub fn old_claims(runs: [Run], now: Moment) -> List<Concern> {
+  claim every found: Concern {
+    result.has(found) == any run in runs {
+      run.move is :mine
+        and now - run.began_at >= 504h
+        and found == :old_claim(run.author_id, run.first_id)
+    }
+  }
+
   runs
     .filter(run => run.move is :mine and run.age_in_days(now) >= old_claim_days)
     .map(run => Concern.old_claim(run.author_id, run.first_id))
@@ -36,16 +50,34 @@ pub fn pressing_deadlines(
   is_stalled: Bool,
   today: time.Date,
 ) -> List<Concern> {
-  var found = List<(Int, Concern)>()
-  for id, deadline in deadlines {
-    due = deadline.entry.due
-    days_left = time.days_between(today, due)
-    if not deadline.is_met and days_left < 0 {
-      found.push((days_left, :overdue(id, due)))
-    } else if not deadline.is_met and is_stalled and days_left <= soon_days {
-      found.push((days_left, :due_soon(id, due)))
+  claim every found: Concern {
+    result.has(found) == match found {
+      :overdue(id, due) =>
+        is_unmet(deadlines.get(id), due) and due.day_number() < today.day_number()
+      :due_soon(id, due) => is_stalled
+        and is_unmet(deadlines.get(id), due)
+        and 0 <= due.day_number() - today.day_number() <= 7
+      else => false
     }
   }
 
-  found.sorted_by(it => it.0).map(it => copy it.1)
+  deadlines.keys()
+    .filter_map(id => pressing(id, try deadlines.get(id), is_stalled, today))
+    .sorted_by(found => if found is :overdue(_, due) | :due_soon(_, due) {
+      due.day_number()
+    } else {
+      0
+    })
+}
+
+fn pressing(id: Str, deadline: Deadline, is_stalled: Bool, today: time.Date) -> Concern? {
+  if deadline.is_met { return none }
+  due = deadline.entry.due
+  days_left = time.days_between(today, due)
+  if days_left < 0 { return :overdue(id, due) }
+  if is_stalled and days_left <= soon_days { :due_soon(id, due) } else { none }
+}
+
+spec fn is_unmet(deadline: Deadline?, due: time.Date) -> Bool {
+  deadline is some(it) and not it.is_met and it.entry.due == due
 }
