@@ -29,8 +29,6 @@ These are proved all the way from the saved rows to what the server's queries re
 - The board and the check-in go by next deadline, and cases with none come last. Of two that are due on the same day, the older comes first.
 - A check-in has just the open cases that the person is on. The list of cases has all those that they're on, or for a director, every case.
 - An open case needs attention exactly when it has a concern that no holding follow-up covers. Its concerns are exactly those that NOTES.md lists, and each is marked as covered exactly when the follow-up that holds covers it. That's the newest, if its date hasn't begun and the case hasn't been closed since.
-- A stalled case needs attention unless a follow-up holds. A stall that follows a later claim is another concern than the one before it.
-- A current answer's age goes by its run, as NOTES.md says.
 - A case, its history, its concerns and its deadlines can be read by its team and the directors, and by nobody else.
 - Someone is taken to claim the move, or to wait on a teammate or an outsider, exactly when their current answer says so. Their answer is due exactly when they have none that counts now and will still count in 24 hours.
 
@@ -42,12 +40,13 @@ These are proved too:
 - Whatever its date, no answer counts for longer than a week and an hour by the server's clock. The hour is for a clock that has been set back.
 - Up to the limits on their number, a valid answer from someone on an open case is accepted, and saved once, as they gave it. So is a new deadline from its team or a director.
 - Adding, editing, ticking off or removing a deadline changes no other. An edit leaves alone whether it's met, and a tick leaves its name and date.
+- When a case's ages and concerns are worked out, each current answer's age goes by its run, and a stalled case needs attention unless a follow-up holds. A stall that follows a later claim is a different concern from any before that claim.
 - A follow-up is accepted exactly when a director sends it for an open case, with a date from today to 90 days ahead and a list that has all of the case's concerns. It's saved once, as it was given, and covers just the concerns that the case has then. It changes no case, answer or deadline, and so never changes whether a case is stalled.
 - Opening a case saves the name and the team that were asked for. An edit saves those that it returns, and doesn't close or reopen the case. Closing or reopening one leaves its name and its team alone. None of these changes another case.
 - Someone who tries to read, answer on, follow up or change the deadlines of a case that they may not see is refused just as if it didn't exist. That covers the ten calls that src/privacy.stet lists, and says nothing of timing.
 - The compiler checks that only these look inside a case: the function that opens it for a user, the rules above, the function that asks whether someone is due a reminder, and three indexes. Any of the server's code can search those indexes, which say who is on which case, and who answered or changed its deadlines on which day. It can also read the ids of the answers that have ended. That no query passes this on is only tested.
 
-**Where the proofs stop.** They're about calls that return, so they don't rule out a panic or a full disk, and they take the store's word for how its tables work. They take "older", "later", "latest" and "newest" from the order of the rows' ids, and today's date from the time zone's library. That a new row gets a later id is only tested, and so is that the server passes in the real caller and the real time, and keeps the board for directors. That a team is three different people is checked at run time, whenever a case is saved.
+**Where the proofs stop.** They're about calls that return, so they don't rule out a panic or a full disk, and they take the store's word for how its tables work. They take "older", "later", "latest" and "newest" from the order of the rows' ids, and are given today's date. That a new row gets a later id is only tested, and so is that the server passes in the real caller, the real time and the clinic's date, and keeps the board for directors. That a team is three different people is checked at run time, whenever a case is saved.
 
 **The rest is only tested,** by `stet test --thorough --scripts`, which needs Node 22.15 or later. That includes:
 - everything on the page, such as which moving cases get a row, the switch, and that a follow-up's form sends the concerns that it shows

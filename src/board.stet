@@ -32,7 +32,17 @@ export query overview(director: Staff, db: State, now: Now, zone: ServerZone) ->
     }
 
   files = access.visible_files(db, User.of_staff(director))
-  (stalled, moving) = arrange(summarize_open(db, files, director.id, now, zone))
+  cases = summarize_open(db, files, director.id, now, zone)
+  prove every case in cases { is_stalled(case) == not facts.is_claimed(db, case.id, now) }
+  (stalled, moving) = arrange(cases)
+  prove every id: Text {
+    summary.lists(stalled, id) == (summary.lists(cases, id) and not facts.is_claimed(db, id, now))
+  }
+
+  prove every id: Text {
+    summary.lists(moving, id) == (summary.lists(cases, id) and facts.is_claimed(db, id, now))
+  }
+
   Board { stalled, moving, reviews: review.of_open(db, files, now, zone) }
 }
 
