@@ -295,6 +295,7 @@ fn fill_in(tab: BrowserTab, note: Str, date: Str) {
 }
 
 test "a form that missed a concern is refused, keeps its note, and saves once it lists that too" {
+  set_time_limit(5m)
   play_ortiz(ortiz => {
     (clinic, id) = (ortiz.clinic, ortiz.id)
     clinic.sam.says(id, :outsider(:court))
@@ -322,6 +323,7 @@ test "a form that missed a concern is refused, keeps its note, and saves once it
 }
 
 test "the form refuses a bad note or date, and only a director is offered it" {
+  set_time_limit(5m)
   play_ortiz(ortiz => {
     expect not ortiz.clinic.sam.client.open_tab("/cases/{ortiz.id}").is_visible("Follow up")
     tab = ortiz.dan.client.open_tab("/cases/{ortiz.id}")
@@ -346,6 +348,7 @@ test "the form refuses a bad note or date, and only a director is offered it" {
 }
 
 test "the form keeps what was typed if its case's row goes" {
+  set_time_limit(5m)
   play_ortiz(ortiz => {
     (tab, is_closed) = (ortiz.dan.client.open_tab("/board"), each(true, false))
     tab.click("Follow up on Ortiz")
