@@ -1,5 +1,8 @@
 # Notes
 
+## Open questions
+- **Should someone be warned of a clash with a case that they aren't on?** The ticket on double-booking doesn't say who sees a line. But "Sam has 1 other deadline that day" would tell a student that another case exists, and when it's due, which the first rule below forbids. So a warning counts and names only deadlines on cases that its reader can see. Sam and the directors see all of Sam's clashes, and a student may see fewer or none. To tell the student more, the owner would have to relax that rule.
+
 ## Rules that always hold
 Who sees and does what:
 - A **student** or a **supervising lawyer** sees the cases that they're on now, and can't tell that any other exists. On those cases they answer for themselves, and keep the deadlines.
@@ -26,6 +29,10 @@ Follow-ups:
 - A follow-up never hides new trouble: an open case needs attention exactly when it has a concern that no holding follow-up covers.
 - Only a director records a follow-up, and it never changes whether a case is stalled.
 - A follow-up is never edited or removed, and is seen by just those who can see the case.
+
+Clashes:
+- Every deadline that a warning counts or names really does clash, for that person.
+- A clash never stops a change from being saved, and never changes whether a case is stalled or needs attention.
 
 ## Other rules
 - A case is stalled even if its whole team agrees that it's an outsider's move. The director sees it with the other stalled cases, marked "Waiting outside".
@@ -62,6 +69,9 @@ Follow-ups:
 - While it holds, a follow-up covers just the concerns that the case had when it was recorded. One that goes and comes back is covered again, except that a stall is new if anyone has claimed the move since the follow-up.
 - A follow-up is an entry in History, with who, when, the note and the date. While it holds, it's also shown at the team's check-in and on the case's page. It's no answer: it makes no case moving, changes nobody's being due, and sends no mail.
 - Below the stalled cases, the board lists every moving case that has a concern, in the same order. A row says "Needs attention", with each uncovered concern in words, or else "Followed up", and either way shows a follow-up that holds. A figure counts the cases that need attention. A switch shows only those rows, says how many it hides, and is off whenever the board is opened. It leaves the figures and the lists of people alone.
+- Two deadlines clash when they're on different open cases, neither has been met, they have the same date, which is today or later, and someone is on both cases, in any seat, even if they're disabled.
+- On a case's page, a deadline has a line under it for each person who is double-booked, in the order of the Team list, such as "Sam has 2 other deadlines that day". Each line then names that person's other deadlines, with links to their cases: the older case first, and within a case the one that was added first. It names three at most, and then says how many are left. A case that the reader can't see is left out of all this, even the count.
+- A clash is only a warning, on the case's page alone. It's no concern, makes no entry in History, and sends no mail.
 - A closed case's team can still read it. The director can still edit it, so as to take someone off.
 - Only a director changes a name. Nobody is given one that another account has, even a disabled one, whatever its case, spacing or invisible characters. A director added by ADMIN_EMAIL is "Director", or "Director 2" if that's taken.
 - Someone who has been invited can be put on a case at once. Their invitation can't be withdrawn while they're on one.
