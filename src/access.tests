@@ -73,6 +73,24 @@ test "someone who has been taken off a case learns nothing more about it" with s
   })
 }
 
+test "a clash with a teammate's other case tells nothing to someone who isn't on it"
+    with scenarios {
+  set_time_limit(5m)
+  two_worlds.run(play, worlds => {
+    (clinic, di) = (staffed_clinic(), colleague("Di"))
+    _ = clinic.open_due("Ortiz", "2027-03-20")
+    _ = clinic.open_due("Baker", "2027-03-20")  // So the outsiders have a count that could go up.
+    outsiders = [clinic.ana.client, clinic.ben.client]
+    _ = worlds.secretly(owner: clinic.sam.client, outsiders: outsiders, () => {
+      id = clinic.open("Nguyen", team_of(clinic.cy, di, clinic.sam))
+      trial = Entry { title: "Trial", due: day("2027-03-20") }
+      clinic.sam.client.post_call(Server.deadlines.add(id, trial))
+    })
+
+    try_to_open_a_case(outsiders)
+  })
+}
+
 // `two_worlds` can't make up this call's arguments.
 fn try_to_open_a_case(outsiders: [TestClient]) {
   team = Team { first_student: "a", second_student: "b", supervisor: "c" }

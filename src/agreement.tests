@@ -108,6 +108,28 @@ test "they agree after any two steps that follow a follow-up" {
   compare_after_each([changes[each(0..7)], changes[each(0..7)]], lead)
 }
 
+// Nor do they often put more deadlines on one day than a warning names.
+test "they agree after any two changes to a crowded day" {
+  set_time_limit(5m)
+  crowded: List<Step> = [
+    :open(:swapped),
+    :keep_deadlines(:ben, :third, :add(:second)),
+    :keep_deadlines(:ben, :third, :add(:second)),
+    :keep_deadlines(:cy, :second, :add(:second)),
+  ]
+
+  changes: List<Step> = [
+    :keep_deadlines(:ana, :first, :move(:first, :second)),
+    :keep_deadlines(:ana, :second, :toggle_met(:first)),
+    :reassign(:second, :usual),
+    :toggle_open(:second),
+    :set_disabled(:ana, true),
+    :pass(:nearly_due),
+  ]
+
+  compare_after_each([changes[each(0..6)], changes[each(0..6)]], crowded)
+}
+
 fn compare_after_each(steps: [Step], lead: [Step] = []) {
   play(() => {
     clinic = staffed_clinic()
@@ -352,6 +374,7 @@ fn Twins.compare_case(self, reader: Who, shown: Summary, case: PlainCase) {
   history = @person(reader).client.send(Server.answers.history(case.id, 1000))
   expect history.entries.map(plain_line).reversed() == case.history
   @compare_review(@person(reader).client.send(Server.cases.review_of(case.id)), case)
+  @compare_warnings(reader, case)
   expect shown.follow_up?.look_again_on
     == case.holding(@plain.hour).map(made => entry_for("Look again", made.until_day).due)
   expect shown.is_open == case.is_open
@@ -370,6 +393,21 @@ fn Twins.compare_case(self, reader: Who, shown: Summary, case: PlainCase) {
     expect shown.members[Int(seat)].is_disabled == @plain.disabled.has(who)
     expect said == case.current(who, @plain.hour)
     expect shown.due.has(seat) == (case.current(who, @plain.hour + 24) is none)
+  }
+}
+
+fn Twins.compare_warnings(self, reader: Who, case: PlainCase) {
+  listed = @person(reader).client.send(Server.deadlines.list(case.id))
+  for deadline in case.deadlines {
+    shown = listed.first_where(it => it.entry.title == deadline.title) else panic("not listed")
+    booked = case.team.filter(who => not @plain.clashes(reader, case, deadline, who).is_empty())
+    expect shown.warnings.map(it => it.name.lower_ascii()) == booked.map(who => Text(who.name))
+    for i, warning in shown.warnings {
+      others = @plain.clashes(reader, case, deadline, booked[i])
+      expect warning.count == others.size
+      expect warning.named.map(it => (it.case_id, Text(it.entry.title)))
+        == others[..min(others.size, 3)]
+    }
   }
 }
 

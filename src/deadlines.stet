@@ -3,6 +3,7 @@ import calls { Edit, Seen }
 import server/backend { Now, ServerZone, Tx, User }
 import server/private_rows { Private }
 import ./access
+import ./clashes { Warning }
 import ./facts
 import ./model/deadline { Action, Change, Deadline, Entry }
 import ./state { State, max_daily_changes, max_deadlines }
@@ -11,7 +12,13 @@ import ./summary { days_until }
 // A deadline as someone saw it when they chose to tick it off or remove it.
 pub data SeenDeadline { id: Text, revision: Int }
 
-pub data ListedDeadline { seen: SeenDeadline, entry: Entry, is_met: Bool, days_left: Int }
+pub data ListedDeadline {
+  seen: SeenDeadline,
+  entry: Entry,
+  is_met: Bool,
+  days_left: Int,
+  warnings: List<Warning>,
+}
 
 // Those that haven't been met come first, with the earliest at the top.
 export query list(
@@ -23,11 +30,14 @@ export query list(
 ) -> List<ListedDeadline> {
   claim succeeds == facts.may_see(db, user, case_id)
 
-  listed = access.file(db, user, case_id).deadlines(db).map((id, saved) => ListedDeadline {
+  file = access.file(db, user, case_id)
+  diaries = clashes.diaries(db, user, file, summary.today(now, zone))
+  listed = file.deadlines(db).map((id, saved) => ListedDeadline {
     seen: SeenDeadline { id, revision: saved.revision },
     entry: saved.entry,
     is_met: saved.is_met,
     days_left: days_until(saved.entry.due, now, zone),
+    warnings: clashes.warnings(diaries, saved),
   })
 
   listed.sorted_by(it => (it.is_met, it.days_left))

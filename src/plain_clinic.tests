@@ -209,6 +209,34 @@ pub fn PlainCase.is_covered(self, concern: PlainConcern, hour: Int) -> Bool {
   @holding(hour) is some(made) and made.covers.has(concern)
 }
 
+// The case's id and the title of each deadline that clashes with this one for `who`, as far as
+// `reader` may know. Cases and their deadlines are kept in the order that they were added.
+pub fn PlainClinic.clashes(
+  self,
+  reader: Who,
+  case: PlainCase,
+  deadline: PlainDeadline,
+  who: Who,
+) -> List<(Text, Text)> {
+  var found = List<(Text, Text)>()
+  for other_case in @cases {
+    for other in other_case.deadlines {
+      is_clash = other_case.id != case.id
+        and case.is_open
+        and other_case.is_open
+        and not deadline.is_met
+        and not other.is_met
+        and deadline.day == other.day
+        and deadline.day >= @hour / 24
+        and case.team.has(who)
+        and other_case.team.has(who)
+      if is_clash and @sees(reader, other_case) { found.push((other_case.id, other.title)) }
+    }
+  }
+
+  found
+}
+
 // The ids of the open cases that fit, in the board's order.
 pub fn PlainClinic.docket(self, fits: fn(PlainCase) -> Bool) -> List<Text> {
   var order = List<(Bool, Int, Int)>()
