@@ -9,7 +9,7 @@ main { overflow-wrap: anywhere }
 /* Each status has one color, in badges, sentences and drawings alike. */
 .tone-moving { --status-color: light-dark(#1b7046, #6fd3a0) }
 .tone-circle, .tone-attention { --status-color: light-dark(#b3261e, #ff958b) }
-.tone-unaware { --status-color: light-dark(#9a5600, #f2b75c) }
+.tone-unaware, .tone-clash { --status-color: light-dark(#9a5600, #f2b75c) }
 .tone-outside { --status-color: light-dark(#35599c, #9dbbf5) }
 .tone-silent { --status-color: var(--muted-foreground) }
 

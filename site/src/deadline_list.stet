@@ -7,6 +7,7 @@ import widgets/dialog
 import widgets/menus
 import ../../src/deadlines { ListedDeadline }
 import ../../src/model/deadline { Entry }
+import ./clash_lines { ClashLines }
 import ./due { DueDate }
 import ./layout { Field }
 
@@ -71,6 +72,7 @@ view DeadlineRow(case_id: Text, deadline: ListedDeadline, is_open: Bool) {
           <menus.MenuItem on.click={await remove()}>"Remove"</menus.MenuItem>
         </menus.Menu>
       }
+      if not deadline.warnings.is_empty() { <ClashLines warnings={deadline.warnings}/> }
     }
   </li>
 }
