@@ -91,6 +91,21 @@ test "a check-in, the list of cases and a person's caseload leave out no case" {
   })
 }
 
+test "a warning counts every one of many clashes, and names those of the oldest cases" {
+  set_time_limit(5m)
+  play(() => {
+    clinic = crowded_clinic()
+    id = clinic.open("Ortiz", team_of(clinic.cy, colleague("Di"), clinic.sam))
+    for date in ["1969-12-31", "9999-12-31"] { clinic.add_deadline(id, "Trial", date) }
+
+    // Of the 52 cases that are due on the later day, five are closed.
+    expect clinic.sam.client.open_tab("/cases/{id}").texts(css(".clashes p, .clashes ul li"))
+      == [Text("Sam has 47 other deadlines that day")]
+        + [2, 7, 12].map(number => Text("“Hearing” in {title_of(number)}"))
+        + [Text("and 44 more")]
+  })
+}
+
 test "each of a case's many deadlines is the next one in its turn" {
   set_time_limit(5m)
   play(() => {

@@ -80,6 +80,26 @@ test "of three people who move a deadline at once, one does, and the others are 
   })
 }
 
+test "deadlines that are put on one day at once are all saved, and each warns of the others" {
+  play(() => {
+    clinic = staffed_clinic()
+    (ids, team) = (
+      ["Ortiz", "Wu", "Baker"].map(title => clinic.open(title)),
+      [clinic.ana, clinic.ben, clinic.sam],
+    )
+    hearing = Entry { title: "Hearing", due: day("2027-03-20") }
+    simulate(only: [], () => {
+      _ = tasks.map_index(3, i => team[i].client.send(Server.deadlines.add(ids[i], hearing)))
+    })
+
+    for id in ids {
+      warnings = copy clinic.director.send(Server.deadlines.list(id))[0].warnings
+      expect warnings.map(it => it.count) == [2, 2, 2]
+      expect warnings[0].named.map(it => copy it.case_id) == ids.filter(other => other != id)
+    }
+  })
+}
+
 test "a director is left if two demote each other at once" {
   play(() => {
     directors = [staffed_clinic().director_as_colleague(), colleague("Dee", :director)]
