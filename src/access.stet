@@ -348,10 +348,13 @@ pub fn CaseFile.last_claim(self, db: State) -> (Text, Answer)? {
   none
 }
 
-// These are by id.
+// These are by id, in the order that they were added.
 pub fn CaseFile.deadlines(self, db: State) -> Map<Text, Deadline> {
   proved require @is_as_saved(db)
   claim every id: Text { result.get(id) == facts.saved_deadline(db, @id, id) }
+  claim every j in 0..result.size {
+    every i in 0..j { result.keys()[i] < result.keys()[j] }
+  }
 
   var found = Map<Text, Deadline>()
   for row in db.deadlines.all().under(@id) {
@@ -362,6 +365,16 @@ pub fn CaseFile.deadlines(self, db: State) -> Map<Text, Deadline> {
         } else {
           none
         }
+    }
+
+    invariant every j in 0..found.size {
+      every i in 0..j { found.keys()[i] < found.keys()[j] }
+    }
+
+    invariant every id: Text {
+      every later: Text {
+        if found.has(id) and _rest.rows_left().get((@id, later)) is not none { id < later }
+      }
     }
 
     found[row.key().1] = @read(row.value())

@@ -29,15 +29,28 @@ export query list(
   case_id: Text,
 ) -> List<ListedDeadline> {
   claim succeeds == facts.may_see(db, user, case_id)
+  claim if succeeds {
+    every it in result {
+      clashes.are_true(it.warnings, db, user, (case_id, it.seen.id), summary.today(now, zone))
+    }
+  }
 
-  file = access.file(db, user, case_id)
-  diaries = clashes.diaries(db, user, file, summary.today(now, zone))
-  listed = file.deadlines(db).map((id, saved) => ListedDeadline {
-    seen: SeenDeadline { id, revision: saved.revision },
-    entry: saved.entry,
-    is_met: saved.is_met,
-    days_left: days_until(saved.entry.due, now, zone),
-    warnings: clashes.warnings(diaries, saved),
+  // No warning gives away a case that its reader can't see.
+  claim if succeeds {
+    every it in result { clashes.names_only_visible(it.warnings, db, user) }
+  }
+
+  (file, today) = (access.file(db, user, case_id), summary.today(now, zone))
+  diaries = clashes.diaries(db, user, file, today)
+  listed = file.deadlines(db).map((id, saved) => {
+    proof clashes.diaries_decide(diaries, db, user, (case_id, id), saved, today)
+    ListedDeadline {
+      seen: SeenDeadline { id, revision: saved.revision },
+      entry: saved.entry,
+      is_met: saved.is_met,
+      days_left: days_until(saved.entry.due, now, zone),
+      warnings: clashes.warnings(diaries, saved),
+    }
   })
 
   listed.sorted_by(it => (it.is_met, it.days_left))

@@ -408,3 +408,27 @@ pub proof fn stances_decide(
     }
   }
 }
+
+// ## Clashes
+
+// Whether two deadlines clash, and this person is on both of their cases. Each is given by its
+// case's id and its own.
+pub spec fn clash(
+  db: State,
+  one: (Text, Text),
+  other: (Text, Text),
+  person_id: Text,
+  today: time.Date,
+) -> Bool {
+  one.0 != other.0
+    and is_open(db, one.0)
+    and is_open(db, other.0)
+    and saved_deadline(db, one.0, one.1) is some(first)
+    and saved_deadline(db, other.0, other.1) is some(second)
+    and not first.is_met
+    and not second.is_met
+    and first.entry.due == second.entry.due
+    and first.entry.due.day_number() >= today.day_number()
+    and is_on_case(db, person_id, one.0)
+    and is_on_case(db, person_id, other.0)
+}

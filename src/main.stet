@@ -14,6 +14,8 @@ import server/members
 import server/private_rows
 import server/saved_state
 import ./access
+import ./clashes
+import ./deadlines
 import ./people
 import ./privacy
 import ./routes
@@ -38,6 +40,9 @@ claim never uses private_rows.Private.read_for_index except [
 claim never uses members.set_role except [people.give_role]
 claim never uses members.disable except [people.set_disabled]
 claim never uses members.enable except [people.set_disabled]
+
+// A clash is only a warning, so no change, concern or mail goes by one.
+claim never uses clashes.diaries except [deadlines.list]
 
 fn main() {
   system.private_file_modes()  // so that this machine's other users can't read what it saves
