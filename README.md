@@ -1,6 +1,6 @@
 # Whose Move Is It
 
-A law clinic's case board. Each week, the two students and the lawyer on a case say whose move it is: their own, a teammate's or an outsider's. The app follows those answers, draws who is waiting on whom, and flags circles of waiting and people who don't know that they're being waited on. The director sees the stalled cases, with the nearest deadline first, and which cases need attention. Recording a follow-up quiets a case until a chosen date, or until it has a new concern. NOTES.md has the rules.
+A law clinic's case board. Each week, the two students and the lawyer on a case say whose move it is: their own, a teammate's or an outsider's. The app follows those answers, draws who is waiting on whom, and flags circles of waiting and people who don't know that they're being waited on. The director sees the stalled cases, with the nearest deadline first, and which cases need attention. Recording a follow-up quiets a case until a chosen date, or until it has a new concern. A case's page warns when someone on it has a deadline on another case that same day. NOTES.md has the rules.
 
 ## Starting it
     stet build
@@ -10,6 +10,7 @@ Open http://127.0.0.1:8080 and sign in with those details, as the director. Invi
 
 ## Limits
 - A director is trusted with names and invitations, and so could pose as someone.
+- A warning that someone is double-booked goes only by the cases that its reader can see. So a student isn't told that their lawyer is due elsewhere that day, unless they're on that case too.
 - An answer that was dated by a fast clock may count once its date arrives. A follow-up that was recorded under one holds until its date, even if that's now over 90 days off, unless a newer one replaces it.
 
 ## What's proved and what's tested
@@ -30,6 +31,7 @@ These are proved all the way from the saved rows to what the server's queries re
 - A check-in has just the open cases that the person is on. The list of cases has all those that they're on, or for a director, every case.
 - An open case needs attention exactly when it has a concern that no holding follow-up covers. Its concerns are exactly those that NOTES.md lists, and each is marked as covered exactly when the follow-up that holds covers it. That's the newest, if its date hasn't begun and the case hasn't been closed since.
 - A case, its history, its concerns and its deadlines can be read by its team and the directors, and by nobody else.
+- Each deadline that's listed has one warning for each person who is double-booked by a case that the reader can see, in the order of their seats, and no other. A warning counts each of that person's clashes on those cases once, and nothing else. It names the first three, with the older case first and then the older deadline, and gives their names and their cases' as they're saved.
 - Someone is taken to claim the move, or to wait on a teammate or an outsider, exactly when their current answer says so. Their answer is due exactly when they have none that counts now and will still count in 24 hours.
 
 These are proved too:
@@ -44,14 +46,15 @@ These are proved too:
 - A follow-up is accepted exactly when a director sends it for an open case, with a date from today to 90 days ahead and a list that has all of the case's concerns. It's saved once, as it was given, and covers just the concerns that the case has then. It changes no case, answer or deadline, and so never changes whether a case is stalled.
 - Opening a case saves the name and the team that were asked for. An edit saves those that it returns, and doesn't close or reopen the case. Closing or reopening one leaves its name and its team alone. None of these changes another case.
 - Someone who tries to read, answer on, follow up or change the deadlines of a case that they may not see is refused just as if it didn't exist. That covers the ten calls that src/privacy.stet lists, and says nothing of timing.
+- The compiler checks that only the query for a case's deadlines calls the code that finds clashes. So no change, concern or mail goes by what it finds, unless it calls that query, which none does.
 - The compiler checks that only these look inside a case: the function that opens it for a user, the rules above, the function that asks whether someone is due a reminder, and three indexes. Any of the server's code can search those indexes, which say who is on which case, and who answered or changed its deadlines on which day. It can also read the ids of the answers that have ended. That no query passes this on is only tested.
 
 **Where the proofs stop.** They're about calls that return, so they don't rule out a panic or a full disk, and they take the store's word for how its tables work. They take "older", "later", "latest" and "newest" from the order of the rows' ids, and are given today's date. That a new row gets a later id is only tested, and so is that the server passes in the real caller, the real time and the clinic's date, and keeps the board for directors. That a team is three different people is checked at run time, whenever a case is saved.
 
 **The rest is only tested,** by `stet test --thorough --scripts`, which needs Node 22.15 or later. That includes:
-- everything on the page, such as which moving cases get a row, the switch, and that a follow-up's form sends the concerns that it shows
+- everything on the page, such as which moving cases get a row, the switch, the words and links of a warning, and that a follow-up's form sends the concerns that it shows
 - the mail and the accounts, and that a follow-up sends no mail
-- the rest of what's sent about a case, such as names, who is marked as disabled, notes, the days that are left, the last claim's time, the follow-up that's shown, the history and the list of deadlines
+- the rest of what's sent about a case, such as names, who is marked as disabled, notes, the days that are left, the last claim's time, the follow-up that's shown, the history, the list of deadlines apart from its warnings, and the name of the person in a warning
 - that an edit to a case or a deadline is what the person typed, and that a valid one is accepted
 - that a role that fits is accepted, and so is a reopening whose seats fit
 - that nothing else that an outsider is sent depends on a case
@@ -59,7 +62,7 @@ These are proved too:
 The tests compare the server with a plain model on generated steps, and try 260 each of cases, deadlines, answers and people. They also cover screens that are out of date, lost replies, crashes and restarts, and what can happen to an invitation's sender before it's accepted. Each test of people acting at once tries about nine orders, and `stet test --for 5m` tries more.
 
 ## Reading the code
-- share/waiting.stet follows a team's answers, and src/model/ has the saved types and says which answers count. src/review.stet finds a case's ages and concerns, and whether it needs attention.
+- share/waiting.stet follows a team's answers, and src/model/ has the saved types and says which answers count. src/review.stet finds a case's ages and concerns, and whether it needs attention. src/clashes.stet finds who is double-booked.
 - src/state.stet has the tables, src/rules.stet what every change has to follow, src/access.stet who may see what, and src/invitations.stet when an invitation ends. Most other files in src/ export what the page calls.
 - src/facts.stet says what the saved rows mean, for the claims on those exports.
 - site/src/ is the page, which starts in app.stet.
