@@ -14,47 +14,60 @@ Open http://127.0.0.1:8080 and sign in with those details, as the director. Invi
 - An answer that was dated by a fast clock may count once its date arrives. A follow-up that was recorded under one holds until its date, even if that's now over 90 days off, unless a newer one replaces it.
 
 ## What's proved and what's tested
-`stet prove --thorough` proves that no mutation or job can break these, and the server also checks them at each change:
+`stet prove --thorough` proves the rules below. They cover the server, and the code for finding circles and missed handoffs that the page shares with it. What the page shows and sends isn't proved. NOTES.md explains terms such as *concern*, and REVIEWS.md lists the known bugs.
+
+**What can be saved.** No request or background job can break these, and the server also checks them at each change:
 - Nobody answers for someone else. An answer comes from someone on an open case, names no person but a teammate, is dated when it's given, and is never edited or removed.
 - Only a director opens or changes a case, or sets a name. No case is deleted.
-- Nobody is given a name that someone else has. Which spellings count as one name is only tested.
+- Nobody is given a name that someone else has.
 - A seat is only given to someone whose role fits it, and whose account isn't disabled. A case is only reopened if each seat fits its holder's role.
 - Only its team and a director change a case's deadlines, and only while it's open.
-- No deadline is added, altered or removed without a new record. A record says truly who did what and when, is never about a change that altered nothing, and is never edited or removed.
-- Only a director records a follow-up, on an open case, under their own name and dated when it's recorded. It's never edited or removed. A case counts each time that it's closed, and a follow-up has the count as it was then.
-- Nobody adds more than 50 answers to a case in a day, changes its deadlines more than 200 times in a day, or gives it more than 1,000 deadlines. That the daily counts go by case, person and day is only tested.
+- Every change to a deadline gets a record, which says truly who did what and when, and is never edited or removed. A change that alters nothing gets none.
+- Only a director records a follow-up, on an open case, under their own name and dated when it's recorded. It's never edited or removed.
+- In a day, nobody answers more than 50 times on a case, or changes its deadlines more than 200 times. No case is given more than 1,000 deadlines.
 
-These are proved all the way from the saved rows to what the server's queries return, however many rows there are:
-- The director's board has every open case and no other. It's moving if the latest answer of someone on it claims the move and is current, which means that it hasn't ended, is less than a week old and isn't dated over an hour ahead. Otherwise it's stalled.
+**What the page is sent.** These are proved all the way from the saved data to the server's reply, however much data there is:
+- The director's board is sent every open case and no other. A case is moving if someone on it has a current answer that claims the move, and is otherwise stalled. An answer is current if it's its author's latest on the case, hasn't ended, is less than a week old and isn't dated over an hour ahead.
+- Someone is taken to claim the move, or to wait on a teammate or an outsider, exactly when their current answer says so. They're due to answer exactly when they have no current answer that will last another 24 hours.
 - A case's next deadline is the earliest of all its deadlines that haven't been met.
-- The board and the check-in go by next deadline, and cases with none come last. Of two that are due on the same day, the older comes first.
+- The stalled cases, the moving ones and a person's check-in each go by next deadline, and cases with none come last. Of two that are due on the same day, the older comes first.
 - A check-in has just the open cases that the person is on. The list of cases has all those that they're on, or for a director, every case.
-- An open case needs attention exactly when it has a concern that no holding follow-up covers. Its concerns are exactly those that NOTES.md lists, and each is marked as covered exactly when the follow-up that holds covers it. That's the newest, if its date hasn't begun and the case hasn't been closed since.
+- An open case needs attention exactly when it has a concern that isn't covered. Its concerns are just those that NOTES.md lists. Only its newest follow-up can cover one, and only until the date to look again or the case's closing.
 - A case, its history, its concerns and its deadlines can be read by its team and the directors, and by nobody else.
-- Each deadline that's listed has one warning for each person who is double-booked by a case that the reader can see, in the order of their seats, and no other. A warning counts each of that person's clashes on those cases once, and nothing else. It names the first three, with the older case first and then the older deadline, and gives their names and their cases' as they're saved.
-- Someone is taken to claim the move, or to wait on a teammate or an outsider, exactly when their current answer says so. Their answer is due exactly when they have none that counts now and will still count in 24 hours.
+- A deadline has one warning for each person who is double-booked, in the order of the Team list, and no other. This goes only by the cases that the reader can see. A warning counts each of that person's clashes once, and correctly names the first three and their cases, with the older case first and then the older deadline.
 
-These are proved too:
-- Someone's latest answer has ended while its case is closed, its author is off the case or disabled, or the teammate that it names is off the case. No mutation or job brings it back afterward, or ends it for any other reason. This goes by the app's own list of who is disabled. Disabling or enabling someone is proved to copy their account's state to that list. That a start copies those whom an earlier release disabled is only tested.
-- Disabling or demoting a director marks every invitation that's recorded as theirs as ended, and no other. The check for joining refuses exactly those who have such a mark. That each invitation is recorded, that the mark stays until they're invited again, and that choosing a password runs the check, are only tested.
-- A change of role is only accepted if it fits every seat that the person holds on an open case. The compiler checks that the app has no other way to change a role, or to disable or enable someone.
-- Someone is in a circle exactly when following the current answers leads back to them. They don't know that they're waited on exactly when a current answer names them and they don't claim the move.
+**Answers, deadlines and follow-ups:**
+- Within the limits above, a valid answer from someone on an open case is accepted, and saved as they gave it. So is a new deadline from its team or a director.
+- Someone's latest answer ends early when its case is closed, its author leaves the case or is disabled, or the teammate that it names leaves. Nothing else ends it early, and nothing brings it back.
 - Whatever its date, no answer counts for longer than a week and an hour by the server's clock. The hour is for a clock that has been set back.
-- Up to the limits on their number, a valid answer from someone on an open case is accepted, and saved once, as they gave it. So is a new deadline from its team or a director.
+- An answer's age is counted from when its author began to give that same answer, as NOTES.md describes. That the page is sent that age is only tested.
+- Someone is in a circle exactly when following the current answers leads back to them. They don't know that they're waited on exactly when a current answer names them and they don't claim the move.
 - Adding, editing, ticking off or removing a deadline changes no other. An edit leaves alone whether it's met, and a tick leaves its name and date.
-- When a case's ages and concerns are worked out, each current answer's age goes by its run, and a stalled case needs attention unless a follow-up holds. A stall that follows a later claim is a different concern from any before that claim.
-- A follow-up is accepted exactly when a director sends it for an open case, with a date from today to 90 days ahead and a list that has all of the case's concerns. It's saved once, as it was given, and covers just the concerns that the case has then. It changes no case, answer or deadline, and so never changes whether a case is stalled.
-- Opening a case saves the name and the team that were asked for. An edit saves those that it returns, and doesn't close or reopen the case. Closing or reopening one leaves its name and its team alone. None of these changes another case.
-- Someone who tries to read, answer on, follow up or change the deadlines of a case that they may not see is refused just as if it didn't exist. That covers the ten calls that src/privacy.stet lists, and says nothing of timing.
-- The compiler checks that only the query for a case's deadlines calls the code that finds clashes. So no change, concern or mail goes by what it finds, unless it calls that query, which none does.
-- The compiler checks that only these look inside a case: the function that opens it for a user, the rules above, the function that asks whether someone is due a reminder, and three indexes. Any of the server's code can search those indexes, which say who is on which case, and who answered or changed its deadlines on which day. It can also read the ids of the answers that have ended. That no query passes this on is only tested.
+- A follow-up with a valid note is accepted exactly when a director sends it for an open case, with a date from today to 90 days ahead and a list that has all of the case's concerns. It's saved as it was sent, and covers just the concerns that the case has then. That the form sends it for the case that the director meant isn't proved, and on a slow connection it may not (REVIEWS.md).
+- A follow-up changes no case, answer or deadline, so it never changes whether a case is stalled. A stalled case needs attention unless a follow-up holds. If someone claims the move after a follow-up and the case stalls again, that's a new concern.
 
-**Where the proofs stop.** They're about calls that return, so they don't rule out a panic or a full disk, and they take the store's word for how its tables work. They take "older", "later", "latest" and "newest" from the order of the rows' ids, and are given today's date. That a new row gets a later id is only tested, and so is that the server passes in the real caller, the real time and the clinic's date, and keeps the board for directors. That a team is three different people is checked at run time, whenever a case is saved.
+**Cases and people:**
+- Opening a case saves the name and the team that were asked for. Editing one doesn't close or reopen it, and closing or reopening one leaves its name and its team alone. None of these changes another case.
+- A change of role is only accepted if it fits every seat that the person holds on an open case.
+- Disabling or demoting a director ends every invitation that's recorded as theirs, and no other. The check for joining refuses exactly those whose invitations have ended in that way. That each invitation is recorded, that it stays ended, and that choosing a password runs the check, are only tested.
+- Someone who tries to read, answer on, follow up or change the deadlines of a case that they may not see is refused just as if it didn't exist. That covers the ten calls that src/privacy.stet lists, and says nothing of timing.
+
+**The compiler also checks** which code can do what:
+- Roles are changed in just one place, and so is who is disabled, so nothing gets round the rules above.
+- Only the list of a case's deadlines looks for clashes. That a clash affects nothing else is only tested.
+- Only these look inside a case: the function that opens it for a user who may see it, the checks on what can be saved, the function that asks who is due a reminder, and three indexes. Any of the server's code can learn who is on which case, who answered or changed its deadlines on which day, and which answers have ended. That none of this reaches an outsider is only tested.
+
+**Where the proofs stop.** They don't rule out a panic or a full disk, and they trust Stet's store. That a team is three different people is checked whenever a case is saved. They also rely on these, which are only tested:
+- The server passes in the real caller, the real time and the clinic's date, and keeps the board for directors.
+- Whatever is saved later gets a later id, which is how they tell "older" from "newer".
+- The app finds everyone who has a given name, and counts a person's answers and changes in a day correctly. The rules about names and daily limits go by those counts.
+- People whom an earlier release disabled are still treated as disabled after an upgrade.
 
 **The rest is only tested,** by `stet test --thorough --scripts`, which needs Node 22.15 or later. That includes:
-- everything on the page, such as which moving cases get a row, the switch, the words and links of a warning, and that a follow-up's form sends the concerns that it shows
+- everything on the page, such as which moving cases get a row, the switch, the words and links of a warning, and that a form sends what was chosen in it
 - the mail and the accounts, and that a follow-up sends no mail
-- the rest of what's sent about a case, such as names, who is marked as disabled, notes, the days that are left, the last claim's time, the follow-up that's shown, the history, the list of deadlines apart from its warnings, and the name of the person in a warning
+- the rest of what's sent about a case, such as names, who is marked as disabled, notes, the days that are left, the last claim's time, the follow-up that's shown, the history, and the list of deadlines apart from its warnings
+- that a request that's sent twice is saved once
 - that an edit to a case or a deadline is what the person typed, and that a valid one is accepted
 - that a role that fits is accepted, and so is a reopening whose seats fit
 - that nothing else that an outsider is sent depends on a case
