@@ -50,3 +50,45 @@ The program follows README.md and NOTES.md in each of these. I tried each, and e
 - **Students aren't told that their lawyer is double-booked,** unless they're on both cases. This is the open question in NOTES.md.
 - **A claim that was dated by a fast clock comes back.** One that was dated ten days ahead didn't count once the clock was put right. Ten days later it made the case moving, with no new answer.
 - **Inviting an address that's already invited renames that person, with no warning.** Flo was invited and put on a case. Dan then invited "Gus" at Flo's address by mistake, and the case's team showed Gus.
+
+## 8 January 2027, a second review, of abe5c63
+
+The program is the same as above, so those five bugs are still open. This looks where that review didn't.
+
+**Tried,** on the built server with Chromium, and in scenes where time had to pass:
+- A shared computer: what stays in the browser's files, Back after signing out, signing out offline, a session that ends under an open form, and someone else signing in next.
+- Rows that move under a half-typed answer or an open menu, a deadline that changes while "Remove it" or "Close it" is being asked, and nine windows at once.
+- The board's rows, badges and waits for all 125 ways that a team can answer, and the Cases table's search and supervisor filter.
+- Markup in names and notes, requests forged by another site, a script that's late or blocked, and readers in four other zones and languages.
+- A real SMTP exchange with full mailboxes among good ones, the change to summer time, and a server that's down at 08:00.
+- A wrong TZ, missing mail settings, an ADMIN_EMAIL that's taken, a journal cut short, a linked data folder, and two servers on one folder.
+- Upgrades from 6483251 and 16d68bb with a page left open, and going back.
+- 1,000 answers in quick turns over four cores. With 3,000 cases, 150 of them open, and 600 people, the board, Cases and People each opened in under half a second.
+
+The server got no case's state wrong, and showed no case to an outsider. I couldn't try `stet deploy docker`, out/backup or the verifying in `stet release --verify`, which need tools that weren't installed.
+
+### Bugs, worst first
+The clinic is as above.
+
+**6. What's typed about a client stays on the computer after signing out.**
+- Input: in Chromium with a fresh profile, Dan does one of the things below, signs out, and quits the browser. Then search the profile's files for his words, some of which are in UTF-16.
+  - He presses "Follow up" on Ortiz, types "Mr Ortiz will plead guilty", and after six seconds saves or cancels.
+  - He opens a case named "Quillfeather v. Harbor", about "eviction after arrest".
+  - He types a client's name in the search box on Cases, and goes to the board.
+- Right: none of it is there. "What's typed isn't stored on the device" (NOTES.md), and site/src/layout.stet gives the reason: a clinic's computers are shared.
+- Seen: each was in plain text in the profile's `Default/Sessions` folder, and the search was also in `Default/Web Data`. All were still there after the browser was started and quit again. It takes access to those files to read them, since Back didn't show them to the next person who signed in. An answer's note and a deadline's name weren't stored.
+
+**7. A clock that was once fast loses a later morning's reminders.**
+- Input: in a scene, nobody has answered on Ortiz. At 04:00 on Tuesday 2 March, the server's clock jumps 21 days ahead. An hour later it's put right.
+- Right: Ana, Ben and Sam are mailed at 08:00 on every weekday while their answers are due (NOTES.md).
+- Seen: nobody was mailed on Monday 22 March. They were on every other weekday up to 26 March.
+
+### For the owner to decide
+None of these breaks a rule in README.md or NOTES.md. I tried each, and each could hurt someone.
+- **Closing the browser doesn't sign anyone out, for 30 days.** Ana quit Chromium without signing out. On starting it again I had her cases, and "Still true" answered as her. The sign-in form has no choice for a shared computer, and no warning.
+- **An old deadline that nobody ticked off hides the next one.** Ortiz is moving, with "Intake form" 38 days overdue and "Trial" tomorrow. Ana's check-in and Dan's board name only the intake form. So does the warning on "Close case", so he can close it without hearing of the trial.
+- **Someone who claims one step isn't told what else is wanted of them.** Ana claims "Draft the brief", and Ben then waits on her with "Serve the subpoena". She gets no mail, and her check-in draws his arrow but doesn't show his note.
+- **"Claim the move" has no note, which can make a claim's age wrong either way.** Ana claimed "Draft the brief" for 26 days, and then let it lapse. Ben waited on her for the brief, and she pressed the button: her claim was 0 days old, and the case left the board. In another run she had claimed once with no note, four weeks before. Pressing it for a new handoff gave "Ana's claim is 28 days old" at once.
+- **A click just outside the follow-up form throws its note away,** with no question, and no notice that quotes it.
+- **A follow-up from a fast clock can quiet a case for a year, and looks as if it has run out.** One was recorded for a week, under a clock that was a year ahead. On 20 June the case was still "Followed up", "to look again on Mar 7", with no year shown.
+- **An invitation from before senders were recorded outlives its sender.** On 6483251, the director Eve invited Flo as a director. After the upgrade Dan disabled Eve, and Flo then joined and saw every case. README.md's advice on upgrading doesn't say to withdraw such invitations.
