@@ -135,6 +135,11 @@ pub fn play_ortiz(scene: fn(edit Ortiz)) {
   })
 }
 
+// Opens a second case, whose team is Cy, Di and Tom, and returns its id.
+pub fn Ortiz.open_nguyen(self) -> Text {
+  @clinic.open("Nguyen", team_of(@clinic.cy, colleague("Di"), colleague("Tom", :lawyer)))
+}
+
 pub fn Ortiz.keep_saying(edit self, seats: [Seat], move: Move, note: Note = "") {
   for seat in seats {
     @at(seat).says(@id, move, note)
