@@ -17,7 +17,7 @@ fn form_on(tab: BrowserTab) -> List<Text> { tab.texts(css("dialog h2, dialog .li
 // A page asks again after two seconds, and a scene can't hold that reply too. So a delay that's any
 // longer counts as two seconds.
 fn press(tab: BrowserTab, title: Str, delay: Duration) {
-  tab.set_network(:late_reply(delay), only: "review_of")
+  tab.set_network(:late_reply(delay), only: "review_of", optional: true)
   tab.click("Follow up on {title}")
 }
 
@@ -48,4 +48,57 @@ test "a note is saved on the case whose form it was typed in, whichever reply co
     expect form_on(tab)[0] == "Follow up on {other}"
     expect tab.value("What was done") == "" and tab.value("Look again on") == ""
   })
+}
+
+table Delay | time: Duration {
+  brief     | 300ms
+  long      | 1900ms
+}
+
+type Pick = first | second | third
+type Step = press(Pick, Delay) | pause(Delay) | cancel
+type Steps = List<Step> where it.size <= 12
+
+// Each case has an overdue deadline that's named after it, so no two forms list the same concerns.
+test "a form shows one case until it's closed, and then none opens unasked" (steps: Steps) {
+  set_time_limit(5m)
+  play_ortiz(ortiz => {
+    titles: List<Text> = ["Ortiz", "Nguyen", "Wu"]
+    for i, id in [ortiz.id, ortiz.clinic.open("Nguyen"), ortiz.clinic.open("Wu")] {
+      ortiz.clinic.add_deadline(id, titles[i], "2027-02-01")
+    }
+
+    tab = ortiz.dan.client.open_tab("/board")
+    var asked = List<Text>(), opened = List<Text>()
+    for step in [Step.press(:first, :long)] + steps + [Step.pause(:long)] {
+      match step {
+        :press(pick, delay) => if opened.is_empty() {
+          press(tab, titles[Int(pick)], delay.time)
+          asked.push(titles[Int(pick)])
+        }
+        :pause(delay) => wait(delay.time)
+        :cancel => if not opened.is_empty() {
+          tab.click("Cancel")
+          (asked, opened) = ([], [])
+        }
+      }
+
+      shown = form_on(tab)
+      if opened.is_empty() and not shown.is_empty() {
+        expect asked.any(title => shown[0] == "Follow up on {title}" and lists_only(shown, title))
+        tab.type("What was done", shown[0])
+        opened = shown
+      }
+
+      expect shown == opened
+      expect opened.is_empty() or tab.value("What was done") == opened[0]
+    }
+
+    expect asked.is_empty() == opened.is_empty()
+  })
+}
+
+fn lists_only(form: [Text], title: Str) -> Bool {
+  form.filter(line => line.contains("overdue"))
+    == ["“{title}” is overdue. It was due on Feb 1, 2027."]
 }
