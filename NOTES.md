@@ -64,6 +64,7 @@ Clashes:
   - An unmet deadline is overdue: one for each deadline and date, whatever its name.
   - It's stalled, and an unmet deadline is due today or in the next seven days: one for each deadline and date.
 - A director can follow up any open case, from its row on the board or its page. A follow-up has a note of what was done, not blank and up to 300 characters, and a date to look again, from today to 90 days ahead.
+- If "Follow up" is pressed on several rows before a form has opened, only the last press opens one. A form stays its case's until it's closed.
 - The form for a follow-up says that the team will read the note, and lists the concerns that the case had when it was opened. If the case has one that it didn't list, saving is refused, what was typed is kept, and the list is brought up to date. A stall is such a concern if someone has claimed the move meanwhile. A listed concern that has gone doesn't stop the save, and isn't covered.
 - A follow-up holds until its date begins, a newer one is recorded, or the case is closed. So one for today never holds, and just ends the one before. Reopening doesn't bring it back. It outlasts a change of team, and its author's being disabled or demoted.
 - While it holds, a follow-up covers just the concerns that the case had when it was recorded. One that goes and comes back is covered again, except that a stall is new if anyone has claimed the move since the follow-up.

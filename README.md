@@ -43,7 +43,7 @@ Open http://127.0.0.1:8080 and sign in with those details, as the director. Invi
 - An answer's age is counted from when its author began to give that same answer, as NOTES.md describes. That the page is sent that age is only tested.
 - Someone is in a circle exactly when following the current answers leads back to them. They don't know that they're waited on exactly when a current answer names them and they don't claim the move.
 - Adding, editing, ticking off or removing a deadline changes no other. An edit leaves alone whether it's met, and a tick leaves its name and date.
-- A follow-up with a valid note is accepted exactly when a director sends it for an open case, with a date from today to 90 days ahead and a list that has all of the case's concerns. It's saved as it was sent, and covers just the concerns that the case has then. That the form sends it for the case that the director meant isn't proved, and on a slow connection it may not (REVIEWS.md).
+- A follow-up with a valid note is accepted exactly when a director sends it for an open case, with a date from today to 90 days ahead and a list that has all of the case's concerns. It's saved as it was sent, and covers just the concerns that the case has then. That the form sends it for the case that the director meant is only tested.
 - A follow-up changes no case, answer or deadline, so it never changes whether a case is stalled. A stalled case needs attention unless a follow-up holds. If someone claims the move after a follow-up and the case stalls again, that's a new concern.
 
 **Cases and people:**

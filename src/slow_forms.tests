@@ -18,7 +18,9 @@ fn form_on(tab: BrowserTab) -> List<Text> { tab.texts(css("dialog h2, dialog .li
 // longer counts as two seconds.
 fn press(tab: BrowserTab, title: Str, delay: Duration) {
   tab.set_network(:late_reply(delay), only: "review_of", optional: true)
-  tab.click("Follow up on {title}")
+
+  // That step can take half a second, in which a form may open over the button.
+  if form_on(tab).is_empty() { tab.click("Follow up on {title}") }
 }
 
 test "a note is saved on the case whose form it was typed in, whichever reply comes first" {

@@ -41,6 +41,13 @@ view BoardScreen() at "/board" in Shell {
   var following_up: Subject? = none
   var hides_followed_up = false
 
+  // Only the latest press opens a form, so no reply is still on its way once one is open.
+  action open_follow_up(case: Summary) {
+    restart if running
+
+    @following_up = await fetch_subject(case.id, case.details.title)
+  }
+
   <title>"Board"</title>
   <header>
     <hgroup>
@@ -93,7 +100,7 @@ view BoardScreen() at "/board" in Shell {
       } else {
         <ol class="card docket stalled">
           for row in stalled_rows {
-            <CaseRow case={row.case} review={row.review} on.follow_up={@following_up = value}/>
+            <CaseRow case={row.case} review={row.review} on.follow_up={open_follow_up(row.case)}/>
           }
         </ol>
       }
@@ -101,7 +108,7 @@ view BoardScreen() at "/board" in Shell {
         <h2>"Moving, but with a concern"</h2>
         <ol class="card docket flagged">
           for row in flagged_rows {
-            <CaseRow case={row.case} review={row.review} on.follow_up={@following_up = value}/>
+            <CaseRow case={row.case} review={row.review} on.follow_up={open_follow_up(row.case)}/>
           }
         </ol>
       }
@@ -150,7 +157,7 @@ view AttentionSwitch(edit is_on: Bool, count: Int) {
   </div>
 }
 
-view CaseRow(case: Summary, review: Review, on.follow_up: Subject) {
+view CaseRow(case: Summary, review: Review, on.follow_up) {
   <li class="entry">
     <DeadlineColumn next={case.next_deadline}/>
     <div class="story">
@@ -171,7 +178,7 @@ view CaseRow(case: Summary, review: Review, on.follow_up: Subject) {
         <button
           class="small"
           aria-label="Follow up on {case.details.title}"
-          on.click={await on.follow_up(await fetch_subject(case.id, case.details.title))}
+          on.click={on.follow_up()}
         >
           "Follow up"
         </button>

@@ -22,11 +22,13 @@ pub fn fetch_subject(case_id: Text, title: Text) -> Subject {
 fn concerns_in(review: Review) -> List<Concern> { review.concerns.map(shown => copy shown.concern) }
 
 pub view FollowUpDialog(subject: Subject, on.close) {
+  // These are vars, so that the form stays its first case's even if it's passed another.
+  var title = subject.title
   var listed = subject.review
-  live at_first = Set.of(concerns_in(subject.review))
+  var at_first = Set.of(concerns_in(subject.review))
 
   fn save(note: FollowUpNote, look_again_on: time.Date) {
-    id = subject.review.id
+    id = @listed.id
     await Server.follow_ups.record(id, concerns_in(@listed), note, look_again_on) catch refusal {
       if refusal.code == "new_concern" { @listed = await Server.cases.review_of(id) }
       fail refusal
@@ -42,7 +44,7 @@ pub view FollowUpDialog(subject: Subject, on.close) {
         on.close()
       }
     >
-      <h2>"Follow up on {subject.title}"</h2>
+      <h2>"Follow up on {@title}"</h2>
       if @listed.concerns.is_empty() {
         <p class="muted">"This case has no concerns."</p>
       } else {
