@@ -9,6 +9,7 @@ Who sees and does what:
 - A **director** sees every case, and may keep any case's deadlines. Only a director opens, edits, closes or reopens a case, chooses its team, invites people and gives out roles. A director answers only on a case that they're on.
 - A **visitor** sees only the forms for signing in. Nobody joins without an invitation.
 - Nobody joins by the invitation of someone who has since been disabled or demoted.
+- What's typed about a client isn't stored on the device.
 
 Answers:
 - Nobody answers for someone else, not even the director.
@@ -50,7 +51,7 @@ Clashes:
 - Someone can answer on a case 50 times in a day, which for this limit runs from midnight UTC. A case can have 1,000 deadlines, including those that have been met.
 - Each adding, editing, marking as met or not met, and removing of a deadline is an entry in the case's History, in order among the answers. It says who did it and when, with the deadline's name and date, before and after for an edit. An entry is never edited or removed, is no answer, and is seen by just those who can see the case.
 - One person, even a director, can make 200 changes to a case's deadlines in a day, from midnight UTC. The next is refused, saying why. A change that's refused or alters nothing leaves no entry, and doesn't count. One that alters nothing isn't refused for the limit.
-- What's typed isn't stored on the device, so a reload loses an unsaved form.
+- Nothing that's typed in any field is stored on the device, apart from sign-in details. So a reload loses an unsaved form, and the browser suggests no earlier entries.
 - A case's next deadline is the earliest one that hasn't been marked as met, even if it has passed. A past date may be entered. Editing a deadline doesn't change whether it's met.
 - Days are counted in the server's time zone.
 - On the board, cases with no deadline come last, and of two that are due on the same day the older case comes first.

@@ -9,6 +9,8 @@ A law clinic's case board. Each week, the two students and the lawyer on a case 
 Open http://127.0.0.1:8080 and sign in with those details, as the director. Invite two students under People, and then open a case, which you can supervise yourself. With `SMTP=log`, each invitation's link is printed instead of mailed.
 
 ## Limits
+- **Quitting the browser signs nobody out.** A session lasts for 30 days, so at a shared computer, choose "Sign out" in the account menu.
+- The page stores nothing that's typed, and asks the browser not to. That has been tried only in Chromium, and another browser or an extension may ignore it. The browser can still keep sign-in details and the addresses of the pages that were visited, which have a case's id but not its name. The app has no say over the clipboard, a spelling checker, printouts, or memory that the computer writes to its disk. Nor can it erase what a browser kept under an earlier release, so clear the browsing data, with form entries and saved tabs, on each shared computer.
 - A director is trusted with names and invitations, and so could pose as someone.
 - A warning that someone is double-booked goes only by the cases that its reader can see. So a student isn't told that their lawyer is due elsewhere that day, unless they're on that case too.
 - An answer that was dated by a fast clock may count once its date arrives. A follow-up that was recorded under one holds until its date, even if that's now over 90 days off, unless a newer one replaces it.

@@ -22,6 +22,8 @@ main { overflow-wrap: anywhere }
 :is(h2, h3) > .case-link { font: 600 1.25rem/1.25 var(--font-heading) }
 .case-link:hover { text-decoration: underline }
 
+.unremembered { display: block; max-width: none }
+
 .people > li { align-items: start; flex-wrap: nowrap }
 
 .with-icon { display: flex; gap: 0.55rem }

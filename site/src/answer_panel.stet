@@ -96,6 +96,7 @@ view AnswerForm(case: Summary, seat: Seat, can_cancel: Bool, on.close) {
   // allow(unchecked-edit): The form starts blank, and only adds an answer.
   <form
     key={case.id}
+    autocomplete="off"
     on.submit={
       await send(form)
       on.close()
@@ -121,7 +122,7 @@ view AnswerForm(case: Summary, seat: Seat, can_cancel: Bool, on.close) {
     </fieldset>
     <div class="finish">
       <div>
-        <input name="note" aria-label="Note" placeholder={note_prompt(@chosen)} autocomplete="off"/>
+        <input name="note" aria-label="Note" placeholder={note_prompt(@chosen)}/>
       </div>
       if can_cancel {
         <button type="button" on.click={on.close()}>"Cancel"</button>

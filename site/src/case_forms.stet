@@ -22,6 +22,7 @@ view NewCaseDialog(on.close) {
     <form
       edits={edit @draft}
       key={1}
+      autocomplete="off"
       on.submit={
         id = await Server.manage.open(form)
         router.push("/cases/{id}")
@@ -44,6 +45,7 @@ pub view EditCaseDialog(case: Summary, on.close) {
     <form
       edits={edit @draft}
       key={case.id}
+      autocomplete="off"
       on.submit={
         await Server.manage.update(case.id, form)
         on.close()

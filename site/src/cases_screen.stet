@@ -8,7 +8,7 @@ import ../../src/summary { Summary }
 import ./case_forms { NewCaseButton }
 import ./due { DueDate }
 import ./findings { StatusBadge, name_at, names_at }
-import ./layout { Shell }
+import ./layout { Shell, Unremembered }
 
 // What the table sorts, filters and searches by.
 data CaseRow {
@@ -57,17 +57,19 @@ view CasesScreen() at "/cases" in Shell {
     </h1>
     if @me.is_director { <NewCaseButton/> }
   </header>
-  <DataTable table={@table} label="Cases" empty="There are no cases yet.">
-    view cell(row, field) {
-      case = @by_id.get(row.id) else return
-      match field {
-        "title" => <TitleCell case={case}/>
-        "status" => <StatusBadge case={case}/>
-        "due" => <DueCell case={case}/>
-        else => "{@table.cell_text(row, field)}"
+  <Unremembered>
+    <DataTable table={@table} label="Cases" empty="There are no cases yet.">
+      view cell(row, field) {
+        case = @by_id.get(row.id) else return
+        match field {
+          "title" => <TitleCell case={case}/>
+          "status" => <StatusBadge case={case}/>
+          "due" => <DueCell case={case}/>
+          else => "{@table.cell_text(row, field)}"
+        }
       }
-    }
-  </DataTable>
+    </DataTable>
+  </Unremembered>
 }
 
 view TitleCell(case: Summary) {

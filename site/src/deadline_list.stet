@@ -97,6 +97,7 @@ view NewDeadlineForm(case_id: Text, on.close) {
   <form
     edits={edit @draft}
     key={case_id}
+    autocomplete="off"
     on.submit={
       await Server.deadlines.add(case_id, form)
       on.close()
@@ -112,6 +113,7 @@ view DeadlineEditor(case_id: Text, deadline: ListedDeadline, on.close) {
   <form
     edits={edit @draft}
     key={deadline.seen.id}
+    autocomplete="off"
     on.submit={
       await Server.deadlines.update(case_id, deadline.seen.id, form)
       on.close()
@@ -122,7 +124,7 @@ view DeadlineEditor(case_id: Text, deadline: ListedDeadline, on.close) {
 }
 
 view EntryFields(edit entry: Draft<Entry>, on.cancel) {
-  <Field label="What's due" value={edit @entry.title} required autofocus autocomplete="off"/>
+  <Field label="What's due" value={edit @entry.title} required autofocus/>
   <Field label="Date" type="date" value={edit @entry.due} required/>
   <footer>
     <button type="button" on.click={on.cancel()}>"Cancel"</button>

@@ -39,6 +39,7 @@ pub view FollowUpDialog(subject: Subject, on.close) {
 
   <dialog.Dialog aria-label="Follow up" on.close={on.close()}>
     <form
+      autocomplete="off"
       on.submit={
         await save(form)
         on.close()

@@ -14,7 +14,7 @@ pub view Layout(children: view()) {
   if Server.session_ended { <SignInAgain/> }
 
   // An invisible screen keeps its typing and its scroll position. A clinic's computers are shared,
-  // so what's typed about a client isn't stored on them.
+  // so the page stores nothing that's typed. The browser would, so forms say autocomplete="off".
   <div class.signed-out={Server.session_ended} data-never-store="">children()</div>
 
   // The last title wins, and the screen's may be private.
@@ -72,3 +72,9 @@ view AccountMenu(name: Str) {
 // An input and its label. If what's typed is refused, Stet puts the reason after the label, inside
 // the div.
 pub view Field(label: Str, ...input) {<div><label>{label} <input .../></label></div>}
+
+// Goes around a ready-made part that has fields, such as a table's search box, so that the browser
+// doesn't store what's typed in them. Only a form can say that for the fields inside it.
+pub view Unremembered(children: view()) {
+  <form class="unremembered" autocomplete="off" on.submit={}>children()</form>
+}

@@ -17,6 +17,7 @@ pub view InviteDialog(again: Person? = none, on.close) {
   <dialog.Dialog aria-label="Invitation" on.close={on.close()}>
     // allow(unchecked-edit): This sends a new invitation, with just the name and role that it shows.
     <form
+      autocomplete="off"
       on.submit={
         await Server.people.invite(form)
         toasts.show("The invitation is on its way.", kind: :success)
@@ -24,21 +25,8 @@ pub view InviteDialog(again: Person? = none, on.close) {
       }
     >
       <h2>"Invite someone"</h2>
-      <Field
-        label="Their name"
-        name="name"
-        value={again?.name else ""}
-        required
-        autocomplete="off"
-      />
-      <Field
-        label="Their email"
-        name="email"
-        type="email"
-        value={again?.email else ""}
-        required
-        autocomplete="off"
-      />
+      <Field label="Their name" name="name" value={again?.name else ""} required/>
+      <Field label="Their email" name="email" type="email" value={again?.email else ""} required/>
       <label>
         "Their role"
         <select name="role" value={again?.role else :student}>
@@ -63,13 +51,14 @@ pub view RenameDialog(person: Person, on.close) {
     <form
       edits={edit @draft}
       key={person.id}
+      autocomplete="off"
       on.submit={
         await Server.people.rename(person.id, form)
         on.close()
       }
     >
       <h2>"Rename {person.email}"</h2>
-      <Field label="Their name" value={edit @draft} required autocomplete="off"/>
+      <Field label="Their name" value={edit @draft} required/>
       <footer>
         <button type="button" on.click={on.close()}>"Cancel"</button>
         <button class="primary">"Save name"</button>

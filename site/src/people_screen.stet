@@ -8,7 +8,7 @@ import widgets/dialog
 import widgets/menus
 import ../../src/people { Person }
 import ../../src/roles { Role }
-import ./layout { Shell }
+import ./layout { Shell, Unremembered }
 import ./people_forms { InviteDialog, RenameDialog, role_label }
 
 data PersonRow { id: Text, name: Text, email: Text, role: Text, open_cases: Int, account: Text }
@@ -53,21 +53,23 @@ view PeopleScreen() at "/people" in Shell {
       <Icon name={icons.user_plus}/>"Invite someone"
     </button>
   </header>
-  <DataTable table={@table} label="People">
-    view cell(row, field) {
-      match field {
-        "name" => <span class="row"><Avatar name={row.name}/>{row.name}</span>
-        "actions" => if @everyone.first_where(it => it.id == row.id) is some(person) {
-          <PersonMenu
-            person={person}
-            on.rename={@renaming_id = person.id}
-            on.reinvite={@reinviting_id = person.id}
-          />
+  <Unremembered>
+    <DataTable table={@table} label="People">
+      view cell(row, field) {
+        match field {
+          "name" => <span class="row"><Avatar name={row.name}/>{row.name}</span>
+          "actions" => if @everyone.first_where(it => it.id == row.id) is some(person) {
+            <PersonMenu
+              person={person}
+              on.rename={@renaming_id = person.id}
+              on.reinvite={@reinviting_id = person.id}
+            />
+          }
+          else => "{@table.cell_text(row, field)}"
         }
-        else => "{@table.cell_text(row, field)}"
       }
-    }
-  </DataTable>
+    </DataTable>
+  </Unremembered>
   if @is_inviting { <InviteDialog on.close={@is_inviting = false}/> }
   if @everyone.first_where(it => it.id == @reinviting_id) is some(person) {
     <InviteDialog again={person} on.close={@reinviting_id = none}/>
