@@ -13,6 +13,7 @@ Who sees and does what:
 
 Answers:
 - Nobody answers for someone else, not even the director.
+- A note or an answer is saved only on the case, and names only the person, that its author chose.
 - An answer says that the next move is mine, a teammate's on that case, or an outsider's.
 - An answer is dated when it's given, and is never edited or removed. A newer one takes its place.
 - An answer expires after a week.
@@ -52,6 +53,7 @@ Clashes:
 - Each adding, editing, marking as met or not met, and removing of a deadline is an entry in the case's History, in order among the answers. It says who did it and when, with the deadline's name and date, before and after for an edit. An entry is never edited or removed, is no answer, and is seen by just those who can see the case.
 - One person, even a director, can make 200 changes to a case's deadlines in a day, from midnight UTC. The next is refused, saying why. A change that's refused or alters nothing leaves no entry, and doesn't count. One that alters nothing isn't refused for the limit.
 - Nothing that's typed in any field is stored on the device, apart from sign-in details. So a reload loses an unsaved form, and the browser suggests no earlier entries.
+- After Back or Forward, a choice of a person in a form is that same person, or is empty. An unsaved note may be lost.
 - A case's next deadline is the earliest one that hasn't been marked as met, even if it has passed. A past date may be entered. Editing a deadline doesn't change whether it's met.
 - Days are counted in the server's time zone.
 - On the board, cases with no deadline come last, and of two that are due on the same day the older case comes first.

@@ -24,8 +24,9 @@ pub data ShownAnswer {
 
 pub data ShownFollowUp { author: Text, note: Text, look_again_on: time.Date, made_at: Moment }
 
-// `latest` may no longer count. The case's stances say whether it does.
-pub data Member { key seat: Seat, id: Text, name: Text, is_disabled: Bool, latest: ShownAnswer? }
+// `latest` may no longer count. The case's stances say whether it does. The key is the person and
+// not their seat, since Back puts an unsaved choice back in the row that has the same key.
+pub data Member { seat: Seat, key id: Text, name: Text, is_disabled: Bool, latest: ShownAnswer? }
 
 // `days_left` is below 0 if it's overdue.
 pub data NextDeadline { entry: Entry, days_left: Int }
