@@ -23,8 +23,8 @@ export query overview(director: Staff, db: State, now: Now, zone: ServerZone) ->
       }
     }
 
-  claim succeeds and summary.is_docket(result.stalled, db, now)
-  claim succeeds and summary.is_docket(result.moving, db, now)
+  claim succeeds and summary.is_docket(result.stalled, db, now, summary.today(now, zone))
+  claim succeeds and summary.is_docket(result.moving, db, now, summary.today(now, zone))
   claim succeeds and every it in result.reviews { it.is_true(db, now, summary.today(now, zone)) }
   claim succeeds
     and if roles.is_director(director.role) {

@@ -1,8 +1,6 @@
 // What the check-in, the board and "Close case" name when a case's next deadline is overdue.
-import calls { Seen }
 import test_tabs { BrowserTab, css }
 import server/scenarios { wait }
-import ./deadlines
 import ./fixtures { Ortiz, play_ortiz }
 
 with scenarios, test_tabs

@@ -67,6 +67,34 @@ pub spec fn is_next_deadline(db: State, case_id: Text, next: Entry?) -> Bool {
   }
 }
 
+// Whether the case has this deadline, and it's unmet and due today or later.
+pub spec fn is_coming(db: State, case_id: Text, id: Text, today: time.Date) -> Bool {
+  saved_deadline(db, case_id, id) is some(it)
+    and not it.is_met
+    and today.day_number() <= it.entry.due.day_number()
+}
+
+// Whether someone who is told of just these deadlines can't be surprised by one of an open case's.
+// If any is coming, they hear of a date from today up to that one's.
+pub spec fn hides_nothing_coming(
+  db: State,
+  case_id: Text,
+  today: time.Date,
+  named: [Entry?],
+) -> Bool {
+  opaque
+  every id: Text {
+    if is_open(db, case_id)
+        and is_coming(db, case_id, id, today)
+        and saved_deadline(db, case_id, id) is some(it) {
+      any entry in named {
+        entry is some(told)
+          and today.day_number() <= told.due.day_number() <= it.entry.due.day_number()
+      }
+    }
+  }
+}
+
 pub spec fn saved_answer(db: State, case_id: Text, id: Text) -> Answer? {
   db.answers.row((case_id, id))?.read(private_rows.read_as(case_id))
 }

@@ -1,6 +1,6 @@
 // What only a director does to a case.
 import calls { Edit, Seen }
-import server/backend { Staff, Tx, User }
+import server/backend { ServerZone, Staff, Tx, User }
 import server/private_rows { Private }
 import ../share/seats { Seat }
 import ./access { CaseFile }
@@ -10,6 +10,7 @@ import ./model/case { Case, Details, Team }
 import ./model/deadline { Entry }
 import ./roles
 import ./state { State }
+import ./summary
 
 pub data Setup { details: Details, team: Team }
 
@@ -66,6 +67,7 @@ export mutation set_open(
   director: Staff,
   edit db: State,
   edit tx: Tx,
+  zone: ServerZone,
   seen: Seen<SeenCase>,
   is_open: Bool,
 ) {
@@ -79,6 +81,13 @@ export mutation set_open(
       and after.is_open == is_open
       and after.times_closed
         == before.times_closed + if before.is_open and not is_open { 1 } else { 0 }
+  }
+
+  // Nobody closes a case without having been told of the first deadline that's still to come.
+  claim if succeeds {
+    facts.hides_nothing_coming(old db, seen.value.id, summary.today(tx.now, zone), [
+      seen.value.next_deadline,
+    ])
   }
 
   file = access.file(db, User.of_staff(director), seen.value.id)

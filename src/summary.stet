@@ -49,13 +49,14 @@ pub data Summary {
 }
 
 // Whether this agrees with the saved rows.
-pub spec fn Summary.is_true(self, db: State, now: Moment) -> Bool {
+pub spec fn Summary.is_true(self, db: State, now: Moment, today: time.Date) -> Bool {
   opaque
   facts.saved_case(db, @id) is some(saved)
     and @details == saved.details
     and @team == saved.team
     and @is_open == saved.is_open
     and facts.is_next_deadline(db, @id, @next_deadline?.entry)
+    and facts.hides_nothing_coming(db, @id, today, [@next_deadline?.entry])
     and facts.are_stances(db, @id, @team, @stances, now)
     and (@stances.status() is :moving) == facts.is_claimed(db, @id, now)
     and every seat: Seat {
@@ -71,7 +72,7 @@ pub fn summarize(
   zone: ServerZone,
 ) -> Summary {
   proved require file.is_as_saved(db)
-  claim result.id == file.id and result.is_true(db, now)
+  claim result.id == file.id and result.is_true(db, now, today(now, zone))
 
   (team, answers) = (file.case.team, file.latest_answers(db))
   proof facts.latest_answers_decide(db, file.id, team, answers, now)
@@ -111,7 +112,7 @@ pub fn summarize_open(
     lists(result, id) == (facts.is_open(db, id) and any file in files { file.id == id })
   }
 
-  claim are_true(result, db, now) and is_by_age(result)
+  claim are_true(result, db, now, today(now, zone)) and is_by_age(result)
 
   files.filter(file => file.case.is_open).map(file => summarize(db, file, user_id, now, zone))
 }
@@ -147,8 +148,8 @@ pub spec fn lists(cases: [Summary], id: Text) -> Bool {
   any case in cases { case.id == id }
 }
 
-pub spec fn are_true(cases: [Summary], db: State, now: Moment) -> Bool {
-  every case in cases { case.is_true(db, now) }
+pub spec fn are_true(cases: [Summary], db: State, now: Moment, today: time.Date) -> Bool {
+  every case in cases { case.is_true(db, now, today) }
 }
 
 // Whether the nearest deadline comes first, and the cases that have none come last.
@@ -182,8 +183,8 @@ pub spec fn has_ties_by_age(cases: [Summary]) -> Bool {
 }
 
 // A docket's cases agree with the saved rows, and go by their next deadlines and then by age.
-pub spec fn is_docket(cases: [Summary], db: State, now: Moment) -> Bool {
-  are_true(cases, db, now) and is_by_deadline(cases) and has_ties_by_age(cases)
+pub spec fn is_docket(cases: [Summary], db: State, now: Moment, today: time.Date) -> Bool {
+  are_true(cases, db, now, today) and is_by_deadline(cases) and has_ties_by_age(cases)
 }
 
 pub fn by_deadline(cases: [Summary]) -> List<Summary> {
