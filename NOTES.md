@@ -25,6 +25,7 @@ Cases:
 - People who are waiting on each other in a circle are flagged, and so is anyone who is being waited on without knowing it.
 - The director sees every stalled case, in the order of their next deadlines.
 - A case is never deleted. A closed one takes no answers, and its deadlines don't change.
+- An overdue deadline never hides the next one that's coming, at the check-in, on the board or when closing a case.
 - No deadline changes without a lasting record of who changed it.
 
 Follow-ups:
@@ -55,6 +56,8 @@ Clashes:
 - Nothing that's typed in any field is stored on the device, apart from sign-in details. So a reload loses an unsaved form, and the browser suggests no earlier entries.
 - After Back or Forward, a choice of a person in a form is that same person, or is empty. An unsaved note may be lost.
 - A case's next deadline is the earliest one that hasn't been marked as met, even if it has passed. A past date may be entered. Editing a deadline doesn't change whether it's met.
+- While an open case's next deadline is overdue, the check-in, the board and the warning on "Close case" also name the earliest unmet one that's today or later, with its date and how soon it is. Of two on one day, that's the one that was added first. It plays no part in the order of cases, the concerns or the list of cases.
+- Closing a case is refused if either deadline that the warning names has changed meanwhile, even by a day's passing. The director can then try again.
 - Days are counted in the server's time zone.
 - On the board, cases with no deadline come last, and of two that are due on the same day the older case comes first.
 - A circle or a missed handoff is flagged even on a case that's moving.

@@ -32,6 +32,7 @@ Open http://127.0.0.1:8080 and sign in with those details, as the director. Invi
 - The director's board is sent every open case and no other. A case is moving if someone on it has a current answer that claims the move, and is otherwise stalled. An answer is current if it's its author's latest on the case, hasn't ended, is less than a week old and isn't dated over an hour ahead.
 - Someone is taken to claim the move, or to wait on a teammate or an outsider, exactly when their current answer says so. They're due to answer exactly when they have no current answer that will last another 24 hours.
 - A case's next deadline is the earliest of all its deadlines that haven't been met.
+- If that one is overdue and the case is open, the page is also sent the earliest unmet deadline that's today or later, and of two on one day the older. So an overdue deadline never hides the one that's coming. That the page shows both is only tested.
 - The stalled cases, the moving ones and a person's check-in each go by next deadline, and cases with none come last. Of two that are due on the same day, the older comes first.
 - A check-in has just the open cases that the person is on. The list of cases has all those that they're on, or for a director, every case.
 - An open case needs attention exactly when it has a concern that isn't covered. Its concerns are just those that NOTES.md lists. Only its newest follow-up can cover one, and only until the date to look again or the case's closing.
@@ -50,6 +51,7 @@ Open http://127.0.0.1:8080 and sign in with those details, as the director. Invi
 
 **Cases and people:**
 - Opening a case saves the name and the team that were asked for. Editing one doesn't close or reopen it, and closing or reopening one leaves its name and its team alone. None of these changes another case.
+- If a case has an unmet deadline that's today or later, it's only closed by a request that names a date from today up to that one's. That the warning shows what the request names is only tested.
 - A change of role is only accepted if it fits every seat that the person holds on an open case.
 - Disabling or demoting a director ends every invitation that's recorded as theirs, and no other. The check for joining refuses exactly those whose invitations have ended in that way. That each invitation is recorded, that it stays ended, and that choosing a password runs the check, are only tested.
 - Someone who tries to read, answer on, follow up or change the deadlines of a case that they may not see is refused just as if it didn't exist. That covers the ten calls that src/privacy.stet lists, and says nothing of timing.

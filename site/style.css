@@ -4,7 +4,7 @@
 
 :root { --font-heading: "Iowan Old Style", Charter, Georgia, serif }
 
-main { overflow-wrap: anywhere }
+main, dialog { overflow-wrap: anywhere }
 
 /* Each status has one color, in badges, sentences and drawings alike. */
 .tone-moving { --status-color: light-dark(#1b7046, #6fd3a0) }
@@ -22,6 +22,7 @@ main { overflow-wrap: anywhere }
 :is(h2, h3) > .case-link { font: 600 1.25rem/1.25 var(--font-heading) }
 .case-link:hover { text-decoration: underline }
 
+.coming { margin: 0 }
 .unremembered { display: block; max-width: none }
 
 .people > li { align-items: start; flex-wrap: nowrap }

@@ -387,9 +387,16 @@ pub fn CaseFile.deadline(self, db: State, id: Str) -> Deadline? {
   @read(try db.deadlines.get((@id, id)))
 }
 
-pub fn CaseFile.next_deadline(self, db: State) -> Entry? {
+// Returns the next deadline, and then the one that's coming if the case is open and the next is
+// overdue.
+pub fn CaseFile.next_and_coming(self, db: State, today: time.Date) -> (Entry?, Entry?) {
   proved require @is_as_saved(db)
-  claim facts.is_next_deadline(db, @id, result)
+  claim facts.is_next_deadline(db, @id, result.0)
+  claim facts.is_coming_deadline(db, @id, today, result.1)
+  claim facts.hides_nothing_coming(db, @id, today, [result.0, result.1])
 
-  deadline.next(@deadlines(db).values())?.entry
+  saved = @deadlines(db)
+  next = deadline.next(saved.values())?.entry
+  is_behind = @case.is_open and next is some(it) and it.due.day_number() < today.day_number()
+  (next, if is_behind { deadline.coming(saved, today).map(id => saved[id].entry) } else { none })
 }

@@ -130,6 +130,25 @@ test "they agree after any two changes to a crowded day" {
   compare_after_each([changes[each(0..6)], changes[each(0..6)]], crowded)
 }
 
+// Nor do they often leave a deadline overdue, with two on one day behind it.
+test "they agree after any two changes to a case that's behind" {
+  set_time_limit(5m)
+  behind: List<Step> = [
+    :keep_deadlines(:ben, :first, :add(:first)),
+    :keep_deadlines(:ben, :first, :add(:second)),
+  ]
+
+  changes: List<Step> = [
+    :keep_deadlines(:ana, :first, :move(:first, :second)),
+    :keep_deadlines(:ana, :first, :toggle_met(:second)),
+    :keep_deadlines(:ana, :first, :toggle_met(:third)),
+    :toggle_open(:first),
+    :pass(:due),
+  ]
+
+  compare_after_each([changes[each(0..5)], changes[each(0..5)]], behind)
+}
+
 fn compare_after_each(steps: [Step], lead: [Step] = []) {
   play(() => {
     clinic = staffed_clinic()
@@ -380,6 +399,8 @@ fn Twins.compare_case(self, reader: Who, shown: Summary, case: PlainCase) {
   expect shown.is_open == case.is_open
   expect shown.my_seat.map(seat => Int(seat)) == case.team.find(reader)
   expect shown.next_deadline?.days_left == case.next_day().map(day => day - @plain.hour / 24)
+  expect shown.coming_deadline.map(it => (Text(it.entry.title), it.days_left))
+    == case.coming(@plain.hour).map(it => (it.title, it.day - @plain.hour / 24))
   for seat in Seat.all {
     who = case.team[Int(seat)]
     said: Said? = match shown.stances.at(seat) {

@@ -1,7 +1,11 @@
 // What the check-in, the board and "Close case" name when a case's next deadline is overdue.
+import calls { Seen }
 import test_tabs { BrowserTab, css }
-import server/scenarios { wait }
-import ./fixtures { Ortiz, play_ortiz }
+import server/scenarios { start, wait }
+import ./deadlines
+import ./fixtures { Ortiz, day, play_ortiz }
+import ./manage
+import ./model/deadline { Entry }
 
 with scenarios, test_tabs
 
@@ -48,5 +52,96 @@ test "an overdue deadline doesn't hide tomorrow's" {
       "“Intake form” is overdue. It was due on Jan 22, 2027.",
       "“Retainer” is overdue. It was due on Feb 26, 2027.",
     ]
+  })
+}
+
+fn mark_met(ortiz: Ortiz, title: Str) {
+  listed = ortiz.dan.client.send(Server.deadlines.list(ortiz.id))
+  found = listed.first_where(it => it.entry.title == title) else panic("not listed")
+  ortiz.dan.client.send(Server.deadlines.set_met(ortiz.id, Seen.of(found.seen), true))
+}
+
+fn expect_coming(ortiz: Ortiz, title: Str, date: Str, how_soon: Str) {
+  [card, row, warning] = places(ortiz) else panic("the case has no row")
+  for text in [card, row] {
+    expect text.contains("Coming up: {title} · {date} · {how_soon}")
+  }
+
+  expect warning.contains(
+    "The deadline “Intake form” hasn't been met. Nor has “{title}”, which is due on {date}, {how_soon}."
+  )
+}
+
+test "the deadline that's coming moves on with the clinic's days, until none is left" {
+  play_ortiz(ortiz => {
+    start(["TZ=EST5"])
+    fall_behind(ortiz)
+    ortiz.wait_until("03-03T04:59")
+    expect_coming(ortiz, "Trial", "Mar 2, 2027", "today")
+    ortiz.wait_until("03-03T05:00")
+    expect_coming(ortiz, "Appeal", "Mar 20, 2027", "in 17 days")
+    mark_met(ortiz, "Appeal")
+    for text in places(ortiz) {
+      expect ["Appeal", "Coming up", "Nor has"].all(words => not text.contains(words))
+    }
+  })
+}
+
+test "with nothing overdue, only the next deadline is named" {
+  play_ortiz(ortiz => {
+    fall_behind(ortiz)
+    for title in ["Intake form", "Retainer"] { mark_met(ortiz, title) }
+    shown = places(ortiz)
+    expect shown.map(text => named_in(text)) == [["Trial"], ["Trial"]] and ortiz.row().is_empty()
+    expect shown.all(text => text.split_text("Trial").list().size == 2)
+  })
+}
+
+test "a case isn't closed if the deadline that's coming changes while the director is asked" {
+  play_ortiz(ortiz => {
+    fall_behind(ortiz)
+    tab = ask_to_close(ortiz)
+    motion = Entry { title: "Motion", due: day("2027-03-01") }
+    ortiz.clinic.ben.client.send(Server.deadlines.add(ortiz.id, motion))
+    wait(each(0s, 1m))  // The page has heard of it after a minute.
+    tab.click("Close it")
+    expect ortiz.clinic.summary(ortiz.id).is_open
+
+    wait(1s)
+    tab.click("Close case")
+    expect tab.has_text(css("dialog"), "“Intake form” hasn't been met. Nor has “Motion”")
+    tab.click("Close it")
+    expect not ortiz.clinic.summary(ortiz.id).is_open
+  })
+}
+
+test "a day's passing can stop a closing, but not a reopening" {
+  play_ortiz(ortiz => {
+    fall_behind(ortiz)
+    closing = Server.manage.set_open(ortiz.clinic.seen(ortiz.id), false)
+    ortiz.wait_until("03-03T00:00")
+    expect ortiz.dan.client.send(closing) fails e and e.code == "changed_elsewhere"
+
+    ortiz.clinic.close(ortiz.id)
+    reopening = Server.manage.set_open(ortiz.clinic.seen(ortiz.id), true)
+    ortiz.wait_until("03-21T00:00")
+    ortiz.dan.client.send(reopening)
+  })
+}
+
+test "the longest name for a deadline that's coming fits a phone" {
+  set_time_limit(5m)
+  play_ortiz(ortiz => {
+    fall_behind(ortiz)
+    ortiz.clinic.add_deadline(ortiz.id, "W".repeat(100), "2027-03-01")
+    for (tab, target) in [
+      (ortiz.clinic.ana.client.open_tab("/check-in"), css(".coming")),
+      (ortiz.dan.client.open_tab("/board"), css(".coming")),
+      (ask_to_close(ortiz), css("dialog")),
+    ] {
+      tab.resize(320, 640)
+      expect tab.has_text(target, "W".repeat(100)) and tab.has_text(target, "today")
+      expect not tab.overflows_horizontally(target) and not tab.overflows_horizontally(css("html"))
+    }
   })
 }

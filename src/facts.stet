@@ -74,6 +74,32 @@ pub spec fn is_coming(db: State, case_id: Text, id: Text, today: time.Date) -> B
     and today.day_number() <= it.entry.due.day_number()
 }
 
+// Whether `coming` is what to name beside an overdue deadline: the earliest that's coming, and of
+// two on one day the older. It's none if there's no such one, nothing is overdue or the case is
+// closed.
+pub spec fn is_coming_deadline(db: State, case_id: Text, today: time.Date, coming: Entry?) -> Bool {
+  opaque
+  is_behind = is_open(db, case_id) and any id: Text {
+    saved_deadline(db, case_id, id) is some(it)
+      and not it.is_met
+      and it.entry.due.day_number() < today.day_number()
+  }
+
+  first = coming
+    else return not is_behind or every id: Text { not is_coming(db, case_id, id, today) }
+  is_behind and any id: Text {
+    is_coming(db, case_id, id, today)
+      and saved_deadline(db, case_id, id)?.entry == first
+      and every other_id: Text {
+        if is_coming(db, case_id, other_id, today)
+            and saved_deadline(db, case_id, other_id) is some(other) {
+          first.due.day_number() < other.entry.due.day_number()
+            or (first.due.day_number() == other.entry.due.day_number() and id <= other_id)
+        }
+      }
+  }
+}
+
 // Whether someone who is told of just these deadlines can't be surprised by one of an open case's.
 // If any is coming, they hear of a date from today up to that one's.
 pub spec fn hides_nothing_coming(

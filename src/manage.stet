@@ -14,9 +14,9 @@ import ./summary
 
 pub data Setup { details: Details, team: Team }
 
-// A case as the director saw it when they chose to close or reopen it. This has the next deadline
-// so that they can't close a case without having been warned of that.
-pub data SeenCase { id: Text, revision: Int, next_deadline: Entry? }
+// A case as the director saw it when they chose to close or reopen it. This has the deadlines that
+// its summary names, so that they can't close a case without having been warned of those.
+pub data SeenCase { id: Text, revision: Int, next_deadline: Entry?, coming_deadline: Entry? }
 
 // Returns the new case's id.
 export mutation open(_: Staff, edit db: State, edit tx: Tx, setup: Setup) -> Text {
@@ -87,14 +87,17 @@ export mutation set_open(
   claim if succeeds {
     facts.hides_nothing_coming(old db, seen.value.id, summary.today(tx.now, zone), [
       seen.value.next_deadline,
+      seen.value.coming_deadline,
     ])
   }
 
   file = access.file(db, User.of_staff(director), seen.value.id)
+  (next_deadline, coming_deadline) = file.next_and_coming(db, summary.today(tx.now, zone))
   seen.check_unchanged(SeenCase {
     id: file.id,
     revision: file.case.revision,
-    next_deadline: file.next_deadline(db),
+    next_deadline,
+    coming_deadline,
   })
 
   if is_open

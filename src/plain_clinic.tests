@@ -156,6 +156,19 @@ pub fn PlainCase.next_day(self) -> Int? {
   @deadlines.filter(it => not it.is_met).map(it => it.day).min()
 }
 
+// The deadline to name as well, while the next one is overdue.
+pub fn PlainCase.coming(self, hour: Int) -> PlainDeadline? {
+  if not @is_open or (try @next_day()) >= hour / 24 { return none }
+  var found: PlainDeadline? = none
+  for it in @deadlines {
+    if it.is_met or it.day < hour / 24 { continue }
+    if found is some(earlier) and earlier.day <= it.day { continue }
+    found = it
+  }
+
+  found
+}
+
 // Where the run of this person's latest answer starts among the case's answers.
 fn PlainCase.run_start(self, who: Who) -> Int {
   var start = -1, previous: PlainAnswer? = none

@@ -32,7 +32,8 @@ pub data Member { seat: Seat, key id: Text, name: Text, is_disabled: Bool, lates
 pub data NextDeadline { entry: Entry, days_left: Int }
 
 // `members` is in the order of their seats, and `my_seat` is none for a director who isn't on the
-// case. `follow_up` is the one that holds.
+// case. An open case whose next deadline is overdue may have a `coming_deadline` too. `follow_up`
+// is the one that holds.
 pub data Summary {
   key id: Text,
   details: Details,
@@ -45,6 +46,7 @@ pub data Summary {
   due: List<Seat>,
   last_claimed_at: Moment?,
   next_deadline: NextDeadline?,
+  coming_deadline: NextDeadline?,
   follow_up: ShownFollowUp?,
 }
 
@@ -56,7 +58,8 @@ pub spec fn Summary.is_true(self, db: State, now: Moment, today: time.Date) -> B
     and @team == saved.team
     and @is_open == saved.is_open
     and facts.is_next_deadline(db, @id, @next_deadline?.entry)
-    and facts.hides_nothing_coming(db, @id, today, [@next_deadline?.entry])
+    and facts.is_coming_deadline(db, @id, today, @coming_deadline?.entry)
+    and facts.hides_nothing_coming(db, @id, today, [@next_deadline?.entry, @coming_deadline?.entry])
     and facts.are_stances(db, @id, @team, @stances, now)
     and (@stances.status() is :moving) == facts.is_claimed(db, @id, now)
     and every seat: Seat {
@@ -75,6 +78,7 @@ pub fn summarize(
   claim result.id == file.id and result.is_true(db, now, today(now, zone))
 
   (team, answers) = (file.case.team, file.latest_answers(db))
+  (next, coming) = file.next_and_coming(db, today(now, zone))
   proof facts.latest_answers_decide(db, file.id, team, answers, now)
   Summary {
     id: file.id,
@@ -93,8 +97,8 @@ pub fn summarize(
     stances: answer.stances(team, answers, now),
     due: answer.due(team, answers, now),
     last_claimed_at: file.last_claim(db).map(((_, given)) => given.given_at),
-    next_deadline: file.next_deadline(db)
-      .map(entry => NextDeadline { entry, days_left: days_until(entry.due, now, zone) }),
+    next_deadline: next.map(entry => show_deadline(entry, now, zone)),
+    coming_deadline: coming.map(entry => show_deadline(entry, now, zone)),
     follow_up: file.holding_follow_up(db, today(now, zone)).map(made => show_follow_up(db, made)),
   }
 }
@@ -126,6 +130,10 @@ pub fn show_answer(db: State, saved: Answer) -> ShownAnswer {
     given_at: saved.given_at,
     expires_at: saved.expires_at(),
   }
+}
+
+fn show_deadline(entry: Entry, now: Moment, zone: ServerZone) -> NextDeadline {
+  NextDeadline { entry, days_left: days_until(entry.due, now, zone) }
 }
 
 pub fn show_follow_up(db: State, saved: FollowUp) -> ShownFollowUp {

@@ -11,7 +11,7 @@ import ./attention { Attention, FollowUpLine }
 import ./board_people { PeopleList, people_who }
 import ./case_forms { NewCaseButton }
 import ./diagram { Diagram }
-import ./due { HowSoon }
+import ./due { HowSoon, NextDeadlineLine }
 import ./findings { Findings, StatusBadge }
 import ./follow_up_form { FollowUpDialog, Subject, fetch_subject }
 import ./layout { Shell }
@@ -165,6 +165,7 @@ view CaseRow(case: Summary, review: Review, on.follow_up) {
         <h3><a class="case-link" href="/cases/{case.id}">{case.details.title}</a></h3>
         <StatusBadge case={case}/>
       </div>
+      if case.coming_deadline is some(coming) { <NextDeadlineLine next={coming} is_coming={true}/> }
       <Attention review={review}/>
       if case.follow_up is some(made) { <FollowUpLine made={made}/> }
       <Findings case={case}/>

@@ -1,10 +1,12 @@
 // The director's buttons on a case's screen.
 import calls
 import icons { Icon }
+import locale
 import widgets/dialog
 import ../../src/manage { SeenCase }
 import ../../src/summary { Summary }
 import ./case_forms { EditCaseDialog }
+import ./due { how_soon }
 import ./follow_up_form { FollowUpDialog, Subject, fetch_subject }
 
 pub view CaseActions(case: Summary) {
@@ -12,6 +14,7 @@ pub view CaseActions(case: Summary) {
     id: case.id,
     revision: case.revision,
     next_deadline: case.next_deadline?.entry,
+    coming_deadline: case.coming_deadline?.entry,
   })
 
   var is_editing = false
@@ -47,5 +50,8 @@ pub view CaseActions(case: Summary) {
 fn closing_warning(case: Summary) -> Text {
   usual = "The case will leave the board and its team's check-ins. You can reopen it later."
   next = case.next_deadline else return usual
-  "The deadline “{next.entry.title}” hasn't been met. {usual}"
+  unmet = "The deadline “{next.entry.title}” hasn't been met."
+  coming = case.coming_deadline else return "{unmet} {usual}"
+  when = "{locale.date(coming.entry.due)}, {how_soon(coming.days_left)}"
+  "{unmet} Nor has “{coming.entry.title}”, which is due on {when}. {usual}"
 }

@@ -43,6 +43,7 @@ view CheckInCard(case: Summary) {
         <p>{case.details.matter}</p>
       </hgroup>
       if case.next_deadline is some(next) { <NextDeadlineLine next={next}/> }
+      if case.coming_deadline is some(coming) { <NextDeadlineLine next={coming} is_coming={true}/> }
       if case.follow_up is some(made) { <FollowUpLine made={made}/> }
       if case.my_seat is some(seat) { <AnswerPanel case={case} seat={seat}/> }
     </div>

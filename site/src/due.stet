@@ -4,7 +4,7 @@ import locale
 import time
 import ../../src/summary { NextDeadline }
 
-table how_soon(days_left: Int) -> Text {
+pub table how_soon(days_left: Int) -> Text {
   ..=-1 => "{(-days_left).with_noun("day", "days")} overdue"
   0     => "today"
   1     => "tomorrow"
@@ -23,9 +23,13 @@ pub view DueDate(due: time.Date, days_left: Int) {
   "{locale.date(due)} · " <HowSoon days_left={days_left}/>
 }
 
-pub view NextDeadlineLine(next: NextDeadline) {
-  <p class="with-icon">
+// `is_coming` marks the deadline that's named beside an overdue one.
+pub view NextDeadlineLine(next: NextDeadline, is_coming: Bool = false) {
+  <p class="with-icon" class.coming={is_coming}>
     <Icon name={icons.calendar}/>
-    <span>"{next.entry.title} · " <DueDate due={next.entry.due} days_left={next.days_left}/></span>
+    <span>
+      if is_coming { <strong>"Coming up: "</strong> }
+      "{next.entry.title} · " <DueDate due={next.entry.due} days_left={next.days_left}/>
+    </span>
   </p>
 }

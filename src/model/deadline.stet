@@ -28,3 +28,11 @@ pub fn next(deadlines: [Deadline]) -> Deadline? {
 
   deadlines.filter(it => not it.is_met).min_by(it => it.entry.due.day_number())
 }
+
+// The id of the earliest deadline that hasn't been met and is today or later. Of two on one day,
+// it's the one that was added first, whose id sorts first.
+pub fn coming(by_id: Map<Text, Deadline>, today: time.Date) -> Text? {
+  by_id.keys()
+    .filter(id => not by_id[id].is_met and by_id[id].entry.due.day_number() >= today.day_number())
+    .min_by(id => (by_id[id].entry.due.day_number(), id[..]))
+}
