@@ -1,9 +1,9 @@
 // What becomes of a director's invitations when they stop being one.
 import tasks
-import test_tabs { css, open_tab }
+import test_tabs { BrowserTab, css, open_tab }
 import server/scenarios { anonymous, checkpoint, set_peer, start, wait }
 import ./account { email_of, mailed_code, mailed_codes, signed_in }
-import ./fixtures { colleague, staffed_clinic, team_of }
+import ./fixtures { colleague, play_ortiz, staffed_clinic, team_of }
 import ./main { play }
 import ./model/case { Team }
 import ./people { id_of, send_invitation, use_link }
@@ -189,5 +189,58 @@ test "People shows whose invitation has ended, and invites them again" with test
     expect office.texts(cells).chunks(6).map(row => row[1..5].join(" "))[2]
       == "eve@example.com Lawyer 0 Invited"
     expect link_works(mailed_code("Eve", since))
+  })
+}
+
+// ## What People says
+
+// What the person's row says of their account, and then "Invite again" if their menu offers that.
+fn row_of(office: BrowserTab, name: Str) -> List<Text> {
+  wait(1m)
+  rows = office.texts(css("tbody td, tbody th")).chunks(6)
+  cells = rows.first_where(row => row[1] == email_of(name)) else panic("not listed")
+  office.click("Change {email_of(name)}")
+  offers = office.texts(css("[role=menuitem]", text: "Invite again"))
+  office.press("escape")
+  [cells[4]] + offers
+}
+
+const invited: List<Text> = ["Invited", "Invite again"]
+const active: List<Text> = ["Active"]
+const ended: List<Text> = ["Invitation ended", "Invite again"]
+
+test "People says when an invitation's week has run out, and a new one starts afresh"
+    with test_tabs {
+  play_ortiz(ortiz => {
+    link = send_invitation(ortiz.dan.client, "Eve")
+    ortiz.wait_until("03-08T08:54")
+    office = ortiz.dan.client.open_tab("/people")
+    before = row_of(office, "Eve")
+    wait(9m)
+    expect not link_works(link) and row_of(office, "Eve") == ended
+    expect before == invited
+
+    since = checkpoint()
+    for label in ["Change eve@example.com", "Invite again", "Invite"] { office.click(label) }
+    expect row_of(office, "Eve") == invited
+    expect link_works(mailed_code("Eve", since)) and row_of(office, "Eve") == active
+    wait(169h)
+    expect row_of(office, "Eve") == active and reset_works("Eve")
+  })
+}
+
+test "People says that disabling someone ended their invitation, unless they'd accepted it"
+    with test_tabs {
+  play_ortiz(ortiz => {
+    _ = send_invitation(ortiz.dan.client, "Eve")
+    office = ortiz.dan.client.open_tab("/people")
+    for (name, afterwards) in [("Eve", ended), ("Ben", active)] {
+      for label in ["Change {email_of(name)}", "Disable"] { office.click(label) }
+      expect row_of(office, name) == ["Disabled"]
+      for label in ["Change {email_of(name)}", "Enable"] { office.click(label) }
+      expect row_of(office, name) == afterwards
+    }
+
+    expect reset_works("Ben")
   })
 }
