@@ -6,7 +6,7 @@ import ./account { email_of, mailed_code, mailed_codes, signed_in }
 import ./fixtures { colleague, play_ortiz, staffed_clinic, team_of }
 import ./main { play }
 import ./model/case { Team }
-import ./people { id_of, send_invitation, use_link }
+import ./people { Person, id_of, send_invitation, use_link }
 import ./reset
 import ./cases
 
@@ -243,4 +243,70 @@ test "People says that disabling someone ended their invitation, unless they'd a
 
     expect reset_works("Ben")
   })
+}
+
+type Event =
+  | step(Step)
+  | enable_eve
+  | change_eves_role
+  | three_days
+  | nearly_a_week
+  | toggle_relay
+  | restart
+
+type Events = List<Event> where it.size <= 8
+
+// This has no rule of its own about what ends an invitation. It tries every link that Eve can get.
+test "whatever has happened, People lists someone as invited exactly if they can join" (
+  events: Events,
+) {
+  set_time_limit(5m)
+  play(() => {
+    (dee_id, since) = (colleague("Dee", :director).id, checkpoint())
+    _ = send_invitation(signed_in("Dee"), "Eve")
+    var is_relay_up = true
+    for event in events {
+      (dan, dee, eve) = (signed_in("director"), listed("Dee"), listed("Eve"))
+      inviting = Server.people.invite("Eve", eve.email, :student)
+      match event {
+        :step(:dan_invites) => if not eve.is_disabled { dan.send(inviting) }
+        :step(:dee_invites) => if not eve.is_disabled
+            and not dee.is_disabled
+            and dee.role is :director {
+          signed_in("Dee").send(inviting)
+        }
+        :step(:toggle_dee_disabled) =>
+          dan.send(Server.people.set_disabled(dee_id, not dee.is_disabled))
+        :step(:toggle_dee_demoted) => dan.send(
+          Server.people.set_role(dee_id, if dee.role is :director { :lawyer } else { :director })
+        )
+        :step(:toggle_eve_disabled) =>
+          dan.send(Server.people.set_disabled(eve.id, not eve.is_disabled))
+        :step(:ask_reset) => ask_reset("Eve")
+        :enable_eve => dan.send(Server.people.set_disabled(eve.id, false))
+        :change_eves_role => dan.send(
+          Server.people.set_role(eve.id, if eve.role is :student { :director } else { :student })
+        )
+        :three_days => wait(72h)
+        :nearly_a_week => wait(165h)
+        :toggle_relay => {
+          is_relay_up = not is_relay_up
+          set_peer("smtp", if is_relay_up { :ok } else { :down }, optional: true)
+        }
+        :restart => start([])
+      }
+    }
+
+    set_peer("smtp", :ok)
+    wait(2h)
+    ask_reset("Eve")
+    eve = listed("Eve")
+    expect mailed_codes("Eve", since).any(link_works)
+      == not (eve.is_disabled or eve.has_invitation_ended)
+  })
+}
+
+fn listed(name: Str) -> Person {
+  everyone = signed_in("director").send(Server.people.list())
+  everyone.first_where(it => it.email == email_of(name)) else panic("not listed")
 }
