@@ -11,6 +11,7 @@ Open http://127.0.0.1:8080 and sign in with those details, as the director. Invi
 ## Limits
 - **Quitting the browser signs nobody out.** A session lasts for 30 days, so at a shared computer, choose "Sign out" in the account menu.
 - The page stores nothing that's typed, and asks the browser not to. That has been tried only in Chromium, and another browser or an extension may ignore it. The browser can still keep sign-in details and the addresses of the pages that were visited, which have a case's id but not its name. The app has no say over the clipboard, a spelling checker, printouts, or memory that the computer writes to its disk. Nor can it erase what a browser kept under an earlier release, so clear the browsing data, with form entries and saved tabs, on each shared computer.
+- Earlier releases didn't record when an invitation was sent, or that disabling its holder had ended it. So People can go on saying "Invited" of someone whose week has run out, or who was disabled and enabled before the upgrade. "Invite again" puts that right. The earliest releases recorded no sender either, so such an invitation outlives its director's leaving. After an upgrade, send each unaccepted one again, or withdraw it.
 - A director is trusted with names and invitations, and so could pose as someone.
 - A warning that someone is double-booked goes only by the cases that its reader can see. So a student isn't told that their lawyer is due elsewhere that day, unless they're on that case too.
 - An answer that was dated by a fast clock may count once its date arrives. A follow-up that was recorded under one holds until its date, even if that's now over 90 days off, unless a newer one replaces it.
@@ -53,7 +54,7 @@ Open http://127.0.0.1:8080 and sign in with those details, as the director. Invi
 - Opening a case saves the name and the team that were asked for. Editing one doesn't close or reopen it, and closing or reopening one leaves its name and its team alone. None of these changes another case.
 - If a case has an unmet deadline that's today or later, it's only closed by a request that names a date from today up to that one's. That the warning shows what the request names is only tested.
 - A change of role is only accepted if it fits every seat that the person holds on an open case.
-- Disabling or demoting a director ends every invitation that's recorded as theirs, and no other. The check for joining refuses exactly those whose invitations have ended in that way. That each invitation is recorded, that it stays ended, and that choosing a password runs the check, are only tested.
+- Disabling or demoting a director ends every invitation that's recorded as sent by them. Disabling someone who hasn't accepted also ends their own, and neither ends any other. The check for joining refuses exactly those whose invitations count as ended. That each invitation is recorded, that it stays ended, that it ends after 168 hours, that People says so, and that choosing a password runs the check, are only tested.
 - Someone who tries to read, answer on, follow up or change the deadlines of a case that they may not see is refused just as if it didn't exist. That covers the ten calls that src/privacy.stet lists, and says nothing of timing.
 
 **The compiler also checks** which code can do what:

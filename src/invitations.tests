@@ -1,4 +1,4 @@
-// What becomes of a director's invitations when they stop being one.
+// When an invitation ends, and what People says of it.
 import tasks
 import test_tabs { BrowserTab, css, open_tab }
 import server/scenarios { anonymous, checkpoint, set_peer, start, wait }
@@ -224,8 +224,9 @@ test "People says when an invitation's week has run out, and a new one starts af
     for label in ["Change eve@example.com", "Invite again", "Invite"] { office.click(label) }
     expect row_of(office, "Eve") == invited
     expect link_works(mailed_code("Eve", since)) and row_of(office, "Eve") == active
+    office.close()
     wait(169h)
-    expect row_of(office, "Eve") == active and reset_works("Eve")
+    expect row_of(ortiz.dan.client.open_tab("/people"), "Eve") == active and reset_works("Eve")
   })
 }
 
@@ -242,6 +243,56 @@ test "People says that disabling someone ended their invitation, unless they'd a
     }
 
     expect reset_works("Ben")
+  })
+}
+
+test "disabling someone ends their invitation even if its mail hasn't gone out yet" {
+  play(() => {
+    (dan, since) = (signed_in("director"), checkpoint())
+    set_peer("smtp", :down)
+    dan.send(Server.people.invite("Eve", email_of("Eve"), :director))
+    wait(30m)
+    for is_disabled in [true, false] {
+      dan.send(Server.people.set_disabled(id_of(dan, "Eve"), is_disabled))
+    }
+
+    set_peer("smtp", :ok)
+    wait(2h)
+    expect not link_works(mailed_code("Eve", since)) and listed("Eve").has_invitation_ended
+  })
+}
+
+test "an invitation's week is 168 hours from the latest one" {
+  play(() => {
+    for _ in 0..2 {
+      signed_in("director").send(Server.people.invite("Eve", email_of("Eve"), :student))
+      wait(168h - 1s)
+      expect not listed("Eve").has_invitation_ended
+    }
+
+    wait(1s)
+    expect listed("Eve").has_invitation_ended
+  })
+}
+
+test "an earlier release's invitation stays Invited, unless its holder is known to have been disabled"
+    with test_tabs {
+  play(() => {
+    start(["WAS_INVITED={email_of("Eve")}", "WAS_INVITED_AND_DISABLED={email_of("Flo")}"])
+    wait(169h)
+    dan = signed_in("director")
+    office = dan.open_tab("/people")
+    for name in ["Eve", "Flo"] {
+      dan.send(Server.people.set_disabled(id_of(dan, name), false))
+    }
+
+    expect row_of(office, "Eve") == invited and row_of(office, "Flo") == ended
+    for is_disabled in [true, false] {
+      dan.send(Server.people.set_disabled(id_of(dan, "Eve"), is_disabled))
+    }
+
+    expect row_of(office, "Eve") == ended
+    expect link_works(send_invitation(dan, "Eve")) and row_of(office, "Eve") == active
   })
 }
 

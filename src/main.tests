@@ -35,6 +35,13 @@ fn main_after_earlier_release() -> u8 {
     })
   }
 
+  if Env.get("WAS_INVITED_AND_DISABLED") is some(email) {
+    change_saved((_, tx) => {
+      member = password_reset.invite(edit tx, email, members.allowed_by_app(), database)
+      members.disable(edit tx, member.id, members.allowed_by_app(), database)
+    })
+  }
+
   main()
 }
 

@@ -4,7 +4,7 @@
 // Nothing here sets a password or an address, since whoever can do that can sign in as anyone, and
 // read what's private to them. People choose their own passwords, by a link that's mailed to them.
 import calls { Edit }
-import server/backend { After, Staff, Tx, User }
+import server/backend { After, Now, Staff, Tx, User }
 import server/members
 import server/password_reset
 import server/rules
@@ -93,7 +93,7 @@ pub data Person {
   may_change: Bool,
 }
 
-export query list(staff: Staff) -> List<Person> {
+export query list(staff: Staff, now: Now) -> List<Person> {
   db = database.state()
   files = access.visible_files(db.value, User.of_staff(staff))
   database.members().list().items.map(member => Person {
@@ -103,7 +103,7 @@ export query list(staff: Staff) -> List<Person> {
     role: roles.with_rank(member.role),
     open_cases: files.count(file => file.case.is_open and file.case.team.has(member.id)),
     is_invited: member.invited,
-    has_invitation_ended: invitations.has_ended(db.value, member.id),
+    has_invitation_ended: invitations.has_ended(db.value, member.id, now),
     is_disabled: member.disabled,
     may_change: member.id != staff.id,
   })
@@ -122,7 +122,7 @@ data Invitee { name: UserName, email: Text, role: Role }
 Invitee is backend.Change {
   fn save(self, staff: Staff, edit db: State, edit tx: Tx) {
     member = password_reset.invite(edit tx, @email, members.as_staff(staff), database)
-    db.invitations.put(member.id, Invitation { sender_id: tx.user_id })
+    db.invitations.put(member.id, Invitation { sender_id: tx.user_id, sent_at: tx.now })
     give_role(staff, edit db, edit tx, member.id, @role)
     set_name(edit db, member.id, @name, field: "name")
   }
@@ -168,8 +168,8 @@ pub fn give_role(staff: Staff, edit db: State, edit tx: Tx, id: Text, role: Role
   if role is not :director { invitations.end_all_from(staff, edit db, edit tx, id) }
 }
 
-// For someone who has left. They're signed out and can't sign in, and their answers end. Their rows
-// and their seats stay.
+// For someone who has left. They're signed out and can't sign in, and their answers end, as does
+// their invitation if they haven't accepted it. Their rows and their seats stay.
 export mutation set_disabled(
   staff: Staff,
   edit db: State,
@@ -177,9 +177,23 @@ export mutation set_disabled(
   id: Text,
   is_disabled: Bool,
 ) {
-  claim if succeeds and is_disabled { invitations.are_ended_from(old db, db, id) }
+  claim if succeeds and is_disabled {
+    every holder: Text {
+      if holder == id and (old tx).members.get(id)?.invited == true {
+        db.invitations.row(id)?.has_ended == true
+      } else {
+        invitations.is_ended_if_from(old db, db, holder, id)
+      }
+    }
+  }
+
   claim if succeeds {
     facts.is_disabled(db, id) == roles.is_disabled(tx.members, id)
+  }
+
+  // An earlier release may have disabled them, without recording that their invitation had ended.
+  if tx.members.get(id) is some(member) and member.invited and (is_disabled or member.disabled) {
+    invitations.end_held_by(edit db, id)
   }
 
   if is_disabled {

@@ -51,6 +51,14 @@ pub State is saved_state.Stored {
     kept_senders = tx.keeps_rule("an invitation is from the director who sends it", is_from_sender)
     proved require kept_senders
 
+    is_dated = invitations.all_changes(before.invitations, (_, _, row) => {
+      sent = row else return true
+      sent.has_ended or sent.sent_at == tx.now
+    })
+
+    kept_sent_at = tx.keeps_rule("an invitation is dated when it's sent", is_dated)
+    proved require kept_sent_at
+
     kept_directors_only = tx.keeps_rule(
       "only a director opens or changes a case",
       is_director or cases.all_changes(before.cases, (_, _, _) => false),

@@ -22,7 +22,9 @@ pub type UserName = Text
 // A case's id and then the row's own, so each case's rows are together, with the oldest first.
 pub type RowKey = (Text, Text)
 
-pub data Invitation { sender_id: Text, has_ended: Bool = false }
+// `has_ended` is for one that was ended before its time. Earlier releases recorded no `sent_at`,
+// and the earliest no sender, which is then "".
+pub data Invitation { sender_id: Text, has_ended: Bool = false, sent_at: Moment? = none }
 
 // The owner of each private row is the id of its case. access.stet says who may look inside.
 pub type State {

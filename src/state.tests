@@ -256,11 +256,21 @@ test "only a director ends an answer, and that's never undone" {
   expect not is_allowed(each("ana", "dee"), db => db.ended_answers.remove(("closed", "first")))
 }
 
+fn invite_eve(edit db: State, sender_id: Str, sent_at: Moment? = Moment.epoch()) {
+  db.invitations.put("eve", Invitation { sender_id, sent_at })
+}
+
 test "an invitation is from the director who sends it" {
-  expect is_allowed("dee", db => db.invitations.put("eve", Invitation { sender_id: "dee" }))
-  expect not is_allowed("dee", db => db.invitations.put("eve", Invitation { sender_id: "dan" }))
+  expect is_allowed("dee", db => invite_eve(edit db, "dee"))
+  expect not is_allowed("dee", db => invite_eve(edit db, "dan"))
   other = each("ana", "sam", "")
-  expect not is_allowed(other, db => db.invitations.put("eve", Invitation { sender_id: other }))
+  expect not is_allowed(other, db => invite_eve(edit db, other))
+}
+
+test "an invitation is dated when it's sent" {
+  sent_at = each(none, some(Moment.epoch() + 1ms))
+  expect broken_rule("dee", db => invite_eve(edit db, "dee", sent_at))
+    == "an invitation is dated when it's sent"
 }
 
 const called = FollowUp {

@@ -93,7 +93,7 @@ view PersonMenu(person: Person, on.rename, on.reinvite) {
         if person.is_disabled { "Enable" } else { "Disable" }
       </menus.MenuItem>
     }
-    if person.has_invitation_ended and not person.is_disabled {
+    if person.is_invited and not person.is_disabled {
       <menus.MenuItem on.click={on.reinvite()}>"Invite again"</menus.MenuItem>
     }
     if person.is_invited {
