@@ -1,7 +1,7 @@
 # Notes
 
 ## Open questions
-- **Should someone be warned of a clash with a case that they aren't on?** The ticket on double-booking doesn't say who sees a line. But "Sam has 1 other deadline that day" would tell a student that another case exists, and when it's due, which the first rule below forbids. So a warning counts and names only deadlines on cases that its reader can see. Sam and the directors see all of Sam's clashes, and a student may see fewer or none. To tell the student more, the owner would have to relax that rule.
+None.
 
 ## Rules that always hold
 Who sees and does what:
@@ -35,6 +35,7 @@ Follow-ups:
 
 Clashes:
 - Every deadline that a warning counts or names really does clash, for that person.
+- A warning goes only by the cases that its reader can see.
 - A clash never stops a change from being saved, and never changes whether a case is stalled or needs attention.
 
 ## Other rules
@@ -80,12 +81,12 @@ Clashes:
 - On a case's page, a deadline has a line under it for each person who is double-booked, in the order of the Team list, such as "Sam has 2 other deadlines that day". Each line then names that person's other deadlines, with links to their cases: the older case first, and within a case the one that was added first. It names three at most, and then says how many are left. A case that the reader can't see is left out of all this, even the count.
 - A clash is only a warning, on the case's page alone. It's no concern, makes no entry in History, and sends no mail.
 - A closed case's team can still read it. The director can still edit it, so as to take someone off.
-- Only a director changes a name. Nobody is given one that another account has, even a disabled one, whatever its case, spacing or invisible characters. A director added by ADMIN_EMAIL is "Director", or "Director 2" if that's taken.
+- Only a director changes a name. Nobody is given one that another account has, even a disabled one, whatever its case, its spacing or the invisible characters that Unicode says to ignore. Any other blank character, such as the blank Braille pattern, makes it a different name. A director added by ADMIN_EMAIL is "Director", or "Director 2" if that's taken.
 - Someone who has been invited can be put on a case at once. Their invitation can't be withdrawn while they're on one.
 - An invitation ends 168 hours after the person was last invited, even if its mail was late. People says "Disabled" of anyone who is, and otherwise "Invitation ended" if theirs has, for any reason. It offers "Invite again" for everyone who hasn't accepted and isn't disabled.
 - When a director is disabled or demoted, their unaccepted invitations end for good, and a password reset doesn't get round that. Those invited keep their seats, People shows that their invitations have ended, and any director can invite them again. An invitation belongs to whoever sent it last. If its mail is still unsent when it ends, the mail goes out, and its link says that it has ended.
 - Where data from an earlier release doesn't show what happened, nothing is guessed. Its invitations may have no sender, so that no director's leaving ends them, or no date, so that People goes on saying "Invited" after their week. An answer in it has ended if its reason still held at the upgrade, as when its author was disabled or off the case then, but not if they'd already been put back. Its answers have ages, and only an ending that it shows breaks a run. Its deadlines have no entries for earlier changes.
 - Disabling someone ends their answers at once, and their own invitation if they haven't accepted it, even one whose mail is still unsent. They keep their seats until they're replaced, and a teammate's answer that names them still counts. The case's Team list and the board mark them as disabled.
-- Someone is mailed when a teammate's new answer starts them being waited on without knowing it, and at 08:00 on weekdays while an answer of theirs is due. No mail names a case or a person.
+- Someone is mailed when a teammate's new answer starts them being waited on without knowing it, and at 08:00 on weekdays while an answer of theirs is due. A clock that was once days fast can lose a later morning's reminders. No mail names a case or a person.
 - Nobody is reminded before they accept their invitation, or while they're disabled. While one reminder to someone is still unsent, as when the mail relay is down, no other is added, even of the other kind.
 - If someone answers from two devices at once, the answer that reaches the server last is the one that counts.

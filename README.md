@@ -12,9 +12,9 @@ Open http://127.0.0.1:8080 and sign in with those details, as the director. Invi
 - **Quitting the browser signs nobody out.** A session lasts for 30 days, so at a shared computer, choose "Sign out" in the account menu.
 - The page stores nothing that's typed, and asks the browser not to. That has been tried only in Chromium, and another browser or an extension may ignore it. The browser can still keep sign-in details and the addresses of the pages that were visited, which have a case's id but not its name. The app has no say over the clipboard, a spelling checker, printouts, or memory that the computer writes to its disk. Nor can it erase what a browser kept under an earlier release, so clear the browsing data, with form entries and saved tabs, on each shared computer.
 - Earlier releases didn't record when an invitation was sent, or that disabling its holder had ended it. So People can go on saying "Invited" of someone whose week has run out, or who was disabled and enabled before the upgrade. "Invite again" puts that right. The earliest releases recorded no sender either, so such an invitation outlives its director's leaving. After an upgrade, send each unaccepted one again, or withdraw it.
-- A director is trusted with names and invitations, and so could pose as someone.
+- A director is trusted with names and invitations, and so could pose as someone. Two names can look the same, as when one has a look-alike letter or a blank Braille pattern.
 - A warning that someone is double-booked goes only by the cases that its reader can see. So a student isn't told that their lawyer is due elsewhere that day, unless they're on that case too.
-- An answer that was dated by a fast clock may count once its date arrives. A follow-up that was recorded under one holds until its date, even if that's now over 90 days off, unless a newer one replaces it.
+- An answer that was dated by a fast clock may count once its date arrives. A follow-up that was recorded under one holds until its date, even if that's now over 90 days off, unless a newer one replaces it. Such a clock can also lose a later morning's reminders.
 
 ## What's proved and what's tested
 `stet prove --thorough` proves the rules below. They cover the server, and the code for finding circles and missed handoffs that the page shares with it. What the page shows and sends isn't proved. NOTES.md explains terms such as *concern*, and REVIEWS.md lists the known bugs.
@@ -59,6 +59,7 @@ Open http://127.0.0.1:8080 and sign in with those details, as the director. Invi
 
 **The compiler also checks** which code can do what:
 - Roles are changed in just one place, and so is who is disabled, so nothing gets round the rules above.
+- None of the page's code uses Stet's storage on the device.
 - Only the list of a case's deadlines looks for clashes. That a clash affects nothing else is only tested.
 - Only these look inside a case: the function that opens it for a user who may see it, the checks on what can be saved, the function that asks who is due a reminder, and three indexes. Any of the server's code can learn who is on which case, who answered or changed its deadlines on which day, and which answers have ended. That none of this reaches an outsider is only tested.
 
@@ -68,8 +69,9 @@ Open http://127.0.0.1:8080 and sign in with those details, as the director. Invi
 - The app finds everyone who has a given name, and counts a person's answers and changes in a day correctly. The rules about names and daily limits go by those counts.
 - People whom an earlier release disabled are still treated as disabled after an upgrade.
 
-**The rest is only tested,** by `stet test --thorough --scripts`, which needs Node 22.15 or later. That includes:
-- everything on the page, such as which moving cases get a row, the switch, the words and links of a warning, and that a form sends what was chosen in it
+**The rest is only tested,** by `stet test --thorough --scripts`, which needs Node 22.15 or later and Chromium. That includes:
+- everything on the page, such as which moving cases get a row, the switch, the words and links of a warning, and that a form sends what was chosen in it, even after a slow reply, Back or Forward
+- that the browser keeps nothing that's typed. A scene presses every link and button in search of fields, and a script searches a real Chromium's profile
 - the mail and the accounts, and that a follow-up sends no mail
 - the rest of what's sent about a case, such as names, who is marked as disabled, notes, the days that are left, the last claim's time, the follow-up that's shown, the history, and the list of deadlines apart from its warnings
 - that a request that's sent twice is saved once
@@ -77,7 +79,7 @@ Open http://127.0.0.1:8080 and sign in with those details, as the director. Invi
 - that a role that fits is accepted, and so is a reopening whose seats fit
 - that nothing else that an outsider is sent depends on a case
 
-The tests compare the server with a plain model on generated steps, and try 260 each of cases, deadlines, answers and people. They also cover screens that are out of date, lost replies, crashes and restarts, and what can happen to an invitation's sender before it's accepted. Each test of people acting at once tries about nine orders, and `stet test --for 5m` tries more.
+The tests compare the server with a plain model on generated steps, and try 260 each of cases, deadlines, answers and people. They also cover screens that are out of date, lost replies, crashes and restarts, and what can happen to an invitation before it's accepted. Each test of people acting at once tries about nine orders, and `stet test --for 5m` tries more.
 
 ## Reading the code
 - share/waiting.stet follows a team's answers, and src/model/ has the saved types and says which answers count. src/review.stet finds a case's ages and concerns, and whether it needs attention. src/clashes.stet finds who is double-booked.

@@ -1,5 +1,7 @@
 # Reviews
 
+**Of the bugs below, only 5 and 7 are still open.** Of the points for the owner, an overdue deadline no longer hides the one that's coming, and it's settled that a warning of a clash goes only by the cases that its reader can see. The rest stand.
+
 ## 8 January 2027, of 8fc6a99
 
 **Tried,** on the built server with Chromium, and in scenes where time had to pass:
