@@ -52,6 +52,22 @@ test "a note is saved on the case whose form it was typed in, whichever reply co
   })
 }
 
+test "only the row that was pressed last shows that its form is on its way" {
+  play_ortiz(ortiz => {
+    _ = ortiz.open_nguyen()
+    tab = ortiz.dan.client.open_tab("/board")
+    busy_rows = css(".entry:has([aria-busy=true]) h3")
+    for title in ["Ortiz", "Nguyen"] {
+      press(tab, title, 1900ms)
+      expect tab.texts(busy_rows) == [title]
+    }
+
+    wait(5s)
+    tab.click("Cancel")
+    expect tab.texts(busy_rows).is_empty()
+  })
+}
+
 table Delay | time: Duration {
   brief     | 300ms
   long      | 1900ms

@@ -39,12 +39,15 @@ view BoardScreen() at "/board" in Shell {
   live unaware = people_who(@all, (stances, seat) => stances.is_unaware(seat))
   live silent = people_who(@all, (stances, seat) => stances.at(seat) is :silent)
   var following_up: Subject? = none
+  var pressed_id = ""
+  live opening_id = if open_follow_up.running { some(@pressed_id) } else { none }
   var hides_followed_up = false
 
   // Only the latest press opens a form, so no reply is still on its way once one is open.
   action open_follow_up(case: Summary) {
     restart if running
 
+    @pressed_id = case.id
     @following_up = await fetch_subject(case.id, case.details.title)
   }
 
@@ -100,7 +103,12 @@ view BoardScreen() at "/board" in Shell {
       } else {
         <ol class="card docket stalled">
           for row in stalled_rows {
-            <CaseRow case={row.case} review={row.review} on.follow_up={open_follow_up(row.case)}/>
+            <CaseRow
+              case={row.case}
+              review={row.review}
+              is_opening={row.id == @opening_id}
+              on.follow_up={open_follow_up(row.case)}
+            />
           }
         </ol>
       }
@@ -108,7 +116,12 @@ view BoardScreen() at "/board" in Shell {
         <h2>"Moving, but with a concern"</h2>
         <ol class="card docket flagged">
           for row in flagged_rows {
-            <CaseRow case={row.case} review={row.review} on.follow_up={open_follow_up(row.case)}/>
+            <CaseRow
+              case={row.case}
+              review={row.review}
+              is_opening={row.id == @opening_id}
+              on.follow_up={open_follow_up(row.case)}
+            />
           }
         </ol>
       }
@@ -157,7 +170,7 @@ view AttentionSwitch(edit is_on: Bool, count: Int) {
   </div>
 }
 
-view CaseRow(case: Summary, review: Review, on.follow_up) {
+view CaseRow(case: Summary, review: Review, is_opening: Bool, on.follow_up) {
   <li class="entry">
     <DeadlineColumn next={case.next_deadline}/>
     <div class="story">
@@ -179,6 +192,7 @@ view CaseRow(case: Summary, review: Review, on.follow_up) {
         <button
           class="small"
           aria-label="Follow up on {case.details.title}"
+          aria-busy={is_opening}
           on.click={on.follow_up()}
         >
           "Follow up"
