@@ -15,9 +15,16 @@ Open http://127.0.0.1:8080 and sign in with those details, as the director. Invi
 - A director is trusted with names and invitations, and so could pose as someone. Two names can look the same, as when one has a look-alike letter or a blank Braille pattern.
 - A warning that someone is double-booked goes only by the cases that its reader can see. So a student isn't told that their lawyer is due elsewhere that day, unless they're on that case too.
 - An answer that was dated by a fast clock may count once its date arrives. A follow-up that was recorded under one holds until its date, even if that's now over 90 days off, unless a newer one replaces it. Such a clock can also lose a later morning's reminders.
+- A follow-up goes on covering someone who was already waited on without knowing it, even in a new circle or handoff.
+- A moving case's deadline that's due today doesn't put the case on the board.
+- A deadline that has been met stays met when it's moved, so after an adjournment, choose "Not met".
+- A claim's age goes by its exact note, so even an extra space starts it afresh. "Claim the move" gives no note, while "Still true" keeps it.
+- Someone who has claimed the move isn't mailed or alerted about a later wait on them.
+- A click outside the follow-up form closes it, and loses its note.
+- Inviting an address that's already invited renames that person, with no warning.
 
 ## What's proved and what's tested
-`stet prove --thorough` proves the rules below. They cover the server, and the code for finding circles and missed handoffs that the page shares with it. What the page shows and sends isn't proved. NOTES.md explains terms such as *concern*, and REVIEWS.md lists the known bugs.
+`stet prove --thorough` proves the rules below. They cover the server, and the code for finding circles and missed handoffs that the page shares with it. What the page shows and sends isn't proved. NOTES.md explains terms such as *concern*.
 
 **What can be saved.** No request or background job can break these, and the server also checks them at each change:
 - Nobody answers for someone else. An answer comes from someone on an open case, names no person but a teammate, is dated when it's given, and is never edited or removed.
