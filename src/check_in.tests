@@ -1,8 +1,10 @@
 // Answering through the page.
 import test_tabs { css }
 import server/scenarios { becomes_true, wait }
-import ./fixtures { staffed_clinic, team_of }
+import ./account { sign_in_by_form }
+import ./fixtures { play_ortiz, staffed_clinic, team_of }
 import ./main { play }
+import ./people
 
 with scenarios, test_tabs
 
@@ -106,5 +108,22 @@ test "a note that hasn't been sent isn't kept on the device" {
     wait(5s)
     tab.reload()
     expect tab.value("Note") == ""
+  })
+}
+
+test "a session that ends hides the check-in, whose unsaved answer is there after signing in" {
+  play_ortiz(ortiz => {
+    ana = ortiz.clinic.ana
+    tab = ana.client.open_tab("/check-in")
+    tab.click("Ben")
+    tab.type("Note", "He has the lease")
+    ortiz.dan.client.send(Server.people.set_disabled(ana.id, true))
+    expect becomes_true(1m, () => tab.is_visible("Your session has ended."))
+    expect tab.title() == "Sign in again" and not tab.screen().contains("Ortiz")
+
+    ortiz.dan.client.send(Server.people.set_disabled(ana.id, false))
+    sign_in_by_form(tab, "Ana", "a-password")
+    expect tab.is_visible("Ortiz") and tab.is_checked("Ben")
+    expect tab.value("Note") == "He has the lease"
   })
 }

@@ -55,6 +55,25 @@ test "an overdue deadline doesn't hide tomorrow's" {
   })
 }
 
+test "of two that are overdue from one day the older is next, and today's is coming" {
+  play_ortiz(ortiz => {
+    for (title, date) in [("Retainer", "02-26"), ("Intake form", "02-26"), ("Trial", "03-01")] {
+      ortiz.clinic.add_deadline(ortiz.id, title, "2027-{date}")
+    }
+
+    tab = ortiz.dan.client.open_tab("/board")
+    expect tab.texts(css(".when > *")) == ["Feb 26", "3 days overdue", "Retainer"]
+    expect tab.texts(css(".coming")) == ["Coming up: Trial · Mar 1, 2027 · today"]
+    expect tab.texts(css(".concerns li")) == [
+      "The case is stalled.",
+      "Nobody has a current answer.",
+      "“Retainer” is overdue. It was due on Feb 26, 2027.",
+      "“Intake form” is overdue. It was due on Feb 26, 2027.",
+      "“Trial” is due on Mar 1, 2027, and nobody has the move.",
+    ]
+  })
+}
+
 fn mark_met(ortiz: Ortiz, title: Str) {
   listed = ortiz.dan.client.send(Server.deadlines.list(ortiz.id))
   found = listed.first_where(it => it.entry.title == title) else panic("not listed")

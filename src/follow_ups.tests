@@ -151,6 +151,21 @@ test "a new concern shows through a follow-up, and a stall is new after any clai
   })
 }
 
+test "a follow-up goes on covering a person in a new circle, and doesn't cover another person" {
+  play_ortiz(ortiz => {
+    (id, ana, ben, sam) = (ortiz.id, ortiz.clinic.ana, ortiz.clinic.ben, ortiz.clinic.sam)
+    ana.says(id, :teammate(ben.id))
+    sam.says(id, :teammate(ana.id))
+    ortiz.follow_up("2027-05-01")
+    ben.says(id, :teammate(ana.id))
+    expect ortiz.dan.client.open_tab("/board").texts(css(".entry .badge"))
+      == ["Stalled · Circle of waiting"]
+    expect ortiz.row() == followed_up
+    ben.says(id, :teammate(sam.id))
+    expect ortiz.row() == needs("Sam is being waited on without knowing it.")
+  })
+}
+
 test "a hearing needs attention a week ahead, and again if it's moved or missed" {
   play_ortiz(ortiz => {
     ortiz.clinic.add_deadline(ortiz.id, "Hearing", "2027-03-20")

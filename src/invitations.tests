@@ -192,6 +192,49 @@ test "People shows whose invitation has ended, and invites them again" with test
   })
 }
 
+// ## Withdrawing one, and inviting an address twice
+
+fn people_on(office: BrowserTab) -> List<Text> {
+  wait(1m)
+  office.texts(css("tbody td, tbody th")).chunks(6).map(row => row[1])
+}
+
+const used_link = "This link has been used or has expired."
+
+test "a withdrawn invitation's link is refused, and its name and address are free again"
+    with test_tabs {
+  play_ortiz(ortiz => {
+    office = ortiz.dan.client.open_tab("/people")
+    others = people_on(office)
+    link = send_invitation(ortiz.dan.client, "Eve")
+    expect people_on(office).has(email_of("Eve"))
+    for label in ["Change eve@example.com", "Withdraw invitation"] { office.click(label) }
+    expect people_on(office) == others
+    expect use_link(link) fails e and e.message == used_link
+
+    use_link(send_invitation(ortiz.dan.client, "Eve", :lawyer))
+    expect signed_in("Eve").send(Server.account.me()).name == "Eve"
+    expect listed("Eve").role is :lawyer
+  })
+}
+
+test "inviting an address again renames its holder, until they've accepted" with test_tabs {
+  play_ortiz(ortiz => {
+    (dan, address) = (ortiz.dan.client, email_of("Flo"))
+    first_link = send_invitation(dan, "Flo")
+    since = checkpoint()
+    dan.send(Server.people.invite("Gus", address, :student))
+    second_link = mailed_code("Flo", since)
+    office = dan.open_tab("/people")
+    expect office.has_text(css("tbody"), "Gus") and not office.has_text(css("tbody"), "Flo")
+    expect not link_works(first_link) and link_works(second_link)
+
+    expect dan.send(Server.people.invite("Hal", address, :director)) fails e
+      and e.message == "That name or email address already has an account."
+    expect listed("Flo").name == "Gus" and listed("Flo").role is :student
+  })
+}
+
 // ## What People says
 
 // What the person's row says of their account, and then "Invite again" if their menu offers that.

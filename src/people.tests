@@ -1,7 +1,7 @@
 import test_tabs { css, open_tab }
 import server/scenarios { TestClient, anonymous, checkpoint, kill, start, wait }
 import ./account { email_of, mailed_code, signed_in }
-import ./fixtures { staffed_clinic, team_of }
+import ./fixtures { play_ortiz, staffed_clinic, team_of }
 import ./main { play }
 import ./model/case { Team }
 import ./people
@@ -92,6 +92,19 @@ test "the list counts each person's open cases, and only the director can rename
     expect clinic.ana.client.send(Server.account.me()).name == "Ana Reyes"
     posing = Server.people.rename(clinic.ana.id, Edit.of("Ana Reyes", "Ben"))
     expect clinic.ana.client.send(posing) fails e and e.kind is :forbidden
+  })
+}
+
+test "History and the board show someone's new name in what was said before"
+    with scenarios, test_tabs {
+  play_ortiz(ortiz => {
+    (ana, ben, dan) = (ortiz.clinic.ana, ortiz.clinic.ben, ortiz.dan.client)
+    ana.says(ortiz.id, :teammate(ben.id))
+    ben.says(ortiz.id, :outsider(:court))
+    _ = dan.send(Server.people.rename(ben.id, Edit.of("Ben", "Ben Wu")))
+    expect dan.open_tab("/cases/{ortiz.id}").texts(css(".history div"))
+      == ["Ben Wu: Waiting on the court", "Ana: Waiting on Ben Wu"]
+    expect ortiz.row().has("Ben Wu is being waited on without knowing it.")
   })
 }
 

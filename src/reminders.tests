@@ -1,5 +1,5 @@
-import server/scenarios { Checkpoint, checkpoint, kill, last_as_reply, start, wait }
-import ./fixtures { staffed_clinic, team_of }
+import server/scenarios { Checkpoint, checkpoint, kill, last_as_reply, set_peer, start, wait }
+import ./fixtures { play_ortiz, staffed_clinic, team_of }
 import ./main { play }
 import ./model/case { Team }
 import ./people { id_of }
@@ -119,5 +119,19 @@ test "someone who hasn't accepted their invitation isn't reminded" {
     clinic.ana.says(clinic.open("Ortiz", team), :teammate(eve_id))
     wait(24h)
     expect mailed(since) == "sam" and since.outgoing_calls("MAIL eve@example.com").is_empty()
+  })
+}
+
+test "while the relay is down, a reminder that's unsent stands in for any later one" {
+  play_ortiz(ortiz => {
+    set_peer("smtp", :down)
+    ortiz.wait_until("03-02T09:00")
+    ortiz.clinic.ana.says(ortiz.id, :teammate(ortiz.clinic.ben.id))
+    ortiz.wait_until("03-02T10:00")
+    since = checkpoint()
+    set_peer("smtp", :ok)
+    ortiz.wait_until("03-03T06:00")
+    expect since.outgoing_calls("MAIL ben@example.com").map(mail => mail.header("subject"))
+      == ["Whose move is it?"]
   })
 }

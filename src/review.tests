@@ -52,6 +52,21 @@ test "another teammate or outsider breaks a run, even for a moment" {
   })
 }
 
+test "Claim the move gives no note and so starts a new run, while Still true keeps both" {
+  (button, said, age) = each(
+    ("Claim the move", "My move", "0 days old"),
+    ("Still true", "My move — Draft the brief", "10 days old"),
+  )
+  play_ortiz(ortiz => {
+    ortiz.clinic.ana.says(ortiz.id, :mine, "Draft the brief")
+    ortiz.wait_until("03-11T09:01")
+    ortiz.clinic.ben.says(ortiz.id, :teammate(ortiz.clinic.ana.id))
+    tab = ortiz.clinic.ana.client.open_tab("/cases/{ortiz.id}")
+    tab.click(button)
+    expect tab.texts(css(".people li:first-child :is(.said, .age)")) == [said, age]
+  })
+}
+
 type Upset = closed | disabled | author_left | named_left | seats_swapped
 
 test "an ending breaks a run, even if the answer had expired" {
