@@ -90,7 +90,7 @@ The tests compare the server with a plain model on generated steps, and try 260 
 
 ## Reading the code
 - share/waiting.stet follows a team's answers, and src/model/ has the saved types and says which answers count. src/review.stet finds a case's ages and concerns, and whether it needs attention. src/clashes.stet finds who is double-booked.
-- src/state.stet has the tables, src/rules.stet what every change has to follow, src/access.stet who may see what, and src/invitations.stet when an invitation ends. Most other files in src/ export what the page calls.
+- src/state.stet has the tables, src/rules.stet what every change has to follow, src/access.stet who may see what, src/contents.stet what's in a case's file, and src/invitations.stet when an invitation ends. Most other files in src/ export what the page calls.
 - src/facts.stet says what the saved rows mean, for the claims on those exports.
 - site/src/ is the page, which starts in app.stet.
 

@@ -5,6 +5,7 @@ import server/backend { Tx, User }
 import server/private_rows { Private }
 import ./access { CaseFile }
 import ./account { name_of }
+import ./contents
 import ./facts
 import ./model/answer { Answer, Move, Note }
 import ./model/deadline { Action }
@@ -69,7 +70,7 @@ fn is_news_to(db: State, file: CaseFile, person_id: Str, now: Moment) -> Bool {
   proved require file.is_as_saved(db)
 
   seat = file.case.team.seat_of(person_id) else return false
-  stances = answer.stances(file.case.team, file.latest_answers(db), now)
+  stances = answer.stances(file.case.team, contents.latest_answers(db, file), now)
   stances.at(seat) is not :mine and not stances.is_unaware(seat)
 }
 
@@ -89,11 +90,11 @@ export query history(user: User, db: State, case_id: Text, count: Size) -> Histo
 
   file = access.file(db, user, case_id)
   var by_id = List<(Text, HistoryEntry)>()
-  for (id, given) in file.newest_answers(db, count + 1) {
+  for (id, given) in contents.newest_answers(db, file, count + 1) {
     by_id.push((id, :answer(show_answer(db, given))))
   }
 
-  for (id, made) in file.newest_changes(db, count + 1) {
+  for (id, made) in contents.newest_changes(db, file, count + 1) {
     shown = ShownChange {
       author: name_of(db, made.author_id),
       action: made.action,
@@ -103,7 +104,7 @@ export query history(user: User, db: State, case_id: Text, count: Size) -> Histo
     by_id.push((id, :deadline_change(shown)))
   }
 
-  for (id, made) in file.newest_follow_ups(db, count + 1) {
+  for (id, made) in contents.newest_follow_ups(db, file, count + 1) {
     by_id.push((id, :follow_up(show_follow_up(db, made))))
   }
 

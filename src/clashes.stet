@@ -5,6 +5,7 @@ import server/backend { User }
 import ../share/seats { Seat }
 import ./access { CaseFile }
 import ./account { name_of }
+import ./contents
 import ./facts
 import ./model/deadline { Deadline, Entry }
 import ./state { RowKey, State }
@@ -77,7 +78,7 @@ fn coming(db: State, file: CaseFile, today: time.Date) -> List<OtherDeadline> {
     result.has(it) == (it.is_coming(db, today) and it.case_id == file.id)
   }
 
-  saved = file.deadlines(db)
+  saved = contents.deadlines(db, file)
   saved.keys().filter_map(id => {
     Deadline { entry, is_met, .. } = try saved.get(id)
     if is_met or entry.due.day_number() < today.day_number() { return none }

@@ -4,6 +4,7 @@ import server/backend { Now, ServerZone, Tx, User }
 import server/private_rows { Private }
 import ./access
 import ./clashes { Warning }
+import ./contents
 import ./facts
 import ./model/deadline { Action, Change, Deadline, Entry }
 import ./state { State, max_daily_changes, max_deadlines }
@@ -42,7 +43,7 @@ export query list(
 
   (file, today) = (access.file(db, user, case_id), summary.today(now, zone))
   diaries = clashes.diaries(db, user, file, today)
-  listed = file.deadlines(db).map((id, saved) => {
+  listed = contents.deadlines(db, file).map((id, saved) => {
     proof clashes.diaries_decide(diaries, db, user, (case_id, id), saved, today)
     ListedDeadline {
       seen: SeenDeadline { id, revision: saved.revision },
@@ -150,7 +151,7 @@ export mutation remove(
 }
 
 fn deadline_to_change(db: State, user: User, case_id: Str, id: Str) -> Deadline {
-  access.file_to_work_on(db, user, case_id).deadline(db, id)
+  contents.deadline(db, access.file_to_work_on(db, user, case_id), id)
     else fail calls.not_found("That deadline has been removed.")
 }
 

@@ -5,6 +5,7 @@ import server/private_rows { Private }
 import ../share/seats { Seat }
 import ./access { CaseFile }
 import ./account { name_of }
+import ./endings
 import ./facts
 import ./model/case { Case, Details, Team }
 import ./model/deadline { Entry }
@@ -92,7 +93,7 @@ export mutation set_open(
   }
 
   file = access.file(db, User.of_staff(director), seen.value.id)
-  (next_deadline, coming_deadline) = file.next_and_coming(db, summary.today(tx.now, zone))
+  (next_deadline, coming_deadline) = summary.next_and_coming(db, file, summary.today(tx.now, zone))
   seen.check_unchanged(SeenCase {
     id: file.id,
     revision: file.case.revision,
@@ -116,7 +117,7 @@ export mutation set_open(
 fn save(edit db: State, file: CaseFile, changed: Case) {
   proved require file.is_as_saved(db)
 
-  for seat in Seat.all { file.keep_ended(edit db, changed.team.at(seat)) }
+  for seat in Seat.all { endings.keep_ended(edit db, file, changed.team.at(seat)) }
   db.cases.put(file.id, Private(file.id, Case { ..changed, revision: changed.revision + 1 }))
 }
 

@@ -11,6 +11,7 @@ import server/rules
 import ./access
 import ./account { UserName }
 import ./account_mail
+import ./endings
 import ./facts
 import ./invitations
 import ./roles { Role }
@@ -47,7 +48,7 @@ pub fn copy_disabled_accounts() {
 fn copy_disabled(staff: Staff, edit db: State, tx: Tx, id: Str) {
   claim if succeeds { facts.ends_answers_for_good(old db, db) }
 
-  access.keep_all_ended(edit db, User.of_staff(staff), id)
+  endings.keep_all_ended(edit db, User.of_staff(staff), id)
   prove every key: (Text, Text) {
     facts.stands(db, key.0, key.1) == facts.stands(old db, key.0, key.1)
   }
@@ -159,13 +160,29 @@ pub fn give_role(staff: Staff, edit db: State, edit tx: Tx, id: Text, role: Role
 
   is_change = tx.members.get(id)?.role != role.rank()
   members.set_role(edit tx, id, role.rank(), members.as_staff(staff), database)
-  if is_change and not access.fits_open_seats(db, User.of_staff(staff), id, role) {
+  if is_change and not fits_open_seats(db, User.of_staff(staff), id, role) {
     fail calls.invalid(
       "{account.name_of(db, id)}'s seat on an open case isn't for a {role.name}. Replace them there first."
     )
   }
 
   if role is not :director { invitations.end_all_from(staff, edit db, edit tx, id) }
+}
+
+// Whether this role fits every seat that the person holds on an open case.
+fn fits_open_seats(db: State, director: User, person_id: Str, role: Role) -> Bool {
+  claim if succeeds { result == facts.fits_open_seats(db, person_id, role) }
+
+  for id in db.case_ids_of(person_id) {
+    held = access.file(db, director, id).case
+    if held.is_open
+        and held.team.seat_of(person_id) is some(seat)
+        and not roles.fits_seat(role.rank(), seat) {
+      return false
+    }
+  }
+
+  true
 }
 
 // For someone who has left. They're signed out and can't sign in, and their answers end, as does

@@ -4,6 +4,8 @@ import time
 import server/backend { ServerZone }
 import ./access { CaseFile }
 import ./account { name_of }
+import ./answer_runs
+import ./contents
 import ./facts
 import ./model/answer { Run }
 import ./model/concern { Concern }
@@ -55,9 +57,9 @@ pub fn of(db: State, file: CaseFile, now: Moment, zone: ServerZone) -> Review {
     }
   }
 
-  runs = file.current_runs(db, now)
+  runs = answer_runs.current_runs(db, file, now)
   today = summary.today(now, zone)
-  covered = Set.of(file.holding_follow_up(db, today)?.covers else [])
+  covered = Set.of(contents.holding_follow_up(db, file, today)?.covers else [])
   concerns = find_concerns(db, file, runs, now, today).map(found => ShownConcern {
     concern: found,
     subject: subject_of(db, file, found),
@@ -105,13 +107,13 @@ fn find_concerns(
   claim if file.case.is_open and not facts.is_claimed(db, file.id, now) { not result.is_empty() }
 
   if not file.case.is_open { return [] }
-  (team, answers) = (file.case.team, file.latest_answers(db))
+  (team, answers) = (file.case.team, contents.latest_answers(db, file))
   proof facts.latest_answers_decide(db, file.id, team, answers, now)
   stances = answer.stances(team, answers, now)
   proof facts.stances_decide(db, file.id, team, stances, now, today)
   is_stalled = stances.status() is not :moving
   stall: List<Concern> = if is_stalled {
-    [:stalled(file.last_claim(db).map(((id, _)) => copy id))]
+    [:stalled(contents.last_claim(db, file).map(((id, _)) => copy id))]
   } else {
     []
   }
@@ -119,7 +121,7 @@ fn find_concerns(
   silence: List<Concern> = if stances.status() is :silent { [:unanswered] } else { [] }
   handoffs = concern.missed_handoffs(team, stances)
   claims = concern.old_claims(runs, now)
-  deadlines = concern.pressing_deadlines(file.deadlines(db), is_stalled, today)
+  deadlines = concern.pressing_deadlines(contents.deadlines(db, file), is_stalled, today)
   prove is_stalled == not facts.is_claimed(db, file.id, now)
   prove every it: Concern {
     stall.has(it) == (it is :stalled(_) and facts.has_concern(db, file.id, it, now, today))
@@ -150,6 +152,6 @@ fn subject_of(db: State, file: CaseFile, found: Concern) -> Text {
     :stalled(_) | :unanswered => ""
     :unaware(id) | :old_claim(id, _) => name_of(db, id)
     :overdue(id, _) | :due_soon(id, _) =>
-      file.deadline(db, id)?.entry.title else panic("the concern came from this deadline")
+      contents.deadline(db, file, id)?.entry.title else panic("the concern came from this deadline")
   }
 }

@@ -73,6 +73,23 @@ pub CaseIndexes is store.Indexes<Text, Private<Case>> {
   }
 }
 
+// The cases that this person is on, oldest first.
+pub fn State.case_ids_of(self, person_id: Text) -> List<Text> {
+  claim every id: Text {
+    if facts.is_on_case(self, person_id, id) { result.has(id) }
+  }
+
+  claim every id in result {
+    if facts.saved_case(self, id) is some(it) { it.team.has(person_id) }
+  }
+
+  claim every j in 0..result.size {
+    every i in 0..j { result[i] < result[j] }
+  }
+
+  @cases.all_with_key(it => it.member, person_id).keys()
+}
+
 pub data AnswerIndexes {
   case_and_author: store.Index<(Text, Text)>,
   case_author_and_day: store.Index<(Text, Text, time.Date)>,

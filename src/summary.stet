@@ -5,6 +5,7 @@ import ../share/seats { Seat }
 import ../share/waiting { Stances }
 import ./access { CaseFile }
 import ./account { name_of }
+import ./contents
 import ./facts
 import ./model/answer { Answer, Move, Note }
 import ./model/case { Details, Team }
@@ -77,8 +78,8 @@ pub fn summarize(
   proved require file.is_as_saved(db)
   claim result.id == file.id and result.is_true(db, now, today(now, zone))
 
-  (team, answers) = (file.case.team, file.latest_answers(db))
-  (next, coming) = file.next_and_coming(db, today(now, zone))
+  (team, answers) = (file.case.team, contents.latest_answers(db, file))
+  (next, coming) = next_and_coming(db, file, today(now, zone))
   proof facts.latest_answers_decide(db, file.id, team, answers, now)
   Summary {
     id: file.id,
@@ -96,11 +97,26 @@ pub fn summarize(
     my_seat: team.seat_of(user_id),
     stances: answer.stances(team, answers, now),
     due: answer.due(team, answers, now),
-    last_claimed_at: file.last_claim(db).map(((_, given)) => given.given_at),
+    last_claimed_at: contents.last_claim(db, file).map(((_, given)) => given.given_at),
     next_deadline: next.map(entry => show_deadline(entry, now, zone)),
     coming_deadline: coming.map(entry => show_deadline(entry, now, zone)),
-    follow_up: file.holding_follow_up(db, today(now, zone)).map(made => show_follow_up(db, made)),
+    follow_up: contents.holding_follow_up(db, file, today(now, zone))
+      .map(made => show_follow_up(db, made)),
   }
+}
+
+// Returns the next deadline, and then the one that's coming if the case is open and the next is
+// overdue.
+pub fn next_and_coming(db: State, file: CaseFile, today: time.Date) -> (Entry?, Entry?) {
+  proved require file.is_as_saved(db)
+  claim facts.is_next_deadline(db, file.id, result.0)
+  claim facts.is_coming_deadline(db, file.id, today, result.1)
+  claim facts.hides_nothing_coming(db, file.id, today, [result.0, result.1])
+
+  saved = contents.deadlines(db, file)
+  next = deadline.next(saved.values())?.entry
+  is_behind = file.case.is_open and next is some(it) and it.due.day_number() < today.day_number()
+  (next, if is_behind { deadline.coming(saved, today).map(id => saved[id].entry) } else { none })
 }
 
 // This leaves out the cases that are closed.
