@@ -1,5 +1,5 @@
-// These tests break each rule in rules.stet on purpose. The mutations never do, so nothing else
-// would notice if a rule were weakened or removed.
+// These tests break each rule in rules.stet on purpose, in its order. The mutations never do, so
+// nothing else would notice if a rule were weakened or removed.
 import time
 import ./model/answer { Move }
 import ./model/case { Details, Team }
@@ -13,29 +13,6 @@ fn case_row(id: Str, is_open: Bool = true, second_student: Str = "ben") -> Priva
     is_open,
     times_closed: if is_open { 0 } else { 1 },
   })
-}
-
-const trial = Entry { title: "Trial", due: time.date(Moment.epoch()) }
-
-fn deadline_row(case_id: Str, is_met: Bool = false, entry: Entry = trial) -> Private<Deadline> {
-  Private(case_id, Deadline { entry, is_met })
-}
-
-fn record(
-  edit db: State,
-  author_id: Str,
-  case_id: Str,
-  deadline_id: Str,
-  action: Action,
-  after: Duration = 0s,
-) {
-  made = Change { author_id, deadline_id, action, made_at: Moment.epoch() + after }
-  db.deadline_changes.insert((case_id, "{db.deadline_changes.size()}"), Private(case_id, made))
-}
-
-fn add_deadline(edit db: State, author_id: Str, case_id: Str, id: Str) {
-  db.deadlines.put((case_id, id), deadline_row(case_id))
-  record(edit db, author_id, case_id, id, :added(trial))
 }
 
 // Ana, Ben and Sam are on two cases, whose ids are "open" and "closed". Ana has answered once, an
@@ -73,15 +50,11 @@ fn is_allowed(user_id: Str, make_edit: fn(edit State)) -> Bool {
   broken_rule(user_id, make_edit) is none
 }
 
+// ## People
+
 test "only a director sets a name" {
   expect is_allowed("dee", db => db.names.put("ana", "Ana"))
   expect not is_allowed(each("ana", "ben", "sam"), db => db.names.put("ana", "Ana"))
-}
-
-test "nobody is given a name that someone else has" {
-  expect broken_rule("dee", db => db.names.put("dee", each("Ben", " BEN")))
-    == "nobody is given a name that someone else has"
-  expect is_allowed("dee", db => db.names.put("ben", "BEN"))
 }
 
 test "only a director changes or removes a name" {
@@ -92,11 +65,47 @@ test "only a director changes or removes a name" {
   expect not is_allowed(other, db => db.names.remove("ben"))
 }
 
+test "nobody is given a name that someone else has" {
+  expect broken_rule("dee", db => db.names.put("dee", each("Ben", " BEN")))
+    == "nobody is given a name that someone else has"
+  expect is_allowed("dee", db => db.names.put("ben", "BEN"))
+}
+
+// These tests have no accounts, so nobody here is disabled.
+test "who is disabled is copied from the accounts" {
+  expect broken_rule(each("dee", "ana", ""), db => db.disabled.put("ben", ()))
+    == "who is disabled is copied from the accounts"
+}
+
+fn invite_eve(edit db: State, sender_id: Str, sent_at: Moment? = Moment.epoch()) {
+  db.invitations.put("eve", Invitation { sender_id, sent_at })
+}
+
+test "an invitation is from the director who sends it" {
+  expect is_allowed("dee", db => invite_eve(edit db, "dee"))
+  expect not is_allowed("dee", db => invite_eve(edit db, "dan"))
+  other = each("ana", "sam", "")
+  expect not is_allowed(other, db => invite_eve(edit db, other))
+}
+
+test "an invitation is dated when it's sent" {
+  sent_at = each(none, some(Moment.epoch() + 1ms))
+  expect broken_rule("dee", db => invite_eve(edit db, "dee", sent_at))
+    == "an invitation is dated when it's sent"
+}
+
+// ## Cases
+
 test "only a director opens or changes a case" {
   expect is_allowed("dee", db => db.cases.put("open", case_row("open", is_open: false)))
   id = each("new", "closed")
   expect broken_rule(each("ana", "sam", ""), db => db.cases.put(id, case_row(id)))
     == "only a director opens or changes a case"
+}
+
+test "a case is never deleted" {
+  expect not is_allowed("dee", db => db.cases.remove("closed"))
+  expect not is_allowed("dee", db => db.cases.put("closed", case_row("open")))
 }
 
 // These tests have no accounts, so nobody here is a student or a lawyer.
@@ -112,10 +121,15 @@ test "a case is only reopened if its seats fit" {
     == "a case is only reopened if its seats fit"
 }
 
-test "a case is never deleted" {
-  expect not is_allowed("dee", db => db.cases.remove("closed"))
-  expect not is_allowed("dee", db => db.cases.put("closed", case_row("open")))
+test "a case counts its closings" {
+  saved = saved_case(saved_clinic(), "open") else panic("it's saved")
+  (is_open, times_closed) = (each(true, false), each(0..3))
+  changed = Private("open", Case { ..saved, is_open, times_closed })
+  expect is_allowed("dee", db => db.cases.put("open", changed))
+    == (times_closed == if is_open { 0 } else { 1 })
 }
+
+// ## Answers
 
 fn give(
   edit db: State,
@@ -129,14 +143,14 @@ fn give(
   db.answers.put((case_id, id), Private(case_id, given))
 }
 
-test "nobody answers for someone else" {
-  expect is_allowed("ana", db => give(edit db, "ana"))
-  expect not is_allowed(each("ben", "sam", "dee", ""), db => give(edit db, "ana"))
-}
-
 test "an answer is never edited or removed" {
   expect not is_allowed("ana", db => give(edit db, "ana", id: "first", move: :teammate("ben")))
   expect not is_allowed(each("ana", "dee"), db => db.answers.remove(("open", "first")))
+}
+
+test "nobody answers for someone else" {
+  expect is_allowed("ana", db => give(edit db, "ana"))
+  expect not is_allowed(each("ben", "sam", "dee", ""), db => give(edit db, "ana"))
 }
 
 test "an answer is dated when it's given" {
@@ -152,6 +166,46 @@ test "only the people on an open case answer on it" {
 test "an answer names only a teammate" {
   expect is_allowed("ana", db => give(edit db, "ana", move: :teammate("sam")))
   expect not is_allowed("ana", db => give(edit db, "ana", move: :teammate(each("ana", "cy"))))
+}
+
+// Ana has answered once already.
+test "a day's answers on a case are limited" {
+  answers = each(49, 50)
+  expect is_allowed("ana", db => {
+    for id in 0..answers { give(edit db, "ana", id: "{id}") }
+  }) == (answers == 49)
+}
+
+test "only a director ends an answer, and that's never undone" {
+  ending = ("open", "first")
+  expect is_allowed("dee", db => db.ended_answers.put(ending, ()))
+  expect not is_allowed(each("ana", "sam", ""), db => db.ended_answers.put(ending, ()))
+  expect not is_allowed(each("ana", "dee"), db => db.ended_answers.remove(("closed", "first")))
+}
+
+// ## Deadlines
+
+const trial = Entry { title: "Trial", due: time.date(Moment.epoch()) }
+
+fn deadline_row(case_id: Str, is_met: Bool = false, entry: Entry = trial) -> Private<Deadline> {
+  Private(case_id, Deadline { entry, is_met })
+}
+
+fn record(
+  edit db: State,
+  author_id: Str,
+  case_id: Str,
+  deadline_id: Str,
+  action: Action,
+  after: Duration = 0s,
+) {
+  made = Change { author_id, deadline_id, action, made_at: Moment.epoch() + after }
+  db.deadline_changes.insert((case_id, "{db.deadline_changes.size()}"), Private(case_id, made))
+}
+
+fn add_deadline(edit db: State, author_id: Str, case_id: Str, id: Str) {
+  db.deadlines.put((case_id, id), deadline_row(case_id))
+  record(edit db, author_id, case_id, id, :added(trial))
 }
 
 test "only its team and the director change a case's deadlines, and only while it's open" {
@@ -174,6 +228,15 @@ test "the same goes for marking a deadline as met, and for removing one" {
     db.deadlines.remove((id, "trial"))
     record(edit db, user_id, id, "trial", :removed(trial))
   }) == may
+}
+
+// The case has one deadline already.
+test "a case's deadlines are limited" {
+  deadlines = each(999, 1000)
+  var before = saved_clinic()
+  for id in 1..deadlines { add_deadline(edit before, "sam", "open", "{id}") }
+  adding = broken_rule_from(before, "dee", db => add_deadline(edit db, "dee", "open", "new"))
+  expect (adding is none) == (deadlines == 999)
 }
 
 test "every change to a deadline is recorded" {
@@ -229,49 +292,7 @@ test "a day's changes to a case's deadlines are limited" {
   }) == (changes == 200)
 }
 
-// Ana has answered once already, and the case has one deadline.
-test "a day's answers on a case are limited, and so are its deadlines" {
-  answers = each(49, 50)
-  expect is_allowed("ana", db => {
-    for id in 0..answers { give(edit db, "ana", id: "{id}") }
-  }) == (answers == 49)
-
-  deadlines = each(999, 1000)
-  var before = saved_clinic()
-  for id in 1..deadlines { add_deadline(edit before, "sam", "open", "{id}") }
-  adding = broken_rule_from(before, "dee", db => add_deadline(edit db, "dee", "open", "new"))
-  expect (adding is none) == (deadlines == 999)
-}
-
-// These tests have no accounts, so nobody here is disabled.
-test "who is disabled is copied from the accounts" {
-  expect broken_rule(each("dee", "ana", ""), db => db.disabled.put("ben", ()))
-    == "who is disabled is copied from the accounts"
-}
-
-test "only a director ends an answer, and that's never undone" {
-  ending = ("open", "first")
-  expect is_allowed("dee", db => db.ended_answers.put(ending, ()))
-  expect not is_allowed(each("ana", "sam", ""), db => db.ended_answers.put(ending, ()))
-  expect not is_allowed(each("ana", "dee"), db => db.ended_answers.remove(("closed", "first")))
-}
-
-fn invite_eve(edit db: State, sender_id: Str, sent_at: Moment? = Moment.epoch()) {
-  db.invitations.put("eve", Invitation { sender_id, sent_at })
-}
-
-test "an invitation is from the director who sends it" {
-  expect is_allowed("dee", db => invite_eve(edit db, "dee"))
-  expect not is_allowed("dee", db => invite_eve(edit db, "dan"))
-  other = each("ana", "sam", "")
-  expect not is_allowed(other, db => invite_eve(edit db, other))
-}
-
-test "an invitation is dated when it's sent" {
-  sent_at = each(none, some(Moment.epoch() + 1ms))
-  expect broken_rule("dee", db => invite_eve(edit db, "dee", sent_at))
-    == "an invitation is dated when it's sent"
-}
+// ## Follow-ups
 
 const called = FollowUp {
   author_id: "dee",
@@ -284,6 +305,15 @@ const called = FollowUp {
 
 fn follow_up(edit db: State, made: FollowUp, case_id: Str = "open") {
   db.follow_ups.put((case_id, "first"), Private(case_id, made))
+}
+
+test "a follow-up is never edited or removed" {
+  rule = "a follow-up is never edited or removed"
+  var before = saved_clinic()
+  follow_up(edit before, called)
+  expect broken_rule_from(before, "dee", db => db.follow_ups.remove(("open", "first"))) == rule
+  reworded = FollowUp { ..called, note: "Wrote" }
+  expect broken_rule_from(before, "dee", db => follow_up(edit db, reworded)) == rule
 }
 
 test "only a director follows up an open case, as themselves and now" {
@@ -304,21 +334,4 @@ test "only a director follows up an open case, as themselves and now" {
       db => follow_up(edit db, FollowUp { ..called, times_closed: 1 }, case_id),
     )
   }
-}
-
-test "a follow-up is never edited or removed" {
-  rule = "a follow-up is never edited or removed"
-  var before = saved_clinic()
-  follow_up(edit before, called)
-  expect broken_rule_from(before, "dee", db => db.follow_ups.remove(("open", "first"))) == rule
-  reworded = FollowUp { ..called, note: "Wrote" }
-  expect broken_rule_from(before, "dee", db => follow_up(edit db, reworded)) == rule
-}
-
-test "a case counts its closings" {
-  saved = saved_case(saved_clinic(), "open") else panic("it's saved")
-  (is_open, times_closed) = (each(true, false), each(0..3))
-  changed = Private("open", Case { ..saved, is_open, times_closed })
-  expect is_allowed("dee", db => db.cases.put("open", changed))
-    == (times_closed == if is_open { 0 } else { 1 })
 }
