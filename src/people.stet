@@ -6,7 +6,6 @@
 import calls { Edit }
 import server/backend { After, Now, Staff, Tx, User }
 import server/members
-import server/password_reset
 import server/rules
 import ./access
 import ./account { UserName }
@@ -15,7 +14,7 @@ import ./endings
 import ./facts
 import ./invitations
 import ./roles { Role }
-import ./state { database, Invitation, State }
+import ./state { database, State }
 
 // If the role went to whoever joined first, a stranger could take over a new server. If no director
 // can sign in, a new ADMIN_EMAIL adds another, who can then disable the old ones.
@@ -122,10 +121,9 @@ data Invitee { name: UserName, email: Text, role: Role }
 
 Invitee is backend.Change {
   fn save(self, staff: Staff, edit db: State, edit tx: Tx) {
-    member = password_reset.invite(edit tx, @email, members.as_staff(staff), database)
-    db.invitations.put(member.id, Invitation { sender_id: tx.user_id, sent_at: tx.now })
-    give_role(staff, edit db, edit tx, member.id, @role)
-    set_name(edit db, member.id, @name, field: "name")
+    id = invitations.send(staff, edit db, edit tx, @email)
+    give_role(staff, edit db, edit tx, id, @role)
+    set_name(edit db, id, @name, field: "name")
   }
 }
 
@@ -135,9 +133,8 @@ export mutation withdraw(staff: Staff, edit db: State, edit tx: Tx, id: Text) {
     fail calls.invalid("They're on a case. Give their place to someone else first.")
   }
 
-  members.withdraw_invitation(edit tx, id, members.as_staff(staff), database)
+  invitations.withdraw(staff, edit db, edit tx, id)
   db.names.remove(id)
-  db.invitations.remove(id)
   copy_disabled(staff, edit db, tx, id)
 }
 
@@ -153,7 +150,7 @@ export mutation set_role(staff: Staff, edit db: State, edit tx: Tx, id: Text, ro
 }
 
 pub fn give_role(staff: Staff, edit db: State, edit tx: Tx, id: Text, role: Role) {
-  claim if succeeds and role is not :director { invitations.are_ended_from(old db, db, id) }
+  claim if succeeds and role is not :director { invitations.are_revoked_from(old db, db, id) }
   claim if succeeds and (old tx).members.get(id)?.role != role.rank() {
     facts.fits_open_seats(old db, id, role)
   }
@@ -166,7 +163,7 @@ pub fn give_role(staff: Staff, edit db: State, edit tx: Tx, id: Text, role: Role
     )
   }
 
-  if role is not :director { invitations.end_all_from(staff, edit db, edit tx, id) }
+  if role is not :director { invitations.revoke_all_from(staff, edit db, edit tx, id) }
 }
 
 // Whether this role fits every seat that the person holds on an open case.
@@ -197,9 +194,9 @@ export mutation set_disabled(
   claim if succeeds and is_disabled {
     every holder: Text {
       if holder == id and (old tx).members.get(id)?.invited == true {
-        db.invitations.row(id)?.has_ended == true
+        db.invitations.row(id)?.is_revoked == true
       } else {
-        invitations.is_ended_if_from(old db, db, holder, id)
+        invitations.is_revoked_if_from(old db, db, holder, id)
       }
     }
   }
@@ -208,14 +205,10 @@ export mutation set_disabled(
     facts.is_disabled(db, id) == roles.is_disabled(tx.members, id)
   }
 
-  // An earlier release may have disabled them, without recording that their invitation had ended.
-  if tx.members.get(id) is some(member) and member.invited and (is_disabled or member.disabled) {
-    invitations.end_held_by(edit db, id)
-  }
-
+  invitations.revoke_if_holder_disabled(edit db, tx, id, is_disabled)
   if is_disabled {
     members.disable(edit tx, id, members.as_staff(staff), database)
-    invitations.end_all_from(staff, edit db, edit tx, id)
+    invitations.revoke_all_from(staff, edit db, edit tx, id)
   } else {
     members.enable(edit tx, id, members.as_staff(staff), database)
   }

@@ -14,6 +14,6 @@ export mutation send_link(edit session: Session, email: Text) by anyone {
 // A link works once. This signs the member out everywhere, and doesn't sign them in.
 export mutation set_password(edit session: Session, code: Text, password: Password) by anyone {
   backend_password_reset.finish(session, code, password, database, (draft, member) => {
-    invitations.accept(edit draft.state, member.id, draft.tx.now)
+    invitations.accept_if_invited(edit draft.state, member.id, draft.tx.now)
   })
 }

@@ -60,7 +60,7 @@ fn rules_for_disabled(before: State, after: State, edit tx: Tx) {
 fn rules_for_invitations(before: State, after: State, edit tx: Tx) {
   is_from_sender = after.invitations.all_changes(before.invitations, (_, _, row) => {
     sent = row else return true
-    roles.is_director(tx.role) and (sent.has_ended or sent.sender_id == tx.user_id)
+    roles.is_director(tx.role) and (sent.is_revoked or sent.sender_id == tx.user_id)
   })
 
   kept_from_sender =
@@ -69,7 +69,7 @@ fn rules_for_invitations(before: State, after: State, edit tx: Tx) {
 
   is_dated = after.invitations.all_changes(before.invitations, (_, _, row) => {
     sent = row else return true
-    sent.has_ended or sent.sent_at == tx.now
+    sent.is_revoked or sent.sent_at == tx.now
   })
 
   kept_dated = tx.keeps_rule("an invitation is dated when it's sent", is_dated)

@@ -22,9 +22,12 @@ pub type UserName = Text
 // A case's id and then the row's own, so each case's rows are together, with the oldest first.
 pub type RowKey = (Text, Text)
 
-// `has_ended` is for one that was ended before its time. Earlier releases recorded no `sent_at`,
-// and the earliest no sender, which is then "".
-pub data Invitation { sender_id: Text, has_ended: Bool = false, sent_at: Moment? = none }
+// One is revoked when its sender leaves or its holder is disabled. It also ends by expiring, so ask
+// `invitations.has_ended`. Earlier releases recorded no `sent_at`, and the earliest no sender,
+// which is then "".
+pub data Invitation { sender_id: Text, is_revoked: Bool = false, sent_at: Moment? = none }
+
+Invitation is store.Row { is_revoked as "has_ended" }
 
 // The owner of each private row is the id of its case. access.stet says who may look inside.
 pub type State {
@@ -45,7 +48,8 @@ pub type State {
   // tables, and a rule can't see them change, so people.stet keeps this copy.
   pub disabled: store.Table<Text, ()> = store.Table(),
 
-  // The latest invitation of each person who hasn't accepted, by their id.
+  // The latest invitation of each person who hasn't accepted, by their id. Only invitations.stet
+  // writes this.
   pub invitations: store.Table<Text, Invitation> = store.Table(),
 }
 
