@@ -20,6 +20,7 @@ import ./people
 import ./privacy
 import ./routes
 import ./state { database }
+import ./upgrade
 
 // Only these can open a case's rows, and only the first returns what it finds.
 claim never uses private_rows.read_as except [
@@ -54,7 +55,7 @@ fn main() {
     // After a deploy, a returning visitor then downloads only what has changed in the scripts.
     earlier_pages.remember(edit page, database.upload_folder().path)
     people.add_first_director()
-    people.copy_disabled_accounts()
+    upgrade.add_missing_disabled()
 
     // Up to four cores serve requests. They share what's provided above, and each has its own
     // copy of anything that's created inside this call (stet doc SERVICE.cores).

@@ -6,7 +6,6 @@
 import calls { Edit }
 import server/backend { After, Now, Staff, Tx, User }
 import server/members
-import server/rules
 import ./access
 import ./account { UserName }
 import ./account_mail
@@ -30,35 +29,6 @@ pub fn add_first_director() {
       draft.state.names.insert(director.id, free_director_name(draft.state))
     },
   )
-}
-
-// Data that an earlier release saved has disabled accounts that aren't in `State.disabled` yet.
-pub fn copy_disabled_accounts() {
-  (saved, accounts) = (database.state(), database.members())
-  for member in accounts.list().items {
-    if member.disabled and not saved.disabled.has(member.id) {
-      database.change(rules.no_caller(), (db, tx) => {
-        if roles.is_disabled(tx.members, member.id) { db.disabled.put(member.id, ()) }
-      })
-    }
-  }
-}
-
-fn copy_disabled(staff: Staff, edit db: State, tx: Tx, id: Str) {
-  claim if succeeds { facts.ends_answers_for_good(old db, db) }
-
-  endings.keep_all_ended(edit db, User.of_staff(staff), id)
-  prove every key: (Text, Text) {
-    facts.stands(db, key.0, key.1) == facts.stands(old db, key.0, key.1)
-  }
-
-  prove every key: (Text, Text) {
-    if facts.is_latest_by(old db, key.0, key.1, id) and facts.is_on_case(old db, id, key.0) {
-      facts.stands(old db, key.0, key.1) or db.ended_answers.row(key) is not none
-    }
-  }
-
-  if roles.is_disabled(tx.members, id) { db.disabled.put(id, ()) } else { db.disabled.remove(id) }
 }
 
 fn free_director_name(db: State) -> UserName {
@@ -135,7 +105,7 @@ export mutation withdraw(staff: Staff, edit db: State, edit tx: Tx, id: Text) {
 
   invitations.withdraw(staff, edit db, edit tx, id)
   db.names.remove(id)
-  copy_disabled(staff, edit db, tx, id)
+  endings.keep_ended_and_copy_disabled(staff, edit db, tx, id)
 }
 
 export mutation rename(_: Staff, edit db: State, id: Text, change: Edit<UserName>) -> UserName {
@@ -213,5 +183,5 @@ export mutation set_disabled(
     members.enable(edit tx, id, members.as_staff(staff), database)
   }
 
-  copy_disabled(staff, edit db, tx, id)
+  endings.keep_ended_and_copy_disabled(staff, edit db, tx, id)
 }

@@ -45,7 +45,7 @@ pub type State {
   pub ended_answers: store.Table<RowKey, ()> = store.Table(),
 
   // The ids of the accounts that are disabled. A query can't read the accounts along with these
-  // tables, and a rule can't see them change, so people.stet keeps this copy.
+  // tables, and a rule can't see them change, so endings.stet keeps this copy.
   pub disabled: store.Table<Text, ()> = store.Table(),
 
   // The latest invitation of each person who hasn't accepted, by their id. Only invitations.stet
