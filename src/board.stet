@@ -1,6 +1,7 @@
 // The director's view of the whole clinic.
 import server/backend { Now, ServerZone, Staff, User }
 import ./access
+import ./calendar
 import ./facts
 import ./review { Review }
 import ./roles
@@ -23,9 +24,9 @@ export query overview(director: Staff, db: State, now: Now, zone: ServerZone) ->
       }
     }
 
-  claim succeeds and summary.is_docket(result.stalled, db, now, summary.today(now, zone))
-  claim succeeds and summary.is_docket(result.moving, db, now, summary.today(now, zone))
-  claim succeeds and every it in result.reviews { it.is_true(db, now, summary.today(now, zone)) }
+  claim succeeds and summary.is_docket(result.stalled, db, now, calendar.today(now, zone))
+  claim succeeds and summary.is_docket(result.moving, db, now, calendar.today(now, zone))
+  claim succeeds and every it in result.reviews { it.is_true(db, now, calendar.today(now, zone)) }
   claim succeeds
     and if roles.is_director(director.role) {
       every id: Text { review.lists(result.reviews, id) == facts.is_open(db, id) }

@@ -3,12 +3,12 @@ import calls { Edit, Seen }
 import server/backend { Now, ServerZone, Tx, User }
 import server/private_rows { Private }
 import ./access
+import ./calendar
 import ./clashes { Warning }
 import ./contents
 import ./facts
 import ./model/deadline { Action, Change, Deadline, Entry }
 import ./state { State, max_daily_changes, max_deadlines }
-import ./summary { days_until }
 
 // A deadline as someone saw it when they chose to tick it off or remove it.
 pub data SeenDeadline { id: Text, revision: Int }
@@ -32,7 +32,7 @@ export query list(
   claim succeeds == facts.may_see(db, user, case_id)
   claim if succeeds {
     every it in result {
-      clashes.are_true(it.warnings, db, user, (case_id, it.seen.id), summary.today(now, zone))
+      clashes.are_true(it.warnings, db, user, (case_id, it.seen.id), calendar.today(now, zone))
     }
   }
 
@@ -41,7 +41,7 @@ export query list(
     every it in result { clashes.names_only_visible(it.warnings, db, user) }
   }
 
-  (file, today) = (access.file(db, user, case_id), summary.today(now, zone))
+  (file, today) = (access.file(db, user, case_id), calendar.today(now, zone))
   diaries = clashes.diaries(db, user, file, today)
   listed = contents.deadlines(db, file).map((id, saved) => {
     proof clashes.diaries_decide(diaries, db, user, (case_id, id), saved, today)
@@ -49,7 +49,7 @@ export query list(
       seen: SeenDeadline { id, revision: saved.revision },
       entry: saved.entry,
       is_met: saved.is_met,
-      days_left: days_until(saved.entry.due, now, zone),
+      days_left: calendar.days_until(saved.entry.due, now, zone),
       warnings: clashes.warnings(diaries, saved),
     }
   })

@@ -5,13 +5,13 @@ import server/backend { ServerZone, Tx, User }
 import server/private_rows { Private }
 import ../share/look_again { max_days_ahead }
 import ./access
+import ./calendar
 import ./facts
 import ./model/concern { Concern }
 import ./model/follow_up { FollowUp, FollowUpNote }
 import ./review
 import ./roles
 import ./state { State }
-import ./summary { days_until }
 
 // `listed` is the concerns that the director's form showed them.
 export mutation record(
@@ -24,7 +24,7 @@ export mutation record(
   note: FollowUpNote,
   look_again_on: time.Date,
 ) {
-  spec today = summary.today((old tx).now, zone)
+  spec today = calendar.today((old tx).now, zone)
   claim succeeds
     == (roles.is_director(user.role)
       and facts.is_open(old db, case_id)
@@ -57,7 +57,7 @@ export mutation record(
   }
 
   file = access.file_to_follow_up(db, user, case_id)
-  if not (0 <= days_until(look_again_on, tx.now, zone) <= max_days_ahead) {
+  if not (0 <= calendar.days_until(look_again_on, tx.now, zone) <= max_days_ahead) {
     fail calls.invalid(
       "Choose a date from today to {max_days_ahead} days ahead.",
       field: "look_again_on",

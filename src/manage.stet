@@ -5,6 +5,7 @@ import server/private_rows { Private }
 import ../share/seats { Seat }
 import ./access { CaseFile }
 import ./account { name_of }
+import ./calendar
 import ./endings
 import ./facts
 import ./model/case { Case, Details, Team }
@@ -86,14 +87,14 @@ export mutation set_open(
 
   // Nobody closes a case without having been told of the first deadline that's still to come.
   claim if succeeds {
-    facts.hides_nothing_coming(old db, seen.value.id, summary.today(tx.now, zone), [
+    facts.hides_nothing_coming(old db, seen.value.id, calendar.today(tx.now, zone), [
       seen.value.next_deadline,
       seen.value.coming_deadline,
     ])
   }
 
   file = access.file(db, User.of_staff(director), seen.value.id)
-  (next_deadline, coming_deadline) = summary.next_and_coming(db, file, summary.today(tx.now, zone))
+  (next_deadline, coming_deadline) = summary.next_and_coming(db, file, calendar.today(tx.now, zone))
   seen.check_unchanged(SeenCase {
     id: file.id,
     revision: file.case.revision,

@@ -5,12 +5,12 @@ import server/backend { ServerZone }
 import ./access { CaseFile }
 import ./account { name_of }
 import ./answer_runs
+import ./calendar
 import ./contents
 import ./facts
 import ./model/answer { Run }
 import ./model/concern { Concern }
 import ./state { State }
-import ./summary
 
 // `subject` is the name of the person or the deadline that it's about, if any.
 pub data ShownConcern { concern: Concern, subject: Text, is_covered: Bool }
@@ -43,12 +43,12 @@ pub spec fn Review.is_true(self, db: State, now: Moment, today: time.Date) -> Bo
 
 pub fn of(db: State, file: CaseFile, now: Moment, zone: ServerZone) -> Review {
   proved require file.is_as_saved(db)
-  claim result.id == file.id and result.is_true(db, now, summary.today(now, zone))
+  claim result.id == file.id and result.is_true(db, now, calendar.today(now, zone))
 
   // A stalled case is only let off by a follow-up that holds.
   claim if facts.is_open(db, file.id) and not facts.is_claimed(db, file.id, now) {
     result.needs_attention
-      or any id: Text { facts.holds(db, file.id, id, summary.today(now, zone)) }
+      or any id: Text { facts.holds(db, file.id, id, calendar.today(now, zone)) }
   }
 
   claim every run: Run {
@@ -58,7 +58,7 @@ pub fn of(db: State, file: CaseFile, now: Moment, zone: ServerZone) -> Review {
   }
 
   runs = answer_runs.current_runs(db, file, now)
-  today = summary.today(now, zone)
+  today = calendar.today(now, zone)
   covered = Set.of(contents.holding_follow_up(db, file, today)?.covers else [])
   concerns = find_concerns(db, file, runs, now, today).map(found => ShownConcern {
     concern: found,
@@ -82,7 +82,7 @@ pub fn of_open(db: State, files: [CaseFile], now: Moment, zone: ServerZone) -> L
     lists(result, id) == (facts.is_open(db, id) and any file in files { file.id == id })
   }
 
-  claim every it in result { it.is_true(db, now, summary.today(now, zone)) }
+  claim every it in result { it.is_true(db, now, calendar.today(now, zone)) }
 
   files.filter(file => file.case.is_open).map(file => of(db, file, now, zone))
 }

@@ -5,6 +5,7 @@ import ../share/seats { Seat }
 import ../share/waiting { Stances }
 import ./access { CaseFile }
 import ./account { name_of }
+import ./calendar
 import ./contents
 import ./facts
 import ./model/answer { Answer, Move, Note }
@@ -76,10 +77,10 @@ pub fn summarize(
   zone: ServerZone,
 ) -> Summary {
   proved require file.is_as_saved(db)
-  claim result.id == file.id and result.is_true(db, now, today(now, zone))
+  claim result.id == file.id and result.is_true(db, now, calendar.today(now, zone))
 
   (team, answers) = (file.case.team, contents.latest_answers(db, file))
-  (next, coming) = next_and_coming(db, file, today(now, zone))
+  (next, coming) = next_and_coming(db, file, calendar.today(now, zone))
   proof facts.latest_answers_decide(db, file.id, team, answers, now)
   Summary {
     id: file.id,
@@ -100,7 +101,7 @@ pub fn summarize(
     last_claimed_at: contents.last_claim(db, file).map(((_, given)) => given.given_at),
     next_deadline: next.map(entry => show_deadline(entry, now, zone)),
     coming_deadline: coming.map(entry => show_deadline(entry, now, zone)),
-    follow_up: contents.holding_follow_up(db, file, today(now, zone))
+    follow_up: contents.holding_follow_up(db, file, calendar.today(now, zone))
       .map(made => show_follow_up(db, made)),
   }
 }
@@ -132,7 +133,7 @@ pub fn summarize_open(
     lists(result, id) == (facts.is_open(db, id) and any file in files { file.id == id })
   }
 
-  claim are_true(result, db, now, today(now, zone)) and is_by_age(result)
+  claim are_true(result, db, now, calendar.today(now, zone)) and is_by_age(result)
 
   files.filter(file => file.case.is_open).map(file => summarize(db, file, user_id, now, zone))
 }
@@ -149,7 +150,7 @@ pub fn show_answer(db: State, saved: Answer) -> ShownAnswer {
 }
 
 fn show_deadline(entry: Entry, now: Moment, zone: ServerZone) -> NextDeadline {
-  NextDeadline { entry, days_left: days_until(entry.due, now, zone) }
+  NextDeadline { entry, days_left: calendar.days_until(entry.due, now, zone) }
 }
 
 pub fn show_follow_up(db: State, saved: FollowUp) -> ShownFollowUp {
@@ -159,13 +160,6 @@ pub fn show_follow_up(db: State, saved: FollowUp) -> ShownFollowUp {
     look_again_on: saved.look_again_on,
     made_at: saved.made_at,
   }
-}
-
-// A deadline or a follow-up goes by the clinic's calendar, wherever its reader is.
-pub fn today(now: Moment, zone: ServerZone) -> time.Date { zone.to_local(now).date }
-
-pub fn days_until(day: time.Date, now: Moment, zone: ServerZone) -> Int {
-  time.days_between(today(now, zone), day)
 }
 
 pub spec fn lists(cases: [Summary], id: Text) -> Bool {
