@@ -17,7 +17,7 @@ pub data Warning { key person_id: Text, name: Text, count: Int, named: List<Othe
 
 const max_named = 3
 
-// What someone has coming on their other cases, by day.
+// What someone has ahead of them on their other cases, by day.
 pub type Diary { person_id: Text, name: Text, days: Map<time.Date, List<OtherDeadline>> }
 
 // One for each person on the case, in the order of their seats. A closed case has none.
@@ -29,7 +29,7 @@ pub fn diaries(db: State, user: User, file: CaseFile, today: time.Date) -> List<
   others = other_open_files(db, user, file.id)
   Seat.all.map(seat => {
     person_id = file.case.team.at(seat)
-    theirs = all_coming(db, others.filter(it => it.case.team.has(person_id)), today)
+    theirs = all_ahead(db, others.filter(it => it.case.team.has(person_id)), today)
     prove every it: OtherDeadline {
       theirs.has(it) == it.is_booking(db, user, file.id, person_id, today)
     }
@@ -63,26 +63,26 @@ fn by_day(all: [OtherDeadline]) -> Map<time.Date, List<OtherDeadline>> {
   all.group_by(it => it.entry.due)
 }
 
-fn all_coming(db: State, files: [CaseFile], today: time.Date) -> List<OtherDeadline> {
+fn all_ahead(db: State, files: [CaseFile], today: time.Date) -> List<OtherDeadline> {
   proved require access.are_as_saved(db, files)
   claim is_in_order(result) and every it: OtherDeadline {
-    result.has(it) == (it.is_coming(db, today) and any file in files { file.id == it.case_id })
+    result.has(it) == (it.is_ahead(db, today) and any file in files { file.id == it.case_id })
   }
 
-  files.flat_map(it => coming(db, it, today))
+  files.flat_map(it => ahead_on(db, it, today))
 }
 
-fn coming(db: State, file: CaseFile, today: time.Date) -> List<OtherDeadline> {
+fn ahead_on(db: State, file: CaseFile, today: time.Date) -> List<OtherDeadline> {
   proved require file.is_as_saved(db)
   claim is_in_order(result) and every it: OtherDeadline {
-    result.has(it) == (it.is_coming(db, today) and it.case_id == file.id)
+    result.has(it) == (it.is_ahead(db, today) and it.case_id == file.id)
   }
 
   saved = contents.deadlines(db, file)
   saved.keys().filter_map(id => {
-    Deadline { entry, is_met, .. } = try saved.get(id)
-    if is_met or entry.due.day_number() < today.day_number() { return none }
-    OtherDeadline { case_id: file.id, case_title: file.case.details.title, id, entry }
+    found = try saved.get(id)
+    if not found.is_ahead(today) { return none }
+    OtherDeadline { case_id: file.id, case_title: file.case.details.title, id, entry: found.entry }
   })
 }
 
@@ -167,13 +167,13 @@ spec fn is_in_order(others: [OtherDeadline]) -> Bool {
   }
 }
 
-spec fn OtherDeadline.is_coming(self, db: State, today: time.Date) -> Bool {
+spec fn OtherDeadline.is_ahead(self, db: State, today: time.Date) -> Bool {
   @is_as_saved(db)
     and facts.saved_deadline(db, @case_id, @id)?.is_met == false
     and @entry.due.day_number() >= today.day_number()
 }
 
-// Whether it's coming on another open case that the person is on, and that the reader can see.
+// Whether it's ahead on another open case that the person is on, and that the reader can see.
 spec fn OtherDeadline.is_booking(
   self,
   db: State,
@@ -182,7 +182,7 @@ spec fn OtherDeadline.is_booking(
   person_id: Text,
   today: time.Date,
 ) -> Bool {
-  @is_coming(db, today)
+  @is_ahead(db, today)
     and @case_id != case_id
     and facts.is_open(db, @case_id)
     and facts.is_on_case(db, person_id, @case_id)

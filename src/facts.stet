@@ -68,13 +68,13 @@ pub spec fn is_next_deadline(db: State, case_id: Text, next: Entry?) -> Bool {
 }
 
 // Whether the case has this deadline, and it's unmet and due today or later.
-pub spec fn is_coming(db: State, case_id: Text, id: Text, today: time.Date) -> Bool {
+pub spec fn is_ahead(db: State, case_id: Text, id: Text, today: time.Date) -> Bool {
   saved_deadline(db, case_id, id) is some(it)
     and not it.is_met
     and today.day_number() <= it.entry.due.day_number()
 }
 
-// Whether `coming` is what to name beside an overdue deadline: the earliest that's coming, and of
+// Whether `coming` is what to name beside an overdue deadline: the earliest that's ahead, and of
 // two on one day the older. It's none if there's no such one, nothing is overdue or the case is
 // closed.
 pub spec fn is_coming_deadline(db: State, case_id: Text, today: time.Date, coming: Entry?) -> Bool {
@@ -86,12 +86,12 @@ pub spec fn is_coming_deadline(db: State, case_id: Text, today: time.Date, comin
   }
 
   first = coming
-    else return not is_behind or every id: Text { not is_coming(db, case_id, id, today) }
+    else return not is_behind or every id: Text { not is_ahead(db, case_id, id, today) }
   is_behind and any id: Text {
-    is_coming(db, case_id, id, today)
+    is_ahead(db, case_id, id, today)
       and saved_deadline(db, case_id, id)?.entry == first
       and every other_id: Text {
-        if is_coming(db, case_id, other_id, today)
+        if is_ahead(db, case_id, other_id, today)
             and saved_deadline(db, case_id, other_id) is some(other) {
           first.due.day_number() < other.entry.due.day_number()
             or (first.due.day_number() == other.entry.due.day_number() and id <= other_id)
@@ -101,8 +101,8 @@ pub spec fn is_coming_deadline(db: State, case_id: Text, today: time.Date, comin
 }
 
 // Whether someone who is told of just these deadlines can't be surprised by one of an open case's.
-// If any is coming, they hear of a date from today up to that one's.
-pub spec fn hides_nothing_coming(
+// If any is ahead, they hear of a date from today up to that one's.
+pub spec fn hides_nothing_ahead(
   db: State,
   case_id: Text,
   today: time.Date,
@@ -111,7 +111,7 @@ pub spec fn hides_nothing_coming(
   opaque
   every id: Text {
     if is_open(db, case_id)
-        and is_coming(db, case_id, id, today)
+        and is_ahead(db, case_id, id, today)
         and saved_deadline(db, case_id, id) is some(it) {
       any entry in named {
         entry is some(told)

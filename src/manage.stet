@@ -87,7 +87,7 @@ export mutation set_open(
 
   // Nobody closes a case without having been told of the first deadline that's still to come.
   claim if succeeds {
-    facts.hides_nothing_coming(old db, seen.value.id, calendar.today(tx.now, zone), [
+    facts.hides_nothing_ahead(old db, seen.value.id, calendar.today(tx.now, zone), [
       seen.value.next_deadline,
       seen.value.coming_deadline,
     ])

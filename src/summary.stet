@@ -31,7 +31,7 @@ pub data ShownFollowUp { author: Text, note: Text, look_again_on: time.Date, mad
 pub data Member { seat: Seat, key id: Text, name: Text, is_disabled: Bool, latest: ShownAnswer? }
 
 // `days_left` is below 0 if it's overdue.
-pub data NextDeadline { entry: Entry, days_left: Int }
+pub data ShownDeadline { entry: Entry, days_left: Int }
 
 // `members` is in the order of their seats, and `my_seat` is none for a director who isn't on the
 // case. An open case whose next deadline is overdue may have a `coming_deadline` too. `follow_up`
@@ -47,8 +47,8 @@ pub data Summary {
   stances: Stances,
   due: List<Seat>,
   last_claimed_at: Moment?,
-  next_deadline: NextDeadline?,
-  coming_deadline: NextDeadline?,
+  next_deadline: ShownDeadline?,
+  coming_deadline: ShownDeadline?,
   follow_up: ShownFollowUp?,
 }
 
@@ -61,7 +61,7 @@ pub spec fn Summary.is_true(self, db: State, now: Moment, today: time.Date) -> B
     and @is_open == saved.is_open
     and facts.is_next_deadline(db, @id, @next_deadline?.entry)
     and facts.is_coming_deadline(db, @id, today, @coming_deadline?.entry)
-    and facts.hides_nothing_coming(db, @id, today, [@next_deadline?.entry, @coming_deadline?.entry])
+    and facts.hides_nothing_ahead(db, @id, today, [@next_deadline?.entry, @coming_deadline?.entry])
     and facts.are_stances(db, @id, @team, @stances, now)
     and (@stances.status() is :moving) == facts.is_claimed(db, @id, now)
     and every seat: Seat {
@@ -112,12 +112,20 @@ pub fn next_and_coming(db: State, file: CaseFile, today: time.Date) -> (Entry?, 
   proved require file.is_as_saved(db)
   claim facts.is_next_deadline(db, file.id, result.0)
   claim facts.is_coming_deadline(db, file.id, today, result.1)
-  claim facts.hides_nothing_coming(db, file.id, today, [result.0, result.1])
+  claim facts.hides_nothing_ahead(db, file.id, today, [result.0, result.1])
 
-  saved = contents.deadlines(db, file)
-  next = deadline.next(saved.values())?.entry
+  by_id = contents.deadlines(db, file)
+  saved = by_id.values()
+  prove every i in 0..saved.size { facts.saved_deadline(db, file.id, by_id.keys()[i]) == saved[i] }
+  prove every id: Text {
+    if facts.is_ahead(db, file.id, id, today) {
+      any i in 0..saved.size { by_id.keys()[i] == id and saved[i].is_ahead(today) }
+    }
+  }
+
+  next = deadline.next(saved)?.entry
   is_behind = file.case.is_open and next is some(it) and it.due.day_number() < today.day_number()
-  (next, if is_behind { deadline.coming(saved, today).map(id => saved[id].entry) } else { none })
+  (next, if is_behind { deadline.coming(saved, today)?.entry } else { none })
 }
 
 // This leaves out the cases that are closed.
@@ -149,8 +157,8 @@ pub fn show_answer(db: State, saved: Answer) -> ShownAnswer {
   }
 }
 
-fn show_deadline(entry: Entry, now: Moment, zone: ServerZone) -> NextDeadline {
-  NextDeadline { entry, days_left: calendar.days_until(entry.due, now, zone) }
+fn show_deadline(entry: Entry, now: Moment, zone: ServerZone) -> ShownDeadline {
+  ShownDeadline { entry, days_left: calendar.days_until(entry.due, now, zone) }
 }
 
 pub fn show_follow_up(db: State, saved: FollowUp) -> ShownFollowUp {

@@ -5,13 +5,13 @@ import widgets/relative_time { RelativeTime }
 import /share/seats { Seat }
 import ../../src/board
 import ../../src/review { Review }
-import ../../src/summary { NextDeadline, Summary }
+import ../../src/summary { ShownDeadline, Summary }
 import ./answer_text { age_text }
 import ./attention { Attention, FollowUpLine }
 import ./board_people { PeopleList, people_who }
 import ./case_forms { NewCaseButton }
 import ./diagram { Diagram }
-import ./due { HowSoon, NextDeadlineLine }
+import ./due { HowSoon, DeadlineLine }
 import ./findings { Findings, StatusBadge }
 import ./follow_up_form { FollowUpDialog, Subject, fetch_subject }
 import ./layout { Shell }
@@ -178,7 +178,7 @@ view CaseRow(case: Summary, review: Review, is_opening: Bool, on.follow_up) {
         <h3><a class="case-link" href="/cases/{case.id}">{case.details.title}</a></h3>
         <StatusBadge case={case}/>
       </div>
-      if case.coming_deadline is some(coming) { <NextDeadlineLine next={coming} is_coming={true}/> }
+      if case.coming_deadline is some(coming) { <DeadlineLine deadline={coming} is_coming={true}/> }
       <Attention review={review}/>
       if case.follow_up is some(made) { <FollowUpLine made={made}/> }
       <Findings case={case}/>
@@ -203,7 +203,7 @@ view CaseRow(case: Summary, review: Review, is_opening: Bool, on.follow_up) {
   </li>
 }
 
-view DeadlineColumn(next: NextDeadline?) {
+view DeadlineColumn(next: ShownDeadline?) {
   <div class="when">
     if next is some(deadline) {
       <strong>{locale.date(deadline.entry.due, :month_and_day)}</strong>

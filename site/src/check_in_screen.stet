@@ -5,7 +5,7 @@ import ../../src/summary { Summary }
 import ./answer_panel { AnswerPanel }
 import ./attention { FollowUpLine }
 import ./diagram { Diagram }
-import ./due { NextDeadlineLine }
+import ./due { DeadlineLine }
 import ./findings { StatusBadge }
 import ./layout { Shell }
 
@@ -42,8 +42,8 @@ view CheckInCard(case: Summary) {
         <h2><a class="case-link" href="/cases/{case.id}">{case.details.title}</a></h2>
         <p>{case.details.matter}</p>
       </hgroup>
-      if case.next_deadline is some(next) { <NextDeadlineLine next={next}/> }
-      if case.coming_deadline is some(coming) { <NextDeadlineLine next={coming} is_coming={true}/> }
+      if case.next_deadline is some(next) { <DeadlineLine deadline={next}/> }
+      if case.coming_deadline is some(coming) { <DeadlineLine deadline={coming} is_coming={true}/> }
       if case.follow_up is some(made) { <FollowUpLine made={made}/> }
       if case.my_seat is some(seat) { <AnswerPanel case={case} seat={seat}/> }
     </div>

@@ -2,7 +2,7 @@
 import icons { Icon }
 import locale
 import time
-import ../../src/summary { NextDeadline }
+import ../../src/summary { ShownDeadline }
 
 pub table how_soon(days_left: Int) -> Text {
   ..=-1 => "{(-days_left).with_noun("day", "days")} overdue"
@@ -24,12 +24,12 @@ pub view DueDate(due: time.Date, days_left: Int) {
 }
 
 // `is_coming` marks the deadline that's named beside an overdue one.
-pub view NextDeadlineLine(next: NextDeadline, is_coming: Bool = false) {
+pub view DeadlineLine(deadline: ShownDeadline, is_coming: Bool = false) {
   <p class="with-icon" class.coming={is_coming}>
     <Icon name={icons.calendar}/>
     <span>
       if is_coming { <strong>"Coming up: "</strong> }
-      "{next.entry.title} · " <DueDate due={next.entry.due} days_left={next.days_left}/>
+      "{deadline.entry.title} · " <DueDate due={deadline.entry.due} days_left={deadline.days_left}/>
     </span>
   </p>
 }
