@@ -98,12 +98,7 @@ pub fn Clinic.change_team(self, case_id: Str, team: Team) {
 
 pub fn Clinic.seen(self, id: Str) -> Seen<SeenCase> {
   case = @summary(id)
-  Seen.of(SeenCase {
-    id,
-    revision: case.revision,
-    next_deadline: case.next_deadline?.entry,
-    coming_deadline: case.coming_deadline?.entry,
-  })
+  Seen.of(SeenCase(id, case.revision, case.next_deadline, case.coming_deadline))
 }
 
 pub fn Clinic.close(self, id: Str) { @director.send(Server.manage.set_open(@seen(id), false)) }

@@ -12,13 +12,23 @@ import ./model/case { Case, Details, Team }
 import ./model/deadline { Entry }
 import ./roles
 import ./state { State }
-import ./summary
+import ./summary { ShownDeadline }
 
 pub data Setup { details: Details, team: Team }
 
 // A case as the director saw it when they chose to close or reopen it. This has the deadlines that
 // its summary names, so that they can't close a case without having been warned of those.
 pub data SeenCase { id: Text, revision: Int, next_deadline: Entry?, coming_deadline: Entry? }
+
+// This leaves out the days that are left, so that a day's passing alone changes nothing.
+pub fn SeenCase.new(
+  id: Str,
+  revision: Int,
+  next: ShownDeadline?,
+  coming: ShownDeadline?,
+) -> SeenCase {
+  SeenCase { id, revision, next_deadline: next?.entry, coming_deadline: coming?.entry }
+}
 
 // Returns the new case's id.
 export mutation open(_: Staff, edit db: State, edit tx: Tx, setup: Setup) -> Text {
@@ -94,13 +104,8 @@ export mutation set_open(
   }
 
   file = access.file(db, User.of_staff(director), seen.value.id)
-  (next_deadline, coming_deadline) = summary.next_and_coming(db, file, calendar.today(tx.now, zone))
-  seen.check_unchanged(SeenCase {
-    id: file.id,
-    revision: file.case.revision,
-    next_deadline,
-    coming_deadline,
-  })
+  (next, coming) = summary.next_and_coming(db, file, calendar.today(tx.now, zone))
+  seen.check_unchanged(SeenCase(file.id, file.case.revision, next, coming))
 
   if is_open
       and not file.case.is_open

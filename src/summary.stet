@@ -99,8 +99,8 @@ pub fn summarize(
     stances: answer.stances(team, answers, now),
     due: answer.due(team, answers, now),
     last_claimed_at: contents.last_claim(db, file).map(((_, given)) => given.given_at),
-    next_deadline: next.map(entry => show_deadline(entry, now, zone)),
-    coming_deadline: coming.map(entry => show_deadline(entry, now, zone)),
+    next_deadline: next,
+    coming_deadline: coming,
     follow_up: contents.holding_follow_up(db, file, calendar.today(now, zone))
       .map(made => show_follow_up(db, made)),
   }
@@ -108,11 +108,11 @@ pub fn summarize(
 
 // Returns the next deadline, and then the one that's coming if the case is open and the next is
 // overdue.
-pub fn next_and_coming(db: State, file: CaseFile, today: time.Date) -> (Entry?, Entry?) {
+pub fn next_and_coming(db: State, file: CaseFile, today: time.Date) -> (ShownDeadline?, ShownDeadline?) {
   proved require file.is_as_saved(db)
-  claim facts.is_next_deadline(db, file.id, result.0)
-  claim facts.is_coming_deadline(db, file.id, today, result.1)
-  claim facts.hides_nothing_ahead(db, file.id, today, [result.0, result.1])
+  claim facts.is_next_deadline(db, file.id, result.0?.entry)
+  claim facts.is_coming_deadline(db, file.id, today, result.1?.entry)
+  claim facts.hides_nothing_ahead(db, file.id, today, [result.0?.entry, result.1?.entry])
 
   by_id = contents.deadlines(db, file)
   saved = by_id.values()
@@ -123,9 +123,10 @@ pub fn next_and_coming(db: State, file: CaseFile, today: time.Date) -> (Entry?, 
     }
   }
 
-  next = deadline.next(saved)?.entry
-  is_behind = file.case.is_open and next is some(it) and it.due.day_number() < today.day_number()
-  (next, if is_behind { deadline.coming(saved, today)?.entry } else { none })
+  next = deadline.next(saved).map(it => show_deadline(it.entry, today))
+  is_behind = file.case.is_open and next is some(it) and it.days_left < 0
+  if not is_behind { return (next, none) }
+  (next, deadline.coming(saved, today).map(it => show_deadline(it.entry, today)))
 }
 
 // This leaves out the cases that are closed.
@@ -157,8 +158,8 @@ pub fn show_answer(db: State, saved: Answer) -> ShownAnswer {
   }
 }
 
-fn show_deadline(entry: Entry, now: Moment, zone: ServerZone) -> ShownDeadline {
-  ShownDeadline { entry, days_left: calendar.days_until(entry.due, now, zone) }
+fn show_deadline(entry: Entry, today: time.Date) -> ShownDeadline {
+  ShownDeadline { entry, days_left: time.days_between(today, entry.due) }
 }
 
 pub fn show_follow_up(db: State, saved: FollowUp) -> ShownFollowUp {

@@ -10,13 +10,7 @@ import ./due { how_soon }
 import ./follow_up_form { FollowUpDialog, Subject, fetch_subject }
 
 pub view CaseActions(case: Summary) {
-  live decision = calls.deciding_on(SeenCase {
-    id: case.id,
-    revision: case.revision,
-    next_deadline: case.next_deadline?.entry,
-    coming_deadline: case.coming_deadline?.entry,
-  })
-
+  live decision = calls.deciding_on(as_seen(case))
   var is_editing = false
   var following_up: Subject? = none
 
@@ -44,6 +38,16 @@ pub view CaseActions(case: Summary) {
   }
   if @following_up is some(subject) {
     <FollowUpDialog subject={subject} on.close={@following_up = none}/>
+  }
+}
+
+// This has to agree with the server's `SeenCase.new`, which a page can't call.
+fn as_seen(case: Summary) -> SeenCase {
+  SeenCase {
+    id: case.id,
+    revision: case.revision,
+    next_deadline: case.next_deadline?.entry,
+    coming_deadline: case.coming_deadline?.entry,
   }
 }
 

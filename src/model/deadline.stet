@@ -1,6 +1,5 @@
-// A case's deadlines, the record of changes to them, and which of them to name. A deadline is
-// *ahead* if it's unmet and due today or later. Just one of a case's is *next*, and one
-// is *coming*.
+// A case's deadlines, the record of changes to them, and which of them to name. Any number of them
+// can be *ahead*, but only one is *next*, and only one is *coming*.
 import time
 import ./case { Title }
 
