@@ -30,6 +30,13 @@ pub State is saved_state.Stored {
     rules_for_deadlines(before, after, edit tx)
     rules_for_deadline_changes(before, after, edit tx)
     rules_for_follow_ups(before, after, edit tx)
+
+    // This ties every answer to several tables, so it's proved and isn't tested as the server runs.
+    // Keep it here, since the lines that those functions leave to be proved only reach each change
+    // if this one leaves a line too.
+    if not tx.skips_proof {
+      proved require facts.ends_answers_for_good(before, after)
+    }
   }
 }
 
@@ -167,11 +174,6 @@ fn rules_for_ended_answers(before: State, after: State, edit tx: Tx) {
 
   kept_final = tx.keeps_rule("only a director ends an answer, and that's never undone", is_final)
   proved require kept_final
-
-  // This is about every answer, so it's proved and isn't tested as the server runs.
-  if not tx.skips_proof {
-    proved require facts.ends_answers_for_good(before, after)
-  }
 }
 
 // ## Deadlines

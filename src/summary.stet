@@ -108,7 +108,11 @@ pub fn summarize(
 
 // Returns the next deadline, and then the one that's coming if the case is open and the next is
 // overdue.
-pub fn next_and_coming(db: State, file: CaseFile, today: time.Date) -> (ShownDeadline?, ShownDeadline?) {
+pub fn next_and_coming(
+  db: State,
+  file: CaseFile,
+  today: time.Date,
+) -> (ShownDeadline?, ShownDeadline?) {
   proved require file.is_as_saved(db)
   claim facts.is_next_deadline(db, file.id, result.0?.entry)
   claim facts.is_coming_deadline(db, file.id, today, result.1?.entry)
@@ -116,7 +120,10 @@ pub fn next_and_coming(db: State, file: CaseFile, today: time.Date) -> (ShownDea
 
   by_id = contents.deadlines(db, file)
   saved = by_id.values()
-  prove every i in 0..saved.size { facts.saved_deadline(db, file.id, by_id.keys()[i]) == saved[i] }
+  prove every i in 0..saved.size {
+    facts.saved_deadline(db, file.id, by_id.keys()[i]) == saved[i]
+  }
+
   prove every id: Text {
     if facts.is_ahead(db, file.id, id, today) {
       any i in 0..saved.size { by_id.keys()[i] == id and saved[i].is_ahead(today) }
