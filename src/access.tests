@@ -3,14 +3,14 @@ import time
 import server/access_test { Customer }
 import server/scenarios { TestClient, anonymous }
 import server/two_worlds
-import ./account { signed_in }
-import ./fixtures { colleague, day, staffed_clinic, team_of }
+import ./colleagues { colleague, signed_in }
+import ./fixtures { day, staffed_clinic, team_of }
 import ./main { play }
 import ./manage { Setup }
 import ./model/case { Details, Team }
 import ./model/concern { Concern }
 import ./model/deadline { Entry }
-import ./people { invited }
+import ./people
 import ./roles { Role }
 import ./deadlines
 import ./answers
@@ -29,7 +29,7 @@ test "each route keeps users apart" with scenarios {
 test "only a director can tell what a member's email address is" with scenarios {
   set_time_limit(5m)
   two_worlds.run(play, worlds => {
-    (director, (bo, _)) = (signed_in("director"), invited("bo"))
+    (director, bo) = (signed_in("director"), colleague("bo").client)
     _ = worlds.secretly_either(
       owner: director,
       outsiders: [bo, anonymous()],
@@ -103,10 +103,10 @@ fn try_to_open_a_case(outsiders: [TestClient]) {
 // This is called for each of two teams, on one server.
 fn set_up_users(name: Str) -> Customer {
   (first, second) = (colleague(name), colleague("with-{name}"))
-  (lawyer, (signed_out, seatless_id)) = (colleague("over-{name}", :lawyer), invited("old-{name}"))
-  expect signed_out.post("/_calls/sign_out", "").status() == 204
-  (director, (leaver, leaver_id)) = (signed_in("director"), invited("left-{name}", :director))
-  for role in reverse Role.all { director.send(Server.people.set_role(seatless_id, role)) }
+  (lawyer, signed_out) = (colleague("over-{name}", :lawyer), colleague("old-{name}"))
+  expect signed_out.client.post("/_calls/sign_out", "").status() == 204
+  (director, leaver) = (signed_in("director"), colleague("left-{name}", :director))
+  for role in reverse Role.all { director.send(Server.people.set_role(signed_out.id, role)) }
   setup = Setup { details: Details { title: "In re {name}" }, team: team_of(first, second, lawyer) }
   case_id = director.send(Server.manage.open(setup))
   first.says(case_id, :teammate(second.id), "Ask {name}")
@@ -116,8 +116,8 @@ fn set_up_users(name: Str) -> Customer {
     people: [first.client, lawyer.client],
     staff: [copy director],  // They may see every user's data.
     staff_only: ["/_calls/people/*", "/_calls/manage/*", "/_calls/board/*", "/_calls/follow_ups/*"],
-    refused: [(signed_out, "/_calls/account/me")],
-    leavers: [(leaver, director.new_call(Server.people.set_disabled(leaver_id, true)))],
+    refused: [(signed_out.client, "/_calls/account/me")],
+    leavers: [(leaver.client, director.new_call(Server.people.set_disabled(leaver.id, true)))],
   }
 }
 

@@ -4,12 +4,12 @@ import calls { Edit, Seen }
 import time
 import server/scenarios { kill, start, wait }
 import ../share/seats { Seat }
-import ./account { signed_in }
 import ./answers { HistoryEntry }
 import ./board
 import ./cases
+import ./colleagues { Colleague, signed_in }
 import ./deadlines
-import ./fixtures { Clinic, Colleague, staffed_clinic, team_of }
+import ./fixtures { Clinic, staffed_clinic, team_of }
 import ./follow_ups
 import ./main { play }
 import ./manage

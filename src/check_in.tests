@@ -1,7 +1,7 @@
 // Answering through the page.
 import test_tabs { css }
 import server/scenarios { becomes_true, wait }
-import ./account { sign_in_by_form }
+import ./colleagues { sign_in_by_form }
 import ./fixtures { play_ortiz, staffed_clinic, team_of }
 import ./main { play }
 import ./people

@@ -1,10 +1,10 @@
 import calls { Edit, Seen }
 import test_tabs { BrowserTab, becomes_true, css }
 import server/scenarios { TestClient, checkpoint, start, wait }
-import ./account { signed_in }
 import ./answers
+import ./colleagues { Colleague, colleague, signed_in }
 import ./deadlines { ListedDeadline }
-import ./fixtures { Clinic, Colleague, colleague, day, staffed_clinic, team_of }
+import ./fixtures { Clinic, day, staffed_clinic, team_of }
 import ./main { play }
 
 with scenarios, test_tabs

@@ -2,7 +2,8 @@ import test_tabs { css }
 import time
 import server/scenarios { kill, start, wait }
 import ./answers
-import ./fixtures { Clinic, Colleague, staffed_clinic, team_of }
+import ./colleagues { Colleague }
+import ./fixtures { Clinic, staffed_clinic, team_of }
 import ./main { play }
 
 with scenarios

@@ -3,9 +3,9 @@ import calls { Edit }
 import test_tabs { css }
 import server/scenarios { kill, start, wait }
 import ../share/seats { Seat }
-import ./account { signed_in }
 import ./answers
 import ./board
+import ./colleagues { signed_in }
 import ./fixtures { staffed_clinic, team_of }
 import ./manage
 import ./main { play }

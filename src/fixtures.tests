@@ -5,9 +5,8 @@ import time
 import server/scenarios { TestClient, start, wait }
 import ../share/seats { Seat }
 import ../share/waiting { Status }
-import ./account { signed_in }
-import ./answers
 import ./cases
+import ./colleagues { Colleague, colleague, id_of, signed_in }
 import ./deadlines
 import ./manage { SeenCase, Setup }
 import ./model/answer { Move, Note }
@@ -17,12 +16,10 @@ import ./model/deadline { Entry }
 import ./model/follow_up { FollowUpNote }
 import ./follow_ups
 import ./main { play }
-import ./people { id_of, invited }
+import ./people
 import ./review { Review }
 import ./roles { Role }
 import ./summary { Summary }
-
-pub data Colleague { id: Text, client: TestClient }
 
 // Ana, Ben and Cy are students, and Sam is a lawyer.
 pub data Clinic {
@@ -31,11 +28,6 @@ pub data Clinic {
   ben: Colleague,
   cy: Colleague,
   sam: Colleague,
-}
-
-pub fn colleague(name: Str, role: Role = :student) -> Colleague {
-  (client, id) = invited(name, role)
-  Colleague { id, client }
 }
 
 pub fn staffed_clinic() -> Clinic {
@@ -69,10 +61,6 @@ pub fn Clinic.open(self, title: Title, team: Team? = none) -> Text {
 pub fn Clinic.summary(self, case_id: Str) -> Summary { @director.send(Server.cases.one(case_id)) }
 
 pub fn Clinic.status(self, case_id: Str) -> Status { @summary(case_id).stances.status() }
-
-pub fn Colleague.says(self, case_id: Str, move: Move, note: Note = "") {
-  @client.send(Server.answers.give(case_id, move, note))
-}
 
 pub fn Clinic.add_deadline(self, case_id: Str, title: Title, date: Str) {
   @director.send(Server.deadlines.add(case_id, Entry { title, due: day(date) }))

@@ -3,7 +3,8 @@ import calls { Edit }
 import test_tabs { BrowserTab, css, in_row }
 import server/scenarios { checkpoint, wait }
 import ./answers
-import ./fixtures { Ortiz, colleague, play_ortiz, team_of }
+import ./colleagues { colleague }
+import ./fixtures { Ortiz, play_ortiz, team_of }
 import ./model/answer { Move }
 import ./people
 import ./cases

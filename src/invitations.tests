@@ -2,11 +2,15 @@
 import tasks
 import test_tabs { BrowserTab, css, open_tab }
 import server/scenarios { anonymous, checkpoint, set_peer, start, wait }
-import ./account { email_of, mailed_code, mailed_codes, signed_in }
-import ./fixtures { colleague, play_ortiz, staffed_clinic, team_of }
+import ./account
+import ./colleagues {
+  colleague, email_of, id_of, mailed_code, mailed_codes, person_of, send_invitation, signed_in,
+  use_link,
+}
+import ./fixtures { play_ortiz, staffed_clinic, team_of }
 import ./main { play }
 import ./model/case { Team }
-import ./people { Person, id_of, send_invitation, use_link }
+import ./people { Person }
 import ./reset
 import ./cases
 
@@ -20,6 +24,8 @@ fn link_works(code: Str) -> Bool {
 
   true
 }
+
+fn listed(name: Str) -> Person { person_of(signed_in("director"), name) }
 
 // This waits until it isn't too soon to ask, and then for the mail.
 fn ask_reset(name: Str) {
@@ -398,9 +404,4 @@ test "whatever has happened, People lists someone as invited exactly if they can
     expect mailed_codes("Eve", since).any(link_works)
       == not (eve.is_disabled or eve.has_invitation_ended)
   })
-}
-
-fn listed(name: Str) -> Person {
-  everyone = signed_in("director").send(Server.people.list())
-  everyone.first_where(it => it.email == email_of(name)) else panic("not listed")
 }

@@ -6,8 +6,9 @@ import time
 import server/scenarios { checkpoint, wait }
 import ./answers
 import ./cases
+import ./colleagues { colleague }
 import ./deadlines
-import ./fixtures { Clinic, colleague, day, play_ortiz, staffed_clinic, team_of }
+import ./fixtures { Clinic, day, play_ortiz, staffed_clinic, team_of }
 import ./main { play }
 import ./model/deadline { Entry }
 import ./people

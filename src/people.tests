@@ -1,36 +1,12 @@
 import test_tabs { css, open_tab }
-import server/scenarios { TestClient, anonymous, checkpoint, kill, start, wait }
-import ./account { email_of, mailed_code, signed_in }
+import server/scenarios { checkpoint, kill, start, wait }
+import ./account
+import ./colleagues { colleague, email_of, id_of, mailed_code, signed_in, use_link }
 import ./fixtures { play_ortiz, staffed_clinic, team_of }
 import ./main { play }
 import ./model/case { Team }
 import ./people
-import ./reset
-import ./roles { Role }
 import ./answers
-
-// Returns someone whom the director has invited, and their account's id.
-pub fn invited(name: Str, role: Role = :student) -> (TestClient, Text) {
-  director = signed_in("director")
-  use_link(send_invitation(director, name, role))
-  (signed_in(name), id_of(director, name))
-}
-
-// Returns the code in the link that they're mailed.
-pub fn send_invitation(director: TestClient, name: Str, role: Role = :student) -> Text {
-  since = checkpoint()
-  director.send(Server.people.invite(name, email_of(name), role))
-  mailed_code(name, since)
-}
-
-pub fn use_link(code: Str) {
-  anonymous().send(Server.reset.set_password(code, "a-password"))
-}
-
-pub fn id_of(director: TestClient, name: Str) -> Text {
-  everyone = director.send(Server.people.list())
-  copy (everyone.first_where(it => it.email == email_of(name)) else panic("not listed")).id
-}
 
 test "a director invites another, demotes them, and disables them" with scenarios, test_tabs {
   play(() => {
@@ -41,7 +17,7 @@ test "a director invites another, demotes them, and disables them" with scenario
     office.type("Their email", "ann@example.com")
     office.type("Their role", "Director")
     office.click("Invite")
-    anonymous().send(Server.reset.set_password(mailed_code("ann", since), "a-password"))
+    use_link(mailed_code("ann", since))
 
     ann = signed_in("ann")
     expect ann.send(Server.people.list()).size == 2
@@ -56,20 +32,22 @@ test "a director invites another, demotes them, and disables them" with scenario
 
 test "only a director invites people, gives roles or disables an account" with scenarios {
   play(() => {
-    ((ann, ann_id), (_, bo_id)) = (invited("ann", each(:student, :lawyer)), invited("bo"))
+    (ann, bo) = (colleague("ann", each(:student, :lawyer)), colleague("bo"))
     inviting = Server.people.invite("cy", "cy@example.com", :student)
-    expect ann.send(inviting) fails e and e.kind is :forbidden
-    expect ann.send(Server.people.set_role(ann_id, :director)) fails e and e.kind is :forbidden
-    expect ann.send(Server.people.set_disabled(bo_id, true)) fails e and e.kind is :forbidden
+    expect ann.client.send(inviting) fails e and e.kind is :forbidden
+    expect ann.client.send(Server.people.set_role(ann.id, :director)) fails e
+      and e.kind is :forbidden
+    expect ann.client.send(Server.people.set_disabled(bo.id, true)) fails e and e.kind is :forbidden
   })
 }
 
 test "a director can disable another, even the first, but not themselves" with scenarios {
   play(() => {
-    ((ann, ann_id), first) = (invited("ann", :director), signed_in("director"))
-    ann.send(Server.people.set_disabled(id_of(ann, "director"), true))
+    (ann, first) = (colleague("ann", :director), signed_in("director"))
+    ann.client.send(Server.people.set_disabled(id_of(ann.client, "director"), true))
     expect first.send(Server.people.list()) fails e and e.kind is :signed_out
-    expect ann.send(Server.people.set_disabled(ann_id, true)) fails e and e.kind is :forbidden
+    expect ann.client.send(Server.people.set_disabled(ann.id, true)) fails e
+      and e.kind is :forbidden
   })
 }
 

@@ -3,10 +3,11 @@ import calls { Edit, Seen }
 import tasks
 import time
 import server/scenarios { kill, move_clock, start }
-import ./account { signed_in }
+import ./account
 import ./answers
+import ./colleagues { colleague, signed_in }
 import ./deadlines
-import ./fixtures { colleague, day, play_ortiz, staffed_clinic }
+import ./fixtures { day, play_ortiz, staffed_clinic }
 import ./follow_ups
 import ./main { play }
 import ./manage

@@ -1,8 +1,9 @@
 import server/scenarios { Checkpoint, checkpoint, kill, last_as_reply, set_peer, start, wait }
+import ./colleagues { id_of }
 import ./fixtures { play_ortiz, staffed_clinic, team_of }
 import ./main { play }
 import ./model/case { Team }
-import ./people { id_of }
+import ./people
 
 with scenarios
 

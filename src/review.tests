@@ -1,6 +1,6 @@
 import test_tabs { css }
 import server/scenarios { kill, move_clock, start }
-import ./account { signed_in }
+import ./colleagues { signed_in }
 import ./fixtures { play_ortiz, team_of }
 import ./model/answer { Move }
 

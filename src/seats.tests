@@ -1,11 +1,14 @@
 // A seat has to fit its holder's role.
 import test_tabs { css }
 import server/scenarios { checkpoint, start, wait }
-import ./account { email_of, mailed_codes, signed_in }
-import ./fixtures { colleague, staffed_clinic, team_of }
+import ./account
+import ./colleagues {
+  colleague, email_of, id_of, mailed_codes, send_invitation, signed_in, use_link,
+}
+import ./fixtures { staffed_clinic, team_of }
 import ./main { play }
 import ./model/case { Team }
-import ./people { id_of, send_invitation, use_link }
+import ./people
 import ./cases
 
 with scenarios
