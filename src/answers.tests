@@ -88,6 +88,6 @@ test "an answer that's sent again is saved once, even if the server crashes or i
     same_call = clinic.ana.client.with_header("idempotency-key", "first-answer")
     _ = simulate(() => same_call.post_call(Server.answers.give(id, :mine, "")))
     same_call.send(Server.answers.give(id, :mine, ""))
-    expect clinic.director.send(Server.answers.history(id, 10)).entries.size == 1
+    expect clinic.history(id).size == 1
   })
 }

@@ -1,8 +1,6 @@
-import calls { Seen }
 import test_tabs { css }
 import server/scenarios { wait }
 import ./board
-import ./deadlines
 import ./fixtures { Clinic, day, staffed_clinic, team_of }
 import ./follow_ups
 import ./main { play }
@@ -20,8 +18,7 @@ fn busy_clinic() -> Clinic {
   wait(8 * 24h)  // It's now March 9.
 
   circle = clinic.open_due("Circle", "2027-01-01")
-  met = copy clinic.director.send(Server.deadlines.list(circle))[0].seen
-  clinic.director.send(Server.deadlines.set_met(circle, Seen.of(met), true))
+  clinic.director_as_colleague().marks(circle, "Hearing")
   clinic.add_deadline(circle, "Trial", "2027-03-20")
   ana.says(circle, :teammate(ben.id))
   ben.says(circle, :teammate(ana.id))

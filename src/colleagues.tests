@@ -1,11 +1,14 @@
 // The people in a scene: how they're invited and sign in, and what they do.
+import calls { Edit, Seen }
 import test_tabs { BrowserTab }
 import server/scenarios {
   Checkpoint, TestClient, anonymous, as_user, becomes_true, checkpoint, last_as_reply,
 }
 import ./account
 import ./answers
+import ./deadlines { ListedDeadline }
 import ./model/answer { Move, Note }
+import ./model/deadline { Entry }
 import ./people { Person }
 import ./reset
 import ./roles { Role }
@@ -71,4 +74,27 @@ pub fn id_of(director: TestClient, name: Str) -> Text { person_of(director, name
 
 pub fn Colleague.says(self, case_id: Str, move: Move, note: Note = "") {
   @client.send(Server.answers.give(case_id, move, note))
+}
+
+pub fn Colleague.adds(self, case_id: Str, entry: Entry) {
+  @client.send(Server.deadlines.add(case_id, entry))
+}
+
+// The deadline that has this title, as they see it now. The next three act on that.
+pub fn Colleague.sees(self, case_id: Str, title: Str) -> ListedDeadline {
+  listed = @client.send(Server.deadlines.list(case_id))
+  listed.first_where(it => it.entry.title == title) else panic("not listed")
+}
+
+pub fn Colleague.edits(self, case_id: Str, title: Str, to: Entry) {
+  ListedDeadline { seen, entry, .. } = @sees(case_id, title)
+  _ = @client.send(Server.deadlines.update(case_id, seen.id, Edit.of(entry, to)))
+}
+
+pub fn Colleague.marks(self, case_id: Str, title: Str, is_met: Bool = true) {
+  @client.send(Server.deadlines.set_met(case_id, Seen.of(@sees(case_id, title).seen), is_met))
+}
+
+pub fn Colleague.removes(self, case_id: Str, title: Str) {
+  @client.send(Server.deadlines.remove(case_id, Seen.of(@sees(case_id, title).seen)))
 }

@@ -1,11 +1,8 @@
 // What the check-in, the board and "Close case" name when a case's next deadline is overdue.
-import calls { Seen }
 import test_tabs { BrowserTab, css }
 import server/scenarios { start, wait }
-import ./deadlines
-import ./fixtures { Ortiz, day, play_ortiz }
+import ./fixtures { Ortiz, due_on, play_ortiz }
 import ./manage
-import ./model/deadline { Entry }
 
 with scenarios, test_tabs
 
@@ -74,12 +71,6 @@ test "of two that are overdue from one day the older is next, and today's is com
   })
 }
 
-fn mark_met(ortiz: Ortiz, title: Str) {
-  listed = ortiz.dan.client.send(Server.deadlines.list(ortiz.id))
-  found = listed.first_where(it => it.entry.title == title) else panic("not listed")
-  ortiz.dan.client.send(Server.deadlines.set_met(ortiz.id, Seen.of(found.seen), true))
-}
-
 fn expect_coming(ortiz: Ortiz, title: Str, date: Str, how_soon: Str) {
   [card, row, warning] = places(ortiz) else panic("the case has no row")
   for text in [card, row] {
@@ -99,7 +90,7 @@ test "the deadline that's coming moves on with the clinic's days, until none is 
     expect_coming(ortiz, "Trial", "Mar 2, 2027", "today")
     ortiz.wait_until("03-03T05:00")
     expect_coming(ortiz, "Appeal", "Mar 20, 2027", "in 17 days")
-    mark_met(ortiz, "Appeal")
+    ortiz.dan.marks(ortiz.id, "Appeal")
     for text in places(ortiz) {
       expect ["Appeal", "Coming up", "Nor has"].all(words => not text.contains(words))
     }
@@ -109,7 +100,7 @@ test "the deadline that's coming moves on with the clinic's days, until none is 
 test "with nothing overdue, only the next deadline is named" {
   play_ortiz(ortiz => {
     fall_behind(ortiz)
-    for title in ["Intake form", "Retainer"] { mark_met(ortiz, title) }
+    for title in ["Intake form", "Retainer"] { ortiz.dan.marks(ortiz.id, title) }
     shown = places(ortiz)
     expect shown.map(text => named_in(text)) == [["Trial"], ["Trial"]] and ortiz.row().is_empty()
     expect shown.all(text => text.split_text("Trial").list().size == 2)
@@ -120,8 +111,7 @@ test "a case isn't closed if the deadline that's coming changes while the direct
   play_ortiz(ortiz => {
     fall_behind(ortiz)
     tab = ask_to_close(ortiz)
-    motion = Entry { title: "Motion", due: day("2027-03-01") }
-    ortiz.clinic.ben.client.send(Server.deadlines.add(ortiz.id, motion))
+    ortiz.clinic.ben.adds(ortiz.id, due_on("Motion", "2027-03-01"))
     wait(each(0s, 1m))  // The page has heard of it after a minute.
     tab.click("Close it")
     expect ortiz.clinic.summary(ortiz.id).is_open

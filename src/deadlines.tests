@@ -1,16 +1,10 @@
 import test_tabs { css }
-import time
 import server/scenarios { kill, start, wait }
 import ./answers
-import ./colleagues { Colleague }
-import ./fixtures { Clinic, staffed_clinic, team_of }
+import ./fixtures { Clinic, due_on, staffed_clinic, team_of }
 import ./main { play }
 
 with scenarios
-
-fn first_listed(clinic: Clinic, case_id: Str) -> ListedDeadline {
-  clinic.director.send(Server.deadlines.list(case_id))[0]
-}
 
 fn next_of(clinic: Clinic, case_id: Str) -> Text {
   next = clinic.summary(case_id).next_deadline else return "none"
@@ -26,9 +20,7 @@ test "the next deadline is the earliest that isn't met, even if it has passed" {
     clinic.add_deadline(id, "Hearing", "2027-03-11")
     clinic.add_deadline(id, "Answer", "2027-02-26")
     expect next_of(clinic, id) == "Answer in -3"
-    clinic.ana.client.send(
-      Server.deadlines.set_met(id, Seen.of(first_listed(clinic, id).seen), true)
-    )
+    clinic.ana.marks(id, "Answer")
     expect next_of(clinic, id) == "Hearing in 10"
 
     wait(19h)  // It's March 2 in UTC, but not yet at the clinic.
@@ -43,7 +35,7 @@ test "a deadline that has moved can't be met, removed or edited from a screen th
     clinic = staffed_clinic()
     (id, ana, ben) = (clinic.open("Ortiz"), clinic.ana.client, clinic.ben.client)
     clinic.add_deadline(id, "Hearing", "2027-03-11")
-    ListedDeadline { seen, entry, .. } = first_listed(clinic, id)
+    ListedDeadline { seen, entry, .. } = clinic.ana.sees(id, "Hearing")
     _ = ana.send(Server.deadlines.update(id, seen.id, Edit.of(entry, Entry {
       ..entry,
       due: entry.due.with_day(4),
@@ -65,7 +57,7 @@ test "someone who isn't on a case can't read or change its deadlines" {
     clinic = staffed_clinic()
     (id, cy) = (clinic.open("Ortiz"), clinic.cy.client)
     clinic.add_deadline(id, "Hearing", "2027-03-11")
-    ListedDeadline { seen, entry, .. } = first_listed(clinic, id)
+    ListedDeadline { seen, entry, .. } = clinic.ana.sees(id, "Hearing")
     expect cy.send(Server.deadlines.list(id)) fails e and e.kind is :not_found
     expect cy.send(Server.deadlines.add(id, entry)) fails e and e.kind is :not_found
     expect cy.send(Server.deadlines.update(id, seen.id, Edit.of(entry, entry))) fails e
@@ -108,19 +100,17 @@ test "a student adds, moves, ticks off and removes a deadline" with test_tabs {
     tab.click("Remove")
     tab.click("Remove it")
     expect tab.texts(dates) == [hearing]
-    expect history_size(clinic, id) == 6
+    expect clinic.history(id).size == 6
   })
 }
 
 test "a deadline that has been met stays met when it's corrected" {
   play(() => {
     clinic = staffed_clinic()
-    (id, ana) = (clinic.open_due("Ortiz", "2027-03-11"), clinic.ana.client)
-    ListedDeadline { seen, entry, .. } = first_listed(clinic, id)
-    ana.send(Server.deadlines.set_met(id, Seen.of(seen), true))
-    correction = Edit.of(entry, Entry { ..entry, title: "Trial" })
-    _ = ana.send(Server.deadlines.update(id, seen.id, correction))
-    expect first_listed(clinic, id).entry.title == "Trial" and next_of(clinic, id) == "none"
+    (id, ana) = (clinic.open_due("Ortiz", "2027-03-11"), clinic.ana)
+    ana.marks(id, "Hearing")
+    ana.edits(id, "Hearing", due_on("Trial", "2027-03-11"))
+    expect ana.sees(id, "Trial").is_met and next_of(clinic, id) == "none"
   })
 }
 
@@ -129,7 +119,7 @@ test "a deadline can't be reached by way of another case" {
     clinic = staffed_clinic()
     (id, cy) = (clinic.open_due("Ortiz", "2027-03-11"), clinic.cy.client)
     own_id = clinic.open("Wu", team_of(clinic.ana, clinic.cy, clinic.sam))
-    ListedDeadline { seen, entry, .. } = first_listed(clinic, id)
+    ListedDeadline { seen, entry, .. } = clinic.ana.sees(id, "Hearing")
     expect cy.send(Server.deadlines.update(own_id, seen.id, Edit.of(entry, entry))) fails e
       and e.kind is :not_found
     expect cy.send(Server.deadlines.remove(own_id, Seen.of(seen))) fails e and e.kind is :not_found
@@ -137,43 +127,19 @@ test "a deadline can't be reached by way of another case" {
   })
 }
 
-fn march(day: Int) -> Entry {
-  Entry {
-    title: "Hearing",
-    due: time.Date.parse("2027-03-{day.zero_pad(2)}") else panic("that isn't a date"),
-  }
-}
-
-fn move_first(clinic: Clinic, case_id: Str, who: Colleague, to: Entry) {
-  ListedDeadline { seen, entry, .. } = first_listed(clinic, case_id)
-  _ = who.client.send(Server.deadlines.update(case_id, seen.id, Edit.of(entry, to)))
-}
-
-fn mark_first(clinic: Clinic, case_id: Str, who: Colleague, is_met: Bool) {
-  who.client.send(
-    Server.deadlines.set_met(case_id, Seen.of(first_listed(clinic, case_id).seen), is_met)
-  )
-}
-
-fn remove_first(clinic: Clinic, case_id: Str, who: Colleague) {
-  who.client.send(Server.deadlines.remove(case_id, Seen.of(first_listed(clinic, case_id).seen)))
-}
-
-fn history_size(clinic: Clinic, case_id: Str) -> Int {
-  clinic.director.send(Server.answers.history(case_id, 1000)).entries.size
-}
+fn march(day: Int) -> Entry { due_on("Hearing", "2027-03-{day.zero_pad(2)}") }
 
 test "the history has each change to a deadline, in order among the answers" with test_tabs {
   play(() => {
     clinic = staffed_clinic()
     (id, ana, ben, sam) = (clinic.open("Ortiz"), clinic.ana, clinic.ben, clinic.sam)
-    ana.client.send(Server.deadlines.add(id, march(12)))
-    move_first(clinic, id, ben, march(19))
+    ana.adds(id, march(12))
+    ben.edits(id, "Hearing", march(19))
     sam.says(id, :outsider(:court))
-    mark_first(clinic, id, sam, true)
-    mark_first(clinic, id, ana, false)
+    sam.marks(id, "Hearing")
+    ana.marks(id, "Hearing", is_met: false)
     wait(48h)
-    remove_first(clinic, id, clinic.director_as_colleague())
+    clinic.director_as_colleague().removes(id, "Hearing")
     _ = clinic.open_due("Wu", "2027-03-11")
     kill()
     start([])
@@ -210,11 +176,11 @@ test "a change that alters nothing leaves no entry" {
   play(() => {
     clinic = staffed_clinic()
     id = clinic.open_due("Ortiz", "2027-03-12")
-    move_first(clinic, id, clinic.ana, march(12))
-    mark_first(clinic, id, clinic.ana, false)
-    expect history_size(clinic, id) == 1
-    move_first(clinic, id, clinic.ana, Entry { ..march(12), title: "Trial" })
-    expect history_size(clinic, id) == 2
+    clinic.ana.edits(id, "Hearing", march(12))
+    clinic.ana.marks(id, "Hearing", is_met: false)
+    expect clinic.history(id).size == 1
+    clinic.ana.edits(id, "Hearing", Entry { ..march(12), title: "Trial" })
+    expect clinic.history(id).size == 2
   })
 }
 
@@ -224,22 +190,22 @@ test "one person can change a case's deadlines 200 times in a day, from midnight
   play(() => {
     clinic = staffed_clinic()
     (id, other_id, ana) = (clinic.open("Ortiz"), clinic.open("Wu"), clinic.ana)
-    ana.client.send(Server.deadlines.add(id, march(12)))
-    for moves in 1..=199 { move_first(clinic, id, ana, march(12 + moves % 2)) }
+    ana.adds(id, march(12))
+    for moves in 1..=199 { ana.edits(id, "Hearing", march(12 + moves % 2)) }
 
     wait(14h + 50m)
     refusal = "You've changed this case's deadlines 200 times today. Try again after midnight UTC."
-    expect move_first(clinic, id, ana, march(20)) fails e and e.message == refusal
-    expect mark_first(clinic, id, ana, true) fails e and e.message == refusal
-    expect remove_first(clinic, id, ana) fails e and e.message == refusal
-    expect ana.client.send(Server.deadlines.add(id, march(2))) fails e and e.message == refusal
-    move_first(clinic, id, ana, march(13))  // This alters nothing.
-    expect clinic.summary(id).next_deadline?.entry == march(13) and history_size(clinic, id) == 200
+    expect ana.edits(id, "Hearing", march(20)) fails e and e.message == refusal
+    expect ana.marks(id, "Hearing") fails e and e.message == refusal
+    expect ana.removes(id, "Hearing") fails e and e.message == refusal
+    expect ana.adds(id, march(2)) fails e and e.message == refusal
+    ana.edits(id, "Hearing", march(13))  // This alters nothing.
+    expect clinic.summary(id).next_deadline?.entry == march(13) and clinic.history(id).size == 200
 
     ana.says(id, :mine)
-    ana.client.send(Server.deadlines.add(other_id, march(12)))
-    move_first(clinic, id, clinic.ben, march(20))
+    ana.adds(other_id, march(12))
+    clinic.ben.edits(id, "Hearing", march(20))
     wait(10m)
-    move_first(clinic, id, ana, march(21))
+    ana.edits(id, "Hearing", march(21))
   })
 }

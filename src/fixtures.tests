@@ -5,6 +5,7 @@ import time
 import server/scenarios { TestClient, start, wait }
 import ../share/seats { Seat }
 import ../share/waiting { Status }
+import ./answers { HistoryEntry }
 import ./cases
 import ./colleagues { Colleague, colleague, id_of, signed_in }
 import ./deadlines
@@ -63,10 +64,27 @@ pub fn Clinic.summary(self, case_id: Str) -> Summary { @director.send(Server.cas
 pub fn Clinic.status(self, case_id: Str) -> Status { @summary(case_id).stances.status() }
 
 pub fn Clinic.add_deadline(self, case_id: Str, title: Title, date: Str) {
-  @director.send(Server.deadlines.add(case_id, Entry { title, due: day(date) }))
+  @director.send(Server.deadlines.add(case_id, due_on(title, date)))
 }
 
 pub fn day(date: Str) -> time.Date { time.Date.parse(date) else panic("that isn't a date") }
+
+pub fn due_on(title: Title, date: Str) -> Entry { Entry { title, due: day(date) } }
+
+// The whole of it, starting with the newest.
+pub fn Clinic.history(self, case_id: Str) -> List<HistoryEntry> {
+  @director.send(Server.answers.history(case_id, 1000)).entries
+}
+
+pub fn Clinic.moves(self, case_id: Str) -> List<Move> {
+  @history(case_id)
+    .filter_map(entry => if entry is :answer(given) { copy given.move } else { none })
+}
+
+pub fn Clinic.follow_up_notes(self, case_id: Str) -> List<Text> {
+  @history(case_id)
+    .filter_map(entry => if entry is :follow_up(made) { copy made.note } else { none })
+}
 
 pub fn Clinic.concerns(self, case_id: Str) -> List<Concern> {
   @director.send(Server.cases.review_of(case_id)).concerns.map(shown => copy shown.concern)

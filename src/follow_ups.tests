@@ -1,19 +1,11 @@
-import calls { Edit, Seen }
 import test_tabs { BrowserTab, css }
 import server/scenarios { checkpoint, kill, start, wait }
 import ../share/seats { Seat }
 import ./answers
 import ./cases
-import ./deadlines
-import ./fixtures { Ortiz, day, play_ortiz, team_of }
-import ./model/deadline { Entry }
+import ./fixtures { Ortiz, day, due_on, play_ortiz, team_of }
 
 with scenarios, test_tabs
-
-fn count_entries(ortiz: Ortiz) -> Int {
-  ortiz.dan.client.send(Server.answers.history(ortiz.id, 100)).entries
-    .count(it => it is :follow_up(_))
-}
 
 // ## Recording one
 
@@ -36,7 +28,7 @@ test "a follow-up needs a director, an open case and a date in the next 90 days"
     clinic.close(ortiz.id)
     expect ortiz.follow_up("2027-05-03") fails e
       and e.message == "The director has closed this case."
-    expect count_entries(ortiz) == 0
+    expect ortiz.clinic.follow_up_notes(ortiz.id).size == 0
   })
 }
 
@@ -53,7 +45,7 @@ test "the server itself refuses a note that's blank or too long" {
       expect ortiz.dan.client.post("/_calls/follow_ups/record", body).status() == status
     }
 
-    expect count_entries(ortiz) == 1
+    expect ortiz.clinic.follow_up_notes(ortiz.id).size == 1
   })
 }
 
@@ -94,7 +86,7 @@ test "a follow-up is refused if the case has a concern that its form didn't list
     }
 
     expect ortiz.dan.client.send(stale) fails e and e.code == "new_concern"
-    expect count_entries(ortiz) == 0
+    expect ortiz.clinic.follow_up_notes(ortiz.id).size == 0
   })
 }
 
@@ -177,10 +169,8 @@ test "a hearing needs attention a week ahead, and again if it's moved or missed"
     ortiz.follow_up("2027-05-03")
 
     ortiz.wait_until("03-14T09:00")
-    hearing = copy ortiz.dan.client.send(Server.deadlines.list(ortiz.id))[0]
     if each(true, false) {
-      moving = Edit.of(hearing.entry, Entry { ..hearing.entry, due: day("2027-03-19") })
-      _ = ortiz.clinic.ben.client.send(Server.deadlines.update(ortiz.id, hearing.seen.id, moving))
+      ortiz.clinic.ben.edits(ortiz.id, "Hearing", due_on("Hearing", "2027-03-19"))
       expect ortiz.row() == needs("“Hearing” is due on Mar 19, 2027, and nobody has the move.")
       return
     }
@@ -189,7 +179,7 @@ test "a hearing needs attention a week ahead, and again if it's moved or missed"
     expect ortiz.row() == followed_up
     ortiz.wait_until("03-21T00:00")
     expect ortiz.row() == needs("“Hearing” is overdue. It was due on Mar 20, 2027.")
-    ortiz.clinic.ben.client.send(Server.deadlines.set_met(ortiz.id, Seen.of(hearing.seen), true))
+    ortiz.clinic.ben.marks(ortiz.id, "Hearing")
     expect ortiz.row() == followed_up
   })
 }
@@ -226,7 +216,9 @@ test "silence shows through a follow-up, and reopening a case doesn't bring one 
     expect ortiz.clinic.summary(id).follow_up is none
     ortiz.clinic.reopen(id)
     ana.says(id, :outsider(:court), "Rang the clerk")
-    expect ortiz.row() == stalled and ortiz.age_of(ana) == 0 and count_entries(ortiz) == 1
+    expect ortiz.row() == stalled
+      and ortiz.age_of(ana) == 0
+      and ortiz.clinic.follow_up_notes(ortiz.id).size == 1
     ortiz.follow_up("2027-05-03")
     expect ortiz.row() == followed_up
   })
@@ -237,7 +229,8 @@ test "a follow-up for today ends the one before it, and doesn't hold itself" {
     ortiz.follow_up("2027-05-30")
     expect ortiz.row() == followed_up
     ortiz.follow_up("2027-03-01")
-    expect ortiz.row() == stalled + ["Nobody has a current answer."] and count_entries(ortiz) == 2
+    expect ortiz.row() == stalled + ["Nobody has a current answer."]
+      and ortiz.clinic.follow_up_notes(ortiz.id).size == 2
   })
 }
 
@@ -325,7 +318,8 @@ test "a form that missed a concern is refused, keeps its note, and saves once it
 
     tab.click("Save follow-up")
     expect tab.is_visible("This case has a new concern. Read the list again, and then save.")
-    expect tab.value("What was done") == "Rang the clerk" and count_entries(ortiz) == 0
+    expect tab.value("What was done") == "Rang the clerk"
+      and ortiz.clinic.follow_up_notes(ortiz.id).size == 0
     expect tab.texts(css(".listed li"))
       == ["The case is stalled.", "Ben is being waited on without knowing it. New"]
 
@@ -351,14 +345,15 @@ test "the form refuses a bad note or date, and only a director is offered it" {
     ] {
       fill_in(tab, note, date)
       tab.click("Save follow-up")
-      expect tab.count(css(".field-error")) == 1 and count_entries(ortiz) == 0
+      expect tab.count(css(".field-error")) == 1
+        and ortiz.clinic.follow_up_notes(ortiz.id).size == 0
     }
 
     tab.type("Look again on", "2027-05-30")
     tab.set_network(:lost_reply(1))
     tab.click("Save follow-up")
     wait(1m)
-    expect tab.count(css("dialog")) == 0 and count_entries(ortiz) == 1
+    expect tab.count(css("dialog")) == 0 and ortiz.clinic.follow_up_notes(ortiz.id).size == 1
   })
 }
 
@@ -373,6 +368,6 @@ test "the form keeps what was typed if its case's row goes" {
     expect tab.count(css(".entry")) == 0 and tab.value("What was done") == "Rang Ana"
     tab.click("Save follow-up")
     expect tab.is_visible("The director has closed this case.") == is_closed
-    expect count_entries(ortiz) == if is_closed { 0 } else { 1 }
+    expect ortiz.clinic.follow_up_notes(ortiz.id).size == if is_closed { 0 } else { 1 }
   })
 }

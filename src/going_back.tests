@@ -2,7 +2,6 @@
 import calls { Edit }
 import test_tabs { BrowserTab, css, in_row }
 import server/scenarios { checkpoint, wait }
-import ./answers
 import ./colleagues { colleague }
 import ./fixtures { Ortiz, play_ortiz, team_of }
 import ./model/answer { Move }
@@ -30,7 +29,7 @@ test "Back doesn't choose the student who has replaced the one that was chosen" 
     tab.click("Save answer")
     expect tab.is_visible("Choose whose move it is.")
     wait(10m)
-    expect clinic.director.send(Server.answers.history(ortiz.id, 10)).entries.is_empty()
+    expect clinic.history(ortiz.id).is_empty()
     expect since.outgoing_calls("MAIL cy@example.com").is_empty()
   })
 }
@@ -74,11 +73,6 @@ fn leave_and_return(tab: BrowserTab, ortiz: Ortiz, change: Meanwhile) {
   wait(5s)
 }
 
-fn moves_on(ortiz: Ortiz, case_id: Str) -> List<Move> {
-  ortiz.dan.client.send(Server.answers.history(case_id, 10)).entries
-    .filter_map(entry => if entry is :answer(given) { copy given.move } else { none })
-}
-
 test "whatever changes meanwhile, an answer names the person who was chosen, or isn't saved" {
   set_time_limit(5m)
   play_ortiz(ortiz => {
@@ -97,9 +91,9 @@ test "whatever changes meanwhile, an answer names the person who was chosen, or 
       if is_listed { tab.click(in_row(case.details.title, "Save answer")) }
       if not is_listed and case.id == ortiz.id { tab.click("Save answer") }
       if is_chosen and case.id == ortiz.id {
-        expect moves_on(ortiz, case.id) == [Move.teammate(person.id)]
+        expect clinic.moves(case.id) == [Move.teammate(person.id)]
       } else {
-        expect moves_on(ortiz, case.id).is_empty()
+        expect clinic.moves(case.id).is_empty()
       }
     }
   })

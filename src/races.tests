@@ -26,7 +26,7 @@ test "of two answers from one person's devices, the one at the top of the histor
       _ = tasks.map_index(2, i => devices[i].send(Server.answers.give(id, moves[i], "")))
     })
 
-    saved = copy clinic.director.send(Server.answers.history(id, 10)).entries
+    saved = clinic.history(id)
     expect saved.size == 2
       and saved[0] is :answer(top)
       and (clinic.status(id) is :moving) == (top.move is :mine)
@@ -77,7 +77,7 @@ test "of three people who move a deadline at once, one does, and the others are 
 
     expect outcomes.sorted() == ["changed_elsewhere", "changed_elsewhere", "saved"]
     expect clinic.summary(id).next_deadline?.entry == outcomes.find("saved").map(i => copy moved[i])
-    expect clinic.director.send(Server.answers.history(id, 10)).entries.size == 2
+    expect clinic.history(id).size == 2
   })
 }
 
@@ -173,7 +173,7 @@ test "of two directors' follow-ups at once, both are kept, and the top one in Hi
       )
     )
     simulate(only: [], () => { _ = tasks.map_index(2, i => racers[i].send()) })
-    saved = copy clinic.director.send(Server.answers.history(id, 10)).entries
+    saved = clinic.history(id)
     expect saved.size == 2 and saved[0] is :follow_up(top) and clinic.summary(id).follow_up == top
   })
 }

@@ -1,15 +1,9 @@
 // A follow-up's form on the board, when the replies that open it are slow.
 import test_tabs { BrowserTab, css }
 import server/scenarios { becomes_true, wait }
-import ./answers
-import ./fixtures { Ortiz, play_ortiz }
+import ./fixtures { play_ortiz }
 
 with scenarios, test_tabs
-
-fn notes_on(ortiz: Ortiz, case_id: Str) -> List<Text> {
-  ortiz.dan.client.send(Server.answers.history(case_id, 100)).entries
-    .filter_map(entry => if entry is :follow_up(made) { copy made.note } else { none })
-}
 
 // The open form's heading and its concerns, or nothing if none is open.
 fn form_on(tab: BrowserTab) -> List<Text> { tab.texts(css("dialog h2, dialog .listed li")) }
@@ -41,8 +35,9 @@ test "a note is saved on the case whose form it was typed in, whichever reply co
     tab.click("Save follow-up")
 
     is_ortiz = opened[0] == "Follow up on Ortiz"
-    expect notes_on(ortiz, if is_ortiz { ortiz.id } else { nguyen_id }) == ["He will plead guilty"]
-    expect notes_on(ortiz, if is_ortiz { nguyen_id } else { ortiz.id }).is_empty()
+    expect ortiz.clinic.follow_up_notes(if is_ortiz { ortiz.id } else { nguyen_id })
+      == ["He will plead guilty"]
+    expect ortiz.clinic.follow_up_notes(if is_ortiz { nguyen_id } else { ortiz.id }).is_empty()
 
     other = if is_ortiz { "Nguyen" } else { "Ortiz" }
     wait(1s)
