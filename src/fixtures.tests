@@ -141,9 +141,9 @@ pub fn play_ortiz(scene: fn(edit Ortiz)) {
   })
 }
 
-// Opens a second case, whose team is Cy, Di and Tom, and returns its id.
-pub fn Ortiz.open_nguyen(self) -> Text {
-  @clinic.open("Nguyen", team_of(@clinic.cy, colleague("Di"), colleague("Tom", :lawyer)))
+// Opens a second case, whose students are Cy and Di, and returns its id.
+pub fn Ortiz.open_nguyen(self, supervisor: Colleague) -> Text {
+  @clinic.open("Nguyen", team_of(@clinic.cy, colleague("Di"), supervisor))
 }
 
 pub fn Ortiz.keep_saying(edit self, seats: [Seat], move: Move, note: Note = "") {

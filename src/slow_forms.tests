@@ -1,6 +1,7 @@
 // A follow-up's form on the board, when the replies that open it are slow.
 import test_tabs { BrowserTab, css }
 import server/scenarios { becomes_true, wait }
+import ./colleagues { colleague }
 import ./fixtures { play_ortiz }
 
 with scenarios, test_tabs
@@ -21,7 +22,7 @@ test "a note is saved on the case whose form it was typed in, whichever reply co
   set_time_limit(5m)
   (ortiz_delay, nguyen_delay) = each((1500ms, 1500ms), (5s, 1ms))
   play_ortiz(ortiz => {
-    nguyen_id = ortiz.open_nguyen()
+    nguyen_id = ortiz.open_nguyen(colleague("Tom", :lawyer))
     tab = ortiz.dan.client.open_tab("/board")
     press(tab, "Ortiz", ortiz_delay)
     wait(1s)
@@ -49,7 +50,7 @@ test "a note is saved on the case whose form it was typed in, whichever reply co
 
 test "only the row that was pressed last shows that its form is on its way" {
   play_ortiz(ortiz => {
-    _ = ortiz.open_nguyen()
+    _ = ortiz.open_nguyen(colleague("Tom", :lawyer))
     tab = ortiz.dan.client.open_tab("/board")
     busy_rows = css(".entry:has([aria-busy=true]) h3")
     for title in ["Ortiz", "Nguyen"] {
