@@ -1,8 +1,9 @@
 // A small clinic for scenes to start from.
 import calls { Edit, Seen }
+import tasks
 import test_tabs { css }
 import time
-import server/scenarios { TestClient, start, wait }
+import server/scenarios { Call, TestClient, start, wait }
 import ../share/seats { Seat }
 import ../share/waiting { Status }
 import ./answers { HistoryEntry }
@@ -116,6 +117,11 @@ pub fn Clinic.set_disabled(self, who: Colleague, is_disabled: Bool) {
 
 pub fn Clinic.set_role(self, who: Colleague, role: Role) {
   @director.send(Server.people.set_role(who.id, role))
+}
+
+// Sends these at the same time, and says which were accepted. The test is run in several orders.
+pub fn race(racers: [Call]) -> List<Bool> {
+  simulate(only: [], () => tasks.map_index(racers.size, i => racers[i].send().status() == 200))
 }
 
 // ## One case, over weeks

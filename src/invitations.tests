@@ -1,5 +1,4 @@
 // When an invitation ends, and what People says of it.
-import tasks
 import test_tabs { BrowserTab, css, open_tab }
 import server/scenarios { anonymous, checkpoint, set_peer, start, wait }
 import ./account
@@ -7,7 +6,7 @@ import ./colleagues {
   colleague, email_of, id_of, mailed_code, mailed_codes, person_of, send_invitation, signed_in,
   use_link,
 }
-import ./fixtures { play_ortiz, staffed_clinic, team_of }
+import ./fixtures { play_ortiz, race, staffed_clinic, team_of }
 import ./main { play }
 import ./model/case { Team }
 import ./people { Person }
@@ -168,7 +167,7 @@ test "an invitation that's sent just as its director is disabled or demoted neve
       },
     ]
 
-    simulate(only: [], () => { _ = tasks.map_index(2, i => racers[i].send()) })
+    _ = race(racers)
     ask_reset("Eve")
     expect not mailed_codes("Eve", since).any(link_works)
   })

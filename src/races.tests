@@ -7,7 +7,7 @@ import ./account
 import ./answers
 import ./colleagues { colleague, signed_in }
 import ./deadlines
-import ./fixtures { day, play_ortiz, staffed_clinic }
+import ./fixtures { day, play_ortiz, race, staffed_clinic }
 import ./follow_ups
 import ./main { play }
 import ./manage
@@ -22,10 +22,8 @@ test "of two answers from one person's devices, the one at the top of the histor
     clinic = staffed_clinic()
     (id, devices) = (clinic.open("Ortiz"), [clinic.ana.client, signed_in("Ana")])
     moves = [Move.mine, :outsider(:court)]
-    simulate(only: [], () => {
-      _ = tasks.map_index(2, i => devices[i].send(Server.answers.give(id, moves[i], "")))
-    })
-
+    racers = [0, 1].map(i => devices[i].new_call(Server.answers.give(id, moves[i], "")))
+    expect race(racers) == [true, true]
     saved = clinic.history(id)
     expect saved.size == 2
       and saved[0] is :answer(top)
@@ -56,7 +54,7 @@ test "if a deadline is added just as its case is closed, only one of the two hap
       clinic.ana.client.new_call(Server.deadlines.add(id, appeal)),
     ]
 
-    accepted = simulate(only: [], () => tasks.map_index(2, i => racers[i].send().status() == 200))
+    accepted = race(racers)
     case = clinic.summary(id)
     expect accepted == [not case.is_open, case.next_deadline is not none]
     expect accepted[0] != accepted[1]
@@ -89,10 +87,8 @@ test "deadlines that are put on one day at once are all saved, and each warns of
       [clinic.ana, clinic.ben, clinic.sam],
     )
     hearing = Entry { title: "Hearing", due: day("2027-03-20") }
-    simulate(only: [], () => {
-      _ = tasks.map_index(3, i => team[i].client.send(Server.deadlines.add(ids[i], hearing)))
-    })
-
+    racers = [0, 1, 2].map(i => team[i].client.new_call(Server.deadlines.add(ids[i], hearing)))
+    expect race(racers) == [true, true, true]
     for id in ids {
       warnings = copy clinic.director.send(Server.deadlines.list(id))[0].warnings
       expect warnings.map(it => it.count) == [2, 2, 2]
@@ -107,7 +103,7 @@ test "a director is left if two demote each other at once" {
     racers = [0, 1].map(
       i => directors[i].client.new_call(Server.people.set_role(directors[1 - i].id, :lawyer))
     )
-    accepted = simulate(only: [], () => tasks.map_index(2, i => racers[i].send().status() == 200))
+    accepted = race(racers)
     expect accepted == directors.map(it => it.client.send(Server.account.me()).is_director)
     expect accepted[0] != accepted[1]
   })
@@ -122,7 +118,7 @@ test "a claim that's made just as its author is disabled never counts" {
       clinic.ana.client.new_call(Server.answers.give(id, :mine, "")),
     ]
 
-    simulate(only: [], () => { _ = tasks.map_index(2, i => racers[i].send()) })
+    _ = race(racers)
     expect clinic.status(id) is :silent
     clinic.set_disabled(clinic.ana, false)
     expect clinic.status(id) is :silent
@@ -137,7 +133,7 @@ test "if someone's role changes just as they're given a seat, only one of the tw
       clinic.director.new_call(Server.people.set_role(clinic.sam.id, :student)),
     ]
 
-    accepted = simulate(only: [], () => tasks.map_index(2, i => racers[i].send().status() == 200))
+    accepted = race(racers)
     expect accepted[0] != accepted[1]
   })
 }
@@ -157,7 +153,7 @@ test "a follow-up that's saved just as a concern arises or the case closes doesn
       },
     ]
 
-    accepted = simulate(only: [], () => tasks.map_index(2, i => racers[i].send().status() == 200))
+    accepted = race(racers)
     clinic.reopen(id)
     expect accepted[1] and ortiz.review().needs_attention
     expect (clinic.summary(id).follow_up is not none) == (accepted[0] and not is_closing)
@@ -172,7 +168,7 @@ test "of two directors' follow-ups at once, both are kept, and the top one in Hi
         Server.follow_ups.record(id, clinic.concerns(id), "Rang", day("2027-05-03"))
       )
     )
-    simulate(only: [], () => { _ = tasks.map_index(2, i => racers[i].send()) })
+    _ = race(racers)
     saved = clinic.history(id)
     expect saved.size == 2 and saved[0] is :follow_up(top) and clinic.summary(id).follow_up == top
   })
