@@ -1,7 +1,7 @@
 import test_tabs { BrowserTab, becomes_true, css }
 import server/scenarios { checkpoint, start, wait }
 import ./answers
-import ./colleagues { Colleague, colleague, known_colleague }
+import ./colleagues { Colleague, colleague }
 import ./fixtures { Ortiz, due_on, play_ortiz, team_of }
 
 with scenarios, test_tabs
@@ -72,7 +72,7 @@ test "the lines follow a closing, a reopening and a change of team, but not a di
     expect dans_lines(ortiz, nguyen) == under_hearing + under_trial
     clinic.set_disabled(clinic.sam, true)
     expect dans_lines(ortiz, nguyen) == under_hearing + under_trial
-    clinic.change_team(nguyen, team_of(clinic.cy, known_colleague("Di"), colleague("Tom", :lawyer)))
+    clinic.change_team(nguyen, team_of(clinic.cy, clinic.person("Di"), colleague("Tom", :lawyer)))
     expect dans_lines(ortiz, nguyen).is_empty()
   })
 }
@@ -130,7 +130,7 @@ test "the lines are under just the deadline that clashes" {
 test "three are named, by the age of their cases and then their own, and the rest are counted" {
   play_two_cases((ortiz, nguyen) => {
     clinic = ortiz.clinic
-    baker = clinic.open("Baker", team_of(clinic.cy, known_colleague("Di"), clinic.sam))
+    baker = clinic.open("Baker", team_of(clinic.cy, clinic.person("Di"), clinic.sam))
     for title in ["Reply", "Brief", "Motion"] { clinic.add_deadline(baker, title, "2027-03-20") }
     expect lines_for(clinic.sam, ortiz.id) == [
       "Sam has 3 other deadlines that day",
@@ -198,7 +198,7 @@ test "a reader is only warned of the cases that they can see" {
     expect lines_for(clinic.sam, ortiz.id)
       == anas + ["Sam has 2 other deadlines that day", "“Trial” in Nguyen", "“Brief” in Baker"]
 
-    clinic.change_team(baker, team_of(known_colleague("Di"), clinic.cy, clinic.sam))
+    clinic.change_team(baker, team_of(clinic.person("Di"), clinic.cy, clinic.sam))
     expect lines_for(clinic.ana, ortiz.id).is_empty()
   })
 }

@@ -17,13 +17,9 @@ pub data Colleague { id: Text, client: TestClient }
 
 // Someone new, whom the director has invited, and who has accepted and signed in.
 pub fn colleague(name: Str, role: Role = :student) -> Colleague {
-  use_link(send_invitation(signed_in("director"), name, role))
-  known_colleague(name)
-}
-
-// Someone who has already joined, in a new session.
-pub fn known_colleague(name: Str) -> Colleague {
-  Colleague { id: id_of(signed_in("director"), name), client: signed_in(name) }
+  director = signed_in("director")
+  use_link(send_invitation(director, name, role))
+  Colleague { client: signed_in(name), id: id_of(director, name) }
 }
 
 // ## Accounts

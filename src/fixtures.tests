@@ -46,6 +46,11 @@ pub fn Clinic.director_as_colleague(self) -> Colleague {
   Colleague { id: id_of(@director, "director"), client: @director }
 }
 
+// Someone who has already joined, in a new session.
+pub fn Clinic.person(self, name: Str) -> Colleague {
+  Colleague { id: id_of(@director, name), client: signed_in(name) }
+}
+
 pub fn team_of(first: Colleague, second: Colleague, supervisor: Colleague) -> Team {
   Team { first_student: first.id, second_student: second.id, supervisor: supervisor.id }
 }
