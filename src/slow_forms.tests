@@ -64,6 +64,23 @@ test "only the row that was pressed last shows that its form is on its way" {
   })
 }
 
+test "a row stops waiting if its form can't be fetched, and can be pressed again" {
+  play_ortiz(ortiz => {
+    tab = ortiz.dan.client.open_tab("/board")
+    tab.set_network(:offline)
+    tab.click("Follow up on Ortiz")
+    expect tab.count(css(".entry [aria-busy=true]")) == 1
+    wait(1m)
+    expect tab.count(css(".entry [aria-busy=true]")) == 0 and form_on(tab).is_empty()
+    expect tab.has_text(css("body"), "can't be reached")
+
+    tab.set_network(:ok)
+    wait(1m)
+    tab.click("Follow up on Ortiz")
+    expect form_on(tab)[0] == "Follow up on Ortiz"
+  })
+}
+
 table Delay | time: Duration {
   brief     | 300ms
   long      | 1900ms
