@@ -28,13 +28,13 @@ pub view PeopleList(title: Str, people: [PersonCases], if_empty: Str, ...section
       <p class="muted">{if_empty}</p>
     } else {
       <ul class="list people">
-        for person in people { <PersonRow person={person}/> }
+        for person in people { <PersonEntry person={person}/> }
       </ul>
     }
   </section>
 }
 
-view PersonRow(person: PersonCases) {
+view PersonEntry(person: PersonCases) {
   <li>
     <Avatar name={person.name}/>
     <div>

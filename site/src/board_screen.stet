@@ -13,12 +13,12 @@ import ./case_forms { NewCaseButton }
 import ./diagram { Diagram }
 import ./due { HowSoon, DeadlineLine }
 import ./findings { Findings, StatusBadge }
-import ./follow_up_form { FollowUpDialog, Subject, fetch_subject }
+import ./follow_up_form { CaseSnapshot, FollowUpDialog, fetch_snapshot }
 import ./layout { Shell }
 
 data Row { key id: Text, case: Summary, review: Review }
 
-fn rows(cases: [Summary], reviews: Map<Text, Review>) -> List<Row> {
+fn rows_of(cases: [Summary], reviews: Map<Text, Review>) -> List<Row> {
   cases.map(case => Row {
     id: case.id,
     case,
@@ -30,25 +30,32 @@ fn shown(listed: [Row], hides_followed_up: Bool) -> List<Row> {
   listed.filter(row => row.review.needs_attention or not hides_followed_up)
 }
 
+type FollowUpForm = closed | opening(case_id: Text) | open(CaseSnapshot)
+
 view BoardScreen() at "/board" in Shell {
   live overview = await Server.board.overview()
   live all = @overview.stalled + @overview.moving
   live reviews = Map.of(@overview.reviews, review => (review.id, review))
-  live stalled = rows(@overview.stalled, @reviews)
-  live flagged = rows(@overview.moving, @reviews).filter(row => not row.review.concerns.is_empty())
+  live stalled = rows_of(@overview.stalled, @reviews)
+  live flagged =
+    rows_of(@overview.moving, @reviews).filter(row => not row.review.concerns.is_empty())
   live unaware = people_who(@all, (stances, seat) => stances.is_unaware(seat))
   live silent = people_who(@all, (stances, seat) => stances.at(seat) is :silent)
-  var following_up: Subject? = none
-  var pressed_id = ""
-  live opening_id = if open_follow_up.running { some(@pressed_id) } else { none }
+  var follow_up = FollowUpForm.closed
+  live opening_id = if @follow_up is :opening(id) { some(id) } else { none }
   var hides_followed_up = false
 
   // Only the latest press opens a form, so no reply is still on its way once one is open.
   action open_follow_up(case: Summary) {
     restart if running
 
-    @pressed_id = case.id
-    @following_up = await fetch_subject(case.id, case.details.title)
+    @follow_up = :opening(case.id)
+    snapshot = await fetch_snapshot(case.id, case.details.title) catch failure {
+      @follow_up = :closed
+      fail failure
+    }
+
+    @follow_up = :open(snapshot)
   }
 
   <title>"Board"</title>
@@ -60,8 +67,8 @@ view BoardScreen() at "/board" in Shell {
     <NewCaseButton/>
 
     // This isn't in the case's row, which may move or go while the director is typing.
-    if @following_up is some(subject) {
-      <FollowUpDialog subject={subject} on.close={@following_up = none}/>
+    if @follow_up is :open(snapshot) {
+      <FollowUpDialog snapshot={snapshot} on.close={@follow_up = :closed}/>
     }
   </header>
   if @all.is_empty() {
@@ -101,29 +108,21 @@ view BoardScreen() at "/board" in Shell {
           </p>
         </div>
       } else {
-        <ol class="card docket stalled">
-          for row in stalled_rows {
-            <CaseRow
-              case={row.case}
-              review={row.review}
-              is_opening={row.id == @opening_id}
-              on.follow_up={open_follow_up(row.case)}
-            />
-          }
-        </ol>
+        <Docket
+          kind="stalled"
+          rows={stalled_rows}
+          opening_id={@opening_id}
+          on.follow_up={open_follow_up(value)}
+        />
       }
       if not flagged_rows.is_empty() {
         <h2>"Moving, but with a concern"</h2>
-        <ol class="card docket flagged">
-          for row in flagged_rows {
-            <CaseRow
-              case={row.case}
-              review={row.review}
-              is_opening={row.id == @opening_id}
-              on.follow_up={open_follow_up(row.case)}
-            />
-          }
-        </ol>
+        <Docket
+          kind="flagged"
+          rows={flagged_rows}
+          opening_id={@opening_id}
+          on.follow_up={open_follow_up(value)}
+        />
       }
     </div>
     <aside class="stack">
@@ -170,7 +169,21 @@ view AttentionSwitch(edit is_on: Bool, count: Int) {
   </div>
 }
 
-view CaseRow(case: Summary, review: Review, is_opening: Bool, on.follow_up) {
+// `opening_id` is the case whose follow-up form is on its way, if any.
+view Docket(kind: Literal, rows: [Row], opening_id: Text?, on.follow_up: Summary) {
+  <ol class="card docket {kind}">
+    for row in rows {
+      <DocketEntry
+        case={row.case}
+        review={row.review}
+        is_opening={row.id == opening_id}
+        on.follow_up={on.follow_up(row.case)}
+      />
+    }
+  </ol>
+}
+
+view DocketEntry(case: Summary, review: Review, is_opening: Bool, on.follow_up) {
   <li class="entry">
     <DeadlineColumn next={case.next_deadline}/>
     <div class="story">

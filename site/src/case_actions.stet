@@ -7,12 +7,12 @@ import ../../src/manage { SeenCase }
 import ../../src/summary { Summary }
 import ./case_forms { EditCaseDialog }
 import ./due { how_soon }
-import ./follow_up_form { FollowUpDialog, Subject, fetch_subject }
+import ./follow_up_form { CaseSnapshot, FollowUpDialog, fetch_snapshot }
 
 pub view CaseActions(case: Summary) {
   live decision = calls.deciding_on(as_seen(case))
   var is_editing = false
-  var following_up: Subject? = none
+  var following_up: CaseSnapshot? = none
 
   fn close_case() {
     if await dialog.confirm("Close this case?", detail: closing_warning(case), accept: "Close it") {
@@ -22,7 +22,9 @@ pub view CaseActions(case: Summary) {
 
   <div class="row">
     if case.is_open {
-      <button on.click={@following_up = await fetch_subject(case.id, case.details.title)}>
+      // The board needs an action for this, since a press on another row can overtake a slow reply.
+      // Here there's one button, which takes no second press while it waits.
+      <button on.click={@following_up = await fetch_snapshot(case.id, case.details.title)}>
         <Icon name={icons.notebook_pen}/>"Follow up"
       </button>
     }
@@ -36,8 +38,8 @@ pub view CaseActions(case: Summary) {
   if @is_editing {
     <EditCaseDialog case={case} on.close={@is_editing = false}/>
   }
-  if @following_up is some(subject) {
-    <FollowUpDialog subject={subject} on.close={@following_up = none}/>
+  if @following_up is some(snapshot) {
+    <FollowUpDialog snapshot={snapshot} on.close={@following_up = none}/>
   }
 }
 

@@ -13,19 +13,19 @@ import ./layout { Field }
 
 // A case as it was when its form was opened. The form doesn't follow later changes, or a concern
 // could join its list unread, and be covered.
-pub data Subject { title: Text, review: Review }
+pub data CaseSnapshot { title: Text, review: Review }
 
-pub fn fetch_subject(case_id: Text, title: Text) -> Subject {
-  Subject { title, review: await Server.cases.review_of(case_id) }
+pub fn fetch_snapshot(case_id: Text, title: Text) -> CaseSnapshot {
+  CaseSnapshot { title, review: await Server.cases.review_of(case_id) }
 }
 
 fn concerns_in(review: Review) -> List<Concern> { review.concerns.map(shown => copy shown.concern) }
 
-pub view FollowUpDialog(subject: Subject, on.close) {
+pub view FollowUpDialog(snapshot: CaseSnapshot, on.close) {
   // These are vars, so that the form stays its first case's even if it's passed another.
-  var title = subject.title
-  var listed = subject.review
-  var at_first = Set.of(concerns_in(subject.review))
+  var title = snapshot.title
+  var listed = snapshot.review
+  var at_first = Set.of(concerns_in(snapshot.review))
 
   fn save(note: FollowUpNote, look_again_on: time.Date) {
     id = @listed.id
