@@ -1,12 +1,25 @@
 # Whose Move Is It
 
-A law clinic's case board. Each week, the two students and the lawyer on a case say whose move it is: their own, a teammate's or an outsider's. The app follows those answers, draws who is waiting on whom, and flags circles of waiting and people who don't know that they're being waited on. The director sees the stalled cases, with the nearest deadline first, and which cases need attention. Recording a follow-up quiets a case until a chosen date, or until it has a new concern. A case's page warns when someone on it has a deadline on another case that same day. NOTES.md has the rules.
+This is a case board for a law clinic. It finds the cases on which everyone is waiting on someone else.
 
-## Starting it
+Each week, the two students and the lawyer on a case say whose move it is: their own, a teammate's or an outsider's, such as the court's. A case is *moving* while someone claims the move, and is otherwise *stalled*. The app follows the answers, and flags circles of waiting and people who don't know that they're being waited on.
+
+The director's board lists the stalled cases, with the nearest deadline first, and says which cases need attention. The director can record a follow-up, which quiets a case until a chosen date or a new concern. A case's page also warns when someone on it has a deadline on another case that same day. NOTES.md has the exact rules.
+
+## Trying it
+Run this in the project's folder. It builds the server, and starts it with its data in a new, empty folder.
+
     stet build
-    ADMIN_EMAIL=you@example.com ADMIN_PASSWORD=… SMTP=log TZ=America/New_York tmp/main
+    DATA="$(mktemp -d)" ADMIN_EMAIL=dan@example.com ADMIN_PASSWORD=try-the-clinic SMTP=log TZ=America/New_York tmp/main
 
-Open http://127.0.0.1:8080 and sign in with those details, as the director. Invite two students under People, and then open a case, which you can supervise yourself. With `SMTP=log`, each invitation's link is printed instead of mailed.
+1. Open http://127.0.0.1:8080, and sign in as `dan@example.com` with the password `try-the-clinic`. You're now the director.
+2. On People, press "Invite someone", and invite Ana at `ana@example.com` as a student. Do the same for Ben at `ben@example.com`. The server prints each mail, with its link, and doesn't send it.
+3. On Board, press "New case", and name it Ortiz. Choose Ana and Ben as its students and Director as its supervising lawyer, and press "Open the case".
+4. Open the link that was printed for Ana, and set her password to `try-the-clinic` too. Press "Sign in with it", and sign in as `ana@example.com`. At her check-in, choose Ben, and press "Save answer".
+5. Do the same with Ben's link, but sign in as `ben@example.com` and choose Ana.
+6. Choose "Sign out" in the account menu, and sign in as `dan@example.com` again.
+
+The board now marks Ortiz "Stalled · Circle of waiting", and says "Ana and Ben are waiting on each other." Press Ctrl-C to stop the server. For a real clinic, see "Putting it online" below.
 
 ## Limits
 - **Quitting the browser signs nobody out.** A session lasts for 30 days, so at a shared computer, choose "Sign out" in the account menu.

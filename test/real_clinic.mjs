@@ -38,6 +38,17 @@ export async function until(what, look) {
   throw new Error(`gave up waiting for ${what}`, { cause });
 }
 
+// Starts the server with settings that are written as in a shell. Returns a function that gives all
+// that it has printed.
+export async function startByCommand(settings) {
+  const child = spawn("sh", ["-c", `exec env ${settings} "$PROGRAM" 2>&1`], { env: { ...process.env, TMPDIR: folder } });
+  children.push(child);
+  let printed = "";
+  child.stdout.setEncoding("utf8").on("data", chunk => printed += chunk);
+  await until("the server", async () => (await fetch(`${site}/healthz`)).ok);
+  return () => printed;
+}
+
 // Starts the server with Dan, Ortiz and Nguyen. Returns the cases' ids, and `call`, which calls an
 // export as Dan.
 export async function startClinic() {
