@@ -37,73 +37,34 @@ The board now marks Ortiz "Stalled · Circle of waiting", and says "Ana and Ben 
 - Inviting an address that's already invited renames that person, with no warning.
 
 ## What's proved and what's tested
-`stet prove --thorough` proves the rules below. They cover the server, and the code for finding circles and missed handoffs that the page shares with it. What the page shows and sends isn't proved. NOTES.md explains terms such as *concern*.
+`stet prove --thorough` proves rules about what the server saves and sends, however much data it has. These are the main ones, and the claims in the code give the rest.
+- **Who sees a case.** Its team and the directors can read it, and nobody else can. In the ten calls that src/privacy.stet lists, anyone else is refused just as if it didn't exist. That says nothing of how long the refusal takes.
+- **Who changes what.** Nobody answers for someone else. Only a director opens or changes a case, sets a name or records a follow-up. Only its team and the directors change a case's deadlines, and each change gets a true record. No answer, follow-up or record is ever edited or removed.
+- **Which cases are stalled.** The board is sent every open case, in the order of their next deadlines. A case is moving exactly when someone on it has a current answer that claims the move.
+- **Who is waiting.** Someone is in a circle exactly when following the current answers leads back to them. They don't know that they're waited on exactly when a current answer names them and they don't claim the move.
+- **When an answer stops counting.** None counts for longer than a week and an hour by the server's clock. It ends early for just the reasons in NOTES.md, and never comes back.
+- **What needs attention.** An open case needs attention exactly when it has a concern that no follow-up covers. A follow-up never changes whether a case is stalled.
+- **Deadlines.** When an open case's next deadline is overdue, the page is also sent the one that's coming. A warning of a clash counts just the real clashes on the cases that its reader can see.
+- **Roles and invitations.** A seat is only given to someone whose role fits it. Disabling or demoting a director ends every invitation that's recorded as theirs.
 
-**What can be saved.** No request or background job can break these, and the server also checks them at each change:
-- Nobody answers for someone else. An answer comes from someone on an open case, names no person but a teammate, is dated when it's given, and is never edited or removed.
-- Only a director opens or changes a case, or sets a name. No case is deleted.
-- Nobody is given a name that someone else has.
-- A seat is only given to someone whose role fits it, and whose account isn't disabled. A case is only reopened if each seat fits its holder's role.
-- Only its team and a director change a case's deadlines, and only while it's open.
-- Every change to a deadline gets a record, which says truly who did what and when, and is never edited or removed. A change that alters nothing gets none.
-- Only a director records a follow-up, on an open case, under their own name and dated when it's recorded. It's never edited or removed.
-- In a day, nobody answers more than 50 times on a case, or changes its deadlines more than 200 times. No case is given more than 1,000 deadlines.
+The compiler also checks that the page uses none of Stet's storage on the device, and that only the code that src/main.stet lists can open a case's rows. Any of the server's code can still learn who is on a case, who answered or changed its deadlines on which day, and which answers have ended. That none of this reaches an outsider is only tested.
 
-**What the page is sent.** These are proved all the way from the saved data to the server's reply, however much data there is:
-- The director's board is sent every open case and no other. A case is moving if someone on it has a current answer that claims the move, and is otherwise stalled. An answer is current if it's its author's latest on the case, hasn't ended, is less than a week old and isn't dated over an hour ahead.
-- Someone is taken to claim the move, or to wait on a teammate or an outsider, exactly when their current answer says so. They're due to answer exactly when they have no current answer that will last another 24 hours.
-- A case's next deadline is the earliest of all its deadlines that haven't been met.
-- If that one is overdue and the case is open, the page is also sent the earliest unmet deadline that's today or later, and of two on one day the older. So an overdue deadline never hides the one that's coming. That the page shows both is only tested.
-- The stalled cases, the moving ones and a person's check-in each go by next deadline, and cases with none come last. Of two that are due on the same day, the older comes first.
-- A check-in has just the open cases that the person is on. The list of cases has all those that they're on, or for a director, every case.
-- An open case needs attention exactly when it has a concern that isn't covered. Its concerns are just those that NOTES.md lists. Only its newest follow-up can cover one, and only until the date to look again or the case's closing.
-- A case, its history, its concerns and its deadlines can be read by its team and the directors, and by nobody else.
-- A deadline has one warning for each person who is double-booked, in the order of the Team list, and no other. This goes only by the cases that the reader can see. A warning counts each of that person's clashes once, and correctly names the first three and their cases, with the older case first and then the older deadline.
-
-**Answers, deadlines and follow-ups:**
-- Within the limits above, a valid answer from someone on an open case is accepted, and saved as they gave it. So is a new deadline from its team or a director.
-- Someone's latest answer ends early when its case is closed, its author leaves the case or is disabled, or the teammate that it names leaves. Nothing else ends it early, and nothing brings it back.
-- Whatever its date, no answer counts for longer than a week and an hour by the server's clock. The hour is for a clock that has been set back.
-- An answer's age is counted from when its author began to give that same answer, as NOTES.md describes. That the page is sent that age is only tested.
-- Someone is in a circle exactly when following the current answers leads back to them. They don't know that they're waited on exactly when a current answer names them and they don't claim the move.
-- Adding, editing, ticking off or removing a deadline changes no other. An edit leaves alone whether it's met, and a tick leaves its name and date.
-- A follow-up with a valid note is accepted exactly when a director sends it for an open case, with a date from today to 90 days ahead and a list that has all of the case's concerns. It's saved as it was sent, and covers just the concerns that the case has then. That the form sends it for the case that the director meant is only tested.
-- A follow-up changes no case, answer or deadline, so it never changes whether a case is stalled. A stalled case needs attention unless a follow-up holds. If someone claims the move after a follow-up and the case stalls again, that's a new concern.
-
-**Cases and people:**
-- Opening a case saves the name and the team that were asked for. Editing one doesn't close or reopen it, and closing or reopening one leaves its name and its team alone. None of these changes another case.
-- If a case has an unmet deadline that's today or later, it's only closed by a request that names a date from today up to that one's. That the warning shows what the request names is only tested.
-- A change of role is only accepted if it fits every seat that the person holds on an open case.
-- Disabling or demoting a director ends every invitation that's recorded as sent by them. Disabling someone who hasn't accepted also ends their own, and neither ends any other. The check for joining refuses exactly those whose invitations count as ended. That each invitation is recorded, that it stays ended, that it ends after 168 hours, that People says so, and that choosing a password runs the check, are only tested.
-- Someone who tries to read, answer on, follow up or change the deadlines of a case that they may not see is refused just as if it didn't exist. That covers the ten calls that src/privacy.stet lists, and says nothing of timing.
-
-**The compiler also checks** which code can do what:
-- Roles are changed in just one place, and so is who is disabled, so nothing gets round the rules above.
-- None of the page's code uses Stet's storage on the device.
-- Only the list of a case's deadlines looks for clashes. That a clash affects nothing else is only tested.
-- Only these look inside a case: the function that opens it for a user who may see it, the checks on what can be saved, the function that asks who is due a reminder, and three indexes. Any of the server's code can learn who is on which case, who answered or changed its deadlines on which day, and which answers have ended. That none of this reaches an outsider is only tested.
-
-**Where the proofs stop.** They don't rule out a panic or a full disk, and they trust Stet's store. That a team is three different people is checked whenever a case is saved. They also rely on these, which are only tested:
+The proofs don't rule out a panic or a full disk, and they trust Stet's store. They also rely on these things, which are only tested:
 - The server passes in the real caller, the real time and the clinic's date, and keeps the board for directors.
-- Whatever is saved later gets a later id, which is how they tell "older" from "newer".
-- The app finds everyone who has a given name, and counts a person's answers and changes in a day correctly. The rules about names and daily limits go by those counts.
-- People whom an earlier release disabled are still treated as disabled after an upgrade.
+- Whatever is saved later gets a later id, which is how the proofs tell older from newer.
+- The app counts correctly who has a name, and how often someone has answered or changed a deadline in a day.
+- People whom an earlier release disabled are still treated as disabled.
 
-**The rest is only tested,** by `stet test --thorough --scripts`, which needs Node 22.15 or later and Chromium. That includes:
-- everything on the page, such as which moving cases get a row, the switch, the words and links of a warning, and that a form sends what was chosen in it, even after a slow reply, Back or Forward
-- that the browser keeps nothing that's typed. A scene presses every link and button in search of fields, and a script searches a real Chromium's profile
-- the mail and the accounts, and that a follow-up sends no mail
-- the rest of what's sent about a case, such as names, who is marked as disabled, notes, the days that are left, the last claim's time, the follow-up that's shown, the history, and the list of deadlines apart from its warnings
-- that a request that's sent twice is saved once
-- that an edit to a case or a deadline is what the person typed, and that a valid one is accepted
-- that a role that fits is accepted, and so is a reopening whose seats fit
-- that nothing else that an outsider is sent depends on a case
+**Everything else is only tested,** by `stet test --thorough --scripts`, which needs Node 22.15 or later and Chromium. That includes all that the page shows and sends, that the browser keeps nothing that's typed, the mail, signing in, and that an invitation which has ended lets nobody join. It also includes the names, notes, ages and History that are sent about a case, and that a request which is sent twice is saved once.
 
-The tests compare the server with a plain model on generated steps, and try 260 each of cases, deadlines, answers and people. They also cover screens that are out of date, lost replies, crashes and restarts, and what can happen to an invitation before it's accepted. Each test of people acting at once tries about nine orders, and `stet test --for 5m` tries more.
+The tests compare the server with a plain model on generated steps, and try 260 each of cases, deadlines, answers and people. They also cover screens that are out of date, lost replies, crashes and the example above. Each test of people acting at once tries about nine orders, and `stet test --for 5m` tries more.
 
 ## Reading the code
-- share/waiting.stet follows a team's answers, and src/model/ has the saved types and says which answers count. src/review.stet finds a case's ages and concerns, and whether it needs attention. src/clashes.stet finds who is double-booked.
-- src/state.stet has the tables, src/rules.stet what every change has to follow, src/access.stet who may see what, src/contents.stet what's in a case's file, and src/invitations.stet when an invitation ends. Most other files in src/ export what the page calls.
+- To see who may see and do what, read src/access.stet. src/contents.stet and src/answer_runs.stet read the rows of a case that it has opened.
+- src/state.stet has the tables, and src/rules.stet has the rules that every change to each table has to follow.
+- src/model/ has the saved types, and says which answers count and which deadlines are next and coming. share/waiting.stet follows a team's answers.
+- src/summary.stet says how a case stands, src/review.stet finds its ages and concerns, and src/clashes.stet finds who is double-booked. They go by the dates from src/calendar.stet.
+- src/invitations.stet sends and ends invitations, and src/endings.stet keeps an answer that has ended from coming back. Most other files in src/ export what the page calls.
 - src/facts.stet says what the saved rows mean, for the claims on those exports.
 - site/src/ is the page, which starts in app.stet.
 
